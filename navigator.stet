@@ -1,0 +1,1 @@
+// Steers a text terminal application through a task. The gateway keeps the session and the clock.
