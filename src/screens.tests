@@ -1,0 +1,57 @@
+import ./chart { Chart }
+import ./display { Field, Mark }
+
+const grid = Grid { rows: 2, columns: 6 }
+
+fn top(text: Str) -> Mark { Mark { row: 1, column: 1, text } }
+fn bottom(text: Str) -> Mark { Mark { row: 2, column: 1, text } }
+
+fn load(screens: [Screen]) -> Screens { Screens.new(Description { grid, screens }) }
+
+fn menu_and_pop_ups() -> List<Screen> {
+  [
+    Screen { name: "menu", marks: [top("MENU")], unless: [bottom("HELP")] },
+    Screen { name: "help", marks: [bottom("HELP")] },
+    Screen { name: "mail", marks: [top("ME"), bottom("MAIL")] },
+  ]
+}
+
+fn recognition(text: Str) -> Recognition {
+  load(menu_and_pop_ups()).recognize(Display.parse(grid, text) else panic("12 characters"))
+}
+
+test recognition {
+  "MENU        " => :known(0)
+  "MENU  HELP  " => :known(1)
+  "ME    MAIL  " => :known(2)
+  "      MAIL  " => :unknown
+  " MENU       " => :unknown
+  "MENU  MAIL  " => :ambiguous
+}
+
+test "a chart names the descriptions that a screen matches" {
+  chart = Chart.new(Description { grid, screens: menu_and_pop_ups() })
+  expect chart.matching_screens("MENU  MAIL  ") == ["menu", "mail"]
+  expect chart.matching_screens("MENU").is_empty()
+}
+
+test "a screen that can't be recognized or read is refused" {
+  menu = Screen { name: "menu", marks: [top("MENU")] }
+  field = Field { name: "option", row: 2, column: 5, width: 2 }
+  expect load([Screen { ..menu, fields: [field] }]) succeeds
+
+  expect load([menu, menu]) fails MapError { problem: :duplicate_name, place: "screen menu" }
+  expect load([Screen { ..menu, marks: [] }]) fails MapError { problem: :no_marks, .. }
+  expect load([Screen { ..menu, fields: [field, field] }]) fails MapError {
+    problem: :duplicate_name,
+    place: "screen menu, field option",
+  }
+
+  off_the_grid = each(
+    Screen { ..menu, marks: [top("")] },
+    Screen { ..menu, unless: [top("TOO LONG")] },
+    Screen { ..menu, fields: [Field { ..field, width: 3 }] },
+    Screen { ..menu, fields: [Field { ..field, row: 3 }] },
+  )
+  expect load([off_the_grid]) fails MapError { problem: :off_the_grid, .. }
+}
