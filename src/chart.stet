@@ -3,13 +3,16 @@
 import ./description { Description }
 import ./display { Display }
 import ./map_error { MapError }
+import ./moves { Moves }
 import ./screens { Screens, fits }
 
-pub type Chart { pub readonly screens: Screens }
+pub type Chart { pub readonly screens: Screens, pub readonly moves: Moves }
 
 // Checks a description, and keeps a copy of it.
 export fn Chart.new(description: Description) -> Chart fails MapError {
-  Chart { screens: Screens.new(description) }
+  screens = Screens.new(description)
+  moves = Moves.new(screens)
+  Chart { screens, moves }
 }
 
 // Returns the name of each description that a screen matches, for a log or for trying out a map.

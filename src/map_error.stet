@@ -4,6 +4,14 @@ pub table MapProblem | message: Str {
   duplicate_name     | "the name is used twice"
   no_marks           | "a screen needs at least one mark"
   off_the_grid       | "it's empty, or doesn't lie within one row of the grid"
+  no_such_screen     | "there's no such screen"
+  no_such_field      | "there's no such field"
+  too_long           | "the text is too long for the field"
+  untypeable         | "the text has a character that can't be typed"
+  overlapping_fills  | "two values would be typed into the same cell"
+  stray_submit_key   | "only the last step of a task that submits may press a submitting key"
+  leads_to_itself    | "it leads to the same screen, so its answer couldn't be told from a repaint"
+  leads_to_notice    | "a notice can only interrupt, so nothing may lead to it"
 }
 
 // `place` says where in the description the problem is, in words.
@@ -15,13 +23,16 @@ MapError is Shown {
 
 export fn MapError.message(self) -> Text { "{self}" }
 
-pub fn check_unique(names: [Text], place: Str) fails MapError {
-  var seen = Set<Text>()
-  for name in names {
-    if seen.has(name) {
+// Returns the position of each name.
+pub fn index_names(names: [Text], place: Str) -> Map<Text, Size> fails MapError {
+  var positions = Map<Text, Size>()
+  for position, name in names {
+    if positions.has(name) {
       fail MapError { problem: :duplicate_name, place: "{place} {name}" }
     }
 
-    seen.add(name)
+    positions[name] = position
   }
+
+  positions
 }

@@ -1,11 +1,17 @@
 // The screens of an application, checked, and how to tell which of them is showing.
 
 import ./description { Description, Screen }
-import ./display { Display, Grid }
-import ./map_error { MapError, check_unique }
+import ./display { Display, Field, Grid }
+import ./map_error { MapError, index_names }
+import ./typing { is_short_enough, is_typeable }
 
 // A screen's id is its position in `all`.
-pub type Screens { pub readonly grid: Grid, pub readonly all: List<Screen> }
+pub type Screens {
+  pub readonly grid: Grid,
+  pub readonly extra_characters: Text,
+  pub readonly all: List<Screen>,
+  ids: Map<Text, Size>,
+}
 
 pub type Recognition = known(Size) | unknown | ambiguous
 
@@ -14,9 +20,24 @@ pub fn Screens.new(description: Description) -> Screens fails MapError {
     result.all == description.screens and result.grid == description.grid
   }
 
-  check_unique(description.screens.map(screen => screen.name), "screen")
-  for screen in description.screens { check_layout(screen, description.grid) }
-  Screens { grid: description.grid, all: description.screens }
+  ids = index_names(description.screens.map(screen => screen.name), "screen")
+  for screen in description.screens {
+    check_layout(screen, description.grid)
+    check_keys(screen)
+  }
+
+  Screens {
+    grid: description.grid,
+    extra_characters: description.extra_characters,
+    all: description.screens,
+    ids,
+  }
+}
+
+fn check_keys(screen: Screen) fails MapError {
+  if screen.dismiss_key is some(key) and screen.submit_keys.has(key) {
+    fail MapError { problem: :stray_submit_key, place: "screen {screen.name}" }
+  }
 }
 
 fn check_layout(screen: Screen, grid: Grid) fails MapError {
@@ -28,10 +49,43 @@ fn check_layout(screen: Screen, grid: Grid) fails MapError {
     }
   }
 
-  check_unique(screen.fields.map(field => field.name), "{place}, field")
+  _ = index_names(screen.fields.map(field => field.name), "{place}, field")
   for field in screen.fields {
     if not grid.holds(field.row, field.column, field.width) {
       fail MapError { problem: :off_the_grid, place: "{place}, field {field.name}" }
+    }
+  }
+}
+
+// Returns the id of a screen that a move or a task leads to.
+pub fn Screens.destination(self, name: Str, place: Str) -> Size fails MapError {
+  id = @ids.get(name) else fail MapError { problem: :no_such_screen, place }
+  if @all[id].dismiss_key is not none { fail MapError { problem: :leads_to_notice, place } }
+  id
+}
+
+pub fn field_named(fields: [Field], name: Str, place: Str) -> Field fails MapError {
+  fields.first_where(field => field.name == name)
+    else fail MapError { problem: :no_such_field, place: "{place}, field {name}" }
+}
+
+// The error doesn't quote the text, since that may be a password.
+pub fn Screens.check_fixed_text(self, text: Str, field: Field, place: Str) fails MapError {
+  field_place = "{place}, field {field.name}"
+  if not is_short_enough(text, field) { fail MapError { problem: :too_long, place: field_place } }
+  if not is_typeable(text, @extra_characters) {
+    fail MapError { problem: :untypeable, place: field_place }
+  }
+}
+
+// Fields that are filled together can't share a cell, or one value would spoil another.
+pub fn check_apart(fields: [Field], place: Str) fails MapError {
+  in_order = fields.sorted_by(field => (field.row, field.column))
+  for at in 1..in_order.size {
+    left = in_order[at - 1]
+    right = in_order[at]
+    if left.row == right.row and Int(left.column) + left.width > right.column {
+      fail MapError { problem: :overlapping_fills, place: "{place}, field {right.name}" }
     }
   }
 }

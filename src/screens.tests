@@ -47,6 +47,11 @@ test "a screen that can't be recognized or read is refused" {
     place: "screen menu, field option",
   }
 
+  expect load([Screen { ..menu, submit_keys: [1], dismiss_key: 1 }]) fails MapError {
+    problem: :stray_submit_key,
+    place: "screen menu",
+  }
+
   off_the_grid = each(
     Screen { ..menu, marks: [top("")] },
     Screen { ..menu, unless: [top("TOO LONG")] },

@@ -1,0 +1,45 @@
+// How to get from one screen to another without changing any data.
+
+import graph { Graph }
+import ./description { Move, Screen }
+import ./map_error { MapError }
+import ./screens { Screens, check_apart, field_named }
+import ./typing { Entry, Key, entry_for }
+
+// A move that's ready to send.
+pub data Exit { entries: List<Entry>, key: Key, to: Size }
+
+// Both have an item for each screen.
+pub type Moves { pub readonly exits: List<List<Exit>>, links: Graph }
+
+pub fn Moves.new(screens: Screens) -> Moves fails MapError {
+  var exits = List<List<Exit>>()
+  for screen in screens.all {
+    exits.push(screen.moves.map(move => exit_for(move, screen, screens)))
+  }
+
+  Moves { exits, links: Graph.of_lists(exits.map(own => own.map(exit => Int(exit.to)))) }
+}
+
+fn exit_for(move: Move, screen: Screen, screens: Screens) -> Exit fails MapError {
+  place = "screen {screen.name}, move to {move.to}"
+  to = screens.destination(move.to, place)
+  if move.to == screen.name { fail MapError { problem: :leads_to_itself, place } }
+  if screen.submit_keys.has(move.key) { fail MapError { problem: :stray_submit_key, place } }
+
+  check_apart(move.fills.map(fill => field_named(screen.fields, fill.field, place)), place)
+  var entries = List<Entry>()
+  for fill in move.fills {
+    field = field_named(screen.fields, fill.field, place)
+    screens.check_fixed_text(fill.text, field, place)
+    entries.push(entry_for(field, fill.text))
+  }
+
+  Exit { entries, key: move.key, to }
+}
+
+// Returns the first move of a shortest way between two different screens.
+pub fn Moves.first_exit(self, from: Size, to: Size) -> read Exit? {
+  path = try @links.shortest_path(from, screen => screen == to)
+  @exits[from].first_where(exit => exit.to == path[1])
+}
