@@ -23,6 +23,7 @@ pub data Screen {
   submit_keys: List<Key> = [],
   // Set this for a notice, which is a screen that may interrupt any other until it's dismissed.
   dismiss_key: Key? = none,
+  listing: Listing? = none,
 }
 
 // A way to another screen that any task may take, any number of times.
@@ -30,3 +31,19 @@ pub data Move { fills: List<Value> = [], key: Key, to: Text }
 
 // The text of one field.
 pub data Value { field: Text, text: Text }
+
+// A list that's shown a page at a time, with one record in each row.
+pub data Listing {
+  // The fields of the top row.
+  columns: List<Field>,
+  rows_per_page: u16,
+  next_key: Key,
+  end: ListEnd,
+  // The digits of the page's number, counting from 1. Without them, a skipped page can't be
+  // noticed, and two pages with the same rows are taken for one page shown twice.
+  page_number: Field? = none,
+}
+
+// How a list says that it's over. `past_end_shows` is for one that only says so when it's asked for
+// another page, and leaves the last page's rows on the screen.
+pub type ListEnd = last_page_shows(Mark) | other_pages_show(Mark) | past_end_shows(Mark)

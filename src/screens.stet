@@ -1,7 +1,7 @@
 // The screens of an application, checked, and how to tell which of them is showing.
 
-import ./description { Description, Screen }
-import ./display { Display, Field, Grid }
+import ./description { Description, Listing, Screen }
+import ./display { Display, Field, Grid, Mark }
 import ./map_error { MapError, index_names }
 import ./typing { is_short_enough, is_typeable }
 
@@ -35,7 +35,8 @@ pub fn Screens.new(description: Description) -> Screens fails MapError {
 }
 
 fn check_keys(screen: Screen) fails MapError {
-  if screen.dismiss_key is some(key) and screen.submit_keys.has(key) {
+  if (screen.dismiss_key is some(key) and screen.submit_keys.has(key))
+      or (screen.listing is some(listing) and screen.submit_keys.has(listing.next_key)) {
     fail MapError { problem: :stray_submit_key, place: "screen {screen.name}" }
   }
 }
@@ -43,15 +44,36 @@ fn check_keys(screen: Screen) fails MapError {
 fn check_layout(screen: Screen, grid: Grid) fails MapError {
   place = "screen {screen.name}"
   if screen.marks.is_empty() { fail MapError { problem: :no_marks, place } }
-  for mark in screen.marks + screen.unless {
-    if not grid.holds(mark.row, mark.column, mark.text.char_count()) {
-      fail MapError { problem: :off_the_grid, place: "{place}, mark {mark.text}" }
-    }
+  for mark in screen.marks + screen.unless { check_mark(mark, grid, place) }
+  check_fields(screen.fields, 1, grid, place)
+  if screen.listing is some(listing) { check_listing(listing, grid, "{place}, list") }
+}
+
+fn check_listing(listing: Listing, grid: Grid, place: Str) fails MapError {
+  if listing.columns.is_empty() or listing.rows_per_page == 0 {
+    fail MapError { problem: :off_the_grid, place }
   }
 
-  _ = index_names(screen.fields.map(field => field.name), "{place}, field")
-  for field in screen.fields {
-    if not grid.holds(field.row, field.column, field.width) {
+  check_fields(listing.columns, listing.rows_per_page, grid, place)
+  if listing.page_number is some(field) { check_fields([field], 1, grid, place) }
+  match listing.end {
+    :last_page_shows(mark) | :other_pages_show(mark) | :past_end_shows(mark) => {
+      check_mark(mark, grid, place)
+    }
+  }
+}
+
+fn check_mark(mark: Mark, grid: Grid, place: Str) fails MapError {
+  if not grid.holds(mark.row, mark.column, mark.text.char_count()) {
+    fail MapError { problem: :off_the_grid, place: "{place}, mark {mark.text}" }
+  }
+}
+
+fn check_fields(fields: [Field], row_count: u16, grid: Grid, place: Str) fails MapError {
+  _ = index_names(fields.map(field => field.name), "{place}, field")
+  for field in fields {
+    last_row = Int(field.row) + row_count - 1
+    if not grid.holds(field.row, field.column, field.width) or last_row > grid.rows {
       fail MapError { problem: :off_the_grid, place: "{place}, field {field.name}" }
     }
   }

@@ -1,5 +1,5 @@
 import ./chart { Chart }
-import ./display { Field, Mark }
+import ./description { ListEnd }
 
 const grid = Grid { rows: 2, columns: 6 }
 
@@ -59,4 +59,28 @@ test "a screen that can't be recognized or read is refused" {
     Screen { ..menu, fields: [Field { ..field, row: 3 }] },
   )
   expect load([off_the_grid]) fails MapError { problem: :off_the_grid, .. }
+}
+
+test "a list has to lie on the grid, and its paging can't submit" {
+  column = Field { name: "item", row: 1, column: 5, width: 2 }
+  end: ListEnd = :last_page_shows(bottom("END"))
+  listing = Listing { columns: [column], rows_per_page: 2, next_key: 8, end }
+  screen = Screen { name: "items", marks: [top("LIST")], listing }
+  expect load([screen]) succeeds
+  expect load([Screen { ..screen, submit_keys: [8] }]) fails MapError {
+    problem: :stray_submit_key,
+    ..,
+  }
+
+  off_the_grid = each(
+    Listing { ..listing, rows_per_page: 3 },
+    Listing { ..listing, rows_per_page: 0 },
+    Listing { ..listing, columns: [] },
+    Listing { ..listing, page_number: Field { ..column, column: 6 } },
+    Listing { ..listing, end: :other_pages_show(bottom("")) },
+  )
+  expect load([Screen { ..screen, listing: off_the_grid }]) fails MapError {
+    problem: :off_the_grid,
+    ..,
+  }
 }

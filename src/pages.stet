@@ -1,0 +1,64 @@
+// Collects a list's rows, and notices a page that comes twice or out of turn.
+
+import ./description { Listing }
+import ./display { Display }
+
+// One record, with a text for each of the list's columns.
+pub type Row = List<Text>
+
+pub type Pages {
+  pub readonly taken: List<List<Row>> = [],
+  // This is only kept for a list that has no page numbers.
+  seen: Set<List<Row>> = Set(),
+}
+
+// `unchanged` means that the latest page is still showing.
+pub type PageResult = more | complete | unchanged | out_of_order
+
+type Position = next | latest | elsewhere
+
+// Takes the page that's showing, if it's the next one.
+pub fn Pages.add(edit self, listing: Listing, display: Display) -> PageResult {
+  rows = read_rows(listing, display)
+  is_at_end = match listing.end {
+    :last_page_shows(mark) | :past_end_shows(mark) => display.shows(mark)
+    :other_pages_show(mark) => not display.shows(mark)
+  }
+
+  match @position(rows, listing, display) {
+    :elsewhere => :out_of_order
+    :latest => if is_at_end and listing.end is :past_end_shows(_) { :complete } else { :unchanged }
+    :next => {
+      if listing.page_number is none { @seen.add(rows) }
+      @taken.push(rows)
+      if is_at_end { :complete } else { :more }
+    }
+  }
+}
+
+// It compares rows and not whole screens, since a screen may have a clock on it.
+fn Pages.position(self, rows: List<Row>, listing: Listing, display: Display) -> Position {
+  if listing.page_number is some(field) {
+    number = display.read(field).to_int() else return :elsewhere
+    if number == @taken.size + 1 { return :next }
+    return if number == @taken.size and number > 0 { :latest } else { :elsewhere }
+  }
+
+  if not @seen.has(rows) { :next } else if @taken.last() == rows { :latest } else { :elsewhere }
+}
+
+fn read_rows(listing: Listing, display: Display) -> List<Row> {
+  var rows = List<Row>()
+  for rows_below in 0..listing.rows_per_page {
+    row = listing.columns.map(column => display.read(column, rows_below))
+    if row.any(text => not text.is_empty()) { rows.push(row) }
+  }
+
+  rows
+}
+
+pub fn Pages.into_rows(take self) -> List<Row> {
+  var rows = List<Row>()
+  for page in take @taken { rows.append(page) }
+  rows
+}

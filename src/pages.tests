@@ -1,0 +1,56 @@
+import ./display { Field, Grid, Mark }
+
+// A page has two rows of two columns, and then a row with its number and a flag.
+const flag = Mark { row: 3, column: 2, text: "*" }
+
+const plain = Listing {
+  columns: [
+    Field { name: "left", row: 1, column: 1, width: 1 },
+    Field { name: "right", row: 1, column: 2, width: 1 },
+  ],
+  rows_per_page: 2,
+  next_key: 8,
+  end: :last_page_shows(flag),
+}
+
+const numbered = Listing {
+  ..plain,
+  page_number: Field { name: "page", row: 3, column: 1, width: 1 },
+}
+
+// Returns what became of each page, and then the rows that were kept.
+fn paging(listing: Listing, pages: [Str]) -> Text {
+  var kept = Pages {}, results = ""
+  for page in pages {
+    display = Display.parse(Grid { rows: 3, columns: 2 }, page) else panic("6 characters")
+    results.add("{kept.add(listing, display).name} ")
+  }
+
+  results + kept.into_rows().map(row => row.join(",")).join(";")
+}
+
+test "rows are kept in order, without the blank ones" {
+  expect paging(plain, ["abcd  ", "   e *"]) == "more complete a,b;c,d;,e"
+  expect paging(plain, ["     *"]) == "complete "
+}
+
+test "a page that comes again isn't kept again" {
+  expect paging(plain, ["abcd1 ", "abcd2 ", "efgh  ", "abcd  "])
+    == "more unchanged more out_of_order a,b;c,d;e,f;g,h"
+  expect paging(plain, ["abcd  ", "abcd *"]) == "more unchanged a,b;c,d"
+}
+
+test "numbers tell equal pages apart, and show up a skipped one" {
+  expect paging(numbered, ["aaaa1 ", "aaaa1 ", "aaaa2*"])
+    == "more unchanged complete a,a;a,a;a,a;a,a"
+  expect paging(numbered, ["ab  1 ", "cd  3*"]) == "more out_of_order a,b"
+  expect paging(numbered, [each("ab  0*", "ab  2*", "ab   *")]) == "out_of_order "
+}
+
+test "a list may say that there's more, or only say afterward that there wasn't" {
+  expect paging(Listing { ..plain, end: :other_pages_show(flag) }, ["ab   *", "cd    "])
+    == "more complete a,b;c,d"
+
+  late = Listing { ..each(plain, numbered), end: :past_end_shows(flag) }
+  expect paging(late, ["ab  1 ", "ab  1 ", "ab  1*"]) == "more unchanged complete a,b"
+}
