@@ -2,17 +2,24 @@
 
 import ./description { Description }
 import ./display { Display }
-import ./map_error { MapError }
+import ./map_error { MapError, index_names }
 import ./moves { Moves }
+import ./procedures { Procedure }
 import ./screens { Screens, fits }
 
-pub type Chart { pub readonly screens: Screens, pub readonly moves: Moves }
+pub type Chart {
+  pub readonly screens: Screens,
+  pub readonly moves: Moves,
+  pub readonly procedures: List<Procedure>,
+}
 
 // Checks a description, and keeps a copy of it.
 export fn Chart.new(description: Description) -> Chart fails MapError {
   screens = Screens.new(description)
   moves = Moves.new(screens)
-  Chart { screens, moves }
+  _ = index_names(description.tasks.map(task => task.name), "task")
+  procedures = description.tasks.map(task => Procedure.new(task, screens))
+  Chart { screens, moves, procedures }
 }
 
 // Returns the name of each description that a screen matches, for a log or for trying out a map.

@@ -9,6 +9,7 @@ pub data Description {
   // What can be typed besides printable ASCII, such as "£äöü".
   extra_characters: Text = "",
   screens: List<Screen>,
+  tasks: List<Task> = [],
 }
 
 pub data Screen {
@@ -47,3 +48,25 @@ pub data Listing {
 // How a list says that it's over. `past_end_shows` is for one that only says so when it's asked for
 // another page, and leaves the last page's rows on the screen.
 pub type ListEnd = last_page_shows(Mark) | other_pages_show(Mark) | past_end_shows(Mark)
+
+pub data Task { name: Text, route: Route }
+
+// The library finds its own way to the first step's screen. From there it takes the steps in order,
+// and after a surprise it begins again from the first.
+pub data Route {
+  steps: List<Step>,
+  // The screen that the last step leads to, and what that has to show.
+  goal: Text,
+  goal_checks: List<Binding> = [],
+  // Screens by which the application says no to a step, having changed nothing.
+  refusals: List<Text> = [],
+}
+
+// On `screen`, if it shows what `checks` says, type `fills` and press `key`.
+pub data Step { screen: Text, checks: List<Binding> = [], fills: List<Binding> = [], key: Key }
+
+// What a field is to be given, or is expected to show.
+pub data Binding { field: Text, source: Source }
+
+// The name of one of the task's inputs, or the text itself.
+pub type Source = input(Text) | fixed(Text)

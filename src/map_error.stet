@@ -12,6 +12,8 @@ pub table MapProblem | message: Str {
   stray_submit_key   | "only the last step of a task that submits may press a submitting key"
   leads_to_itself    | "it leads to the same screen, so its answer couldn't be told from a repaint"
   leads_to_notice    | "a notice can only interrupt, so nothing may lead to it"
+  no_steps           | "a route needs at least one step"
+  refusal_on_route   | "a refusal can't also be a step's screen or the goal"
 }
 
 // `place` says where in the description the problem is, in words.

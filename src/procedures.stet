@@ -1,0 +1,87 @@
+// Tasks that have been checked, with each screen and field looked up.
+
+import ./description { Binding, Route, Source, Step, Task }
+import ./display { Field }
+import ./map_error { MapError }
+import ./screens { Screens, check_apart, field_named }
+import ./typing { Key }
+
+pub data Slot { field: Field, source: Source }
+
+// A screen along a route, and what it has to show.
+pub data Stop { screen: Size, checks: List<Slot> }
+
+pub data Leg { stop: Stop, fills: List<Slot>, key: Key }
+
+pub data Script { legs: List<Leg>, goal: Stop, refusals: List<Size> }
+
+// Returns the stop that comes after this many legs.
+pub fn Script.stop(self, legs_taken: Size) -> read Stop {
+  if legs_taken < @legs.size { @legs[legs_taken].stop } else { @goal }
+}
+
+pub type Procedure { pub readonly name: Text, pub readonly script: Script }
+
+pub fn Procedure.new(task: Task, screens: Screens) -> Procedure fails MapError {
+  place = "task {task.name}"
+  script = script_for(task.route, screens, place)
+  check_harmless(script.legs, screens, place)
+  Procedure { name: task.name, script }
+}
+
+fn check_harmless(legs: [Leg], screens: Screens, place: Str) fails MapError {
+  for index, leg in legs {
+    if screens.all[leg.stop.screen].submit_keys.has(leg.key) {
+      fail MapError { problem: :stray_submit_key, place: step_place(place, index) }
+    }
+  }
+}
+
+fn step_place(place: Str, index: Size) -> Text { "{place}, step {index + 1}" }
+
+fn script_for(route: Route, screens: Screens, place: Str) -> Script fails MapError {
+  // With no step, a job could take an earlier job's screen for its own answer.
+  if route.steps.is_empty() { fail MapError { problem: :no_steps, place } }
+
+  var legs = List<Leg>()
+  for index, step in route.steps { legs.push(leg_for(step, screens, step_place(place, index))) }
+  script = Script {
+    legs,
+    goal: stop_for(route.goal, route.goal_checks, screens, "{place}, goal"),
+    refusals: route.refusals.map(name => screens.destination(name, "{place}, refusal {name}")),
+  }
+
+  for index, leg in script.legs {
+    next = script.stop(index + 1).screen
+    if next == leg.stop.screen {
+      fail MapError { problem: :leads_to_itself, place: step_place(place, index) }
+    }
+
+    if script.refusals.has(leg.stop.screen) or script.refusals.has(next) {
+      fail MapError { problem: :refusal_on_route, place: step_place(place, index) }
+    }
+  }
+
+  script
+}
+
+fn leg_for(step: Step, screens: Screens, place: Str) -> Leg fails MapError {
+  stop = stop_for(step.screen, step.checks, screens, place)
+  fills = slots_for(step.fills, screens.all[stop.screen].fields, screens, place)
+  check_apart(fills.map(slot => slot.field), place)
+  Leg { stop, fills, key: step.key }
+}
+
+fn stop_for(name: Str, checks: [Binding], screens: Screens, place: Str) -> Stop fails MapError {
+  screen = screens.destination(name, place)
+  Stop { screen, checks: slots_for(checks, screens.all[screen].fields, screens, place) }
+}
+
+fn slots_for(bindings: [Binding], fields: [Field], screens: Screens, place: Str) -> List<Slot>
+    fails MapError {
+  bindings.map(binding => {
+    field = field_named(fields, binding.field, place)
+    if binding.source is :fixed(text) { screens.check_fixed_text(text, field, place) }
+    Slot { field, source: binding.source }
+  })
+}

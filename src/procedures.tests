@@ -1,0 +1,53 @@
+import /tests/bank { enter, input, post }
+import ./chart { Chart }
+import ./description { Description }
+
+const ask = Step { screen: "ASK BALANCE", key: enter }
+
+fn load(tasks: [Task]) -> Chart { Chart.new(Description { ..bank.description(), tasks }) }
+
+fn complaint(task: Task) -> Text {
+  _ = load([task]) catch e { return "{e.problem.name}: {e.place}" }
+  "none"
+}
+
+fn route_complaint(route: Route) -> Text { complaint(Task { name: "t", route }) }
+
+fn route(steps: [Step], goal: Str = "BALANCE", refusals: [Text] = []) -> Route {
+  Route { steps, goal, refusals }
+}
+
+fn fixed(text: Str) -> Binding { Binding { field: "account", source: :fixed(text) } }
+
+test route_complaint {
+  route([ask])                            => "none"
+  route([])                               => "no_steps: task t"
+  route([ask], "NOWHERE")                 => "no_such_screen: task t, goal"
+  route([ask], "NOTICE")                  => "leads_to_notice: task t, goal"
+  route([ask], "ASK BALANCE")             => "leads_to_itself: task t, step 1"
+  route([ask], refusals: ["NOWHERE"])     => "no_such_screen: task t, refusal NOWHERE"
+  route([ask], refusals: ["BALANCE"])     => "refusal_on_route: task t, step 1"
+  route([ask], refusals: ["ASK BALANCE"]) => "refusal_on_route: task t, step 1"
+  route([ask, Step { screen: "CONFIRM", key: post }]) => "stray_submit_key: task t, step 2"
+}
+
+fn step_complaint(checks: [Binding], fills: [Binding]) -> Text {
+  route_complaint(route([Step { ..ask, checks, fills }]))
+}
+
+test step_complaint {
+  [fixed("")], [fixed("1234")]       => "none"
+  [input("pin")], []                 => "no_such_field: task t, step 1, field pin"
+  [], [fixed("12345")]               => "too_long: task t, step 1, field account"
+  [], [input("account"), fixed("1")] => "overlapping_fills: task t, step 1, field account"
+}
+
+test "two tasks can't have the same name" {
+  task = Task { name: "t", route: route([ask]) }
+  _ = load([task, task]) catch e {
+    expect e.message() == "task t: the name is used twice"
+    return
+  }
+
+  expect false
+}

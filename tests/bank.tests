@@ -1,0 +1,85 @@
+// The map of a small bank application, which the other tests share.
+
+import /src/description { Binding, Description, Listing, Move, Route, Screen, Step, Task, Value }
+import /src/display { Field, Grid, Mark }
+
+pub const enter = 0
+pub const back = 3
+pub const forward = 8
+pub const post = 10
+pub const clear = 30
+
+// A screen has a title, three rows for its fields or its list, and a footer.
+pub const grid = Grid { rows: 5, columns: 20 }
+
+pub fn paint(lines: [Str]) -> Text {
+  var screen = ""
+  for row in 0..5 { screen.add((lines.get(row) else "").pad_end(20)) }
+  screen
+}
+
+pub fn input(name: Str) -> Binding { Binding { field: name, source: :input(name) } }
+
+fn field(name: Str, row: u16, width: u16) -> Field { Field { name, row, column: 1, width } }
+
+fn screen(title: Str, fields: [Field], moves: [Move] = [Move { key: back, to: "MENU" }]) -> Screen {
+  Screen { name: title, marks: [Mark { row: 1, column: 1, text: title }], fields, moves }
+}
+
+fn option(digit: Str, to: Str) -> Move {
+  Move { fills: [Value { field: "option", text: digit }], key: enter, to }
+}
+
+fn screens() -> List<Screen> {
+  account = field("account", 2, 4)
+  payment = [account, field("amount", 3, 6), field("reference", 4, 5)]
+  sign_on = Move { fills: [Value { field: "user", text: "GW" }], key: enter, to: "MENU" }
+  options = [option("1", "ASK BALANCE"), option("2", "ASK HISTORY"), option("3", "PAY")]
+  payments = Listing {
+    columns: [field("reference", 3, 5), Field { name: "amount", row: 3, column: 7, width: 6 }],
+    rows_per_page: 2,
+    next_key: forward,
+    end: :last_page_shows(Mark { row: 5, column: 1, text: "END" }),
+  }
+
+  [
+    screen("SIGN ON", [field("user", 2, 4)], [sign_on]),
+    screen("MENU", [field("option", 2, 1)], options),
+    screen("ASK BALANCE", [account]),
+    screen("BALANCE", [account, field("balance", 3, 8)]),
+    screen("ASK HISTORY", [account]),
+    Screen { ..screen("HISTORY", [account]), listing: payments },
+    screen("PAY", payment),
+    Screen { ..screen("CONFIRM", payment), submit_keys: [post] },
+    screen("POSTED", [field("reference", 2, 5), field("receipt", 3, 4)]),
+    screen("REFUSED", [field("reason", 2, 20)]),
+    screen("LOCKED", [], []),
+    Screen {
+      name: "NOTICE",
+      marks: [Mark { row: 5, column: 10, text: "NOTICE" }],
+      dismiss_key: clear,
+    },
+  ]
+}
+
+// Types an account into one screen, to get another.
+pub fn inquiry(from: Str, goal: Str) -> Route {
+  Route {
+    steps: [Step { screen: from, fills: [input("account")], key: enter }],
+    goal,
+    goal_checks: [input("account")],
+    refusals: ["REFUSED"],
+  }
+}
+
+pub fn description() -> Description {
+  Description {
+    grid,
+    extra_characters: "ü",
+    screens: screens(),
+    tasks: [
+      Task { name: "balance", route: inquiry("ASK BALANCE", "BALANCE") },
+      Task { name: "history", route: inquiry("ASK HISTORY", "HISTORY") },
+    ],
+  }
+}
