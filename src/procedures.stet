@@ -20,6 +20,11 @@ pub fn Script.stop(self, legs_taken: Size) -> read Stop {
   if legs_taken < @legs.size { @legs[legs_taken].stop } else { @goal }
 }
 
+// Every field that the script types into or checks.
+pub fn Script.slots(self) -> List<Slot> {
+  @legs.flat_map(leg => leg.fills + leg.stop.checks) + @goal.checks
+}
+
 pub type Procedure { pub readonly name: Text, pub readonly script: Script }
 
 pub fn Procedure.new(task: Task, screens: Screens) -> Procedure fails MapError {

@@ -1,0 +1,67 @@
+// The values that a task is given, checked against every field that they're meant for.
+
+import ./description { Source }
+import ./display { Display }
+import ./procedures { Slot }
+import ./typing { Entry, entry_for, is_short_enough, is_typeable }
+
+// The value is in UTF-8. It's passed as bytes so that a malformed one is refused like any other.
+pub data Input { name: Str, value: [u8] }
+
+pub table StartProblem | message: Str {
+  no_such_task         | "there's no such task"
+  missing_input        | "the task needs this input"
+  unknown_input        | "the task has no use for this input"
+  duplicate_input      | "the input is given twice"
+  too_long             | "the value is too long for its field"
+  untypeable           | "the value has a character that can't be typed"
+}
+
+// `name` is the task's or the input's. The value is left out, so that this is safe to log.
+pub data StartError { problem: StartProblem, name: Text }
+
+StartError is Shown {
+  fn text(self) -> Text { "{@name}: {@problem.message}" }
+}
+
+export fn StartError.message(self) -> Text { "{self}" }
+
+pub type Inputs { values: Map<Text, Text> }
+
+pub fn Inputs.new(given: [Input], slots: [Slot], extra_characters: Str) -> Inputs fails StartError {
+  var values = Map<Text, Text>()
+  for input in given {
+    name = input.name
+    if values.has(name) { fail StartError { problem: :duplicate_input, name } }
+    if not slots.any(slot => slot.source is :input(used) and used == name) {
+      fail StartError { problem: :unknown_input, name }
+    }
+
+    value = input.value.utf8() else fail StartError { problem: :untypeable, name }
+    if not is_typeable(value, extra_characters) { fail StartError { problem: :untypeable, name } }
+    values[name] = value
+  }
+
+  for slot in slots {
+    :input(name) = slot.source else continue
+    value = values.get(name) else fail StartError { problem: :missing_input, name }
+    if not is_short_enough(value, slot.field) { fail StartError { problem: :too_long, name } }
+  }
+
+  Inputs { values }
+}
+
+fn Inputs.value(self, source: Source) -> Str {
+  match source {
+    :fixed(text) => text
+    :input(name) => @values.get(name) else panic("a job's inputs were checked against its slots")
+  }
+}
+
+pub fn Inputs.entries(self, fills: [Slot]) -> List<Entry> {
+  fills.map(slot => entry_for(slot.field, @value(slot.source)))
+}
+
+pub fn Inputs.are_shown(self, checks: [Slot], display: Display) -> Bool {
+  checks.all(slot => display.read(slot.field) == @value(slot.source).trim())
+}
