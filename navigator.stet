@@ -1,5 +1,156 @@
 // Steers a text terminal application through a task. The gateway keeps the session and the clock.
 
-import ./src/chart
+import ./src/actions { Action, Outcome, Reading, Trouble }
+import ./src/chart { Chart }
+import ./src/display { Display }
+import ./src/inputs { Input, Inputs, StartError }
+import ./src/moves { Moves }
+import ./src/procedures { Procedure }
+import ./src/screens { Screens }
+import ./src/typing { Entry, Key, Keystrokes }
 
-pub type Chart = chart.Chart
+pub data Limits {
+  // How many timeouts, notices, wrong screens and dead ends a job recovers from.
+  max_surprises: u32,
+}
+
+// `approaching` holds the screen that the latest move should lead to, if one was made, and
+// `following` holds how many of the route's steps have been taken.
+type Stage = approaching(Size?) | following(Size)
+
+// One run of one task. It has its own copy of what it needs from the chart, so that jobs can run on
+// different threads and outlive the chart.
+pub type Job {
+  screens: Screens,
+  moves: Moves,
+  procedure: Procedure,
+  inputs: Inputs,
+  limits: Limits,
+  stage: Stage = :approaching(none),
+  // The screen that the latest keys of this session were sent to.
+  keyed_on: Size? = none,
+  // What to blame if the deadline passes now.
+  holdup: Trouble = :no_answer,
+  surprises: u32 = 0,
+  outcome: Outcome? = none,
+}
+
+// Begins a task. Every input is checked now, so a bad one is refused before any key is sent.
+export fn Job.start(chart: Chart, task: Str, given: [Input], limits: Limits) -> Job
+    fails StartError {
+  procedure = chart.procedures.first_where(candidate => candidate.name == task)
+    else fail StartError { problem: :no_such_task, name: task }
+  inputs = Inputs.new(given, procedure.script.slots(), chart.screens.extra_characters)
+  Job { screens: chart.screens, moves: chart.moves, procedure, inputs, limits }
+}
+
+// Call this with the screen that's showing when the job starts, and then with each new one, once
+// the keyboard is unlocked. `received` is all of its characters in UTF-8, with nothing between the
+// rows.
+export fn Job.see(edit self, received: [u8]) -> Action {
+  if @outcome is some(outcome) { return :finished(outcome) }
+  display = Display.parse(@screens.grid, received) else return @wait(:unknown_screen)
+  match @screens.recognize(display) {
+    :unknown => @wait(:unknown_screen)
+    :ambiguous => @wait(:ambiguous_screen)
+    :known(id) => @respond(id, display)
+  }
+}
+
+// Call this when the deadline passes or the session is lost. Set the deadline when the job starts,
+// and again after sending keys and after reconnecting.
+export fn Job.timed_out(edit self) -> Action {
+  if @outcome is some(outcome) { return :finished(outcome) }
+
+  // A late answer could be taken for the answer to a later key, so this session can't be used.
+  @reconnect(@holdup)
+}
+
+// Ends the job now, unless it's over already, and says how it stands.
+export fn Job.give_up(edit self) -> Outcome {
+  outcome = @outcome else @outcome_of(:interrupted)
+  @outcome = outcome
+  outcome
+}
+
+fn Job.respond(edit self, id: Size, display: Display) -> Action {
+  script = @procedure.script
+  match @stage {
+    :approaching(expected) => if expected == id { return @approach(id, display) }
+    :following(taken) => {
+      if script.stop(taken).screen == id { return @follow(taken, id, display) }
+      if script.refusals.has(id) {
+        return @finish(:refused(Reading.of(@screens.all[id], display)))
+      }
+    }
+  }
+
+  // This may only be a repaint, with the keys still on their way. More keys would then land on
+  // whatever comes next.
+  if @keyed_on == id { return @wait(:unchanged_screen) }
+
+  if @screens.all[id].dismiss_key is some(key) {
+    if not @allow_surprise() { return @finish(@outcome_of(:too_many_notices)) }
+    return :send(@press(id, [], key))
+  }
+
+  if @stage is :approaching(none) { return @approach(id, display) }
+  @start_over(:unexpected_screen) else @approach(id, display)
+}
+
+// Heads for the route's first screen.
+fn Job.approach(edit self, id: Size, display: Display) -> Action {
+  first = @procedure.script.stop(0).screen
+  if id == first { return @follow(0, id, display) }
+
+  exit = @moves.first_exit(id, first) else return @reconnect(:no_route)
+  @stage = :approaching(exit.to)
+  :send(@press(id, exit.entries, exit.key))
+}
+
+// Goes on from the screen that comes after this many steps.
+fn Job.follow(edit self, taken: Size, id: Size, display: Display) -> Action {
+  script = @procedure.script
+  if not @inputs.are_shown(script.stop(taken).checks, display) { return @reconnect(:wrong_value) }
+
+  leg = script.legs.get(taken) else return @finish(:done(Reading.of(@screens.all[id], display)))
+  @stage = :following(taken + 1)
+  :send(@press(id, @inputs.entries(leg.fills), leg.key))
+}
+
+fn Job.press(edit self, id: Size, take entries: List<Entry>, key: Key) -> Keystrokes {
+  @keyed_on = id
+  @holdup = :no_answer
+  Keystrokes { screen: @screens.all[id].name, entries, key }
+}
+
+fn Job.wait(edit self, trouble: Trouble) -> Action {
+  @holdup = trouble
+  :wait(trouble)
+}
+
+fn Job.reconnect(edit self, trouble: Trouble) -> Action {
+  @keyed_on = none
+  @holdup = :no_answer
+  @start_over(trouble) else :reconnect(trouble)
+}
+
+// Forgets the progress along the route. If the job can't go on, this returns its last action.
+fn Job.start_over(edit self, trouble: Trouble) -> Action? {
+  @stage = :approaching(none)
+  if @allow_surprise() { none } else { @finish(@outcome_of(trouble)) }
+}
+
+fn Job.allow_surprise(edit self) -> Bool {
+  if @surprises >= @limits.max_surprises { return false }
+  @surprises += 1
+  true
+}
+
+// How the job ends if it can't get past this trouble.
+fn Job.outcome_of(self, trouble: Trouble) -> Outcome { :failed(trouble) }
+
+fn Job.finish(edit self, take outcome: Outcome) -> Action {
+  @outcome = outcome
+  :finished(outcome)
+}

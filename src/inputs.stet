@@ -6,7 +6,7 @@ import ./procedures { Slot }
 import ./typing { Entry, entry_for, is_short_enough, is_typeable }
 
 // The value is in UTF-8. It's passed as bytes so that a malformed one is refused like any other.
-pub data Input { name: Str, value: [u8] }
+pub data Input { name: Text, value: List<u8> }
 
 pub table StartProblem | message: Str {
   no_such_task         | "there's no such task"

@@ -23,7 +23,7 @@ test complaint {
   [name([0xF6])]         => "name: the value has a character that can't be typed"
   []                     => "name: the task needs this input"
   [name("a"), name("a")] => "name: the input is given twice"
-  [name("a"), Input { name: "memo", value: "b" }] => "memo: the task has no use for this input"
+  [name("a"), Input { name: "memo", value: [] }] => "memo: the task has no use for this input"
 }
 
 test "inputs and fixed texts are typed in full" {

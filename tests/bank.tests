@@ -2,12 +2,22 @@
 
 import /src/description { Binding, Description, Listing, Move, Route, Screen, Step, Task, Value }
 import /src/display { Field, Grid, Mark }
+import /src/inputs { Input }
 
 pub const enter = 0
 pub const back = 3
 pub const forward = 8
 pub const post = 10
 pub const clear = 30
+
+pub table key_name(key: Int) -> Str {
+  0    => "enter"
+  3    => "back"
+  8    => "forward"
+  10   => "post"
+  30   => "clear"
+  else => "?"
+}
 
 // A screen has a title, three rows for its fields or its list, and a footer.
 pub const grid = Grid { rows: 5, columns: 20 }
@@ -17,6 +27,8 @@ pub fn paint(lines: [Str]) -> Text {
   for row in 0..5 { screen.add((lines.get(row) else "").pad_end(20)) }
   screen
 }
+
+pub fn given(name: Str, value: Str) -> Input { Input { name, value: copy value.bytes } }
 
 pub fn input(name: Str) -> Binding { Binding { field: name, source: :input(name) } }
 

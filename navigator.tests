@@ -1,0 +1,119 @@
+import ./tests/bank { given, paint }
+
+const limits = Limits { max_surprises: 2 }
+
+fn ask(task: Str, max_surprises: u32 = 2) -> Job {
+  Job.start(Chart.new(bank.description()), task, [given("account", "17")], Limits {
+    ..limits,
+    max_surprises,
+  })
+}
+
+// Shows the job a screen, whose rows are given with | between them, and sums up what it does.
+fn Job.on(edit self, rows: Str) -> Text { summary(@see(paint(rows.split('|').list()))) }
+
+fn Job.on_timeout(edit self) -> Text { summary(@timed_out()) }
+
+fn summary(action: Action) -> Text {
+  match action {
+    :send(keys) => "send {keys_summary(keys)}"
+    :wait(trouble) => "wait {trouble.name}"
+    :reconnect(trouble) => "reconnect {trouble.name}"
+    :finished(:done(reading)) => "done {reading_summary(reading)}"
+    :finished(:refused(reading)) => "refused {reading_summary(reading)}"
+    :finished(:failed(trouble)) => "failed {trouble.name}"
+  }
+}
+
+fn keys_summary(keys: Keystrokes) -> Text {
+  keys.entries.map(entry => "[{entry.text}]").join("") + bank.key_name(keys.key)
+}
+
+fn reading_summary(reading: Reading) -> Text { reading.fields.map(value => value.text).join(",") }
+
+test "a job finds its way, fills in the form and reads the answer" {
+  var job = ask("balance", 0)
+  expect job.on("SIGN ON") == "send [GW  ]enter"
+  expect job.on("MENU") == "send [1]enter"
+  expect job.on("ASK BALANCE|9999") == "send [17  ]enter"
+  expect job.see(paint(["BALANCE", "17", "  25.00"])) is :finished(:done(reading))
+    and reading.screen == "BALANCE"
+    and reading.field("balance") == "25.00"
+    and reading.field("name") is none
+
+  expect job.on("MENU") == "done 17,25.00" and job.on_timeout() == "done 17,25.00"
+  expect job.give_up() is :done(_)
+}
+
+test "an unknown task and a long value are refused at the start" {
+  chart = Chart.new(bank.description())
+  expect Job.start(chart, "loan", [], limits) fails StartError {
+    problem: :no_such_task,
+    name: "loan",
+  }
+
+  expect Job.start(chart, "balance", [given("account", "12345")], limits) fails StartError {
+    problem: :too_long,
+    name: "account",
+  }
+}
+
+test "an answer or a refusal that was left on the screen isn't taken" {
+  var job = ask("balance", 0)
+  expect job.on(each("BALANCE|17|1.00", "REFUSED|NO SUCH ACCOUNT")) == "send back"
+}
+
+test "nothing is typed into an unknown, ambiguous or unchanged screen" {
+  var job = ask("balance", 0)
+  expect job.on("MENU") == "send [1]enter"
+  expect job.on("PLEASE WAIT") == "wait unknown_screen"
+  expect summary(job.see("ASK BALANCE")) == "wait unknown_screen"
+  expect job.on("ASK BALANCE||||         NOTICE") == "wait ambiguous_screen"
+  expect job.on("MENU|1") == "wait unchanged_screen"
+  expect job.on("ASK BALANCE") == "send [17  ]enter"
+}
+
+test "a timeout asks for a new session, until the surprises run out" {
+  var job = ask("balance")
+  expect job.on("ASK BALANCE") == "send [17  ]enter"
+  expect job.on("ABEND") == "wait unknown_screen"
+  expect job.on_timeout() == "reconnect unknown_screen"
+  expect job.on("ASK BALANCE") == "send [17  ]enter"
+  expect job.on_timeout() == "reconnect no_answer"
+  expect job.on("BALANCE|17|1.00") == "send back"
+  expect job.on_timeout() == "failed no_answer"
+}
+
+const notice = "||||         NOTICE"
+
+test "a notice is dismissed once, and the job goes on where it was" {
+  var job = ask("balance")
+  expect job.on("ASK BALANCE") == "send [17  ]enter"
+  expect job.on(notice) == "send clear"
+  expect job.on(notice) == "wait unchanged_screen"
+  expect job.on("BALANCE|17|1.00") == "done 17,1.00"
+
+  var impatient = ask("balance", 0)
+  expect impatient.on(notice) == "failed too_many_notices"
+}
+
+test "after a wrong screen the job finds a new way" {
+  var job = ask("balance", 1)
+  expect job.on("ASK BALANCE") == "send [17  ]enter"
+  expect job.on("SIGN ON") == "send [GW  ]enter"
+  expect job.on("PAY") == "failed unexpected_screen"
+}
+
+test "a dead end, or another account's answer, asks for a new session" {
+  var job = ask("balance")
+  expect job.on("LOCKED") == "reconnect no_route"
+  expect job.on("ASK BALANCE") == "send [17  ]enter"
+  expect job.on("BALANCE|170|1.00") == "reconnect wrong_value"
+  expect job.give_up() == :failed(:interrupted) and job.on("MENU") == "failed interrupted"
+}
+
+test "the application may refuse" {
+  var job = ask("balance")
+  expect job.on("ASK BALANCE") == "send [17  ]enter"
+  expect job.on("REFUSED|NO SUCH ACCOUNT") == "refused NO SUCH ACCOUNT"
+}

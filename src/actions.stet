@@ -1,0 +1,43 @@
+// What a job tells the gateway.
+
+import ./description { Screen, Value }
+import ./display { Display }
+import ./typing { Keystrokes }
+
+// - `send`: send these, and pass in the next screen.
+// - `wait`: send nothing, and pass in the next screen. Don't put the deadline back.
+// - `reconnect`: drop the session, open a new one, and pass in its first screen.
+// - `finished`: the job is over, and gives the same answer from now on.
+pub type Action = send(Keystrokes) | wait(Trouble) | reconnect(Trouble) | finished(Outcome)
+
+// - `done`: the goal's screen came.
+// - `refused`: the application said no, on one of the route's refusal screens.
+// - `failed`: the job gave up, and nothing was submitted.
+pub type Outcome = done(Reading) | refused(Reading) | failed(Trouble)
+
+pub table Trouble   | description: Str {
+  unknown_screen    | "the screen matches no description"
+  ambiguous_screen  | "the screen matches more than one description"
+  unchanged_screen  | "the screen is still the one that the keys were sent to"
+  no_answer         | "the application didn't answer"
+  unexpected_screen | "the application went to another screen than the map says"
+  too_many_notices  | "notices kept interrupting"
+  no_route          | "no moves lead from this screen to the task"
+  wrong_value       | "the screen doesn't show the task's own values"
+  interrupted       | "the gateway stopped the task"
+}
+
+export fn Trouble.message(self) -> Str { @description }
+
+// The fields of the screen that ended a job.
+pub data Reading { screen: Text, fields: List<Value> }
+
+pub fn Reading.of(screen: Screen, display: Display) -> Reading {
+  fields = screen.fields.map(field => Value { field: field.name, text: display.read(field) })
+  Reading { screen: screen.name, fields }
+}
+
+// Returns a field's text, which is borrowed from the reading.
+export fn Reading.field(self, name: Str) -> Str? {
+  (try @fields.first_where(value => value.field == name)).text
+}
