@@ -5,6 +5,7 @@ import ./src/chart { Chart }
 import ./src/display { Display }
 import ./src/inputs { Input, Inputs, StartError }
 import ./src/moves { Moves }
+import ./src/pages { Pages }
 import ./src/procedures { Procedure }
 import ./src/screens { Screens }
 import ./src/typing { Entry, Key, Keystrokes }
@@ -12,6 +13,8 @@ import ./src/typing { Entry, Key, Keystrokes }
 pub data Limits {
   // How many timeouts, notices, wrong screens and dead ends a job recovers from.
   max_surprises: u32,
+  // How often one list's next page is asked for. A longer list fails, and isn't cut short.
+  max_page_turns: u32,
 }
 
 // `approaching` holds the screen that the latest move should lead to, if one was made, and
@@ -27,6 +30,7 @@ pub type Job {
   inputs: Inputs,
   limits: Limits,
   stage: Stage = :approaching(none),
+  pages: Pages = Pages(),
   // The screen that the latest keys of this session were sent to.
   keyed_on: Size? = none,
   // What to blame if the deadline passes now.
@@ -79,7 +83,7 @@ fn Job.respond(edit self, id: Size, display: Display) -> Action {
     :approaching(expected) => if expected == id { return @approach(id, display) }
     :following(taken) => {
       if script.stop(taken).screen == id { return @follow(taken, id, display) }
-      if script.refusals.has(id) {
+      if script.refusals.has(id) and @pages.taken.is_empty() {
         return @finish(:refused(Reading.of(@screens.all[id], display)))
       }
     }
@@ -113,9 +117,28 @@ fn Job.follow(edit self, taken: Size, id: Size, display: Display) -> Action {
   script = @procedure.script
   if not @inputs.are_shown(script.stop(taken).checks, display) { return @reconnect(:wrong_value) }
 
-  leg = script.legs.get(taken) else return @finish(:done(Reading.of(@screens.all[id], display)))
+  leg = script.legs.get(taken) else return @read_goal(id, display)
   @stage = :following(taken + 1)
   :send(@press(id, @inputs.entries(leg.fills), leg.key))
+}
+
+fn Job.read_goal(edit self, id: Size, display: Display) -> Action {
+  screen = @screens.all[id]
+  listing = screen.listing else return @finish(:done(Reading.of(screen, display)))
+  match @pages.add(listing, display) {
+    :more => @turn_page(id, listing.next_key)
+    :complete => {
+      rows = replace(edit @pages, Pages()).into_rows()
+      @finish(:done(Reading.of(screen, display).with_rows(listing, rows)))
+    }
+    :unchanged if @keyed_on == id => @wait(:unchanged_screen)
+    :unchanged | :out_of_order => @reconnect(:page_out_of_order)
+  }
+}
+
+fn Job.turn_page(edit self, id: Size, key: Key) -> Action {
+  if @pages.taken.size > @limits.max_page_turns { return @finish(@outcome_of(:too_many_pages)) }
+  :send(@press(id, [], key))
 }
 
 fn Job.press(edit self, id: Size, take entries: List<Entry>, key: Key) -> Keystrokes {
@@ -138,6 +161,7 @@ fn Job.reconnect(edit self, trouble: Trouble) -> Action {
 // Forgets the progress along the route. If the job can't go on, this returns its last action.
 fn Job.start_over(edit self, trouble: Trouble) -> Action? {
   @stage = :approaching(none)
+  @pages = Pages()
   if @allow_surprise() { none } else { @finish(@outcome_of(trouble)) }
 }
 

@@ -1,6 +1,6 @@
 import ./tests/bank { given, paint }
 
-const limits = Limits { max_surprises: 2 }
+const limits = Limits { max_surprises: 2, max_page_turns: 2 }
 
 fn ask(task: Str, max_surprises: u32 = 2) -> Job {
   Job.start(Chart.new(bank.description()), task, [given("account", "17")], Limits {
@@ -29,7 +29,9 @@ fn keys_summary(keys: Keystrokes) -> Text {
   keys.entries.map(entry => "[{entry.text}]").join("") + bank.key_name(keys.key)
 }
 
-fn reading_summary(reading: Reading) -> Text { reading.fields.map(value => value.text).join(",") }
+fn reading_summary(reading: Reading) -> Text {
+  ([reading.fields.map(value => value.text)] + reading.rows).map(row => row.join(",")).join(" ")
+}
 
 test "a job finds its way, fills in the form and reads the answer" {
   var job = ask("balance", 0)
@@ -116,4 +118,44 @@ test "the application may refuse" {
   var job = ask("balance")
   expect job.on("ASK BALANCE") == "send [17  ]enter"
   expect job.on("REFUSED|NO SUCH ACCOUNT") == "refused NO SUCH ACCOUNT"
+}
+
+const first_page = "HISTORY|17|A1    1.00|A2    2.00"
+const second_page = "HISTORY|17|A3    3.00|A4    4.00"
+const last_page = "HISTORY|17|A5    5.00||END"
+
+fn on_first_page() -> Job {
+  var job = ask("history")
+  expect job.on("ASK HISTORY") == "send [17  ]enter" and job.on(first_page) == "send forward"
+  job
+}
+
+test "a list is read to its end, through repaints and notices" {
+  var job = on_first_page()
+  expect job.on(first_page) == "wait unchanged_screen"
+  expect job.on(notice) == "send clear"
+  expect job.on(second_page) == "send forward"
+  expect job.on(last_page) == "done 17 A1,1.00 A2,2.00 A3,3.00 A4,4.00 A5,5.00"
+  expect job.give_up() is :done(reading) and reading.columns == ["reference", "amount"]
+}
+
+test "a list that's broken off is read again from its start" {
+  var job = on_first_page()
+  expect job.on(second_page) == "send forward"
+  match each(0..4) {
+    0 => expect job.on(first_page) == "reconnect page_out_of_order"
+    1 => expect job.on(notice) == "send clear"
+      and job.on(second_page) == "reconnect page_out_of_order"
+    2 => expect job.on("HISTORY|18|B5    5.00||END") == "reconnect wrong_value"
+    else => expect job.on("REFUSED|TRY LATER") == "send back" and job.on("MENU") == "send [2]enter"
+  }
+
+  expect job.on("ASK HISTORY") == "send [17  ]enter" and job.on(first_page) == "send forward"
+  expect job.on(last_page) == "done 17 A1,1.00 A2,2.00 A5,5.00"
+}
+
+test "a list that's too long fails, and isn't cut short" {
+  var job = on_first_page()
+  expect job.on(second_page) == "send forward"
+  expect job.on("HISTORY|17|A5    5.00|A6    6.00") == "failed too_many_pages"
 }

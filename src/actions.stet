@@ -1,7 +1,8 @@
 // What a job tells the gateway.
 
-import ./description { Screen, Value }
+import ./description { Listing, Screen, Value }
 import ./display { Display }
+import ./pages { Row }
 import ./typing { Keystrokes }
 
 // - `send`: send these, and pass in the next screen.
@@ -24,17 +25,29 @@ pub table Trouble   | description: Str {
   too_many_notices  | "notices kept interrupting"
   no_route          | "no moves lead from this screen to the task"
   wrong_value       | "the screen doesn't show the task's own values"
+  page_out_of_order | "a page of the list came out of order"
+  too_many_pages    | "the list needs more page turns than max_page_turns allows"
   interrupted       | "the gateway stopped the task"
 }
 
 export fn Trouble.message(self) -> Str { @description }
 
-// The fields of the screen that ended a job.
-pub data Reading { screen: Text, fields: List<Value> }
+// The fields of the screen that ended a job, and the records of its list if that was read.
+pub data Reading {
+  screen: Text,
+  fields: List<Value>,
+  columns: List<Text> = [],
+  // Each row has a text for each of the columns.
+  rows: List<Row> = [],
+}
 
 pub fn Reading.of(screen: Screen, display: Display) -> Reading {
   fields = screen.fields.map(field => Value { field: field.name, text: display.read(field) })
   Reading { screen: screen.name, fields }
+}
+
+pub fn Reading.with_rows(take self, listing: Listing, take rows: List<Row>) -> Reading {
+  Reading { ..self, columns: listing.columns.map(column => column.name), rows }
 }
 
 // Returns a field's text, which is borrowed from the reading.

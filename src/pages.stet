@@ -12,6 +12,8 @@ pub type Pages {
   seen: Set<List<Row>> = Set(),
 }
 
+pub fn Pages.new() -> Pages { Pages {} }
+
 // `unchanged` means that the latest page is still showing.
 pub type PageResult = more | complete | unchanged | out_of_order
 
