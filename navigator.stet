@@ -21,6 +21,8 @@ pub data Limits {
 // `following` holds how many of the route's steps have been taken.
 type Stage = approaching(Size?) | following(Size)
 
+type Phase = before_submit | awaiting_answer
+
 // One run of one task. It has its own copy of what it needs from the chart, so that jobs can run on
 // different threads and outlive the chart.
 pub type Job {
@@ -29,6 +31,7 @@ pub type Job {
   procedure: Procedure,
   inputs: Inputs,
   limits: Limits,
+  phase: Phase = :before_submit,
   stage: Stage = :approaching(none),
   pages: Pages = Pages(),
   // The screen that the latest keys of this session were sent to.
@@ -119,11 +122,17 @@ fn Job.follow(edit self, taken: Size, id: Size, display: Display) -> Action {
 
   leg = script.legs.get(taken) else return @read_goal(id, display)
   @stage = :following(taken + 1)
-  :send(@press(id, @inputs.entries(leg.fills), leg.key))
+  keystrokes = @press(id, @inputs.entries(leg.fills), leg.key)
+  if not leg.submits(@screens) { return :send(keystrokes) }
+
+  @phase = :awaiting_answer
+  :submit(keystrokes)
 }
 
 fn Job.read_goal(edit self, id: Size, display: Display) -> Action {
   screen = @screens.all[id]
+  if @phase is :awaiting_answer { return @finish(:done(Reading.of(screen, display))) }
+
   listing = screen.listing else return @finish(:done(Reading.of(screen, display)))
   match @pages.add(listing, display) {
     :more => @turn_page(id, listing.next_key)
@@ -162,6 +171,7 @@ fn Job.reconnect(edit self, trouble: Trouble) -> Action {
 fn Job.start_over(edit self, trouble: Trouble) -> Action? {
   @stage = :approaching(none)
   @pages = Pages()
+  if @phase is :awaiting_answer { return @finish(:needs_person(trouble)) }
   if @allow_surprise() { none } else { @finish(@outcome_of(trouble)) }
 }
 
@@ -172,7 +182,9 @@ fn Job.allow_surprise(edit self) -> Bool {
 }
 
 // How the job ends if it can't get past this trouble.
-fn Job.outcome_of(self, trouble: Trouble) -> Outcome { :failed(trouble) }
+fn Job.outcome_of(self, trouble: Trouble) -> Outcome {
+  if @phase is :before_submit { :failed(trouble) } else { :needs_person(trouble) }
+}
 
 fn Job.finish(edit self, take outcome: Outcome) -> Action {
   @outcome = outcome

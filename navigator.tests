@@ -17,11 +17,13 @@ fn Job.on_timeout(edit self) -> Text { summary(@timed_out()) }
 fn summary(action: Action) -> Text {
   match action {
     :send(keys) => "send {keys_summary(keys)}"
+    :submit(keys) => "submit {keys_summary(keys)}"
     :wait(trouble) => "wait {trouble.name}"
     :reconnect(trouble) => "reconnect {trouble.name}"
     :finished(:done(reading)) => "done {reading_summary(reading)}"
     :finished(:refused(reading)) => "refused {reading_summary(reading)}"
     :finished(:failed(trouble)) => "failed {trouble.name}"
+    :finished(:needs_person(trouble)) => "person {trouble.name}"
   }
 }
 
@@ -158,4 +160,51 @@ test "a list that's too long fails, and isn't cut short" {
   var job = on_first_page()
   expect job.on(second_page) == "send forward"
   expect job.on("HISTORY|17|A5    5.00|A6    6.00") == "failed too_many_pages"
+}
+
+fn details(reference: Str = "R1") -> List<Input> {
+  [given("account", "17"), given("amount", "9.50"), given("reference", reference)]
+}
+
+const confirm = "CONFIRM|17|9.50|R1"
+const fill_form = "send [17  ][9.50  ][R1   ]enter"
+
+fn pay(task: Str) -> Job {
+  Job.start(Chart.new(bank.description()), task, details(), limits)
+}
+
+fn submitted(task: Str) -> Job {
+  var job = pay(task)
+  expect job.on("PAY") == fill_form and job.on(confirm) == "submit post"
+  job
+}
+
+test "a payment is submitted, and its answer is read" {
+  var job = submitted("pay blind")
+  expect job.on(confirm) == "wait unchanged_screen" and job.on(notice) == "send clear"
+  (answer, outcome) =
+    each(("POSTED|R1|0042", "done R1,0042"), ("REFUSED|NO FUNDS", "refused NO FUNDS"))
+  expect job.on(answer) == outcome
+}
+
+test "a payment is only confirmed straight after the job's own form, with its own values" {
+  var job = pay("pay blind")
+  expect job.on(confirm) == "send back" and job.on("MENU") == "send [3]enter"
+  expect job.on("PAY") == fill_form
+  expect job.on("CONFIRM|17|99.50|R1") == "reconnect wrong_value"
+  expect job.on("PAY") == fill_form
+  expect job.give_up() == :failed(:interrupted) and job.on(confirm) == "failed interrupted"
+}
+
+test "with no lookup, an unclear outcome goes to a person" {
+  var job = submitted("pay blind")
+  match each(0..5) {
+    0 => expect job.on_timeout() == "person no_answer"
+    1 => expect job.on("PAY") == "person unexpected_screen"
+    2 => expect job.on("POSTED|R2|0042") == "person wrong_value"
+    3 => expect job.on(notice) == "send clear" and job.on(confirm) == "person unexpected_screen"
+    else => expect job.give_up() == :needs_person(:interrupted)
+  }
+
+  expect job.on(confirm).starts_with("person")
 }

@@ -6,15 +6,23 @@ import ./pages { Row }
 import ./typing { Keystrokes }
 
 // - `send`: send these, and pass in the next screen.
+// - `submit`: the same, but these change the application's data. A job says this at most once.
+//   Record it durably before you send them, and never send them again.
 // - `wait`: send nothing, and pass in the next screen. Don't put the deadline back.
 // - `reconnect`: drop the session, open a new one, and pass in its first screen.
 // - `finished`: the job is over, and gives the same answer from now on.
-pub type Action = send(Keystrokes) | wait(Trouble) | reconnect(Trouble) | finished(Outcome)
+pub type Action =
+  | send(Keystrokes)
+  | submit(Keystrokes)
+  | wait(Trouble)
+  | reconnect(Trouble)
+  | finished(Outcome)
 
 // - `done`: the goal's screen came.
 // - `refused`: the application said no, on one of the route's refusal screens.
 // - `failed`: the job gave up, and nothing was submitted.
-pub type Outcome = done(Reading) | refused(Reading) | failed(Trouble)
+// - `needs_person`: the task may or may not have been carried out. Don't run it again.
+pub type Outcome = done(Reading) | refused(Reading) | failed(Trouble) | needs_person(Trouble)
 
 pub table Trouble   | description: Str {
   unknown_screen    | "the screen matches no description"

@@ -49,7 +49,9 @@ pub data Listing {
 // another page, and leaves the last page's rows on the screen.
 pub type ListEnd = last_page_shows(Mark) | other_pages_show(Mark) | past_end_shows(Mark)
 
-pub data Task { name: Text, route: Route }
+// A task submits unless it says that it only reads, and then its last step has to press one of that
+// screen's `submit_keys`. So one slip in a map can't turn a payment into something that's retried.
+pub data Task { name: Text, only_reads: Bool = false, route: Route }
 
 // The library finds its own way to the first step's screen. From there it takes the steps in order,
 // and after a surprise it begins again from the first.

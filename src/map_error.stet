@@ -14,6 +14,7 @@ pub table MapProblem | message: Str {
   leads_to_notice    | "a notice can only interrupt, so nothing may lead to it"
   no_steps           | "a route needs at least one step"
   refusal_on_route   | "a refusal can't also be a step's screen or the goal"
+  no_submit_key      | "the last step of a task that submits has to press one of its screen's submit_keys"
 }
 
 // `place` says where in the description the problem is, in words.

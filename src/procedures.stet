@@ -13,6 +13,10 @@ pub data Stop { screen: Size, checks: List<Slot> }
 
 pub data Leg { stop: Stop, fills: List<Slot>, key: Key }
 
+pub fn Leg.submits(self, screens: Screens) -> Bool {
+  screens.all[@stop.screen].submit_keys.has(@key)
+}
+
 pub data Script { legs: List<Leg>, goal: Stop, refusals: List<Size> }
 
 // Returns the stop that comes after this many legs.
@@ -25,18 +29,29 @@ pub fn Script.slots(self) -> List<Slot> {
   @legs.flat_map(leg => leg.fills + leg.stop.checks) + @goal.checks
 }
 
-pub type Procedure { pub readonly name: Text, pub readonly script: Script }
+pub type Procedure {
+  pub readonly name: Text,
+  pub readonly only_reads: Bool,
+  pub readonly script: Script,
+}
 
 pub fn Procedure.new(task: Task, screens: Screens) -> Procedure fails MapError {
   place = "task {task.name}"
   script = script_for(task.route, screens, place)
-  check_harmless(script.legs, screens, place)
-  Procedure { name: task.name, script }
+  if task.only_reads {
+    check_harmless(script.legs, screens, place)
+  } else {
+    last = script.legs.size - 1
+    check_harmless(script.legs[..last], screens, place)
+    if not script.legs[last].submits(screens) { fail MapError { problem: :no_submit_key, place } }
+  }
+
+  Procedure { name: task.name, only_reads: task.only_reads, script }
 }
 
 fn check_harmless(legs: [Leg], screens: Screens, place: Str) fails MapError {
   for index, leg in legs {
-    if screens.all[leg.stop.screen].submit_keys.has(leg.key) {
+    if leg.submits(screens) {
       fail MapError { problem: :stray_submit_key, place: step_place(place, index) }
     }
   }

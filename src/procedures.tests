@@ -11,7 +11,7 @@ fn complaint(task: Task) -> Text {
   "none"
 }
 
-fn route_complaint(route: Route) -> Text { complaint(Task { name: "t", route }) }
+fn route_complaint(route: Route) -> Text { complaint(Task { name: "t", only_reads: true, route }) }
 
 fn route(steps: [Step], goal: Str = "BALANCE", refusals: [Text] = []) -> Route {
   Route { steps, goal, refusals }
@@ -42,8 +42,19 @@ test step_complaint {
   [], [input("account"), fixed("1")] => "overlapping_fills: task t, step 1, field account"
 }
 
+const confirm = Step { screen: "CONFIRM", key: post }
+
+fn submit_complaint(steps: [Step]) -> Text { complaint(Task { name: "t", route: route(steps) }) }
+
+test submit_complaint {
+  [ask, confirm]          => "none"
+  [ask]                   => "no_submit_key: task t"
+  [confirm, ask]          => "stray_submit_key: task t, step 1"
+  [confirm, ask, confirm] => "stray_submit_key: task t, step 1"
+}
+
 test "two tasks can't have the same name" {
-  task = Task { name: "t", route: route([ask]) }
+  task = Task { name: "t", only_reads: true, route: route([ask]) }
   _ = load([task, task]) catch e {
     expect e.message() == "task t: the name is used twice"
     return

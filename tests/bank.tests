@@ -44,7 +44,7 @@ fn option(digit: Str, to: Str) -> Move {
 
 fn screens() -> List<Screen> {
   account = field("account", 2, 4)
-  payment = [account, field("amount", 3, 6), field("reference", 4, 5)]
+  details = [account, field("amount", 3, 6), field("reference", 4, 5)]
   sign_on = Move { fills: [Value { field: "user", text: "GW" }], key: enter, to: "MENU" }
   options = [option("1", "ASK BALANCE"), option("2", "ASK HISTORY"), option("3", "PAY")]
   payments = Listing {
@@ -61,8 +61,8 @@ fn screens() -> List<Screen> {
     screen("BALANCE", [account, field("balance", 3, 8)]),
     screen("ASK HISTORY", [account]),
     Screen { ..screen("HISTORY", [account]), listing: payments },
-    screen("PAY", payment),
-    Screen { ..screen("CONFIRM", payment), submit_keys: [post] },
+    screen("PAY", details),
+    Screen { ..screen("CONFIRM", details), submit_keys: [post] },
     screen("POSTED", [field("reference", 2, 5), field("receipt", 3, 4)]),
     screen("REFUSED", [field("reason", 2, 20)]),
     screen("LOCKED", [], []),
@@ -84,14 +84,28 @@ pub fn inquiry(from: Str, goal: Str) -> Route {
   }
 }
 
+pub fn payment() -> Route {
+  details = ["account", "amount", "reference"].map(input)
+  Route {
+    steps: [
+      Step { screen: "PAY", fills: details, key: enter },
+      Step { screen: "CONFIRM", checks: details, key: post },
+    ],
+    goal: "POSTED",
+    goal_checks: [input("reference")],
+    refusals: ["REFUSED"],
+  }
+}
+
 pub fn description() -> Description {
   Description {
     grid,
     extra_characters: "ü",
     screens: screens(),
     tasks: [
-      Task { name: "balance", route: inquiry("ASK BALANCE", "BALANCE") },
-      Task { name: "history", route: inquiry("ASK HISTORY", "HISTORY") },
+      Task { name: "balance", only_reads: true, route: inquiry("ASK BALANCE", "BALANCE") },
+      Task { name: "history", only_reads: true, route: inquiry("ASK HISTORY", "HISTORY") },
+      Task { name: "pay blind", route: payment() },
     ],
   }
 }
