@@ -2,16 +2,18 @@
 
 import ./src/actions { Action, Outcome, Reading, Trouble }
 import ./src/chart { Chart }
+import ./src/description { Screen }
 import ./src/display { Display }
 import ./src/inputs { Input, Inputs, StartError }
 import ./src/moves { Moves }
-import ./src/pages { Pages }
-import ./src/procedures { Procedure }
+import ./src/pages { Pages, Row, read_row }
+import ./src/procedures { Procedure, Script, Search }
 import ./src/screens { Screens }
 import ./src/typing { Entry, Key, Keystrokes }
 
 pub data Limits {
-  // How many timeouts, notices, wrong screens and dead ends a job recovers from.
+  // How many timeouts, notices, wrong screens and dead ends a job recovers from. A lookup gets as
+  // many again.
   max_surprises: u32,
   // How often one list's next page is asked for. A longer list fails, and isn't cut short.
   max_page_turns: u32,
@@ -21,7 +23,7 @@ pub data Limits {
 // `following` holds how many of the route's steps have been taken.
 type Stage = approaching(Size?) | following(Size)
 
-type Phase = before_submit | awaiting_answer
+type Phase = before_submit | awaiting_answer | looking_up
 
 // One run of one task. It has its own copy of what it needs from the chart, so that jobs can run on
 // different threads and outlive the chart.
@@ -47,8 +49,18 @@ export fn Job.start(chart: Chart, task: Str, given: [Input], limits: Limits) -> 
     fails StartError {
   procedure = chart.procedures.first_where(candidate => candidate.name == task)
     else fail StartError { problem: :no_such_task, name: task }
-  inputs = Inputs.new(given, procedure.script.slots(), chart.screens.extra_characters)
+  inputs = Inputs.new(given, procedure.slots(), chart.screens.extra_characters)
+  if procedure.search is some(search) { inputs.check_filled(search.matches) }
   Job { screens: chart.screens, moves: chart.moves, procedure, inputs, limits }
+}
+
+// Takes up a task that may have been submitted already, as after a crash of the gateway. It never
+// submits, and goes straight to the lookup. A task that only reads just starts again.
+export fn Job.recover(chart: Chart, task: Str, given: [Input], limits: Limits) -> Job
+    fails StartError {
+  var job = Job.start(chart, task, given, limits)
+  if not job.procedure.only_reads { _ = job.look_up(:interrupted) }
+  job
 }
 
 // Call this with the screen that's showing when the job starts, and then with each new one, once
@@ -80,13 +92,23 @@ export fn Job.give_up(edit self) -> Outcome {
   outcome
 }
 
+// The route that the job is on.
+fn Job.script(self) -> read Script {
+  if @phase is :looking_up { @search().script } else { @procedure.script }
+}
+
+fn Job.search(self) -> read Search {
+  @procedure.search else panic("a job with no lookup ends before it looks anything up")
+}
+
 fn Job.respond(edit self, id: Size, display: Display) -> Action {
-  script = @procedure.script
+  script = @script()
   match @stage {
     :approaching(expected) => if expected == id { return @approach(id, display) }
     :following(taken) => {
       if script.stop(taken).screen == id { return @follow(taken, id, display) }
       if script.refusals.has(id) and @pages.taken.is_empty() {
+        if @phase is :looking_up { return @finish(:needs_person(:lookup_refused)) }
         return @finish(:refused(Reading.of(@screens.all[id], display)))
       }
     }
@@ -107,7 +129,7 @@ fn Job.respond(edit self, id: Size, display: Display) -> Action {
 
 // Heads for the route's first screen.
 fn Job.approach(edit self, id: Size, display: Display) -> Action {
-  first = @procedure.script.stop(0).screen
+  first = @script().stop(0).screen
   if id == first { return @follow(0, id, display) }
 
   exit = @moves.first_exit(id, first) else return @reconnect(:no_route)
@@ -117,7 +139,7 @@ fn Job.approach(edit self, id: Size, display: Display) -> Action {
 
 // Goes on from the screen that comes after this many steps.
 fn Job.follow(edit self, taken: Size, id: Size, display: Display) -> Action {
-  script = @procedure.script
+  script = @script()
   if not @inputs.are_shown(script.stop(taken).checks, display) { return @reconnect(:wrong_value) }
 
   leg = script.legs.get(taken) else return @read_goal(id, display)
@@ -132,17 +154,38 @@ fn Job.follow(edit self, taken: Size, id: Size, display: Display) -> Action {
 fn Job.read_goal(edit self, id: Size, display: Display) -> Action {
   screen = @screens.all[id]
   if @phase is :awaiting_answer { return @finish(:done(Reading.of(screen, display))) }
-
-  listing = screen.listing else return @finish(:done(Reading.of(screen, display)))
-  match @pages.add(listing, display) {
-    :more => @turn_page(id, listing.next_key)
-    :complete => {
-      rows = replace(edit @pages, Pages()).into_rows()
-      @finish(:done(Reading.of(screen, display).with_rows(listing, rows)))
-    }
-    :unchanged if @keyed_on == id => @wait(:unchanged_screen)
-    :unchanged | :out_of_order => @reconnect(:page_out_of_order)
+  if @phase is :looking_up and @find_record(screen, display) is some(reading) {
+    return @finish(:found(reading))
   }
+
+  var reading = Reading.of(screen, display)
+  if screen.listing is some(listing) {
+    match @pages.add(listing, display) {
+      :more => return @turn_page(id, listing.next_key)
+      :unchanged if @keyed_on == id => return @wait(:unchanged_screen)
+      :unchanged | :out_of_order => return @reconnect(:page_out_of_order)
+      :complete => reading = reading.with_rows(listing, replace(edit @pages, Pages()).into_rows())
+    }
+  }
+
+  // A record that isn't there yet may still come, so its absence doesn't allow another try.
+  @finish(if @phase is :looking_up { :needs_person(:not_found) } else { :done(reading) })
+}
+
+fn Job.find_record(self, screen: Screen, display: Display) -> Reading? {
+  matches = @search().matches
+  listing = screen.listing else {
+    return if @inputs.are_shown(matches, display) { Reading.of(screen, display) } else { none }
+  }
+
+  var rows = List<Row>()
+  for rows_below in 0..listing.rows_per_page {
+    if @inputs.are_shown(matches, display, rows_below) {
+      rows.push(read_row(listing, display, rows_below))
+    }
+  }
+
+  if rows.is_empty() { none } else { Reading.of(screen, display).with_rows(listing, rows) }
 }
 
 fn Job.turn_page(edit self, id: Size, key: Key) -> Action {
@@ -171,8 +214,15 @@ fn Job.reconnect(edit self, trouble: Trouble) -> Action {
 fn Job.start_over(edit self, trouble: Trouble) -> Action? {
   @stage = :approaching(none)
   @pages = Pages()
-  if @phase is :awaiting_answer { return @finish(:needs_person(trouble)) }
+  if @phase is :awaiting_answer { return @look_up(trouble) }
   if @allow_surprise() { none } else { @finish(@outcome_of(trouble)) }
+}
+
+// Gives up on hearing the answer to the submit. With no lookup, this returns the job's last action.
+fn Job.look_up(edit self, trouble: Trouble) -> Action? {
+  @phase = :looking_up
+  @surprises = 0
+  if @procedure.search is none { @finish(:needs_person(trouble)) } else { none }
 }
 
 fn Job.allow_surprise(edit self) -> Bool {

@@ -1,3 +1,4 @@
+import ./src/description { Binding, Lookup, Task }
 import ./tests/bank { given, paint }
 
 const limits = Limits { max_surprises: 2, max_page_turns: 2 }
@@ -21,6 +22,7 @@ fn summary(action: Action) -> Text {
     :wait(trouble) => "wait {trouble.name}"
     :reconnect(trouble) => "reconnect {trouble.name}"
     :finished(:done(reading)) => "done {reading_summary(reading)}"
+    :finished(:found(reading)) => "found {reading_summary(reading)}"
     :finished(:refused(reading)) => "refused {reading_summary(reading)}"
     :finished(:failed(trouble)) => "failed {trouble.name}"
     :finished(:needs_person(trouble)) => "person {trouble.name}"
@@ -207,4 +209,67 @@ test "with no lookup, an unclear outcome goes to a person" {
   }
 
   expect job.on(confirm).starts_with("person")
+}
+
+test "an unclear outcome is looked up, and the form isn't filled in again" {
+  var job = submitted("pay")
+  if each(true, false) { expect job.on_timeout() == "reconnect no_answer" }
+  expect job.on("PAY") == "send back" and job.on("MENU") == "send [2]enter"
+  expect job.on("ASK HISTORY") == "send [17  ]enter"
+  expect job.on("HISTORY|17|R1    1.00|R2    9.50") == "send forward"
+  (page, outcome) =
+    each(("HISTORY|17|A1    1.00|R1    9.50", "found 17 R1,9.50"), (last_page, "person not_found"))
+  expect job.on(page) == outcome
+}
+
+test "in a new session, an answer or a confirmation is somebody else's" {
+  var job = submitted("pay")
+  expect job.on_timeout() == "reconnect no_answer"
+  expect job.on(each("POSTED|R1|0042", "REFUSED|NO FUNDS", confirm)) == "send back"
+}
+
+test "a lookup has its own surprises, and goes to a person when they run out" {
+  var job = pay("pay")
+  for _ in 0..2 { expect job.on_timeout() == "reconnect no_answer" }
+  expect job.on("PAY") == fill_form and job.on(confirm) == "submit post"
+  for _ in 0..3 { expect job.on_timeout() == "reconnect no_answer" }
+  expect job.on_timeout() == "person no_answer"
+}
+
+test "a job that's recovered only looks its task up" {
+  chart = Chart.new(bank.description())
+  var job = Job.recover(chart, "pay", details(), limits)
+  expect job.on("PAY") == "send back" and job.on("MENU") == "send [2]enter"
+  expect job.on("ASK HISTORY") == "send [17  ]enter"
+  expect job.on("REFUSED|TRY LATER") == "person lookup_refused"
+
+  var blind = Job.recover(chart, "pay blind", details(), limits)
+  expect blind.on("PAY") == "person interrupted"
+
+  var reader = Job.recover(chart, "balance", [given("account", "17")], limits)
+  expect reader.on("ASK BALANCE") == "send [17  ]enter" and reader.on("BALANCE|17|1") == "done 17,1"
+}
+
+test "a lookup may end on a screen with no list" {
+  lookup = Lookup {
+    route: bank.inquiry("ASK BALANCE", "BALANCE"),
+    matches: [Binding { field: "balance", source: :input("reference") }],
+  }
+
+  var description = bank.description()
+  description.tasks = [Task { name: "pay", route: bank.payment(), lookup }]
+  var job = Job.recover(Chart.new(description), "pay", details(), limits)
+  expect job.on("ASK BALANCE") == "send [17  ]enter"
+  (screen, outcome) = each(("BALANCE|17|R1", "found 17,R1"), ("BALANCE|17|R2", "person not_found"))
+  expect job.on(screen) == outcome
+}
+
+test "a task whose record couldn't be told from others is refused" {
+  chart = Chart.new(bank.description())
+  expect Job.start(chart, "pay", details(each("", "  ")), limits) fails StartError {
+    problem: :blank,
+    name: "reference",
+  }
+
+  expect Job.start(chart, "pay blind", details(""), limits) succeeds
 }

@@ -19,10 +19,16 @@ pub type Action =
   | finished(Outcome)
 
 // - `done`: the goal's screen came.
+// - `found`: the answer to the submit was unclear, but the lookup found its record.
 // - `refused`: the application said no, on one of the route's refusal screens.
 // - `failed`: the job gave up, and nothing was submitted.
 // - `needs_person`: the task may or may not have been carried out. Don't run it again.
-pub type Outcome = done(Reading) | refused(Reading) | failed(Trouble) | needs_person(Trouble)
+pub type Outcome =
+  | done(Reading)
+  | found(Reading)
+  | refused(Reading)
+  | failed(Trouble)
+  | needs_person(Trouble)
 
 pub table Trouble   | description: Str {
   unknown_screen    | "the screen matches no description"
@@ -35,12 +41,15 @@ pub table Trouble   | description: Str {
   wrong_value       | "the screen doesn't show the task's own values"
   page_out_of_order | "a page of the list came out of order"
   too_many_pages    | "the list needs more page turns than max_page_turns allows"
+  not_found         | "the lookup didn't find the record, though it may still come"
+  lookup_refused    | "the application refused the lookup"
   interrupted       | "the gateway stopped the task"
 }
 
 export fn Trouble.message(self) -> Str { @description }
 
-// The fields of the screen that ended a job, and the records of its list if that was read.
+// The fields of the screen that ended a job, and the records of its list if that was read. After a
+// lookup, those are just the ones that matched.
 pub data Reading {
   screen: Text,
   fields: List<Value>,

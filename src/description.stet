@@ -51,7 +51,12 @@ pub type ListEnd = last_page_shows(Mark) | other_pages_show(Mark) | past_end_sho
 
 // A task submits unless it says that it only reads, and then its last step has to press one of that
 // screen's `submit_keys`. So one slip in a map can't turn a payment into something that's retried.
-pub data Task { name: Text, only_reads: Bool = false, route: Route }
+pub data Task { name: Text, only_reads: Bool = false, route: Route, lookup: Lookup? = none }
+
+// How to find out whether a submit went through. The route only reads. If its goal has a list,
+// `matches` names columns, and one row has to meet them all. Otherwise it names the goal's fields.
+// Only this task's record may match, so include a reference that no other task uses.
+pub data Lookup { route: Route, matches: List<Binding> }
 
 // The library finds its own way to the first step's screen. From there it takes the steps in order,
 // and after a surprise it begins again from the first.

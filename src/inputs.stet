@@ -15,6 +15,7 @@ pub table StartProblem | message: Str {
   duplicate_input      | "the input is given twice"
   too_long             | "the value is too long for its field"
   untypeable           | "the value has a character that can't be typed"
+  blank                | "the lookup matches on this input, so it can't be blank"
 }
 
 // `name` is the task's or the input's. The value is left out, so that this is safe to log.
@@ -51,6 +52,15 @@ pub fn Inputs.new(given: [Input], slots: [Slot], extra_characters: Str) -> Input
   Inputs { values }
 }
 
+// A blank would match somebody else's record, and a submit that was lost would seem to be found.
+pub fn Inputs.check_filled(self, matches: [Slot]) fails StartError {
+  for slot in matches {
+    if slot.source is :input(name) and @value(slot.source).is_blank() {
+      fail StartError { problem: :blank, name }
+    }
+  }
+}
+
 fn Inputs.value(self, source: Source) -> Str {
   match source {
     :fixed(text) => text
@@ -62,6 +72,6 @@ pub fn Inputs.entries(self, fills: [Slot]) -> List<Entry> {
   fills.map(slot => entry_for(slot.field, @value(slot.source)))
 }
 
-pub fn Inputs.are_shown(self, checks: [Slot], display: Display) -> Bool {
-  checks.all(slot => display.read(slot.field) == @value(slot.source).trim())
+pub fn Inputs.are_shown(self, checks: [Slot], display: Display, rows_below: u16 = 0) -> Bool {
+  checks.all(slot => display.read(slot.field, rows_below) == @value(slot.source).trim())
 }

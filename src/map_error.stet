@@ -15,6 +15,8 @@ pub table MapProblem | message: Str {
   no_steps           | "a route needs at least one step"
   refusal_on_route   | "a refusal can't also be a step's screen or the goal"
   no_submit_key      | "the last step of a task that submits has to press one of its screen's submit_keys"
+  needless_lookup    | "a task that only reads has nothing to look up"
+  vague_lookup       | "a lookup has to match at least one of the task's inputs"
 }
 
 // `place` says where in the description the problem is, in words.

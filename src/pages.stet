@@ -52,11 +52,15 @@ fn Pages.position(self, rows: List<Row>, listing: Listing, display: Display) -> 
 fn read_rows(listing: Listing, display: Display) -> List<Row> {
   var rows = List<Row>()
   for rows_below in 0..listing.rows_per_page {
-    row = listing.columns.map(column => display.read(column, rows_below))
+    row = read_row(listing, display, rows_below)
     if row.any(text => not text.is_empty()) { rows.push(row) }
   }
 
   rows
+}
+
+pub fn read_row(listing: Listing, display: Display, rows_below: u16) -> Row {
+  listing.columns.map(column => display.read(column, rows_below))
 }
 
 pub fn Pages.into_rows(take self) -> List<Row> {

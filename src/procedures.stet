@@ -1,6 +1,6 @@
 // Tasks that have been checked, with each screen and field looked up.
 
-import ./description { Binding, Route, Source, Step, Task }
+import ./description { Binding, Lookup, Route, Source, Step, Task }
 import ./display { Field }
 import ./map_error { MapError }
 import ./screens { Screens, check_apart, field_named }
@@ -25,14 +25,17 @@ pub fn Script.stop(self, legs_taken: Size) -> read Stop {
 }
 
 // Every field that the script types into or checks.
-pub fn Script.slots(self) -> List<Slot> {
+fn Script.slots(self) -> List<Slot> {
   @legs.flat_map(leg => leg.fills + leg.stop.checks) + @goal.checks
 }
+
+pub data Search { script: Script, matches: List<Slot> }
 
 pub type Procedure {
   pub readonly name: Text,
   pub readonly only_reads: Bool,
   pub readonly script: Script,
+  pub readonly search: Search?,
 }
 
 pub fn Procedure.new(task: Task, screens: Screens) -> Procedure fails MapError {
@@ -46,7 +49,31 @@ pub fn Procedure.new(task: Task, screens: Screens) -> Procedure fails MapError {
     if not script.legs[last].submits(screens) { fail MapError { problem: :no_submit_key, place } }
   }
 
-  Procedure { name: task.name, only_reads: task.only_reads, script }
+  var search: Search? = none
+  if task.lookup is some(lookup) {
+    if task.only_reads { fail MapError { problem: :needless_lookup, place } }
+    search = search_for(lookup, screens, "{place}, lookup")
+  }
+
+  Procedure { name: task.name, only_reads: task.only_reads, script, search }
+}
+
+// Every field that the task or its lookup types into or compares.
+pub fn Procedure.slots(self) -> List<Slot> {
+  search = @search else return @script.slots()
+  @script.slots() + search.script.slots() + search.matches
+}
+
+fn search_for(lookup: Lookup, screens: Screens, place: Str) -> Search fails MapError {
+  script = script_for(lookup.route, screens, place)
+  check_harmless(script.legs, screens, place)
+  if not lookup.matches.any(binding => binding.source is :input(_)) {
+    fail MapError { problem: :vague_lookup, place }
+  }
+
+  goal = screens.all[script.goal.screen]
+  fields = if goal.listing is some(listing) { listing.columns } else { goal.fields }
+  Search { script, matches: slots_for(lookup.matches, fields, screens, place) }
 }
 
 fn check_harmless(legs: [Leg], screens: Screens, place: Str) fails MapError {

@@ -62,3 +62,22 @@ test "two tasks can't have the same name" {
 
   expect false
 }
+
+fn lookup_complaint(steps: [Step], goal: Str, matches: [Binding]) -> Text {
+  lookup = Lookup { route: route(steps, goal), matches }
+  complaint(Task { name: "t", route: route([confirm]), lookup })
+}
+
+test lookup_complaint {
+  [ask], "HISTORY", [input("reference")]     => "none"
+  [ask], "BALANCE", [input("balance")]       => "none"
+  [ask], "HISTORY", [input("account")]       => "no_such_field: task t, lookup, field account"
+  [ask], "BALANCE", [fixed("1")]             => "vague_lookup: task t, lookup"
+  [confirm], "HISTORY", [input("reference")] => "stray_submit_key: task t, lookup, step 1"
+}
+
+test "a task that only reads can't have a lookup" {
+  lookup = Lookup { route: route([ask]), matches: [input("balance")] }
+  expect complaint(Task { name: "t", only_reads: true, route: route([ask]), lookup })
+    == "needless_lookup: task t"
+}

@@ -1,6 +1,8 @@
 // The map of a small bank application, which the other tests share.
 
-import /src/description { Binding, Description, Listing, Move, Route, Screen, Step, Task, Value }
+import /src/description {
+  Binding, Description, Listing, Lookup, Move, Route, Screen, Step, Task, Value,
+}
 import /src/display { Field, Grid, Mark }
 import /src/inputs { Input }
 
@@ -98,6 +100,11 @@ pub fn payment() -> Route {
 }
 
 pub fn description() -> Description {
+  lookup = Lookup {
+    route: inquiry("ASK HISTORY", "HISTORY"),
+    matches: [input("reference"), input("amount")],
+  }
+
   Description {
     grid,
     extra_characters: "ü",
@@ -105,6 +112,7 @@ pub fn description() -> Description {
     tasks: [
       Task { name: "balance", only_reads: true, route: inquiry("ASK BALANCE", "BALANCE") },
       Task { name: "history", only_reads: true, route: inquiry("ASK HISTORY", "HISTORY") },
+      Task { name: "pay", route: payment(), lookup },
       Task { name: "pay blind", route: payment() },
     ],
   }
