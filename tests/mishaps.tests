@@ -1,0 +1,275 @@
+// Runs jobs against a working model of the bank application, which starts on any screen and goes
+// wrong in generated ways. The model's own books say what really happened.
+
+import /navigator { Job, Limits }
+import /src/actions { Action, Outcome }
+import /src/chart { Chart }
+import /src/inputs { Input }
+import /src/typing { Keystrokes }
+import ./bank { given, paint }
+
+type Place =
+  | sign_on
+  | menu
+  | ask_balance
+  | balance
+  | ask_history
+  | history
+  | pay
+  | confirm
+  | posted
+  | refused
+  | locked
+
+data Payment { account: Text, amount: Text, reference: Text }
+
+type Host {
+  place: Place,
+  has_funds: Bool,
+  ledger: List<Payment>,
+  // It starts out holding somebody else's work.
+  form: Payment = Payment { account: "99", amount: "500.00", reference: "Z9" },
+  page: Size = 0,
+  has_notice: Bool = false,
+}
+
+fn Host.new(place: Place, has_funds: Bool, earlier_payments: Size) -> Host {
+  ledger = List.filled_by(earlier_payments * 2, n => {
+    Payment { account: if n % 2 == 0 { "17" } else { "99" }, amount: "9.50", reference: "A{n}" }
+  })
+
+  Host { place, has_funds, ledger }
+}
+
+fn Host.statement(self, account: Str) -> List<Payment> {
+  @ledger.filter(payment => payment.account == account)
+}
+
+fn Host.rows(self) -> List<Text> {
+  if @has_notice { return ["", "", "", "", "         NOTICE"] }
+  match @place {
+    :balance => ["BALANCE", @form.account, "{@form.account}.00"]
+    :pay | :confirm => [@place.name.upper_ascii(), @form.account, @form.amount, @form.reference]
+    :posted => ["POSTED", @form.reference, "{@ledger.size}"]
+    :history => {
+      all = @statement(@form.account)
+      var rows: List<Text> = ["HISTORY", @form.account]
+      for at in @page * 2..@page * 2 + 2 {
+        rows.push(all.get(at).map(payment => payment.reference.pad_end(6) + payment.amount) else "")
+      }
+
+      rows + [if all.size <= @page * 2 + 2 { "END" } else { "" }]
+    }
+    else => [@place.name.upper_ascii().replace("_", " ")]
+  }
+}
+
+fn Host.screen(self) -> Text {
+  rows = @rows()
+  paint(rows.map(row => row[..]))
+}
+
+fn Host.take_keys(edit self, keys: Keystrokes) {
+  // Keys are only ever meant for the screen that's really showing.
+  expect keys.screen == if @has_notice { "NOTICE" } else { @rows()[0] }
+
+  // Typing only replaces the cells that it covers.
+  var cells = @screen().char_list()
+  for entry in keys.entries {
+    for at, c in entry.text.char_list() { cells[(entry.row - 1) * 20 + entry.column - 1 + at] = c }
+  }
+
+  typed = cells.chunks(20).map(row => Text(row.map(c => "{c}").join("").trim()))
+  if @has_notice { @has_notice = false } else { @act(keys.key, typed) }
+}
+
+fn Host.act(edit self, key: Int, typed: [Text]) {
+  if key == bank.back {
+    @place = :menu
+    return
+  }
+
+  match @place {
+    :sign_on => @place = :menu
+    :menu => @place = [Place.ask_balance, :ask_history, :pay][Int(typed[1][0] - '1')]
+    :ask_balance => (@place, @form.account) = (:balance, typed[1])
+    :ask_history => (@place, @form.account, @page) = (:history, typed[1], 0)
+    :history => @page += 1
+    :pay => {
+      @form = Payment { account: typed[1], amount: typed[2], reference: typed[3] }
+      @place = :confirm
+    }
+    :confirm => {
+      expect key == bank.post
+      if @has_funds { @ledger.push(@form) }
+      @place = if @has_funds { :posted } else { :refused }
+    }
+    else => panic("{@place.name} only takes the key that goes back")
+  }
+}
+
+// What goes wrong with one set of keys. Whether the host acts on them is a separate choice.
+type Fault = silence | notice | garbage | overlay | repaint | jump(Place) | rewind | garble | crash
+
+type Turn = normal | after_acting(Fault) | instead_of_acting(Fault)
+
+// A gateway, with one task in hand.
+type Run { chart: Chart, task: Text, host: Host, job: Job, submits: Size = 0 }
+
+const limits = Limits { max_surprises: 4, max_page_turns: 10 }
+const ours = Payment { account: "17", amount: "9.50", reference: "R1" }
+
+fn job_for(chart: Chart, task: Str, may_have_submitted: Bool) -> Job {
+  var inputs: List<Input> = [given("account", ours.account)]
+  if task.starts_with("pay") {
+    inputs += [given("amount", ours.amount), given("reference", ours.reference)]
+  }
+
+  if may_have_submitted {
+    Job.recover(chart, task, inputs, limits)
+  } else {
+    Job.start(chart, task, inputs, limits)
+  }
+}
+
+fn Run.new_session(edit self) -> Action {
+  (@host.place, @host.has_notice) = (:sign_on, false)
+  @job.see(@host.screen())
+}
+
+fn Run.exchange(edit self, keys: Keystrokes, turn: Turn) -> Action {
+  before = @host.screen()
+  if turn is not :instead_of_acting(_) { @host.take_keys(keys) }
+  (:after_acting(fault) | :instead_of_acting(fault)) = turn else return @job.see(@host.screen())
+
+  match fault {
+    :silence => return @job.timed_out()
+    :notice => @host.has_notice = true
+    :garbage => expect @job.see(paint(["ABEND ASRA"])) is :wait(_)
+    :overlay => expect @job.see(paint(["MENU", "", "", "", "         NOTICE"])) is :wait(_)
+    :repaint => expect @job.see(before) is :wait(_)
+    :rewind => @host.page = 0
+    :garble => if @host.place is :confirm | :balance | :history { @host.form.account = "99" }
+    :jump(place) => {
+      // No program could tell a false answer to its submit from a true one.
+      if place is not :posted | :refused { @host.place = place }
+      if place is :history { @host.page = 0 }
+    }
+    :crash => {
+      @job = job_for(@chart, @task, @submits > 0)
+      return @new_session()
+    }
+  }
+
+  @job.see(@host.screen())
+}
+
+fn Run.finish(edit self, turns: [Turn]) -> Outcome {
+  var action = @job.see(@host.screen()), exchanges = 0
+
+  // Each attempt takes a few steps and a few pages, and each crash allows a new set of attempts.
+  for _ in 0..200 * (1 + turns.count(turn => turn is not :normal)) {
+    if action is :submit(_) { @submits += 1 }
+    action = match action {
+      :finished(outcome) => return outcome
+      :wait(_) => @job.timed_out()
+      :reconnect(_) => @new_session()
+      :send(keys) | :submit(keys) => {
+        exchanges += 1
+        @exchange(keys, turns.get(exchanges - 1) else :normal)
+      }
+    }
+  }
+
+  panic("the job didn't end")
+}
+
+// Runs a task, and checks what it reports against the host's books.
+fn run_checked(task: Str, host: Host, turns: [Turn]) -> Outcome {
+  chart = Chart.new(bank.description())
+  var run = Run { chart, task, host, job: job_for(chart, task, false) }
+  outcome = run.finish(turns)
+  posted = run.host.ledger[host.ledger.size..]
+  expect run.submits <= 1 and (posted.is_empty() or posted == [ours])
+
+  match outcome {
+    :done(reading) => match task {
+      "balance" => expect reading.field("balance") == "17.00" and posted.is_empty()
+      "history" => {
+        expected = host.statement("17").map(payment => "{payment.reference} {payment.amount}")
+        expect reading.rows.map(row => row.join(" ")) == expected and posted.is_empty()
+      }
+      else => expect posted == [ours] and reading.field("receipt") == "{run.host.ledger.size}"
+    }
+    :found(_) => expect posted == [ours]
+    :refused(_) => expect posted.is_empty() and not host.has_funds
+    :failed(_) => expect run.submits == 0
+    :needs_person(_) => expect run.submits == 1
+  }
+
+  outcome
+}
+
+const tasks: List<Text> = ["balance", "history", "pay", "pay blind"]
+
+type PaymentCount = Int where 0 <= it <= 7
+
+test "whatever goes wrong, a job ends and tells the truth" (
+  place: Place,
+  has_funds: Bool,
+  earlier_payments: PaymentCount,
+  turns: List<Turn>,
+) {
+  for task in tasks {
+    _ = run_checked(task, Host.new(place, has_funds, earlier_payments), turns)
+  }
+}
+
+test "with no mishaps, each task is done from any screen" {
+  for task in tasks {
+    for place in Place.all {
+      expect run_checked(task, Host.new(place, true, 5), []) is :done(_)
+    }
+  }
+}
+
+fn every_mishap() -> List<Turn> {
+  faults: List<Fault> = [:silence, :notice, :garbage, :overlay, :repaint, :rewind, :garble, :crash]
+  (faults + Place.all.map(place => Fault.jump(place))).flat_map(fault => {
+    [Turn.after_acting(fault), :instead_of_acting(fault)]
+  })
+}
+
+fn after(calm_turns: Size, mishap: Turn) -> List<Turn> {
+  List.filled(calm_turns, Turn.normal) + [mishap]
+}
+
+test "after one mishap a task is still done, unless its submit never arrived" {
+  for mishap in every_mishap() {
+    for calm_turns in 0..6 {
+      host = Host.new(:sign_on, true, 5)
+      turns = after(calm_turns, mishap)
+      expect run_checked("balance", host, turns) is :done(_)
+      expect run_checked("history", host, turns) is :done(_)
+
+      // The submit is the fourth set of keys.
+      outcome = run_checked("pay", host, turns)
+      if calm_turns == 3 and mishap is :instead_of_acting(_) {
+        expect outcome == :needs_person(:not_found)
+      } else {
+        expect outcome is :done(_) | :found(_)
+      }
+    }
+  }
+}
+
+test "every mishap at the submit, with every other in the lookup" {
+  set_time_limit(120s)
+  for first in every_mishap() {
+    for second in every_mishap() {
+      for gap in 0..5 {
+        _ = run_checked("pay", Host.new(:pay, true, 3), after(1, first) + after(gap, second))
+      }
+    }
+  }
+}
