@@ -8,7 +8,7 @@ import ./src/inputs { Input, Inputs, StartError }
 import ./src/moves { Moves }
 import ./src/pages { Pages, Row, read_row }
 import ./src/procedures { Procedure, Script, Search }
-import ./src/screens { Screens }
+import ./src/screens { Screens, is_only_match }
 import ./src/typing { Entry, Key, Keystrokes }
 
 pub data Limits {
@@ -43,10 +43,73 @@ pub type Job {
   surprises: u32 = 0,
   outcome: Outcome? = none,
 }
+  claim @moves.never_submit(@screens) and @procedure.submits_only_last(@screens)
+  // The job is past its route's last step exactly while it's waiting for the submit's answer.
+  claim if @phase is :awaiting_answer {
+    @stage is :following(taken) and taken == @procedure.script.legs.size
+  }
+  claim if @phase is :before_submit and not @procedure.only_reads and @stage is :following(taken) {
+    taken < @procedure.script.legs.size
+  }
+  claim if @outcome is some(outcome) { is_truthful(outcome, @phase, @procedure.only_reads) }
+  claim every method {
+    identical(@screens, old @screens) and identical(@procedure, old @procedure)
+  }
+  // Nothing makes a job forget that it has submitted, or change its outcome.
+  claim every method {
+    if (old self).may_have_submitted() { @may_have_submitted() }
+  }
+  claim every method {
+    if old @outcome is some(outcome) { @outcome == outcome }
+  }
+
+pub spec fn Job.may_have_submitted(self) -> Bool { @phase is not :before_submit }
+
+pub spec fn Job.may_still_submit(self) -> Bool {
+  @phase is :before_submit and not @procedure.only_reads and @outcome is none
+}
+
+pub spec fn Job.has_failed(self) -> Bool { @outcome is some(:failed(_)) }
+
+spec fn is_truthful(outcome: Outcome, phase: Phase, only_reads: Bool) -> Bool {
+  match outcome {
+    :failed(_) => phase is :before_submit
+    :needs_person(_) | :found(_) => phase is not :before_submit
+    :done(_) => only_reads or phase is :awaiting_answer
+    :refused(_) => phase is not :looking_up
+  }
+}
+
+// Whether an action is safe on this screen. Keys have to be addressed to it, and they're called a
+// submit exactly if its description says that they change data.
+spec fn suits(action: Action, screen: Screen) -> Bool {
+  match action {
+    :send(keys) => keys.screen == screen.name and not screen.submit_keys.has(keys.key)
+    :submit(keys) => keys.screen == screen.name and screen.submit_keys.has(keys.key)
+    else => true
+  }
+}
+
+// How each action has to agree with the job before and after it.
+spec fn is_accounted_for(action: Action, before: Job, after: Job) -> Bool {
+  (action is :submit(_)) == (not before.may_have_submitted() and after.may_have_submitted())
+    and (if action is :submit(_) { before.may_still_submit() })
+    and (if action is :finished(outcome) {
+      after.outcome == outcome
+    } else {
+      after.outcome is none
+    })
+}
 
 // Begins a task. Every input is checked now, so a bad one is refused before any key is sent.
 export fn Job.start(chart: Chart, task: Str, given: [Input], limits: Limits) -> Job
     fails StartError {
+  claim if succeeds {
+    identical(result.screens, chart.screens) and not result.may_have_submitted()
+  }
+
+  claim if succeeds { result.outcome is none and result.stage is :approaching(_) }
+
   procedure = chart.procedures.first_where(candidate => candidate.name == task)
     else fail StartError { problem: :no_such_task, name: task }
   inputs = Inputs.new(given, procedure.slots(), chart.screens.extra_characters)
@@ -58,6 +121,8 @@ export fn Job.start(chart: Chart, task: Str, given: [Input], limits: Limits) -> 
 // submits, and goes straight to the lookup. A task that only reads just starts again.
 export fn Job.recover(chart: Chart, task: Str, given: [Input], limits: Limits) -> Job
     fails StartError {
+  claim if succeeds { result.procedure.only_reads or result.may_have_submitted() }
+
   var job = Job.start(chart, task, given, limits)
   if not job.procedure.only_reads { _ = job.look_up(:interrupted) }
   job
@@ -67,6 +132,15 @@ export fn Job.recover(chart: Chart, task: Str, given: [Input], limits: Limits) -
 // the keyboard is unlocked. `received` is all of its characters in UTF-8, with nothing between the
 // rows.
 export fn Job.see(edit self, received: [u8]) -> Action {
+  // Keys only go to a screen that matches exactly one description.
+  claim if result is :send(_) | :submit(_) {
+    Display.parse(@screens.grid, received) is some(display) and any id, screen in @screens.all {
+      is_only_match(@screens.all, id, display) and suits(result, screen)
+    }
+  }
+
+  claim is_accounted_for(result, old self, self)
+
   if @outcome is some(outcome) { return :finished(outcome) }
   display = Display.parse(@screens.grid, received) else return @wait(:unknown_screen)
   match @screens.recognize(display) {
@@ -79,6 +153,9 @@ export fn Job.see(edit self, received: [u8]) -> Action {
 // Call this when the deadline passes or the session is lost. Set the deadline when the job starts,
 // and again after sending keys and after reconnecting.
 export fn Job.timed_out(edit self) -> Action {
+  claim result is :reconnect(_) | :finished(_)
+  claim is_accounted_for(result, old self, self)
+
   if @outcome is some(outcome) { return :finished(outcome) }
 
   // A late answer could be taken for the answer to a later key, so this session can't be used.
@@ -87,6 +164,8 @@ export fn Job.timed_out(edit self) -> Action {
 
 // Ends the job now, unless it's over already, and says how it stands.
 export fn Job.give_up(edit self) -> Outcome {
+  claim @outcome == result and @phase == old @phase
+
   outcome = @outcome else @outcome_of(:interrupted)
   @outcome = outcome
   outcome
@@ -102,6 +181,9 @@ fn Job.search(self) -> read Search {
 }
 
 fn Job.respond(edit self, id: Size, display: Display) -> Action {
+  proved require @outcome is none and id < @screens.all.size
+  claim suits(result, @screens.all[id]) and is_accounted_for(result, old self, self)
+
   script = @script()
   match @stage {
     :approaching(expected) => if expected == id { return @approach(id, display) }
@@ -129,6 +211,9 @@ fn Job.respond(edit self, id: Size, display: Display) -> Action {
 
 // Heads for the route's first screen.
 fn Job.approach(edit self, id: Size, display: Display) -> Action {
+  proved require @outcome is none and id < @screens.all.size and @phase is not :awaiting_answer
+  claim suits(result, @screens.all[id]) and is_accounted_for(result, old self, self)
+
   first = @script().stop(0).screen
   if id == first { return @follow(0, id, display) }
 
@@ -139,12 +224,21 @@ fn Job.approach(edit self, id: Size, display: Display) -> Action {
 
 // Goes on from the screen that comes after this many steps.
 fn Job.follow(edit self, taken: Size, id: Size, display: Display) -> Action {
+  proved require @outcome is none and id < @screens.all.size and @script().stop(taken).screen == id
+  proved require if taken == 0 {
+    @phase is not :awaiting_answer
+  } else {
+    @stage == :following(taken)
+  }
+
+  claim suits(result, @screens.all[id]) and is_accounted_for(result, old self, self)
+
   script = @script()
   if not @inputs.are_shown(script.stop(taken).checks, display) { return @reconnect(:wrong_value) }
 
   leg = script.legs.get(taken) else return @read_goal(id, display)
-  @stage = :following(taken + 1)
   keystrokes = @press(id, @inputs.entries(leg.fills), leg.key)
+  @stage = :following(taken + 1)
   if not leg.submits(@screens) { return :send(keystrokes) }
 
   @phase = :awaiting_answer
@@ -152,6 +246,10 @@ fn Job.follow(edit self, taken: Size, id: Size, display: Display) -> Action {
 }
 
 fn Job.read_goal(edit self, id: Size, display: Display) -> Action {
+  proved require @outcome is none and id < @screens.all.size
+  proved require @procedure.only_reads or @may_have_submitted()
+  claim suits(result, @screens.all[id]) and is_accounted_for(result, old self, self)
+
   screen = @screens.all[id]
   if @phase is :awaiting_answer { return @finish(:done(Reading.of(screen, display))) }
   if @phase is :looking_up and @find_record(screen, display) is some(reading) {
@@ -189,6 +287,8 @@ fn Job.find_record(self, screen: Screen, display: Display) -> Reading? {
 }
 
 fn Job.turn_page(edit self, id: Size, key: Key) -> Action {
+  proved require @outcome is none
+
   if @pages.taken.size > @limits.max_page_turns { return @finish(@outcome_of(:too_many_pages)) }
   :send(@press(id, [], key))
 }
@@ -205,6 +305,8 @@ fn Job.wait(edit self, trouble: Trouble) -> Action {
 }
 
 fn Job.reconnect(edit self, trouble: Trouble) -> Action {
+  proved require @outcome is none
+
   @keyed_on = none
   @holdup = :no_answer
   @start_over(trouble) else :reconnect(trouble)
@@ -212,15 +314,20 @@ fn Job.reconnect(edit self, trouble: Trouble) -> Action {
 
 // Forgets the progress along the route. If the job can't go on, this returns its last action.
 fn Job.start_over(edit self, trouble: Trouble) -> Action? {
+  proved require @outcome is none
+
+  if @phase is :awaiting_answer { return @look_up(trouble) }
   @stage = :approaching(none)
   @pages = Pages()
-  if @phase is :awaiting_answer { return @look_up(trouble) }
   if @allow_surprise() { none } else { @finish(@outcome_of(trouble)) }
 }
 
 // Gives up on hearing the answer to the submit. With no lookup, this returns the job's last action.
 fn Job.look_up(edit self, trouble: Trouble) -> Action? {
+  proved require @outcome is none
+
   @phase = :looking_up
+  @stage = :approaching(none)
   @surprises = 0
   if @procedure.search is none { @finish(:needs_person(trouble)) } else { none }
 }
@@ -237,6 +344,8 @@ fn Job.outcome_of(self, trouble: Trouble) -> Outcome {
 }
 
 fn Job.finish(edit self, take outcome: Outcome) -> Action {
+  proved require @outcome is none and is_truthful(outcome, @phase, @procedure.only_reads)
+
   @outcome = outcome
   :finished(outcome)
 }

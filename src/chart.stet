@@ -12,9 +12,15 @@ pub type Chart {
   pub readonly moves: Moves,
   pub readonly procedures: List<Procedure>,
 }
+  claim @moves.never_submit(@screens)
+  claim every procedure in @procedures { procedure.submits_only_last(@screens) }
 
 // Checks a description, and keeps a copy of it.
 export fn Chart.new(description: Description) -> Chart fails MapError {
+  claim if succeeds {
+    result.screens.all == description.screens and result.screens.grid == description.grid
+  }
+
   screens = Screens.new(description)
   moves = Moves.new(screens)
   _ = index_names(description.tasks.map(task => task.name), "task")

@@ -30,6 +30,10 @@ export fn MapError.message(self) -> Text { "{self}" }
 
 // Returns the position of each name.
 pub fn index_names(names: [Text], place: Str) -> Map<Text, Size> fails MapError {
+  claim if succeeds {
+    every _, position in result { position < names.size }
+  }
+
   var positions = Map<Text, Size>()
   for position, name in names {
     if positions.has(name) {

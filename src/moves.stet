@@ -12,7 +12,15 @@ pub data Exit { entries: List<Entry>, key: Key, to: Size }
 // Both have an item for each screen.
 pub type Moves { pub readonly exits: List<List<Exit>>, links: Graph }
 
+pub spec fn Moves.never_submit(self, screens: Screens) -> Bool {
+  @exits.size == screens.all.size and every id, own in @exits {
+    every exit in own { not screens.all[id].submit_keys.has(exit.key) }
+  }
+}
+
 pub fn Moves.new(screens: Screens) -> Moves fails MapError {
+  claim if succeeds { result.never_submit(screens) }
+
   var exits = List<List<Exit>>()
   for screen in screens.all {
     exits.push(screen.moves.map(move => exit_for(move, screen, screens)))
@@ -22,6 +30,8 @@ pub fn Moves.new(screens: Screens) -> Moves fails MapError {
 }
 
 fn exit_for(move: Move, screen: Screen, screens: Screens) -> Exit fails MapError {
+  claim if succeeds { not screen.submit_keys.has(result.key) }
+
   place = "screen {screen.name}, move to {move.to}"
   to = screens.destination(move.to, place)
   if move.to == screen.name { fail MapError { problem: :leads_to_itself, place } }
@@ -40,6 +50,8 @@ fn exit_for(move: Move, screen: Screen, screens: Screens) -> Exit fails MapError
 
 // Returns the first move of a shortest way between two different screens.
 pub fn Moves.first_exit(self, from: Size, to: Size) -> read Exit? {
+  claim if result is some(exit) { from < @exits.size and @exits[from].has(exit) }
+
   path = try @links.shortest_path(from, screen => screen == to)
   @exits[from].first_where(exit => exit.to == path[1])
 }

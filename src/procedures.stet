@@ -38,7 +38,26 @@ pub type Procedure {
   pub readonly search: Search?,
 }
 
+pub spec fn is_submit(leg: Leg, screens: Screens) -> Bool {
+  leg.stop.screen < screens.all.size and screens.all[leg.stop.screen].submit_keys.has(leg.key)
+}
+
+// The last step of a task that submits is the only one that does, and no step of a lookup does.
+pub spec fn Procedure.submits_only_last(self, screens: Screens) -> Bool {
+  @script.legs.size > 0
+    and (every index, leg in @script.legs {
+      is_submit(leg, screens) == (index == @script.legs.size - 1 and not @only_reads)
+    })
+    and (if @search is some(search) {
+      every leg in search.script.legs { not is_submit(leg, screens) }
+    })
+}
+
 pub fn Procedure.new(task: Task, screens: Screens) -> Procedure fails MapError {
+  claim if succeeds {
+    result.submits_only_last(screens) and result.only_reads == task.only_reads
+  }
+
   place = "task {task.name}"
   script = script_for(task.route, screens, place)
   if task.only_reads {
@@ -65,6 +84,10 @@ pub fn Procedure.slots(self) -> List<Slot> {
 }
 
 fn search_for(lookup: Lookup, screens: Screens, place: Str) -> Search fails MapError {
+  claim if succeeds {
+    every leg in result.script.legs { not is_submit(leg, screens) }
+  }
+
   script = script_for(lookup.route, screens, place)
   check_harmless(script.legs, screens, place)
   if not lookup.matches.any(binding => binding.source is :input(_)) {
@@ -77,6 +100,10 @@ fn search_for(lookup: Lookup, screens: Screens, place: Str) -> Search fails MapE
 }
 
 fn check_harmless(legs: [Leg], screens: Screens, place: Str) fails MapError {
+  claim if succeeds {
+    every leg in legs { not is_submit(leg, screens) }
+  }
+
   for index, leg in legs {
     if leg.submits(screens) {
       fail MapError { problem: :stray_submit_key, place: step_place(place, index) }
@@ -87,6 +114,8 @@ fn check_harmless(legs: [Leg], screens: Screens, place: Str) fails MapError {
 fn step_place(place: Str, index: Size) -> Text { "{place}, step {index + 1}" }
 
 fn script_for(route: Route, screens: Screens, place: Str) -> Script fails MapError {
+  claim if succeeds { result.legs.size > 0 }
+
   // With no step, a job could take an earlier job's screen for its own answer.
   if route.steps.is_empty() { fail MapError { problem: :no_steps, place } }
 

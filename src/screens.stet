@@ -12,6 +12,9 @@ pub type Screens {
   pub readonly all: List<Screen>,
   ids: Map<Text, Size>,
 }
+  // Dismissing a notice and turning a page never submit.
+  claim every screen in @all { not has_stray_submit_key(screen) }
+  claim every _, id in @ids { id < @all.size }
 
 pub type Recognition = known(Size) | unknown | ambiguous
 
@@ -23,7 +26,9 @@ pub fn Screens.new(description: Description) -> Screens fails MapError {
   ids = index_names(description.screens.map(screen => screen.name), "screen")
   for screen in description.screens {
     check_layout(screen, description.grid)
-    check_keys(screen)
+    if has_stray_submit_key(screen) {
+      fail MapError { problem: :stray_submit_key, place: "screen {screen.name}" }
+    }
   }
 
   Screens {
@@ -34,11 +39,9 @@ pub fn Screens.new(description: Description) -> Screens fails MapError {
   }
 }
 
-fn check_keys(screen: Screen) fails MapError {
-  if (screen.dismiss_key is some(key) and screen.submit_keys.has(key))
-      or (screen.listing is some(listing) and screen.submit_keys.has(listing.next_key)) {
-    fail MapError { problem: :stray_submit_key, place: "screen {screen.name}" }
-  }
+fn has_stray_submit_key(screen: Screen) -> Bool {
+  (screen.dismiss_key is some(key) and screen.submit_keys.has(key))
+    or (screen.listing is some(listing) and screen.submit_keys.has(listing.next_key))
 }
 
 fn check_layout(screen: Screen, grid: Grid) fails MapError {
