@@ -1,5 +1,8 @@
 // Steers a text terminal application through a task. The gateway keeps the session and the clock.
 
+// A panic would end the gateway's process, so every index and sum has to be proved.
+must only panic explicitly
+
 import ./src/actions { Action, Outcome, Reading, Trouble }
 import ./src/chart { Chart }
 import ./src/description { Screen }
@@ -44,6 +47,9 @@ pub type Job {
   outcome: Outcome? = none,
 }
   claim @moves.never_submit(@screens) and @procedure.submits_only_last(@screens)
+  // No value is too long for a field that the job may type it into.
+  claim @inputs.fit_script(@procedure.script)
+  claim if @procedure.search is some(search) { @inputs.fit_script(search.script) }
   // The job is past its route's last step exactly while it's waiting for the submit's answer.
   claim if @phase is :awaiting_answer {
     @stage is :following(taken) and taken == @procedure.script.legs.size
@@ -53,7 +59,9 @@ pub type Job {
   }
   claim if @outcome is some(outcome) { is_truthful(outcome, @phase, @procedure.only_reads) }
   claim every method {
-    identical(@screens, old @screens) and identical(@procedure, old @procedure)
+    identical(@screens, old @screens)
+      and identical(@procedure, old @procedure)
+      and identical(@inputs, old @inputs)
   }
   // Nothing makes a job forget that it has submitted, or change its outcome.
   claim every method {
@@ -108,6 +116,7 @@ export fn Job.start(chart: Chart, task: Str, given: [Input], limits: Limits) -> 
     identical(result.screens, chart.screens) and not result.may_have_submitted()
   }
 
+  claim if succeeds { result.inputs.hold_whole(given) }
   claim if succeeds { result.outcome is none and result.stage is :approaching(_) }
 
   procedure = chart.procedures.first_where(candidate => candidate.name == task)
@@ -233,6 +242,12 @@ fn Job.follow(edit self, taken: Size, id: Size, display: Display) -> Action {
 
   claim suits(result, @screens.all[id]) and is_accounted_for(result, old self, self)
 
+  // A step's keystrokes have each of its values in full, and nothing else.
+  claim if (old self).script().legs.get(taken) is some(leg)
+      and result is :send(keys) | :submit(keys) {
+    keys.entries == @inputs.entries(leg.fills)
+  }
+
   script = @script()
   if not @inputs.are_shown(script.stop(taken).checks, display) { return @reconnect(:wrong_value) }
 
@@ -287,13 +302,15 @@ fn Job.find_record(self, screen: Screen, display: Display) -> Reading? {
 }
 
 fn Job.turn_page(edit self, id: Size, key: Key) -> Action {
-  proved require @outcome is none
+  proved require @outcome is none and id < @screens.all.size
 
   if @pages.taken.size > @limits.max_page_turns { return @finish(@outcome_of(:too_many_pages)) }
   :send(@press(id, [], key))
 }
 
 fn Job.press(edit self, id: Size, take entries: List<Entry>, key: Key) -> Keystrokes {
+  proved require id < @screens.all.size
+
   @keyed_on = id
   @holdup = :no_answer
   Keystrokes { screen: @screens.all[id].name, entries, key }

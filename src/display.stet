@@ -40,13 +40,16 @@ fn Display.run(self, row: Int, column: u16, width: Size) -> [Char]? {
 }
 
 pub fn Display.shows(self, mark: Mark) -> Bool {
-  cells = @run(mark.row, mark.column, mark.text.char_count()) else return false
-  var rest: Str = mark.text
-  for cell in cells {
-    if rest.next_char() != cell { return false }
-  }
+  spec chars = mark.text.char_list()
+  spec start = (mark.row - 1) * @grid.columns + mark.column - 1
 
-  true
+  claim result
+    == (1 <= mark.row <= @grid.rows
+      and 1 <= mark.column < mark.column + chars.size <= @grid.columns + 1
+      and @cells[start..start + chars.size] == chars)
+
+  cells = @run(mark.row, mark.column, mark.text.char_count()) else return false
+  cells == mark.text.char_list()
 }
 
 // Returns what a field holds, without the blanks around it. In a list, the same field comes again

@@ -2,8 +2,8 @@
 
 import ./description { Source }
 import ./display { Display }
-import ./procedures { Slot }
-import ./typing { Entry, entry_for, is_short_enough, is_typeable }
+import ./procedures { Script, Slot }
+import ./typing { Entry, entry_for, is_short_enough, is_typeable, is_typed_whole }
 
 // The value is in UTF-8. It's passed as bytes so that a malformed one is refused like any other.
 pub data Input { name: Text, value: List<u8> }
@@ -29,7 +29,31 @@ export fn StartError.message(self) -> Text { "{self}" }
 
 pub type Inputs { values: Map<Text, Text> }
 
+// Whether the slot has a value, and all of it fits in the field.
+pub spec fn Inputs.fit(self, slot: Slot) -> Bool {
+  match slot.source {
+    :fixed(text) => text.char_count() <= slot.field.width
+    :input(name) => @values.get(name) is some(value) and value.char_count() <= slot.field.width
+  }
+}
+
+pub spec fn Inputs.fit_script(self, script: Script) -> Bool {
+  every leg in script.legs {
+    every slot in leg.fills { @fit(slot) }
+  }
+}
+
+pub spec fn Inputs.hold_whole(self, given: [Input]) -> Bool {
+  every input in given {
+    @values.get(input.name) is some(value) and value.bytes == input.value
+  }
+}
+
 pub fn Inputs.new(given: [Input], slots: [Slot], extra_characters: Str) -> Inputs fails StartError {
+  claim if succeeds {
+    result.hold_whole(given) and every slot in slots { result.fit(slot) }
+  }
+
   var values = Map<Text, Text>()
   for input in given {
     name = input.name
@@ -69,6 +93,10 @@ fn Inputs.value(self, source: Source) -> Str {
 }
 
 pub fn Inputs.entries(self, fills: [Slot]) -> List<Entry> {
+  proved require every slot in fills { @fit(slot) }
+  claim result.size == fills.size
+  claim every at, slot in fills { is_typed_whole(result[at], slot.field, @value(slot.source)) }
+
   fills.map(slot => entry_for(slot.field, @value(slot.source)))
 }
 

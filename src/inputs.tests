@@ -2,9 +2,9 @@ import ./display { Field, Grid }
 
 // The name goes into two fields, and the second is the narrower.
 const slots: List<Slot> = [
-  Slot { field: Field { name: "name", row: 1, column: 1, width: 6 }, source: :input("name") },
-  Slot { field: Field { name: "short", row: 2, column: 1, width: 4 }, source: :input("name") },
-  Slot { field: Field { name: "kind", row: 2, column: 5, width: 2 }, source: :fixed("X") },
+  Slot(Field { name: "name", row: 1, column: 1, width: 6 }, :input("name")),
+  Slot(Field { name: "short", row: 2, column: 1, width: 4 }, :input("name")),
+  Slot(Field { name: "kind", row: 2, column: 5, width: 2 }, :fixed("X")),
 ]
 
 fn name(value: [u8]) -> Input { Input { name: "name", value } }

@@ -11,6 +11,7 @@ pub data Exit { entries: List<Entry>, key: Key, to: Size }
 
 // Both have an item for each screen.
 pub type Moves { pub readonly exits: List<List<Exit>>, links: Graph }
+  claim @links.node_count == @exits.size
 
 pub spec fn Moves.never_submit(self, screens: Screens) -> Bool {
   @exits.size == screens.all.size and every id, own in @exits {
@@ -50,8 +51,10 @@ fn exit_for(move: Move, screen: Screen, screens: Screens) -> Exit fails MapError
 
 // Returns the first move of a shortest way between two different screens.
 pub fn Moves.first_exit(self, from: Size, to: Size) -> read Exit? {
-  claim if result is some(exit) { from < @exits.size and @exits[from].has(exit) }
+  proved require from < @exits.size
+  claim if result is some(exit) { @exits[from].has(exit) }
 
   path = try @links.shortest_path(from, screen => screen == to)
-  @exits[from].first_where(exit => exit.to == path[1])
+  next = path.get(1) else panic("a path has both of its ends")
+  @exits[from].first_where(exit => exit.to == next)
 }

@@ -6,7 +6,15 @@ import ./map_error { MapError }
 import ./screens { Screens, check_apart, field_named }
 import ./typing { Key }
 
-pub data Slot { field: Field, source: Source }
+// A field, and where its text comes from.
+pub type Slot { pub readonly field: Field, pub readonly source: Source }
+  claim if @source is :fixed(text) { text.char_count() <= @field.width }
+
+pub fn Slot.new(field: Field, source: Source) -> Slot {
+  proved require if source is :fixed(text) { text.char_count() <= field.width }
+
+  Slot { field, source }
+}
 
 // A screen along a route, and what it has to show.
 pub data Stop { screen: Size, checks: List<Slot> }
@@ -14,7 +22,8 @@ pub data Stop { screen: Size, checks: List<Slot> }
 pub data Leg { stop: Stop, fills: List<Slot>, key: Key }
 
 pub fn Leg.submits(self, screens: Screens) -> Bool {
-  screens.all[@stop.screen].submit_keys.has(@key)
+  screen = screens.all.get(@stop.screen) else panic("a leg's screen comes from its own chart")
+  screen.submit_keys.has(@key)
 }
 
 pub data Script { legs: List<Leg>, goal: Stop, refusals: List<Size> }
@@ -24,8 +33,16 @@ pub fn Script.stop(self, legs_taken: Size) -> read Stop {
   if legs_taken < @legs.size { @legs[legs_taken].stop } else { @goal }
 }
 
+pub spec fn Script.has_fills_among(self, slots: [Slot]) -> Bool {
+  every leg in @legs {
+    every slot in leg.fills { slots.has(slot) }
+  }
+}
+
 // Every field that the script types into or checks.
 fn Script.slots(self) -> List<Slot> {
+  claim @has_fills_among(result)
+
   @legs.flat_map(leg => leg.fills + leg.stop.checks) + @goal.checks
 }
 
@@ -79,6 +96,9 @@ pub fn Procedure.new(task: Task, screens: Screens) -> Procedure fails MapError {
 
 // Every field that the task or its lookup types into or compares.
 pub fn Procedure.slots(self) -> List<Slot> {
+  claim @script.has_fills_among(result)
+  claim if @search is some(search) { search.script.has_fills_among(result) }
+
   search = @search else return @script.slots()
   @script.slots() + search.script.slots() + search.matches
 }
@@ -158,6 +178,6 @@ fn slots_for(bindings: [Binding], fields: [Field], screens: Screens, place: Str)
   bindings.map(binding => {
     field = field_named(fields, binding.field, place)
     if binding.source is :fixed(text) { screens.check_fixed_text(text, field, place) }
-    Slot { field, source: binding.source }
+    Slot(field, binding.source)
   })
 }

@@ -20,12 +20,20 @@ pub fn is_typeable(value: Str, extra_characters: Str) -> Bool {
   value.chars.all(c => c is ' '..='~' or (Int(c) >= 0xA0 and extra_characters.chars.has(c)))
 }
 
+// The entry starts where the field does, and is all of the value, and then blanks to the field's
+// end.
+pub spec fn is_typed_whole(entry: Entry, field: Field, value: Str) -> Bool {
+  entry.row == field.row
+    and entry.column == field.column
+    and value.char_count() <= field.width
+    and entry.text.size == value.size + field.width - value.char_count()
+    and entry.text.bytes[..value.size] == value.bytes
+    and every at in value.size..entry.text.size { entry.text[at] == ' ' }
+}
+
 pub fn entry_for(field: Field, value: Str) -> Entry {
-  require value.char_count() <= field.width
-  claim result.row == field.row and result.column == field.column
-  claim result.text.starts_with(value)
-  claim result.text.size == value.size + field.width - value.char_count()
-  claim every at in value.size..result.text.size { result.text[at] == ' ' }
+  proved require value.char_count() <= field.width
+  claim is_typed_whole(result, field, value)
 
   var text: Text = value
   for _ in value.char_count()..field.width { text.push(' ') }
