@@ -14,3 +14,9 @@ build() {
 build demo example/*.c
 $out/demo >$out/demo.txt
 diff example/demo.txt $out/demo.txt
+
+build gateway_test test/gateway_test.c example/bank_map.c example/gateway.c example/terminal.c
+$out/gateway_test
+
+build large_test test/large_test.c
+$out/large_test
