@@ -49,7 +49,15 @@ pub fn Display.shows(self, mark: Mark) -> Bool {
       and @cells[start..start + chars.size] == chars)
 
   cells = @run(mark.row, mark.column, mark.text.char_count()) else return false
-  cells == mark.text.char_list()
+  var matched = 0
+  for c in mark.text.chars {
+    invariant matched <= chars.size and cells[..matched] + _rest.char_list() == chars
+
+    if cells[matched] != c { return false }
+    matched += 1
+  }
+
+  true
 }
 
 // Returns what a field holds, without the blanks around it. In a list, the same field comes again
