@@ -210,7 +210,7 @@ fn Job.respond(edit self, id: Size, display: Display) -> Action {
   if @keyed_on == id { return @wait(:unchanged_screen) }
 
   if @screens.all[id].dismiss_key is some(key) {
-    if not @allow_surprise() { return @finish(@outcome_of(:too_many_notices)) }
+    if not @allow_surprise() { return @reconnect(:too_many_notices) }
     return :send(@press(id, [], key))
   }
 

@@ -273,3 +273,11 @@ test "a task whose record couldn't be told from others is refused" {
 
   expect Job.start(chart, "pay blind", details(""), limits) succeeds
 }
+
+test "a notice that hides the submit's answer leads to the lookup, even with no surprises left" {
+  var job = pay("pay")
+  for _ in 0..2 { expect job.on_timeout() == "reconnect no_answer" }
+  expect job.on("PAY") == fill_form and job.on(confirm) == "submit post"
+  expect job.on(notice) == "reconnect too_many_notices"
+  expect job.on("MENU") == "send [2]enter"
+}
