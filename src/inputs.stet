@@ -86,6 +86,9 @@ pub fn Inputs.check_filled(self, matches: [Slot]) fails StartError {
 }
 
 fn Inputs.value(self, source: Source) -> Str {
+  claim if source is :fixed(text) { result == text }
+  claim if source is :input(name) { @values.get(name) is some(value) and result == value }
+
   match source {
     :fixed(text) => text
     :input(name) => @values.get(name) else panic("a job's inputs were checked against its slots")
