@@ -8,6 +8,10 @@
 - **Must every list have page numbers?** Taken as no, since many old screens have none. But without
   them, a page that the application skips can't be noticed, and a list with two identical pages fails.
   With or without them, rows that shift while a list is being read aren't noticed.
+- **Must a task account for every field on its way to a submit?** Taken as no, since a task that
+  changes a phone number has to leave the address alone. A map is only refused (`blind_submit`) if
+  nothing ties the submitted screen to the task. So rule 5 still rests on the map where a form has a
+  field that the task neither fills nor checks later.
 
 ## Rules that must always hold
 1. Nothing is typed into a screen that matches no description, or more than one.

@@ -27,6 +27,8 @@ are numbers of your own choice.
 - A **task** has a route of steps. Each checks some fields, fills others and presses a key. The
   library finds the shortest way to the first step. Fill every field that matters, even with a blank,
   since a form may hold what somebody left there. Check the values on a confirmation screen.
+- A task that submits has to type or check one of its inputs before its last step. Otherwise that step
+  has to fill or check every field of its screen, and there has to be at least one.
 - A task that submits may have a **lookup**, which is a route to where its record would be. Match on
   a reference that no other task uses.
 

@@ -17,6 +17,7 @@ pub table MapProblem | message: Str {
   no_submit_key      | "the last step of a task that submits has to press one of its screen's submit_keys"
   needless_lookup    | "a task that only reads has nothing to look up"
   vague_lookup       | "a lookup has to match at least one of the task's inputs"
+  blind_submit       | "it could submit somebody else's work, so it has to fill or check each of its screen's fields"
 }
 
 // `place` says where in the description the problem is, in words.

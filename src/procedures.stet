@@ -1,6 +1,6 @@
 // Tasks that have been checked, with each screen and field looked up.
 
-import ./description { Binding, Lookup, Route, Source, Step, Task }
+import ./description { Binding, Lookup, Route, Screen, Source, Step, Task }
 import ./display { Field }
 import ./map_error { MapError }
 import ./screens { Screens, check_apart, field_named }
@@ -21,10 +21,13 @@ pub data Stop { screen: Size, checks: List<Slot> }
 
 pub data Leg { stop: Stop, fills: List<Slot>, key: Key }
 
-pub fn Leg.submits(self, screens: Screens) -> Bool {
-  screen = screens.all.get(@stop.screen) else panic("a leg's screen comes from its own chart")
-  screen.submit_keys.has(@key)
+fn Leg.screen(self, screens: Screens) -> read Screen {
+  screens.all.get(@stop.screen) else panic("a leg's screen comes from its own chart")
 }
+
+pub fn Leg.submits(self, screens: Screens) -> Bool { @screen(screens).submit_keys.has(@key) }
+
+fn Leg.slots(self) -> List<Slot> { @fills + @stop.checks }
 
 pub data Script { legs: List<Leg>, goal: Stop, refusals: List<Size> }
 
@@ -43,7 +46,7 @@ pub spec fn Script.has_fills_among(self, slots: [Slot]) -> Bool {
 fn Script.slots(self) -> List<Slot> {
   claim @has_fills_among(result)
 
-  @legs.flat_map(leg => leg.fills + leg.stop.checks) + @goal.checks
+  @legs.flat_map(leg => leg.slots()) + @goal.checks
 }
 
 pub data Search { script: Script, matches: List<Slot> }
@@ -83,6 +86,9 @@ pub fn Procedure.new(task: Task, screens: Screens) -> Procedure fails MapError {
     last = script.legs.size - 1
     check_harmless(script.legs[..last], screens, place)
     if not script.legs[last].submits(screens) { fail MapError { problem: :no_submit_key, place } }
+    if submits_blindly(script.legs[..last], script.legs[last], screens) {
+      fail MapError { problem: :blind_submit, place: step_place(place, last) }
+    }
   }
 
   var search: Search? = none
@@ -129,6 +135,17 @@ fn check_harmless(legs: [Leg], screens: Screens, place: Str) fails MapError {
       fail MapError { problem: :stray_submit_key, place: step_place(place, index) }
     }
   }
+}
+
+// A job may start on any screen, with somebody else's work on it. So either one of its own inputs
+// has to lead to the screen that it submits, or it has to account for all that's there. A fixed
+// text on the way isn't enough, since a menu's option or a "Y" suits anybody's work.
+fn submits_blindly(earlier: [Leg], last: Leg, screens: Screens) -> Bool {
+  if earlier.any(leg => leg.slots().any(slot => slot.source is :input(_))) { return false }
+
+  fields = last.screen(screens).fields
+  slots = last.slots()
+  fields.is_empty() or fields.any(field => not slots.any(slot => slot.field == field))
 }
 
 fn step_place(place: Str, index: Size) -> Text { "{place}, step {index + 1}" }

@@ -42,7 +42,8 @@ test step_complaint {
   [], [input("account"), fixed("1")] => "overlapping_fills: task t, step 1, field account"
 }
 
-const confirm = Step { screen: "CONFIRM", key: post }
+const details: List<Binding> = [input("account"), input("amount"), input("reference")]
+const confirm = Step { screen: "CONFIRM", checks: details, key: post }
 
 fn submit_complaint(steps: [Step]) -> Text { complaint(Task { name: "t", route: route(steps) }) }
 
@@ -51,6 +52,44 @@ test submit_complaint {
   [ask]                   => "no_submit_key: task t"
   [confirm, ask]          => "stray_submit_key: task t, step 1"
   [confirm, ask, confirm] => "stray_submit_key: task t, step 1"
+}
+
+const unchecked = Step { screen: "CONFIRM", key: post }
+const untouched_form = Step { screen: "PAY", key: enter }
+
+test "a task that could submit somebody else's confirmation is refused" {
+  step = each(
+    unchecked,
+    Step { ..unchecked, fills: [fixed("Y")] },
+    Step { ..unchecked, fills: details[1..] },
+    Step { ..unchecked, checks: details[..2] },
+  )
+  expect submit_complaint([step]) == "blind_submit: task t, step 1"
+}
+
+test "a task that could submit somebody else's form is refused" {
+  form = each(untouched_form, Step { ..untouched_form, fills: [fixed("1")] })
+  expect submit_complaint([form, unchecked]) == "blind_submit: task t, step 2"
+}
+
+test "a confirmation isn't made safe by leaving its fields out of the map" {
+  var description = bank.description()
+  description.tasks = [Task { name: "t", route: route([unchecked]) }]
+  for edit screen in description.screens {
+    if screen.name == "CONFIRM" { screen.fields = [] }
+  }
+
+  expect Chart.new(description) fails MapError { problem: :blind_submit, .. }
+}
+
+test "a task may submit what its own input led to, or a screen that it accounts for" {
+  expect submit_complaint([Step { ..untouched_form, fills: details }, unchecked]) == "none"
+  expect submit_complaint([Step { ..untouched_form, checks: details }, unchecked]) == "none"
+  expect submit_complaint([Step { ..unchecked, fills: details[..1], checks: details[1..] }])
+    == "none"
+
+  all_fixed = details.map(binding => Binding { ..binding, source: :fixed("1") })
+  expect submit_complaint([Step { ..unchecked, fills: all_fixed }]) == "none"
 }
 
 test "two tasks can't have the same name" {
