@@ -39,7 +39,7 @@ fn reading_summary(reading: Reading) -> Text {
 
 test "a job finds its way, fills in the form and reads the answer" {
   var job = ask("balance", 0)
-  expect job.on("SIGN ON") == "send [GW  ]enter"
+  expect job.on("SIGN ON") == "send [GW  ][PW1 ]enter"
   expect job.on("MENU") == "send [1]enter"
   expect job.on("ASK BALANCE|9999") == "send [17  ]enter"
   expect job.see(paint(["BALANCE", "17", "  25.00"])) is :finished(:done(reading))
@@ -106,7 +106,7 @@ test "a notice is dismissed once, and the job goes on where it was" {
 test "after a wrong screen the job finds a new way" {
   var job = ask("balance", 1)
   expect job.on("ASK BALANCE") == "send [17  ]enter"
-  expect job.on("SIGN ON") == "send [GW  ]enter"
+  expect job.on("SIGN ON") == "send [GW  ][PW1 ]enter"
   expect job.on("PAY") == "failed unexpected_screen"
 }
 
@@ -280,4 +280,41 @@ test "a notice that hides the submit's answer leads to the lookup, even with no 
   expect job.on("PAY") == fill_form and job.on(confirm) == "submit post"
   expect job.on(notice) == "reconnect too_many_notices"
   expect job.on("MENU") == "send [2]enter"
+}
+
+test "a confirmation that differs in any one value isn't submitted" {
+  var job = pay("pay")
+  expect job.on("PAY") == fill_form
+  other = each("CONFIRM|18|9.50|R1", "CONFIRM|17|9.5|R1", "CONFIRM|17|9.50|R12", "CONFIRM|17|9.50")
+  expect job.on(other) == "reconnect wrong_value"
+}
+
+// A job that has just asked for the history in which its payment would be.
+fn looking_up() -> Job {
+  var job = submitted("pay")
+  expect job.on_timeout() == "reconnect no_answer" and job.on("ASK HISTORY") == "send [17  ]enter"
+  job
+}
+
+test "a record in another account's history isn't the task's" {
+  var job = looking_up()
+  if each(true, false) { expect job.on(first_page) == "send forward" }
+  expect job.on("HISTORY|18|R1    9.50||END") == "reconnect wrong_value"
+}
+
+test "notices use up a lookup's surprises" {
+  var job = looking_up()
+  expect job.on(notice) == "send clear" and job.on(first_page) == "send forward"
+  expect job.on(notice) == "send clear" and job.on(second_page) == "send forward"
+  expect job.on(notice) == "person too_many_notices"
+}
+
+test "a lookup turns no more pages than it may, and still searches the last" {
+  var job = looking_up()
+  expect job.on(first_page) == "send forward" and job.on(second_page) == "send forward"
+  (page, outcome) = each(
+    ("HISTORY|17|A5    5.00|A6    6.00", "person too_many_pages"),
+    ("HISTORY|17|A5    5.00|R1    9.50", "found 17 R1,9.50"),
+  )
+  expect job.on(page) == outcome
 }

@@ -47,7 +47,12 @@ fn option(digit: Str, to: Str) -> Move {
 fn screens() -> List<Screen> {
   account = field("account", 2, 4)
   details = [account, field("amount", 3, 6), field("reference", 4, 5)]
-  sign_on = Move { fills: [Value { field: "user", text: "GW" }], key: enter, to: "MENU" }
+  sign_on = Move {
+    fills: [Value { field: "user", text: "GW" }, Value { field: "password", text: "PW1" }],
+    key: enter,
+    to: "MENU",
+  }
+
   options = [option("1", "ASK BALANCE"), option("2", "ASK HISTORY"), option("3", "PAY")]
   payments = Listing {
     columns: [field("reference", 3, 5), Field { name: "amount", row: 3, column: 7, width: 6 }],
@@ -57,7 +62,7 @@ fn screens() -> List<Screen> {
   }
 
   [
-    screen("SIGN ON", [field("user", 2, 4)], [sign_on]),
+    screen("SIGN ON", [field("user", 2, 4), field("password", 3, 4)], [sign_on]),
     screen("MENU", [field("option", 2, 1)], options),
     screen("ASK BALANCE", [account]),
     screen("BALANCE", [account, field("balance", 3, 8)]),

@@ -80,6 +80,7 @@ fn Host.take_keys(edit self, keys: Keystrokes) {
   }
 
   typed = cells.chunks(20).map(row => Text(row.map(c => "{c}").join("").trim()))
+  expect (keys.key == bank.clear) == @has_notice
   if @has_notice { @has_notice = false } else { @act(keys.key, typed) }
 }
 
@@ -89,8 +90,17 @@ fn Host.act(edit self, key: Int, typed: [Text]) {
     return
   }
 
+  expect key == match @place {
+    :history => bank.forward
+    :confirm => bank.post
+    else => bank.enter
+  }
+
   match @place {
-    :sign_on => @place = :menu
+    :sign_on => {
+      expect typed[1] == "GW" and typed[2] == "PW1"
+      @place = :menu
+    }
     :menu => @place = [Place.ask_balance, :ask_history, :pay][Int(typed[1][0] - '1')]
     :ask_balance => (@place, @form.account) = (:balance, typed[1])
     :ask_history => (@place, @form.account, @page) = (:history, typed[1], 0)
@@ -100,7 +110,6 @@ fn Host.act(edit self, key: Int, typed: [Text]) {
       @place = :confirm
     }
     :confirm => {
-      expect key == bank.post
       if @has_funds { @ledger.push(@form) }
       @place = if @has_funds { :posted } else { :refused }
     }
