@@ -27,9 +27,13 @@ pub fn Pages.add(edit self, listing: Listing, display: Display) -> PageResult {
     :other_pages_show(mark) => not display.shows(mark)
   }
 
+  is_past_end = is_at_end and listing.end is :past_end_shows(_)
   match @position(rows, listing, display) {
     :elsewhere => :out_of_order
-    :latest => if is_at_end and listing.end is :past_end_shows(_) { :complete } else { :unchanged }
+    :latest => if is_past_end { :complete } else { :unchanged }
+    // The application has counted a page that isn't there, and these are the last page's rows
+    // again.
+    :next if is_past_end and @taken.last() == rows => :complete
     :next => {
       if listing.page_number is none { @seen.add(rows) }
       @taken.push(rows)

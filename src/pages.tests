@@ -54,3 +54,11 @@ test "a list may say that there's more, or only say afterward that there wasn't"
   late = Listing { ..each(plain, numbered), end: :past_end_shows(flag) }
   expect paging(late, ["ab  1 ", "ab  1 ", "ab  1*"]) == "more unchanged complete a,b"
 }
+
+test "the last page isn't kept twice when its number goes on past the end" {
+  late = Listing { ..numbered, end: :past_end_shows(flag) }
+  expect paging(late, ["ab  1 ", "ab  2*"]) == "more complete a,b"
+  expect paging(late, ["ab  1 ", "ab  2 ", "ab  3*"]) == "more more complete a,b;a,b"
+  expect paging(late, ["ab  1 ", "cd  2*"]) == "more complete a,b;c,d"
+  expect paging(late, ["ab  1 ", "ab  3*"]) == "more out_of_order a,b"
+}

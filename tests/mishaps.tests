@@ -4,6 +4,8 @@
 import /navigator { Job, Limits }
 import /src/actions { Action, Outcome }
 import /src/chart { Chart }
+import /src/description { Description }
+import /src/display { Field, Mark }
 import /src/inputs { Input }
 import /src/typing { Keystrokes }
 import ./bank { given, paint }
@@ -23,8 +25,51 @@ type Place =
 
 data Payment { account: Text, amount: Text, reference: Text }
 
+// When the history shows its flag. Asked for a page past the end, the last two leave the rows as
+// they were, and one of them counts a page all the same.
+type Flagging = on_last_page | on_other_pages | past_end | past_end_counting
+
+type PageSize = u16 where 1 <= it <= 3
+
+data ListStyle {
+  flagging: Flagging = :on_last_page,
+  is_numbered: Bool = false,
+  page_size: PageSize = 2,
+}
+
+fn any_style() -> ListStyle {
+  ListStyle {
+    flagging: each(Flagging.all),
+    is_numbered: each(false, true),
+    page_size: each(1, 2, 3),
+  }
+}
+
+// The bank's map, with the history's flag and number beside its title, to leave room for three
+// rows.
+fn description_for(style: ListStyle) -> Description {
+  flag = Mark { row: 1, column: 10, text: "*" }
+  var description = bank.description()
+  for edit screen in description.screens {
+    edit listing = screen.listing else continue
+    listing.rows_per_page = style.page_size
+    if style.is_numbered {
+      listing.page_number = Field { name: "page", row: 1, column: 12, width: 2 }
+    }
+
+    listing.end = match style.flagging {
+      :on_last_page => :last_page_shows(flag)
+      :on_other_pages => :other_pages_show(flag)
+      :past_end | :past_end_counting => :past_end_shows(flag)
+    }
+  }
+
+  description
+}
+
 type Host {
   place: Place,
+  style: ListStyle,
   has_funds: Bool,
   ledger: List<Payment>,
   // It starts out holding somebody else's work.
@@ -33,35 +78,52 @@ type Host {
   has_notice: Bool = false,
 }
 
-fn Host.new(place: Place, has_funds: Bool, earlier_payments: Size) -> Host {
+fn Host.new(
+  place: Place,
+  has_funds: Bool,
+  earlier_payments: Size,
+  style: ListStyle = ListStyle {},
+) -> Host {
   ledger = List.filled_by(earlier_payments * 2, n => {
     Payment { account: if n % 2 == 0 { "17" } else { "99" }, amount: "9.50", reference: "A{n}" }
   })
 
-  Host { place, has_funds, ledger }
+  Host { place, style, has_funds, ledger }
 }
 
 fn Host.statement(self, account: Str) -> List<Payment> {
   @ledger.filter(payment => payment.account == account)
 }
 
+fn Host.title(self) -> Text { @place.name.upper_ascii().replace("_", " ") }
+
 fn Host.rows(self) -> List<Text> {
   if @has_notice { return ["", "", "", "", "         NOTICE"] }
   match @place {
     :balance => ["BALANCE", @form.account, "{@form.account}.00"]
-    :pay | :confirm => [@place.name.upper_ascii(), @form.account, @form.amount, @form.reference]
+    :pay | :confirm => [@title(), @form.account, @form.amount, @form.reference]
     :posted => ["POSTED", @form.reference, "{@ledger.size}"]
-    :history => {
-      all = @statement(@form.account)
-      var rows: List<Text> = ["HISTORY", @form.account]
-      for at in @page * 2..@page * 2 + 2 {
-        rows.push(all.get(at).map(payment => payment.reference.pad_end(6) + payment.amount) else "")
-      }
-
-      rows + [if all.size <= @page * 2 + 2 { "END" } else { "" }]
-    }
-    else => [@place.name.upper_ascii().replace("_", " ")]
+    :history => @history_rows()
+    else => [@title()]
   }
+}
+
+fn Host.history_rows(self) -> List<Text> {
+  all = @statement(@form.account)
+  last_page = max(all.size - 1, 0) / @style.page_size
+  is_flagged = match @style.flagging {
+    :on_last_page => @page >= last_page
+    :on_other_pages => @page < last_page
+    :past_end | :past_end_counting => @page > last_page
+  }
+
+  page = min(@page, last_page)
+  number = 1 + if @style.flagging is :past_end_counting { @page } else { page }
+  var title: Text = if is_flagged { "HISTORY  * " } else { "HISTORY    " }
+  if @style.is_numbered { title.add("{number}") }
+
+  shown = all[page * @style.page_size..].first_items(@style.page_size)
+  [title, @form.account] + shown.map(payment => payment.reference.pad_end(6) + payment.amount)
 }
 
 fn Host.screen(self) -> Text {
@@ -71,7 +133,7 @@ fn Host.screen(self) -> Text {
 
 fn Host.take_keys(edit self, keys: Keystrokes) {
   // Keys are only ever meant for the screen that's really showing.
-  expect keys.screen == if @has_notice { "NOTICE" } else { @rows()[0] }
+  expect keys.screen == if @has_notice { "NOTICE" } else { @title() }
 
   // Typing only replaces the cells that it covers.
   var cells = @screen().char_list()
@@ -195,7 +257,7 @@ fn Run.finish(edit self, turns: [Turn]) -> Outcome {
 
 // Runs a task, and checks what it reports against the host's books.
 fn run_checked(task: Str, host: Host, turns: [Turn]) -> Outcome {
-  chart = Chart.new(bank.description())
+  chart = Chart.new(description_for(host.style))
   var run = Run { chart, task, host, job: job_for(chart, task, false) }
   outcome = run.finish(turns)
   posted = run.host.ledger[host.ledger.size..]
@@ -210,7 +272,7 @@ fn run_checked(task: Str, host: Host, turns: [Turn]) -> Outcome {
       }
       else => expect posted == [ours] and reading.field("receipt") == "{run.host.ledger.size}"
     }
-    :found(_) => expect posted == [ours]
+    :found(reading) => expect posted == [ours] and reading.rows == [[ours.reference, ours.amount]]
     :refused(_) => expect posted.is_empty() and not host.has_funds
     :failed(_) => expect run.submits == 0
     :needs_person(_) => expect run.submits == 1
@@ -227,10 +289,11 @@ test "whatever goes wrong, a job ends and tells the truth" (
   place: Place,
   has_funds: Bool,
   earlier_payments: PaymentCount,
+  style: ListStyle,
   turns: List<Turn>,
 ) {
   for task in tasks {
-    _ = run_checked(task, Host.new(place, has_funds, earlier_payments), turns)
+    _ = run_checked(task, Host.new(place, has_funds, earlier_payments, style), turns)
   }
 }
 
@@ -239,6 +302,17 @@ test "with no mishaps, each task is done from any screen" {
     for place in Place.all {
       expect run_checked(task, Host.new(place, true, 5), []) is :done(_)
     }
+  }
+}
+
+test "each style of list is read whole, and a lookup finds its record in any row" {
+  style = any_style()
+  for earlier_payments in 0..=7 {
+    host = Host.new(:pay, true, earlier_payments, style)
+    expect run_checked("history", host, []) is :done(_)
+    expect run_checked("pay", host, after(1, :after_acting(:silence))) is :found(_)
+    expect run_checked("pay", host, after(1, :instead_of_acting(:silence)))
+      == :needs_person(:not_found)
   }
 }
 
