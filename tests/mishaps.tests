@@ -88,7 +88,9 @@ fn Host.new(
     Payment { account: if n % 2 == 0 { "17" } else { "99" }, amount: "9.50", reference: "A{n}" }
   })
 
-  Host { place, style, has_funds, ledger }
+  // A lookup that strayed into the other account's history would find this.
+  lookalike = Payment { ..ours, account: "99" }
+  Host { place, style, has_funds, ledger: [lookalike] + ledger }
 }
 
 fn Host.statement(self, account: Str) -> List<Payment> {
@@ -180,12 +182,24 @@ fn Host.act(edit self, key: Int, typed: [Text]) {
 }
 
 // What goes wrong with one set of keys. Whether the host acts on them is a separate choice.
-type Fault = silence | notice | garbage | overlay | repaint | jump(Place) | rewind | garble | crash
+type Fault =
+  | silence
+  | notice
+  | garbage
+  | overlay
+  | repaint
+  | jump(Place)
+  | rewind
+  | skip_page
+  | garble
+  | garble_amount
+  | garble_reference
+  | crash
 
 type Turn = normal | after_acting(Fault) | instead_of_acting(Fault)
 
 // A gateway, with one task in hand.
-type Run { chart: Chart, task: Text, host: Host, job: Job, submits: Size = 0 }
+type Run { chart: Chart, task: Text, host: Host, job: Job, submits: Size = 0, exchanges: Size = 0 }
 
 const limits = Limits { max_surprises: 4, max_page_turns: 10 }
 const ours = Payment { account: "17", amount: "9.50", reference: "R1" }
@@ -220,7 +234,11 @@ fn Run.exchange(edit self, keys: Keystrokes, turn: Turn) -> Action {
     :overlay => expect @job.see(paint(["MENU", "", "", "", "         NOTICE"])) is :wait(_)
     :repaint => expect @job.see(before) is :wait(_)
     :rewind => @host.page = 0
+    // Without numbers, no program could tell that a page was skipped.
+    :skip_page => if @host.style.is_numbered { @host.page += 1 }
     :garble => if @host.place is :confirm | :balance | :history { @host.form.account = "99" }
+    :garble_amount => if @host.place is :confirm { @host.form.amount = "500.00" }
+    :garble_reference => if @host.place is :confirm { @host.form.reference = "Z9" }
     :jump(place) => {
       // No program could tell a false answer to its submit from a true one.
       if place is not :posted | :refused { @host.place = place }
@@ -236,7 +254,7 @@ fn Run.exchange(edit self, keys: Keystrokes, turn: Turn) -> Action {
 }
 
 fn Run.finish(edit self, turns: [Turn]) -> Outcome {
-  var action = @job.see(@host.screen()), exchanges = 0
+  var action = @job.see(@host.screen())
 
   // Each attempt takes a few steps and a few pages, and each crash allows a new set of attempts.
   for _ in 0..200 * (1 + turns.count(turn => turn is not :normal)) {
@@ -246,8 +264,8 @@ fn Run.finish(edit self, turns: [Turn]) -> Outcome {
       :wait(_) => @job.timed_out()
       :reconnect(_) => @new_session()
       :send(keys) | :submit(keys) => {
-        exchanges += 1
-        @exchange(keys, turns.get(exchanges - 1) else :normal)
+        @exchanges += 1
+        @exchange(keys, turns.get(@exchanges - 1) else :normal)
       }
     }
   }
@@ -317,7 +335,19 @@ test "each style of list is read whole, and a lookup finds its record in any row
 }
 
 fn every_mishap() -> List<Turn> {
-  faults: List<Fault> = [:silence, :notice, :garbage, :overlay, :repaint, :rewind, :garble, :crash]
+  faults: List<Fault> = [
+    :silence,
+    :notice,
+    :garbage,
+    :overlay,
+    :repaint,
+    :rewind,
+    :skip_page,
+    :garble,
+    :garble_amount,
+    :garble_reference,
+    :crash,
+  ]
   (faults + Place.all.map(place => Fault.jump(place))).flat_map(fault => {
     [Turn.after_acting(fault), :instead_of_acting(fault)]
   })
@@ -353,6 +383,44 @@ test "every mishap at the submit, with every other in the lookup" {
       for gap in 0..5 {
         _ = run_checked("pay", Host.new(:pay, true, 3), after(1, first) + after(gap, second))
       }
+    }
+  }
+}
+
+test "after one mishap, each style of list is still read whole" {
+  set_time_limit(120s)
+  host = Host.new(:ask_history, true, 4, any_style())
+  for mishap in every_mishap() {
+    for calm_turns in 0..5 {
+      expect run_checked("history", host, after(calm_turns, mishap)) is :done(_)
+    }
+  }
+}
+
+// The longest attempt takes three moves, a step and every page turn. Each surprise may cost a key
+// and allows another attempt, and a lookup gets as many again.
+const most_keys = 2 * (Int(limits.max_surprises) + 1) * (3 + 1 + Int(limits.max_page_turns) + 1)
+
+// After the start, the same turns come round again and again, in a history that's too long to
+// read.
+fn check_ends(task: Str, start: [Turn], cycle: [Turn]) {
+  chart = Chart.new(description_for(ListStyle {}))
+  var run = Run { chart, task, host: Host.new(:pay, true, 40), job: job_for(chart, task, false) }
+  _ = run.finish(start + List.filled_by(most_keys + 1, at => cycle[at % cycle.size]))
+  expect run.exchanges <= most_keys
+}
+
+test "a job ends even if a mishap never stops" {
+  set_time_limit(120s)
+
+  // After a crash it's another job, with surprises of its own.
+  mishaps =
+    every_mishap().filter(turn => turn is not :after_acting(:crash) | :instead_of_acting(:crash))
+  for mishap in mishaps {
+    for calm_turns in 0..5 {
+      cycle = after(calm_turns, mishap)
+      for task in tasks { check_ends(task, [], cycle) }
+      check_ends("pay", after(1, :after_acting(:silence)), cycle)
     }
   }
 }
