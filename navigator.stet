@@ -61,7 +61,9 @@ pub type Job {
   claim every method {
     identical(@screens, old @screens)
       and identical(@procedure, old @procedure)
+      and identical(@moves, old @moves)
       and identical(@inputs, old @inputs)
+      and @limits == old @limits
   }
   // Nothing makes a job forget that it has submitted, or change its outcome.
   claim every method {
@@ -78,6 +80,15 @@ pub spec fn Job.may_still_submit(self) -> Bool {
 }
 
 pub spec fn Job.has_failed(self) -> Bool { @outcome is some(:failed(_)) }
+
+spec fn Job.is_for(self, chart: Chart, task: Str, given: [Input], limits: Limits) -> Bool {
+  identical(@screens, chart.screens)
+    and identical(@moves, chart.moves)
+    and chart.procedures.has(@procedure)
+    and @procedure.name == task
+    and @inputs.hold_whole(given)
+    and @limits == limits
+}
 
 spec fn is_truthful(outcome: Outcome, phase: Phase, only_reads: Bool) -> Bool {
   match outcome {
@@ -113,10 +124,9 @@ spec fn is_accounted_for(action: Action, before: Job, after: Job) -> Bool {
 export fn Job.start(chart: Chart, task: Str, given: [Input], limits: Limits) -> Job
     fails StartError {
   claim if succeeds {
-    identical(result.screens, chart.screens) and not result.may_have_submitted()
+    result.is_for(chart, task, given, limits) and not result.may_have_submitted()
   }
 
-  claim if succeeds { result.inputs.hold_whole(given) }
   claim if succeeds { result.outcome is none and result.stage is :approaching(_) }
 
   procedure = chart.procedures.first_where(candidate => candidate.name == task)
@@ -130,6 +140,7 @@ export fn Job.start(chart: Chart, task: Str, given: [Input], limits: Limits) -> 
 // submits, and goes straight to the lookup. A task that only reads just starts again.
 export fn Job.recover(chart: Chart, task: Str, given: [Input], limits: Limits) -> Job
     fails StartError {
+  claim if succeeds { result.is_for(chart, task, given, limits) }
   claim if succeeds { result.procedure.only_reads or result.may_have_submitted() }
 
   var job = Job.start(chart, task, given, limits)

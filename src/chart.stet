@@ -21,6 +21,14 @@ export fn Chart.new(description: Description) -> Chart fails MapError {
     result.screens.all == description.screens and result.screens.grid == description.grid
   }
 
+  // Nothing in the map is dropped or changed as its names are looked up.
+  claim if succeeds { result.moves.are_as_mapped(result.screens) }
+  claim if succeeds {
+    result.procedures.size == description.tasks.size and every at, task in description.tasks {
+      result.procedures[at].is_as_mapped(task, result.screens)
+    }
+  }
+
   screens = Screens.new(description)
   moves = Moves.new(screens)
   _ = index_names(description.tasks.map(task => task.name), "task")

@@ -32,7 +32,7 @@ export fn MapError.message(self) -> Text { "{self}" }
 // Returns the position of each name.
 pub fn index_names(names: [Text], place: Str) -> Map<Text, Size> fails MapError {
   claim if succeeds {
-    every _, position in result { position < names.size }
+    every name, position in result { position < names.size and names[position] == name }
   }
 
   var positions = Map<Text, Size>()

@@ -1,10 +1,10 @@
 // How to get from one screen to another without changing any data.
 
 import graph { Graph }
-import ./description { Move, Screen }
+import ./description { Move, Screen, Value }
 import ./map_error { MapError }
 import ./screens { Screens, check_apart, field_named }
-import ./typing { Entry, Key, entry_for }
+import ./typing { Entry, Key, entry_for, is_typed_whole }
 
 // A move that's ready to send.
 pub data Exit { entries: List<Entry>, key: Key, to: Size }
@@ -19,8 +19,32 @@ pub spec fn Moves.never_submit(self, screens: Screens) -> Bool {
   }
 }
 
+pub spec fn Moves.are_as_mapped(self, screens: Screens) -> Bool {
+  @exits.size == screens.all.size and every id, screen in screens.all {
+    @exits[id].size == screen.moves.size
+      and every at, exit in @exits[id] { exit.is_as_mapped(screen.moves[at], screen, screens) }
+  }
+}
+
+// The exit types each of the move's texts whole, into the field that it names, and nothing else.
+spec fn Exit.is_as_mapped(self, move: Move, screen: Screen, screens: Screens) -> Bool {
+  @key == move.key
+    and @to < screens.all.size
+    and screens.all[@to].name == move.to
+    and @entries.size == move.fills.size
+    and every at, fill in move.fills { is_entry_for(@entries[at], fill, screen) }
+}
+
+spec fn is_entry_for(entry: Entry, fill: Value, screen: Screen) -> Bool {
+  any field in screen.fields {
+    field.name == fill.field and is_typed_whole(entry, field, fill.text)
+  }
+}
+
 pub fn Moves.new(screens: Screens) -> Moves fails MapError {
-  claim if succeeds { result.never_submit(screens) }
+  claim if succeeds {
+    result.never_submit(screens) and result.are_as_mapped(screens)
+  }
 
   var exits = List<List<Exit>>()
   for screen in screens.all {
@@ -32,6 +56,7 @@ pub fn Moves.new(screens: Screens) -> Moves fails MapError {
 
 fn exit_for(move: Move, screen: Screen, screens: Screens) -> Exit fails MapError {
   claim if succeeds { not screen.submit_keys.has(result.key) }
+  claim if succeeds { result.is_as_mapped(move, screen, screens) }
 
   place = "screen {screen.name}, move to {move.to}"
   to = screens.destination(move.to, place)

@@ -73,7 +73,56 @@ pub spec fn Procedure.submits_only_last(self, screens: Screens) -> Bool {
     })
 }
 
+// The procedure has each of the task's steps, checks, fills, refusals and matches, and no others.
+pub spec fn Procedure.is_as_mapped(self, task: Task, screens: Screens) -> Bool {
+  @name == task.name
+    and @only_reads == task.only_reads
+    and @script.is_as_mapped(task.route, screens)
+    and if task.lookup is some(lookup) {
+      @search is some(search) and search.is_as_mapped(lookup, screens)
+    } else {
+      @search is none
+    }
+}
+
+spec fn Search.is_as_mapped(self, lookup: Lookup, screens: Screens) -> Bool {
+  goal = screens.all.get(@script.goal.screen) else return false
+  fields = if goal.listing is some(listing) { listing.columns } else { goal.fields }
+  @script.is_as_mapped(lookup.route, screens) and are_bound(@matches, lookup.matches, fields)
+}
+
+spec fn Script.is_as_mapped(self, route: Route, screens: Screens) -> Bool {
+  @legs.size == route.steps.size
+    and (every at, leg in @legs { leg.is_as_mapped(route.steps[at], screens) })
+    and @goal.is_as_mapped(route.goal, route.goal_checks, screens)
+    and @refusals.size == route.refusals.size
+    and every at, id in @refusals {
+      id < screens.all.size and screens.all[id].name == route.refusals[at]
+    }
+}
+
+spec fn Leg.is_as_mapped(self, step: Step, screens: Screens) -> Bool {
+  @stop.is_as_mapped(step.screen, step.checks, screens)
+    and are_bound(@fills, step.fills, screens.all[@stop.screen].fields)
+    and @key == step.key
+}
+
+spec fn Stop.is_as_mapped(self, name: Str, checks: [Binding], screens: Screens) -> Bool {
+  @screen < screens.all.size
+    and screens.all[@screen].name == name
+    and are_bound(@checks, checks, screens.all[@screen].fields)
+}
+
+spec fn are_bound(slots: [Slot], bindings: [Binding], fields: [Field]) -> Bool {
+  slots.size == bindings.size and every at, slot in slots {
+    fields.has(slot.field)
+      and slot.field.name == bindings[at].field
+      and slot.source == bindings[at].source
+  }
+}
+
 pub fn Procedure.new(task: Task, screens: Screens) -> Procedure fails MapError {
+  claim if succeeds { result.is_as_mapped(task, screens) }
   claim if succeeds {
     result.submits_only_last(screens) and result.only_reads == task.only_reads
   }
@@ -110,6 +159,7 @@ pub fn Procedure.slots(self) -> List<Slot> {
 }
 
 fn search_for(lookup: Lookup, screens: Screens, place: Str) -> Search fails MapError {
+  claim if succeeds { result.is_as_mapped(lookup, screens) }
   claim if succeeds {
     every leg in result.script.legs { not is_submit(leg, screens) }
   }
@@ -151,7 +201,7 @@ fn submits_blindly(earlier: [Leg], last: Leg, screens: Screens) -> Bool {
 fn step_place(place: Str, index: Size) -> Text { "{place}, step {index + 1}" }
 
 fn script_for(route: Route, screens: Screens, place: Str) -> Script fails MapError {
-  claim if succeeds { result.legs.size > 0 }
+  claim if succeeds { result.legs.size > 0 and result.is_as_mapped(route, screens) }
 
   // With no step, a job could take an earlier job's screen for its own answer.
   if route.steps.is_empty() { fail MapError { problem: :no_steps, place } }
@@ -179,6 +229,8 @@ fn script_for(route: Route, screens: Screens, place: Str) -> Script fails MapErr
 }
 
 fn leg_for(step: Step, screens: Screens, place: Str) -> Leg fails MapError {
+  claim if succeeds { result.is_as_mapped(step, screens) }
+
   stop = stop_for(step.screen, step.checks, screens, place)
   fills = slots_for(step.fills, screens.all[stop.screen].fields, screens, place)
   check_apart(fills.map(slot => slot.field), place)
@@ -186,12 +238,16 @@ fn leg_for(step: Step, screens: Screens, place: Str) -> Leg fails MapError {
 }
 
 fn stop_for(name: Str, checks: [Binding], screens: Screens, place: Str) -> Stop fails MapError {
+  claim if succeeds { result.is_as_mapped(name, checks, screens) }
+
   screen = screens.destination(name, place)
   Stop { screen, checks: slots_for(checks, screens.all[screen].fields, screens, place) }
 }
 
 fn slots_for(bindings: [Binding], fields: [Field], screens: Screens, place: Str) -> List<Slot>
     fails MapError {
+  claim if succeeds { are_bound(result, bindings, fields) }
+
   bindings.map(binding => {
     field = field_named(fields, binding.field, place)
     if binding.source is :fixed(text) { screens.check_fixed_text(text, field, place) }

@@ -14,7 +14,7 @@ pub type Screens {
 }
   // Dismissing a notice and turning a page never submit.
   claim every screen in @all { not has_stray_submit_key(screen) }
-  claim every _, id in @ids { id < @all.size }
+  claim every name, id in @ids { id < @all.size and @all[id].name == name }
 
 pub type Recognition = known(Size) | unknown | ambiguous
 
@@ -84,12 +84,16 @@ fn check_fields(fields: [Field], row_count: u16, grid: Grid, place: Str) fails M
 
 // Returns the id of a screen that a move or a task leads to.
 pub fn Screens.destination(self, name: Str, place: Str) -> Size fails MapError {
+  claim if succeeds { result < @all.size and @all[result].name == name }
+
   id = @ids.get(name) else fail MapError { problem: :no_such_screen, place }
   if @all[id].dismiss_key is not none { fail MapError { problem: :leads_to_notice, place } }
   id
 }
 
 pub fn field_named(fields: [Field], name: Str, place: Str) -> Field fails MapError {
+  claim if succeeds { fields.has(result) and result.name == name }
+
   fields.first_where(field => field.name == name)
     else fail MapError { problem: :no_such_field, place: "{place}, field {name}" }
 }
