@@ -21,6 +21,13 @@ pub type Display { pub readonly grid: Grid, pub readonly cells: List<Char> }
 // other number of characters than the grid has, since each mark and field might then be out of
 // place.
 pub fn Display.parse(grid: Grid, received: [u8]) -> Display? {
+  claim (result is not none)
+    == (received.utf8() is some(text) and text.char_list().size == grid.rows * grid.columns)
+  claim if result is some(display) and received.utf8() is some(text) {
+    display.grid == grid
+      and display.cells == text.char_list().map(c => if c == '\0' { ' ' } else { c })
+  }
+
   var cells = (try received.utf8()).char_list()
   if cells.size != Int(grid.rows) * grid.columns { return none }
 
@@ -63,6 +70,10 @@ pub fn Display.shows(self, mark: Mark) -> Bool {
 // Returns what a field holds, without the blanks around it. In a list, the same field comes again
 // in each of the rows below.
 pub fn Display.read(self, field: Field, rows_below: u16 = 0) -> Text {
+  spec start = (field.row + rows_below - 1) * @grid.columns + field.column - 1
+
+  claim result.bytes == @cells[start..start + field.width].flat_map(cell => "{cell}".bytes).trim()
+
   cells = @run(Int(field.row) + rows_below, field.column, field.width)
     else panic("a chart's fields are on its grid")
   var text = ""

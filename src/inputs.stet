@@ -95,14 +95,32 @@ fn Inputs.value(self, source: Source) -> Str {
   }
 }
 
+// The text that a slot is to be given, or has to show.
+spec fn Inputs.text_for(self, slot: Slot) -> Str? {
+  match slot.source {
+    :fixed(text) => text
+    :input(name) => @values.get(name)
+  }
+}
+
+// The entries have each of these values in full, and nothing else.
+pub spec fn Inputs.are_typed_whole(self, fills: [Slot], entries: [Entry]) -> Bool {
+  entries.size == fills.size and every at, slot in fills {
+    @text_for(slot) is some(text) and is_typed_whole(entries[at], slot.field, text)
+  }
+}
+
 pub fn Inputs.entries(self, fills: [Slot]) -> List<Entry> {
   proved require every slot in fills { @fit(slot) }
-  claim result.size == fills.size
-  claim every at, slot in fills { is_typed_whole(result[at], slot.field, @value(slot.source)) }
+  claim @are_typed_whole(fills, result)
 
   fills.map(slot => entry_for(slot.field, @value(slot.source)))
 }
 
 pub fn Inputs.are_shown(self, checks: [Slot], display: Display, rows_below: u16 = 0) -> Bool {
+  claim result == every slot in checks {
+    @text_for(slot) is some(text) and display.read(slot.field, rows_below) == text.trim()
+  }
+
   checks.all(slot => display.read(slot.field, rows_below) == @value(slot.source).trim())
 }
