@@ -1,5 +1,7 @@
 // Steers a text terminal application through a task. The gateway keeps the session and the clock.
 
+part rules
+
 // A panic would end the gateway's process, so every index and sum has to be proved.
 must only panic explicitly
 
@@ -57,6 +59,8 @@ pub type Job {
   claim if @phase is :before_submit and not @procedure.only_reads and @stage is :following(taken) {
     taken < @procedure.script.legs.size
   }
+  claim if @phase is :looking_up and @procedure.search is none { @stage is :approaching(_) }
+  claim if @stage is :following(taken) { 1 <= taken <= @script().legs.size }
   claim if @outcome is some(outcome) { is_truthful(outcome, @phase, @procedure.only_reads) }
   claim every method {
     identical(@screens, old @screens)
@@ -72,53 +76,6 @@ pub type Job {
   claim every method {
     if old @outcome is some(outcome) { @outcome == outcome }
   }
-
-pub spec fn Job.may_have_submitted(self) -> Bool { @phase is not :before_submit }
-
-pub spec fn Job.may_still_submit(self) -> Bool {
-  @phase is :before_submit and not @procedure.only_reads and @outcome is none
-}
-
-pub spec fn Job.has_failed(self) -> Bool { @outcome is some(:failed(_)) }
-
-spec fn Job.is_for(self, chart: Chart, task: Str, given: [Input], limits: Limits) -> Bool {
-  identical(@screens, chart.screens)
-    and identical(@moves, chart.moves)
-    and chart.procedures.has(@procedure)
-    and @procedure.name == task
-    and @inputs.hold_whole(given)
-    and @limits == limits
-}
-
-spec fn is_truthful(outcome: Outcome, phase: Phase, only_reads: Bool) -> Bool {
-  match outcome {
-    :failed(_) => phase is :before_submit
-    :needs_person(_) | :found(_) => phase is not :before_submit
-    :done(_) => only_reads or phase is :awaiting_answer
-    :refused(_) => phase is not :looking_up
-  }
-}
-
-// Whether an action is safe on this screen. Keys have to be addressed to it, and they're called a
-// submit exactly if its description says that they change data.
-spec fn suits(action: Action, screen: Screen) -> Bool {
-  match action {
-    :send(keys) => keys.screen == screen.name and not screen.submit_keys.has(keys.key)
-    :submit(keys) => keys.screen == screen.name and screen.submit_keys.has(keys.key)
-    else => true
-  }
-}
-
-// How each action has to agree with the job before and after it.
-spec fn is_accounted_for(action: Action, before: Job, after: Job) -> Bool {
-  (action is :submit(_)) == (not before.may_have_submitted() and after.may_have_submitted())
-    and (if action is :submit(_) { before.may_still_submit() })
-    and (if action is :finished(outcome) {
-      after.outcome == outcome
-    } else {
-      after.outcome is none
-    })
-}
 
 // Begins a task. Every input is checked now, so a bad one is refused before any key is sent.
 export fn Job.start(chart: Chart, task: Str, given: [Input], limits: Limits) -> Job
@@ -159,6 +116,14 @@ export fn Job.see(edit self, received: [u8]) -> Action {
     }
   }
 
+  // What's typed there, or concluded from it, is what the map and the task call for.
+  claim if old @outcome is none and result is not :wait(_) {
+    Display.parse(@screens.grid, received) is some(display)
+      and @screens.recognize(display) is :known(id)
+      and is_called_for(result, old self, self, id, display)
+  }
+
+  claim if result is :wait(_) { is_in_same_place(old self, self) }
   claim is_accounted_for(result, old self, self)
 
   if @outcome is some(outcome) { return :finished(outcome) }
@@ -174,6 +139,11 @@ export fn Job.see(edit self, received: [u8]) -> Action {
 // and again after sending keys and after reconnecting.
 export fn Job.timed_out(edit self) -> Action {
   claim result is :reconnect(_) | :finished(_)
+  claim if result is :reconnect(_) { @is_at_start() }
+  claim if old @outcome is none and result is :finished(outcome) {
+    outcome is :failed(_) | :needs_person(_)
+  }
+
   claim is_accounted_for(result, old self, self)
 
   if @outcome is some(outcome) { return :finished(outcome) }
@@ -185,6 +155,7 @@ export fn Job.timed_out(edit self) -> Action {
 // Ends the job now, unless it's over already, and says how it stands.
 export fn Job.give_up(edit self) -> Outcome {
   claim @outcome == result and @phase == old @phase
+  claim if old @outcome is none { result is :failed(_) | :needs_person(_) }
 
   outcome = @outcome else @outcome_of(:interrupted)
   @outcome = outcome
@@ -203,6 +174,7 @@ fn Job.search(self) -> read Search {
 fn Job.respond(edit self, id: Size, display: Display) -> Action {
   proved require @outcome is none and id < @screens.all.size
   claim suits(result, @screens.all[id]) and is_accounted_for(result, old self, self)
+  claim is_called_for(result, old self, self, id, display)
 
   script = @script()
   match @stage {
@@ -231,8 +203,9 @@ fn Job.respond(edit self, id: Size, display: Display) -> Action {
 
 // Heads for the route's first screen.
 fn Job.approach(edit self, id: Size, display: Display) -> Action {
-  proved require @outcome is none and id < @screens.all.size and @phase is not :awaiting_answer
+  proved require @outcome is none and id < @screens.all.size and @stage is :approaching(_)
   claim suits(result, @screens.all[id]) and is_accounted_for(result, old self, self)
+  claim is_called_for(result, old self, self, id, display)
 
   first = @script().stop(0).screen
   if id == first { return @follow(0, id, display) }
@@ -245,19 +218,10 @@ fn Job.approach(edit self, id: Size, display: Display) -> Action {
 // Goes on from the screen that comes after this many steps.
 fn Job.follow(edit self, taken: Size, id: Size, display: Display) -> Action {
   proved require @outcome is none and id < @screens.all.size and @script().stop(taken).screen == id
-  proved require if taken == 0 {
-    @phase is not :awaiting_answer
-  } else {
-    @stage == :following(taken)
-  }
+  proved require if taken == 0 { @stage is :approaching(_) } else { @stage == :following(taken) }
 
   claim suits(result, @screens.all[id]) and is_accounted_for(result, old self, self)
-
-  // A step's keystrokes have each of its values in full, and nothing else.
-  claim if (old self).script().legs.get(taken) is some(leg)
-      and result is :send(keys) | :submit(keys) {
-    keys.entries == @inputs.entries(leg.fills)
-  }
+  claim is_called_for(result, old self, self, id, display)
 
   script = @script()
   if not @inputs.are_shown(script.stop(taken).checks, display) { return @reconnect(:wrong_value) }
@@ -272,9 +236,9 @@ fn Job.follow(edit self, taken: Size, id: Size, display: Display) -> Action {
 }
 
 fn Job.read_goal(edit self, id: Size, display: Display) -> Action {
-  proved require @outcome is none and id < @screens.all.size
-  proved require @procedure.only_reads or @may_have_submitted()
+  proved require @outcome is none and id < @screens.all.size and @is_at_goal(id, display)
   claim suits(result, @screens.all[id]) and is_accounted_for(result, old self, self)
+  claim is_called_for(result, old self, self, id, display)
 
   screen = @screens.all[id]
   if @phase is :awaiting_answer { return @finish(:done(Reading.of(screen, display))) }
@@ -297,6 +261,10 @@ fn Job.read_goal(edit self, id: Size, display: Display) -> Action {
 }
 
 fn Job.find_record(self, screen: Screen, display: Display) -> Reading? {
+  proved require @phase is :looking_up
+  claim (result is not none) == @sees_record(screen, display)
+  claim if result is some(reading) { reading.is_of(screen, display) }
+
   matches = @search().matches
   listing = screen.listing else {
     return if @inputs.are_shown(matches, display) { Reading.of(screen, display) } else { none }

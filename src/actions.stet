@@ -58,7 +58,17 @@ pub data Reading {
   rows: List<Row> = [],
 }
 
+pub spec fn Reading.is_of(self, screen: Screen, display: Display) -> Bool {
+  @screen == screen.name
+    and @fields.size == screen.fields.size
+    and every at, field in screen.fields {
+      @fields[at].field == field.name and @fields[at].text == display.read(field)
+    }
+}
+
 pub fn Reading.of(screen: Screen, display: Display) -> Reading {
+  claim result.is_of(screen, display)
+
   fields = screen.fields.map(field => Value { field: field.name, text: display.read(field) })
   Reading { screen: screen.name, fields }
 }

@@ -69,7 +69,8 @@ pub spec fn Procedure.submits_only_last(self, screens: Screens) -> Bool {
       is_submit(leg, screens) == (index == @script.legs.size - 1 and not @only_reads)
     })
     and (if @search is some(search) {
-      every leg in search.script.legs { not is_submit(leg, screens) }
+      search.script.legs.size > 0
+        and every leg in search.script.legs { not is_submit(leg, screens) }
     })
 }
 
@@ -161,7 +162,7 @@ pub fn Procedure.slots(self) -> List<Slot> {
 fn search_for(lookup: Lookup, screens: Screens, place: Str) -> Search fails MapError {
   claim if succeeds { result.is_as_mapped(lookup, screens) }
   claim if succeeds {
-    every leg in result.script.legs { not is_submit(leg, screens) }
+    result.script.legs.size > 0 and every leg in result.script.legs { not is_submit(leg, screens) }
   }
 
   script = script_for(lookup.route, screens, place)

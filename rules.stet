@@ -1,0 +1,153 @@
+// The terms that a job's claims are stated in.
+
+part of navigator
+
+pub spec fn Job.may_have_submitted(self) -> Bool { @phase is not :before_submit }
+
+pub spec fn Job.may_still_submit(self) -> Bool {
+  @phase is :before_submit and not @procedure.only_reads and @outcome is none
+}
+
+pub spec fn Job.has_failed(self) -> Bool { @outcome is some(:failed(_)) }
+
+spec fn Job.is_for(self, chart: Chart, task: Str, given: [Input], limits: Limits) -> Bool {
+  identical(@screens, chart.screens)
+    and identical(@moves, chart.moves)
+    and chart.procedures.has(@procedure)
+    and @procedure.name == task
+    and @inputs.hold_whole(given)
+    and @limits == limits
+}
+
+spec fn is_truthful(outcome: Outcome, phase: Phase, only_reads: Bool) -> Bool {
+  match outcome {
+    :failed(_) => phase is :before_submit
+    :needs_person(_) | :found(_) => phase is not :before_submit
+    :done(_) => only_reads or phase is :awaiting_answer
+    :refused(_) => phase is not :looking_up
+  }
+}
+
+// Whether an action is safe on this screen. Keys have to be addressed to it, and they're called a
+// submit exactly if its description says that they change data.
+spec fn suits(action: Action, screen: Screen) -> Bool {
+  match action {
+    :send(keys) => keys.screen == screen.name and not screen.submit_keys.has(keys.key)
+    :submit(keys) => keys.screen == screen.name and screen.submit_keys.has(keys.key)
+    else => true
+  }
+}
+
+// How each action has to agree with the job before and after it.
+spec fn is_accounted_for(action: Action, before: Job, after: Job) -> Bool {
+  (action is :submit(_)) == (not before.may_have_submitted() and after.may_have_submitted())
+    and (if action is :submit(_) { before.may_still_submit() })
+    and (if action is :finished(outcome) {
+      after.outcome == outcome
+    } else {
+      after.outcome is none
+    })
+}
+
+// Whether an action is one that the job may take on this screen.
+spec fn is_called_for(action: Action, before: Job, after: Job, id: Size, display: Display) -> Bool {
+  screen = before.screens.all[id]
+  match action {
+    :submit(keys) => is_next_step(keys, before, after, id, display)
+    :send(keys) => is_next_step(keys, before, after, id, display)
+      or is_move(keys, after, id)
+      or (is_dismissal(keys, screen) and is_in_same_place(before, after))
+      or is_page_turn(keys, before, after, id, display)
+    :wait(_) => is_in_same_place(before, after)
+    :reconnect(_) => after.is_at_start()
+    :finished(outcome) => is_borne_out(outcome, before, id, display)
+  }
+}
+
+// A step is taken on its own screen, straight after the one before it, and only if each of its
+// checks holds. It types each of its values whole.
+spec fn is_next_step(
+  keys: Keystrokes,
+  before: Job,
+  after: Job,
+  id: Size,
+  display: Display,
+) -> Bool {
+  at = after.steps_taken() - 1
+  leg = after.script().legs.get(at) else return false
+  (at == 0 or (before.steps_taken() == at and before.script() == after.script()))
+    and leg.stop.screen == id
+    and before.inputs.are_shown(leg.stop.checks, display)
+    and before.inputs.are_typed_whole(leg.fills, keys.entries)
+    and keys.key == leg.key
+}
+
+spec fn is_move(keys: Keystrokes, after: Job, id: Size) -> Bool {
+  any exit in after.moves.exits[id] {
+    keys.entries == exit.entries and keys.key == exit.key and after.stage == :approaching(exit.to)
+  }
+}
+
+spec fn is_dismissal(keys: Keystrokes, screen: Screen) -> Bool {
+  keys.entries.is_empty() and screen.dismiss_key == keys.key
+}
+
+// A lookup never pages past its record.
+spec fn is_page_turn(
+  keys: Keystrokes,
+  before: Job,
+  after: Job,
+  id: Size,
+  display: Display,
+) -> Bool {
+  screen = before.screens.all[id]
+  listing = screen.listing else return false
+  keys.entries.is_empty()
+    and keys.key == listing.next_key
+    and before.is_at_goal(id, display)
+    and not before.sees_record(screen, display)
+    and after.stage == before.stage
+}
+
+// An answer only counts if it follows the job's own step.
+spec fn is_borne_out(outcome: Outcome, job: Job, id: Size, display: Display) -> Bool {
+  screen = job.screens.all[id]
+  match outcome {
+    :done(reading) => job.is_at_goal(id, display) and reading.is_of(screen, display)
+    :found(reading) => job.is_at_goal(id, display)
+      and job.sees_record(screen, display)
+      and reading.is_of(screen, display)
+    :refused(reading) =>
+      job.steps_taken() > 0 and job.script().refusals.has(id) and reading.is_of(screen, display)
+    :needs_person(:not_found) =>
+      job.is_at_goal(id, display) and not job.sees_record(screen, display)
+    :needs_person(_) | :failed(_) => true
+  }
+}
+
+spec fn Job.steps_taken(self) -> Int {
+  if @stage is :following(taken) { taken } else { 0 }
+}
+
+spec fn Job.is_at_start(self) -> Bool { @stage is :approaching(none) }
+
+spec fn Job.is_at_goal(self, id: Size, display: Display) -> Bool {
+  script = @script()
+  @stage == :following(script.legs.size)
+    and script.goal.screen == id
+    and @inputs.are_shown(script.goal.checks, display)
+}
+
+// Whether the job is looking for its record, and one row of this screen meets all of its matches.
+spec fn Job.sees_record(self, screen: Screen, display: Display) -> Bool {
+  row_count = if screen.listing is some(listing) { listing.rows_per_page } else { 1 }
+  @phase is :looking_up
+    and @procedure.search is some(search)
+    and any rows_below in 0..row_count { @inputs.are_shown(search.matches, display, rows_below) }
+}
+
+spec fn is_in_same_place(before: Job, after: Job) -> Bool {
+  after.phase == before.phase
+    and after.stage == before.stage
+    and identical(after.pages, before.pages)
+}
