@@ -11,7 +11,7 @@ import ./src/description { Screen }
 import ./src/display { Display }
 import ./src/inputs { Input, Inputs, StartError }
 import ./src/moves { Moves }
-import ./src/pages { Pages, Row, read_row }
+import ./src/pages { Pages, Row, read_row, shows_end }
 import ./src/procedures { Procedure, Script, Search }
 import ./src/screens { Screens, is_only_match }
 import ./src/typing { Entry, Key, Keystrokes }
@@ -61,6 +61,10 @@ pub type Job {
   }
   claim if @phase is :looking_up and @procedure.search is none { @stage is :approaching(_) }
   claim if @stage is :following(taken) { 1 <= taken <= @script().legs.size }
+  // No page is left over from an earlier attempt.
+  claim if not @pages.taken.is_empty() {
+    @phase is not :awaiting_answer and @stage is :following(taken) and taken == @script().legs.size
+  }
   claim if @outcome is some(outcome) { is_truthful(outcome, @phase, @procedure.only_reads) }
   claim every method {
     identical(@screens, old @screens)
@@ -320,7 +324,7 @@ fn Job.start_over(edit self, trouble: Trouble) -> Action? {
 
 // Gives up on hearing the answer to the submit. With no lookup, this returns the job's last action.
 fn Job.look_up(edit self, trouble: Trouble) -> Action? {
-  proved require @outcome is none
+  proved require @outcome is none and @pages.taken.is_empty()
 
   @phase = :looking_up
   @stage = :approaching(none)

@@ -107,13 +107,19 @@ spec fn is_page_turn(
     and before.is_at_goal(id, display)
     and not before.sees_record(screen, display)
     and after.stage == before.stage
+    and after.pages.go_on_from(before.pages, listing, display)
+    and not shows_end(listing, display)
 }
 
 // An answer only counts if it follows the job's own step.
 spec fn is_borne_out(outcome: Outcome, job: Job, id: Size, display: Display) -> Bool {
   screen = job.screens.all[id]
   match outcome {
-    :done(reading) => job.is_at_goal(id, display) and reading.is_of(screen, display)
+    :done(reading) => job.is_at_goal(id, display)
+      and reading.is_of(screen, display)
+      and if job.phase is :before_submit and screen.listing is some(listing) {
+        job.pages.add_up_to(reading.rows, listing, display)
+      }
     :found(reading) => job.is_at_goal(id, display)
       and job.sees_record(screen, display)
       and reading.is_of(screen, display)

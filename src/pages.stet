@@ -19,8 +19,50 @@ pub type PageResult = more | complete | unchanged | out_of_order
 
 type Position = next | latest | elsewhere
 
+// Whether these are the earlier pages and then the one that's showing, with no number skipped.
+pub spec fn Pages.go_on_from(self, earlier: Pages, listing: Listing, display: Display) -> Bool {
+  @taken == earlier.taken + [read_rows(listing, display)]
+    and may_be_page(@taken.size, listing, display)
+}
+
+// Whether the display ends the list, and `rows` has each of its pages once.
+pub spec fn Pages.add_up_to(self, rows: [Row], listing: Listing, display: Display) -> Bool {
+  earlier = @taken.flat_map(page => page)
+  shown = read_rows(listing, display)
+  is_last_page_again = listing.end is :past_end_shows(_)
+    and (@taken.last() == shown
+      or (listing.page_number is not none and may_be_page(@taken.size, listing, display)))
+  shows_end(listing, display)
+    and if is_last_page_again {
+      rows == earlier
+        and (may_be_page(@taken.size, listing, display)
+          or may_be_page(@taken.size + 1, listing, display))
+    } else {
+      rows == earlier + shown and may_be_page(@taken.size + 1, listing, display)
+    }
+}
+
+spec fn may_be_page(number: Int, listing: Listing, display: Display) -> Bool {
+  if listing.page_number is some(field) {
+    display.read(field).to_int() is some(shown) and shown == number and shown > 0
+  }
+}
+
+pub spec fn shows_end(listing: Listing, display: Display) -> Bool {
+  match listing.end {
+    :last_page_shows(mark) | :past_end_shows(mark) => display.shows(mark)
+    :other_pages_show(mark) => not display.shows(mark)
+  }
+}
+
 // Takes the page that's showing, if it's the next one.
 pub fn Pages.add(edit self, listing: Listing, display: Display) -> PageResult {
+  claim match result {
+    :more => @go_on_from(old self, listing, display) and not shows_end(listing, display)
+    :complete => (old self).add_up_to(@taken.flat_map(page => page), listing, display)
+    :unchanged | :out_of_order => identical(self, old self)
+  }
+
   rows = read_rows(listing, display)
   is_at_end = match listing.end {
     :last_page_shows(mark) | :past_end_shows(mark) => display.shows(mark)
@@ -54,6 +96,12 @@ fn Pages.position(self, rows: List<Row>, listing: Listing, display: Display) -> 
 }
 
 fn read_rows(listing: Listing, display: Display) -> List<Row> {
+  // Only blank rows are left out.
+  claim every rows_below in 0..listing.rows_per_page {
+    row = read_row(listing, display, rows_below)
+    result.has(row) == row.any(text => text != "")
+  }
+
   var rows = List<Row>()
   for rows_below in 0..listing.rows_per_page {
     row = read_row(listing, display, rows_below)
@@ -64,10 +112,15 @@ fn read_rows(listing: Listing, display: Display) -> List<Row> {
 }
 
 pub fn read_row(listing: Listing, display: Display, rows_below: u16) -> Row {
+  claim result.size == listing.columns.size
+  claim every at, column in listing.columns { result[at] == display.read(column, rows_below) }
+
   listing.columns.map(column => display.read(column, rows_below))
 }
 
 pub fn Pages.into_rows(take self) -> List<Row> {
+  claim result == (old @taken).flat_map(page => page)
+
   var rows = List<Row>()
   for page in take @taken { rows.append(page) }
   rows
