@@ -61,6 +61,7 @@ pub type Job {
   }
   claim if @phase is :looking_up and @procedure.search is none { @stage is :approaching(_) }
   claim if @stage is :following(taken) { 1 <= taken <= @script().legs.size }
+  claim @surprises <= @limits.max_surprises
   // No page is left over from an earlier attempt.
   claim if not @pages.taken.is_empty() {
     @phase is not :awaiting_answer and @stage is :following(taken) and taken == @script().legs.size
@@ -125,6 +126,7 @@ export fn Job.see(edit self, received: [u8]) -> Action {
     Display.parse(@screens.grid, received) is some(display)
       and @screens.recognize(display) is :known(id)
       and is_called_for(result, old self, self, id, display)
+      and makes_progress(result, old self, self, id)
   }
 
   claim if result is :wait(_) { is_in_same_place(old self, self) }
@@ -143,7 +145,10 @@ export fn Job.see(edit self, received: [u8]) -> Action {
 // and again after sending keys and after reconnecting.
 export fn Job.timed_out(edit self) -> Action {
   claim result is :reconnect(_) | :finished(_)
-  claim if result is :reconnect(_) { @is_at_start() }
+  claim if result is :reconnect(_) {
+    @is_at_start() and @surprises_left() < (old self).surprises_left()
+  }
+
   claim if old @outcome is none and result is :finished(outcome) {
     outcome is :failed(_) | :needs_person(_)
   }
@@ -179,6 +184,7 @@ fn Job.respond(edit self, id: Size, display: Display) -> Action {
   proved require @outcome is none and id < @screens.all.size
   claim suits(result, @screens.all[id]) and is_accounted_for(result, old self, self)
   claim is_called_for(result, old self, self, id, display)
+  claim makes_progress(result, old self, self, id)
 
   script = @script()
   match @stage {
@@ -207,9 +213,11 @@ fn Job.respond(edit self, id: Size, display: Display) -> Action {
 
 // Heads for the route's first screen.
 fn Job.approach(edit self, id: Size, display: Display) -> Action {
-  proved require @outcome is none and id < @screens.all.size and @stage is :approaching(_)
+  proved require @outcome is none and id < @screens.all.size
+  proved require @stage is :approaching(expected) and (expected is none or expected == id)
   claim suits(result, @screens.all[id]) and is_accounted_for(result, old self, self)
   claim is_called_for(result, old self, self, id, display)
+  claim makes_progress(result, old self, self, id)
 
   first = @script().stop(0).screen
   if id == first { return @follow(0, id, display) }
@@ -226,6 +234,7 @@ fn Job.follow(edit self, taken: Size, id: Size, display: Display) -> Action {
 
   claim suits(result, @screens.all[id]) and is_accounted_for(result, old self, self)
   claim is_called_for(result, old self, self, id, display)
+  claim makes_progress(result, old self, self, id)
 
   script = @script()
   if not @inputs.are_shown(script.stop(taken).checks, display) { return @reconnect(:wrong_value) }
@@ -243,6 +252,7 @@ fn Job.read_goal(edit self, id: Size, display: Display) -> Action {
   proved require @outcome is none and id < @screens.all.size and @is_at_goal(id, display)
   claim suits(result, @screens.all[id]) and is_accounted_for(result, old self, self)
   claim is_called_for(result, old self, self, id, display)
+  claim makes_progress(result, old self, self, id)
 
   screen = @screens.all[id]
   if @phase is :awaiting_answer { return @finish(:done(Reading.of(screen, display))) }

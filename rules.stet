@@ -10,6 +10,8 @@ pub spec fn Job.may_still_submit(self) -> Bool {
 
 pub spec fn Job.has_failed(self) -> Bool { @outcome is some(:failed(_)) }
 
+pub spec fn Job.has_ended_with(self, outcome: Outcome) -> Bool { @outcome == outcome }
+
 spec fn Job.is_for(self, chart: Chart, task: Str, given: [Input], limits: Limits) -> Bool {
   identical(@screens, chart.screens)
     and identical(@moves, chart.moves)
@@ -42,6 +44,7 @@ spec fn suits(action: Action, screen: Screen) -> Bool {
 spec fn is_accounted_for(action: Action, before: Job, after: Job) -> Bool {
   (action is :submit(_)) == (not before.may_have_submitted() and after.may_have_submitted())
     and (if action is :submit(_) { before.may_still_submit() })
+    and after.surprises_left() <= before.surprises_left()
     and (if action is :finished(outcome) {
       after.outcome == outcome
     } else {
@@ -129,6 +132,31 @@ spec fn is_borne_out(outcome: Outcome, job: Job, id: Size, display: Display) -> 
       job.is_at_goal(id, display) and not job.sees_record(screen, display)
     :needs_person(_) | :failed(_) => true
   }
+}
+
+// Whatever makes the gateway set a new deadline uses up a surprise, one of the route's steps or a
+// page turn, or else is a move that follows on from the last. That moves get nearer is only tested.
+spec fn makes_progress(action: Action, before: Job, after: Job, id: Size) -> Bool {
+  if action is :wait(_) | :finished(_) or after.surprises_left() < before.surprises_left() {
+    return true
+  }
+
+  took_step = after.steps_taken() > before.steps_taken()
+  turned_page = after.stage == before.stage
+    and before.pages.taken.size < after.pages.taken.size <= before.limits.max_page_turns
+  moved_on = before.stage is :approaching(expected)
+    and (expected is none or expected == id)
+    and after.stage is :approaching(some(_))
+  action is not :reconnect(_)
+    and after.surprises_left() == before.surprises_left()
+    and (took_step or turned_page or moved_on)
+}
+
+// This includes a lookup's own, and one for starting it.
+pub spec fn Job.surprises_left(self) -> Int {
+  @limits.max_surprises
+    - @surprises
+    + if @phase is :looking_up { 0 } else { @limits.max_surprises + 1 }
 }
 
 spec fn Job.steps_taken(self) -> Int {
