@@ -49,9 +49,12 @@ pub type Job {
   outcome: Outcome? = none,
 }
   claim @moves.never_submit(@screens) and @procedure.submits_only_last(@screens)
-  // No value is too long for a field that the job may type it into.
+  // No value is too long for a field that the job may type it into or compare it with.
   claim @inputs.fit_script(@procedure.script)
-  claim if @procedure.search is some(search) { @inputs.fit_script(search.script) }
+  claim if @procedure.search is some(search) {
+    @inputs.fit_script(search.script) and @inputs.fit_all(search.matches)
+  }
+  claim if @procedure.search is some(search) { @inputs.are_filled(search.matches) }
   // The job is past its route's last step exactly while it's waiting for the submit's answer.
   claim if @phase is :awaiting_answer {
     @stage is :following(taken) and taken == @procedure.script.legs.size

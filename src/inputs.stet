@@ -37,10 +37,13 @@ pub spec fn Inputs.fit(self, slot: Slot) -> Bool {
   }
 }
 
+pub spec fn Inputs.fit_all(self, slots: [Slot]) -> Bool {
+  every slot in slots { @fit(slot) }
+}
+
 pub spec fn Inputs.fit_script(self, script: Script) -> Bool {
-  every leg in script.legs {
-    every slot in leg.fills { @fit(slot) }
-  }
+  @fit_all(script.goal.checks)
+    and every leg in script.legs { @fit_all(leg.fills) and @fit_all(leg.stop.checks) }
 }
 
 pub spec fn Inputs.hold_whole(self, given: [Input]) -> Bool {
@@ -76,8 +79,16 @@ pub fn Inputs.new(given: [Input], slots: [Slot], extra_characters: Str) -> Input
   Inputs { values }
 }
 
+pub spec fn Inputs.are_filled(self, slots: [Slot]) -> Bool {
+  every slot in slots {
+    if slot.source is :input(name) { @values.get(name) is some(value) and not value.is_blank() }
+  }
+}
+
 // A blank would match somebody else's record, and a submit that was lost would seem to be found.
 pub fn Inputs.check_filled(self, matches: [Slot]) fails StartError {
+  claim succeeds == @are_filled(matches)
+
   for slot in matches {
     if slot.source is :input(name) and @value(slot.source).is_blank() {
       fail StartError { problem: :blank, name }

@@ -36,15 +36,19 @@ pub fn Script.stop(self, legs_taken: Size) -> read Stop {
   if legs_taken < @legs.size { @legs[legs_taken].stop } else { @goal }
 }
 
-pub spec fn Script.has_fills_among(self, slots: [Slot]) -> Bool {
-  every leg in @legs {
-    every slot in leg.fills { slots.has(slot) }
+pub spec fn Script.has_slots_among(self, slots: [Slot]) -> Bool {
+  are_among(@goal.checks, slots) and every leg in @legs {
+    are_among(leg.fills, slots) and are_among(leg.stop.checks, slots)
   }
+}
+
+spec fn are_among(wanted: [Slot], slots: [Slot]) -> Bool {
+  every slot in wanted { slots.has(slot) }
 }
 
 // Every field that the script types into or checks.
 fn Script.slots(self) -> List<Slot> {
-  claim @has_fills_among(result)
+  claim @has_slots_among(result)
 
   @legs.flat_map(leg => leg.slots()) + @goal.checks
 }
@@ -152,8 +156,10 @@ pub fn Procedure.new(task: Task, screens: Screens) -> Procedure fails MapError {
 
 // Every field that the task or its lookup types into or compares.
 pub fn Procedure.slots(self) -> List<Slot> {
-  claim @script.has_fills_among(result)
-  claim if @search is some(search) { search.script.has_fills_among(result) }
+  claim @script.has_slots_among(result)
+  claim if @search is some(search) {
+    search.script.has_slots_among(result) and are_among(search.matches, result)
+  }
 
   search = @search else return @script.slots()
   @script.slots() + search.script.slots() + search.matches

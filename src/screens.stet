@@ -14,6 +14,8 @@ pub type Screens {
 }
   // Dismissing a notice and turning a page never submit.
   claim every screen in @all { not has_stray_submit_key(screen) }
+  // Reading a field that's off the grid would abort the gateway.
+  claim every screen in @all { has_fields_on_grid(screen, @grid) }
   claim every name, id in @ids { id < @all.size and @all[id].name == name }
 
 pub type Recognition = known(Size) | unknown | ambiguous
@@ -44,7 +46,24 @@ fn has_stray_submit_key(screen: Screen) -> Bool {
     or (screen.listing is some(listing) and screen.submit_keys.has(listing.next_key))
 }
 
+spec fn has_fields_on_grid(screen: Screen, grid: Grid) -> Bool {
+  are_on_grid(screen.fields, 1, grid)
+    and if screen.listing is some(listing) {
+      are_on_grid(listing.columns, listing.rows_per_page, grid)
+        and if listing.page_number is some(field) { are_on_grid([field], 1, grid) }
+    }
+}
+
+spec fn are_on_grid(fields: [Field], row_count: Int, grid: Grid) -> Bool {
+  every field in fields {
+    1 <= field.row <= grid.rows + 1 - row_count
+      and 1 <= field.column <= grid.columns + 1 - field.width
+  }
+}
+
 fn check_layout(screen: Screen, grid: Grid) fails MapError {
+  claim if succeeds { has_fields_on_grid(screen, grid) }
+
   place = "screen {screen.name}"
   if screen.marks.is_empty() { fail MapError { problem: :no_marks, place } }
   for mark in screen.marks + screen.unless { check_mark(mark, grid, place) }
@@ -73,6 +92,8 @@ fn check_mark(mark: Mark, grid: Grid, place: Str) fails MapError {
 }
 
 fn check_fields(fields: [Field], row_count: u16, grid: Grid, place: Str) fails MapError {
+  claim if succeeds { are_on_grid(fields, row_count, grid) }
+
   _ = index_names(fields.map(field => field.name), "{place}, field")
   for field in fields {
     last_row = Int(field.row) + row_count - 1
