@@ -318,3 +318,25 @@ test "a lookup turns no more pages than it may, and still searches the last" {
   )
   expect job.on(page) == outcome
 }
+
+test "a lookup gives every row of the page that matches" {
+  var job = looking_up()
+  expect job.on("HISTORY|17|R1    9.50|R1    9.50") == "found 17 R1,9.50 R1,9.50"
+}
+
+test "a value may have the map's extra characters, and no others" {
+  chart = Chart.new(bank.description())
+  var job = Job.start(chart, "pay", details("Rü"), limits)
+  expect job.on("PAY") == "send [17  ][9.50  ][Rü   ]enter"
+  expect job.on("CONFIRM|17|9.50|Rü") == "submit post"
+  expect Job.start(chart, "pay", details("Rö"), limits) fails StartError {
+    problem: :untypeable,
+    name: "reference",
+  }
+}
+
+test "a timeout isn't blamed on a screen that came before the latest keys" {
+  var job = ask("balance")
+  expect job.on("PLEASE WAIT") == "wait unknown_screen" and job.on("MENU") == "send [1]enter"
+  expect job.on_timeout() == "reconnect no_answer"
+}

@@ -20,14 +20,15 @@ fn route(steps: [Step], goal: Str = "BALANCE", refusals: [Text] = []) -> Route {
 fn fixed(text: Str) -> Binding { Binding { field: "account", source: :fixed(text) } }
 
 test route_complaint {
-  route([ask])                            => "none"
-  route([])                               => "no_steps: task t"
-  route([ask], "NOWHERE")                 => "no_such_screen: task t, goal"
-  route([ask], "NOTICE")                  => "leads_to_notice: task t, goal"
-  route([ask], "ASK BALANCE")             => "leads_to_itself: task t, step 1"
-  route([ask], refusals: ["NOWHERE"])     => "no_such_screen: task t, refusal NOWHERE"
-  route([ask], refusals: ["BALANCE"])     => "refusal_on_route: task t, step 1"
-  route([ask], refusals: ["ASK BALANCE"]) => "refusal_on_route: task t, step 1"
+  route([ask])                                     => "none"
+  route([])                                        => "no_steps: task t"
+  route([ask], "NOWHERE")                          => "no_such_screen: task t, goal"
+  route([ask], "NOTICE")                           => "leads_to_notice: task t, goal"
+  route([ask], "ASK BALANCE")                      => "leads_to_itself: task t, step 1"
+  route([ask], refusals: ["NOWHERE"])              => "no_such_screen: task t, refusal NOWHERE"
+  route([ask], refusals: ["BALANCE"])              => "refusal_on_route: task t, step 1"
+  route([ask], refusals: ["ASK BALANCE"])          => "refusal_on_route: task t, step 1"
+  route([Step { ..ask, screen: "PAY" }, ask, ask]) => "leads_to_itself: task t, step 2"
   route([ask, Step { screen: "CONFIRM", key: post }]) => "stray_submit_key: task t, step 2"
 }
 
@@ -37,6 +38,8 @@ fn step_complaint(checks: [Binding], fills: [Binding]) -> Text {
 
 test step_complaint {
   [fixed("")], [fixed("1234")]       => "none"
+  [], [fixed("ü")]                   => "none"
+  [], [fixed("ö")]                   => "untypeable: task t, step 1, field account"
   [input("pin")], []                 => "no_such_field: task t, step 1, field pin"
   [], [fixed("12345")]               => "too_long: task t, step 1, field account"
   [], [input("account"), fixed("1")] => "overlapping_fills: task t, step 1, field account"
@@ -84,6 +87,7 @@ test "a confirmation isn't made safe by leaving its fields out of the map" {
 
 test "a task may submit what its own input led to, or a screen that it accounts for" {
   expect submit_complaint([Step { ..untouched_form, fills: details }, unchecked]) == "none"
+  expect submit_complaint([ask, Step { ..untouched_form, fills: details }, unchecked]) == "none"
   expect submit_complaint([Step { ..untouched_form, checks: details }, unchecked]) == "none"
   expect submit_complaint([Step { ..unchecked, fills: details[..1], checks: details[1..] }])
     == "none"

@@ -84,3 +84,31 @@ test "a list has to lie on the grid, and its paging can't submit" {
     ..,
   }
 }
+
+// Every field of one or two cells that starts in the first four columns of two rows.
+fn small_fields() -> List<Field> {
+  List.filled_by(16, n => {
+    Field { name: "f", row: u16(1 + n / 8), column: u16(1 + n / 2 % 4), width: u16(1 + n % 2) }
+  })
+}
+
+fn share_a_cell(fields: [Field]) -> Bool {
+  cells =
+    fields.flat_map(field => List.filled_by(field.width, at => (field.row, field.column + at)))
+  Set.of(cells).size < cells.size
+}
+
+test "three fields in any order are refused exactly if two of them share a cell" {
+  for first in small_fields() {
+    for second in small_fields() {
+      for third in small_fields() {
+        fields = [first, second, third]
+        if share_a_cell(fields) {
+          expect check_apart(fields, "") fails MapError { problem: :overlapping_fills, .. }
+        } else {
+          expect check_apart(fields, "") succeeds
+        }
+      }
+    }
+  }
+}

@@ -77,6 +77,18 @@ static void test_faulty_map(void) {
   nav_drop_MapError(&chart.failed);
 }
 
+static void test_blind_submit(void) {
+  nav_Task task = {
+    .name = TEXT("confirm anything"),
+    .route = {.steps = LIST(nav_Step, {.screen = TEXT("confirm"), .key = PF10}), .goal = TEXT("posted")},
+  };
+  nav_Description map = bank_map;
+  map.tasks = (nav_TaskList){&task, 1, 0};
+  nav_ChartOrMapError chart = nav_Chart_new(&map);
+  CHECK(chart.kind == nav_ChartOrMapError_failed && chart.failed.problem == nav_MapProblem_blind_submit);
+  nav_drop_MapError(&chart.failed);
+}
+
 static void test_bad_screens_after_the_chart_is_freed(nav_Chart *chart) {
   nav_JobOrStartError job = begin(chart, "R1", false);
   CHECK(job.kind == nav_JobOrStartError_ok);
@@ -102,5 +114,6 @@ int main(void) {
   test_recovery_never_submits(&chart.ok);
   test_bad_values(&chart.ok);
   test_faulty_map();
+  test_blind_submit();
   test_bad_screens_after_the_chart_is_freed(&chart.ok);
 }
