@@ -64,6 +64,7 @@ pub type Job {
   }
   claim if @phase is :looking_up and @procedure.search is none { @stage is :approaching(_) }
   claim if @stage is :following(taken) { 1 <= taken <= @script().legs.size }
+  claim if @procedure.only_reads { @phase is :before_submit }
   claim @surprises <= @limits.max_surprises
   // No page is left over from an earlier attempt.
   claim if not @pages.taken.is_empty() {
@@ -337,7 +338,7 @@ fn Job.start_over(edit self, trouble: Trouble) -> Action? {
 
 // Gives up on hearing the answer to the submit. With no lookup, this returns the job's last action.
 fn Job.look_up(edit self, trouble: Trouble) -> Action? {
-  proved require @outcome is none and @pages.taken.is_empty()
+  proved require @outcome is none and @pages.taken.is_empty() and not @procedure.only_reads
 
   @phase = :looking_up
   @stage = :approaching(none)

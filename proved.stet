@@ -10,6 +10,8 @@ pub type Event = screen(List<u8>) | timeout | give_up
 
 // Makes the calls in any order, and returns what the job said to each.
 pub fn answers(edit job: Job, events: [Event]) -> List<Action> {
+  claim result.size == events.size
+
   // Nothing is submitted twice.
   claim result.count(is_submit) <= if (old job).may_still_submit() { 1 } else { 0 }
 
