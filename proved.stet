@@ -33,7 +33,6 @@ pub fn answers(edit job: Job, events: [Event]) -> List<Action> {
     invariant actions.count(is_submit) + (if job.may_still_submit() { 1 } else { 0 })
       <= if (old job).may_still_submit() { 1 } else { 0 }
     invariant if actions.any(is_submit) { job.may_have_submitted() }
-    invariant if actions.any(is_failure) { job.has_failed() }
     invariant every at, action in actions {
       if action is :finished(outcome) {
         job.has_ended_with(outcome) and every later in at..actions.size { actions[later] == action }

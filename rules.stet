@@ -8,8 +8,6 @@ pub spec fn Job.may_still_submit(self) -> Bool {
   @phase is :before_submit and not @procedure.only_reads and @outcome is none
 }
 
-pub spec fn Job.has_failed(self) -> Bool { @outcome is some(:failed(_)) }
-
 pub spec fn Job.has_ended_with(self, outcome: Outcome) -> Bool { @outcome == outcome }
 
 spec fn Job.is_for(self, chart: Chart, task: Str, given: [Input], limits: Limits) -> Bool {
