@@ -42,5 +42,6 @@
 - A screen with the wrong number of characters, or that isn't UTF-8, is unknown. A zero is a blank.
 - A list's blank rows are left out. A lookup stops at the first page that has a match.
 - A page that has a `past_end_shows` mark and the previous page's rows isn't kept again, even if its
-  number has gone up by one.
+  number has gone up by one. A true last page with the same rows would be lost if the application
+  skipped straight past it.
 - A move only types fixed text, so a sign-on's user and password go in the map.

@@ -66,24 +66,64 @@ values may be any bytes.
 
 For any map that's accepted, and any screens and timeouts in any order:
 
-- Keys are only given for a screen that matches exactly one description. Decoding the received bytes
-  into cells is only tested.
-- A key in that screen's `submit_keys` is always given as `submit`, and a job does that at most once.
+**What's typed**
+- Keys are only given for a screen that matches exactly one description.
+- They're a step of the task or its lookup, one of that screen's moves, its dismissing key or its
+  next-page key. Loading a map drops or changes none of its steps, checks, fills or matches.
+- A job only starts if each value fits every field that it's typed into or compared with. A step or a
+  move types each of its values whole, with blanks to the end of the field.
+- A step is only taken on its own screen, if all of its checks hold there. Each but the first follows
+  the job's own previous step, in the same session, with only notices and waits between.
+
+**Submitting**
+- A key in the screen's `submit_keys` is always given as `submit`, and a job does that at most once.
   One from `nav_Job_recover` never does.
-- A job that has submitted never reports `failed`, a task that submits isn't `done` before it has
-  submitted, and an outcome never changes.
-- A job only starts if each value fits every field that its steps fill, and a step types each value
-  whole, with blanks to the end of the field. Looking up the fields that a map names is only tested.
-- No index or sum in this library's code goes out of range. Five things that it assumes of a checked
-  map and its routes are checked at run time, and would abort the process. So would running out of
-  memory.
+- A job that has submitted never reports `failed`, and a task that submits isn't `done` before it has
+  submitted. Once a job has an outcome, every later call gives that outcome.
+
+**Answers**
+- `done` and `found` only come from the goal's screen, after the job's own last step, with all of the
+  goal's checks holding. `refused` only comes from one of the route's refusals, after one of the job's
+  own steps. Each has the fields that the screen shows.
+- `found` needs one row that meets all of the lookup's matches, or the screen itself if it has no list.
+  No input that it matches on is blank. A lookup never pages past such a row, or says `not_found` on it.
+- A list is only `done` on a page that shows its end, and is the pages that this attempt read, in order.
+  If they're numbered, they run from 1 with none skipped or repeated.
+
+**Limits**
+- Each `send`, `submit` and `reconnect` uses up a surprise, a step of the route or a page turn, or else
+  is a move from where the last move should have led, or an attempt's first. `max_surprises` and
+  `max_page_turns` hold in a lookup too.
+- No index or sum in this library's code goes out of range.
+
+out/nav.h lists the three `every method` claims of `Job` as "not proved". That label is wrong:
+`stet prove --list-claims` shows each as proved for every method, and [proved.stet](proved.stet) proves
+the rules on submitting once and on keeping an outcome over any run of calls. A header from `stet build`
+calls every claim "not proved".
+
+## What's checked at run time
+
+Five things that the library assumes of a checked map and its routes are checked as it runs, and would
+abort the process. So would running out of memory. The proofs say nothing about a call that aborts.
 
 ## What's only tested
 
-The rest is tested, mostly against a model application that loses keys and answers, repaints, and
-jumps to wrong screens. That covers that a job gets its task done and always ends, takes the shortest
-way, never acts on somebody else's leftovers, returns a list whole, and looks up an unclear outcome
-correctly. Nothing checks that your map is true to the application.
+The proofs limit what a job may do, and one that always gave up would meet them. These are only tested:
+
+- That a job gets its task done, and that an unclear outcome is looked up before it goes to a person.
+- That moves take the shortest way, and so that a job always ends.
+- That a repaint of the screen that just got keys is waited out.
+- That a list without page numbers has no page twice, that a page's rows keep their order and number,
+  and which rows `found` gives.
+- That a good map and good inputs are accepted, and that other faults are refused, such as fills that
+  overlap, a character that can't be typed, or a task that could submit somebody else's screen.
+
+Most of that runs against a model application that loses keys and answers, repaints, garbles values,
+skips numbered pages and jumps to wrong screens, once or for ever. Its list comes with each kind of end,
+with and without page numbers.
+
+Nothing checks that your map is true to the application, or that a task fills or checks every field of
+a form that matters. If it leaves one out, what somebody else left there may be submitted.
 
 On a map of 2,000 screens, starting a job takes about 1 ms, and each screen under 0.1 ms. A list of a
 million records takes about 4 s and 450 MB.
