@@ -189,6 +189,20 @@ test "a payment is submitted, and its answer is read" {
   expect job.on(answer) == outcome
 }
 
+test "a form that comes back from under a notice isn't sent again" {
+  var job = pay("pay blind")
+  expect job.on("PAY") == fill_form and job.on(notice) == "send clear"
+  expect job.on("PAY") == "wait unchanged_screen"
+  expect job.on(confirm) == "submit post"
+}
+
+test "a submit's answer still counts after a notice and a repaint" {
+  var job = submitted(each("pay", "pay blind"))
+  expect job.on(notice) == "send clear"
+  expect job.on(confirm) == "wait unchanged_screen"
+  expect job.on("POSTED|R1|0042") == "done R1,0042"
+}
+
 test "a payment is only confirmed straight after the job's own form, with its own values" {
   var job = pay("pay blind")
   expect job.on(confirm) == "send back" and job.on("MENU") == "send [3]enter"
