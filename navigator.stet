@@ -131,6 +131,7 @@ export fn Job.see(edit self, received: [u8]) -> Action {
       and @screens.recognize(display) is :known(id)
       and is_called_for(result, old self, self, id, display)
       and makes_progress(result, old self, self, id)
+      and takes_turns(result, old self, self, id)
   }
 
   claim if result is :wait(_) { is_in_same_place(old self, self) }
@@ -189,6 +190,7 @@ fn Job.respond(edit self, id: Size, display: Display) -> Action {
   claim suits(result, @screens.all[id]) and is_accounted_for(result, old self, self)
   claim is_called_for(result, old self, self, id, display)
   claim makes_progress(result, old self, self, id)
+  claim takes_turns(result, old self, self, id)
 
   script = @script()
   match @stage {

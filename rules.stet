@@ -132,6 +132,18 @@ spec fn is_borne_out(outcome: Outcome, job: Job, id: Size, display: Display) -> 
   }
 }
 
+// Whether keys were sent to this screen, and may still be on their way.
+spec fn Job.awaits_answer_on(self, id: Size) -> Bool { @keyed_on == id }
+
+// A screen gets no more keys until its last ones are answered, or they'd land on whatever comes
+// next. A list's answer is a new page on the same screen.
+spec fn takes_turns(action: Action, before: Job, after: Job, id: Size) -> Bool {
+  if action is :send(_) | :submit(_) {
+    after.awaits_answer_on(id)
+      and (not before.awaits_answer_on(id) or after.pages.taken.size > before.pages.taken.size)
+  }
+}
+
 // Whatever makes the gateway set a new deadline uses up a surprise, one of the route's steps or a
 // page turn, or else is a move that follows on from the last. That moves get nearer is only tested.
 spec fn makes_progress(action: Action, before: Job, after: Job, id: Size) -> Bool {
@@ -178,8 +190,12 @@ spec fn Job.sees_record(self, screen: Screen, display: Display) -> Bool {
     and any rows_below in 0..row_count { @inputs.are_shown(search.matches, display, rows_below) }
 }
 
+// The job has neither moved on, nor taken anything for the answer to its keys.
 spec fn is_in_same_place(before: Job, after: Job) -> Bool {
   after.phase == before.phase
     and after.stage == before.stage
     and identical(after.pages, before.pages)
+    and every id: Size {
+      if before.awaits_answer_on(id) { after.awaits_answer_on(id) }
+    }
 }

@@ -188,6 +188,7 @@ type Fault =
   | garbage
   | overlay
   | repaint
+  | repaint_after_notice
   | jump(Place)
   | rewind
   | skip_page
@@ -233,6 +234,12 @@ fn Run.exchange(edit self, keys: Keystrokes, turn: Turn) -> Action {
     :garbage => expect @job.see(paint(["ABEND ASRA"])) is :wait(_)
     :overlay => expect @job.see(paint(["MENU", "", "", "", "         NOTICE"])) is :wait(_)
     :repaint => expect @job.see(before) is :wait(_)
+    // The terminal shows this notice, and takes its key, while the host is still busy.
+    :repaint_after_notice => {
+      action = @job.see(paint(["", "", "", "", "         NOTICE"]))
+      if action is :reconnect(_) | :finished(_) { return action }
+      expect @job.see(before) is :wait(_)
+    }
     :rewind => @host.page = 0
     // Without numbers, no program could tell that a page was skipped.
     :skip_page => if @host.style.is_numbered { @host.page += 1 }
@@ -341,6 +348,7 @@ fn every_mishap() -> List<Turn> {
     :garbage,
     :overlay,
     :repaint,
+    :repaint_after_notice,
     :rewind,
     :skip_page,
     :garble,
