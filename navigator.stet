@@ -41,8 +41,9 @@ pub type Job {
   phase: Phase = :before_submit,
   stage: Stage = :approaching(none),
   pages: Pages = Pages(),
-  // The screen that the latest keys of this session were sent to.
-  keyed_on: Size? = none,
+  // The screen that this session's latest move, step or page turn was sent to, and each notice
+  // dismissed since. A notice isn't an answer, so any of those keys may still be on its way.
+  keyed_on: List<Size> = [],
   // What to blame if the deadline passes now.
   holdup: Trouble = :no_answer,
   surprises: u32 = 0,
@@ -193,6 +194,12 @@ fn Job.respond(edit self, id: Size, display: Display) -> Action {
   claim takes_turns(result, old self, self, id)
 
   script = @script()
+
+  // This may only be a repaint, with the keys still on their way. More keys would then land on
+  // whatever comes next. A list's pages share a screen, so `Pages` tells those apart.
+  is_page = id == script.goal.screen and not @pages.taken.is_empty()
+  if @keyed_on.has(id) and not is_page { return @wait(:unchanged_screen) }
+
   match @stage {
     :approaching(expected) => if expected == id { return @approach(id, display) }
     :following(taken) => {
@@ -203,10 +210,6 @@ fn Job.respond(edit self, id: Size, display: Display) -> Action {
       }
     }
   }
-
-  // This may only be a repaint, with the keys still on their way. More keys would then land on
-  // whatever comes next.
-  if @keyed_on == id { return @wait(:unchanged_screen) }
 
   if @screens.all[id].dismiss_key is some(key) {
     if not @allow_surprise() { return @reconnect(:too_many_notices) }
@@ -270,8 +273,8 @@ fn Job.read_goal(edit self, id: Size, display: Display) -> Action {
   if screen.listing is some(listing) {
     match @pages.add(listing, display) {
       :more => return @turn_page(id, listing.next_key)
-      :unchanged if @keyed_on == id => return @wait(:unchanged_screen)
-      :unchanged | :out_of_order => return @reconnect(:page_out_of_order)
+      :unchanged => return @wait(:unchanged_screen)
+      :out_of_order => return @reconnect(:page_out_of_order)
       :complete => reading = reading.with_rows(listing, replace(edit @pages, Pages()).into_rows())
     }
   }
@@ -310,9 +313,11 @@ fn Job.turn_page(edit self, id: Size, key: Key) -> Action {
 fn Job.press(edit self, id: Size, take entries: List<Entry>, key: Key) -> Keystrokes {
   proved require id < @screens.all.size
 
-  @keyed_on = id
+  screen = @screens.all[id]
+  if screen.dismiss_key is none { @keyed_on.clear() }
+  @keyed_on.push(id)
   @holdup = :no_answer
-  Keystrokes { screen: @screens.all[id].name, entries, key }
+  Keystrokes { screen: screen.name, entries, key }
 }
 
 fn Job.wait(edit self, trouble: Trouble) -> Action {
@@ -323,7 +328,7 @@ fn Job.wait(edit self, trouble: Trouble) -> Action {
 fn Job.reconnect(edit self, trouble: Trouble) -> Action {
   proved require @outcome is none
 
-  @keyed_on = none
+  @keyed_on.clear()
   @holdup = :no_answer
   @start_over(trouble) else :reconnect(trouble)
 }

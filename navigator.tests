@@ -1,4 +1,5 @@
 import ./src/description { Binding, Lookup, Task }
+import ./src/display { Mark }
 import ./tests/bank { given, paint }
 
 const limits = Limits { max_surprises: 2, max_page_turns: 2 }
@@ -103,6 +104,17 @@ test "a notice is dismissed once, and the job goes on where it was" {
   expect impatient.on(notice) == "failed too_many_notices"
 }
 
+test "a notice that comes back from under another isn't dismissed again" {
+  var description = bank.description()
+  marks = [Mark { row: 1, column: 1, text: "MAIL" }]
+  description.screens.push(Screen { name: "MAIL", marks, dismiss_key: bank.enter })
+  var job = Job.start(Chart.new(description), "balance", [given("account", "17")], limits)
+  expect job.on("MENU") == "send [1]enter"
+  expect job.on("MAIL") == "send enter" and job.on(notice) == "send clear"
+  expect job.on("MAIL") == "wait unchanged_screen" and job.on("MENU") == "wait unchanged_screen"
+  expect job.on_timeout() == "failed unchanged_screen"
+}
+
 test "after a wrong screen the job finds a new way" {
   var job = ask("balance", 1)
   expect job.on("ASK BALANCE") == "send [17  ]enter"
@@ -149,7 +161,8 @@ test "a list that's broken off is read again from its start" {
   match each(0..4) {
     0 => expect job.on(first_page) == "reconnect page_out_of_order"
     1 => expect job.on(notice) == "send clear"
-      and job.on(second_page) == "reconnect page_out_of_order"
+      and job.on(second_page) == "wait unchanged_screen"
+      and job.on_timeout() == "reconnect unchanged_screen"
     2 => expect job.on("HISTORY|18|B5    5.00||END") == "reconnect wrong_value"
     else => expect job.on("REFUSED|TRY LATER") == "send back" and job.on("MENU") == "send [2]enter"
   }
@@ -218,7 +231,9 @@ test "with no lookup, an unclear outcome goes to a person" {
     0 => expect job.on_timeout() == "person no_answer"
     1 => expect job.on("PAY") == "person unexpected_screen"
     2 => expect job.on("POSTED|R2|0042") == "person wrong_value"
-    3 => expect job.on(notice) == "send clear" and job.on(confirm) == "person unexpected_screen"
+    3 => expect job.on(notice) == "send clear"
+      and job.on(confirm) == "wait unchanged_screen"
+      and job.on_timeout() == "person unchanged_screen"
     else => expect job.give_up() == :needs_person(:interrupted)
   }
 

@@ -133,7 +133,7 @@ spec fn is_borne_out(outcome: Outcome, job: Job, id: Size, display: Display) -> 
 }
 
 // Whether keys were sent to this screen, and may still be on their way.
-spec fn Job.awaits_answer_on(self, id: Size) -> Bool { @keyed_on == id }
+spec fn Job.awaits_answer_on(self, id: Size) -> Bool { @keyed_on.has(id) }
 
 // A screen gets no more keys until its last ones are answered, or they'd land on whatever comes
 // next. A list's answer is a new page on the same screen.
