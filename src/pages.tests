@@ -62,3 +62,8 @@ test "the last page isn't kept twice when its number goes on past the end" {
   expect paging(late, ["ab  1 ", "cd  2*"]) == "more complete a,b;c,d"
   expect paging(late, ["ab  1 ", "ab  3*"]) == "more out_of_order a,b"
 }
+
+test "a record that's added as the list ends doesn't bring its page twice" {
+  late = Listing { ..each(plain, numbered), end: :past_end_shows(flag) }
+  expect paging(late, ["ab  1 ", "abcd2*"]) == "more out_of_order a,b"
+}
