@@ -25,16 +25,15 @@ pub spec fn Pages.go_on_from(self, earlier: Pages, listing: Listing, display: Di
     and may_be_page(@taken.size, listing, display)
 }
 
-// Whether the display ends the list, and `rows` has each of its pages once.
+// Whether the display ends the list, and `rows` has each of its pages once. What's shown past the
+// end is never a page of its own, and has no row that wasn't on the last page.
 pub spec fn Pages.add_up_to(self, rows: [Row], listing: Listing, display: Display) -> Bool {
   earlier = @taken.flat_map(page => page)
   shown = read_rows(listing, display)
-  is_last_page_again = listing.end is :past_end_shows(_)
-    and (@taken.last() == shown
-      or (listing.page_number is not none and may_be_page(@taken.size, listing, display)))
   shows_end(listing, display)
-    and if is_last_page_again {
+    and if listing.end is :past_end_shows(_) {
       rows == earlier
+        and (shown.is_empty() or @taken.last() == shown)
         and (may_be_page(@taken.size, listing, display)
           or may_be_page(@taken.size + 1, listing, display))
     } else {
