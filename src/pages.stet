@@ -68,13 +68,16 @@ pub fn Pages.add(edit self, listing: Listing, display: Display) -> PageResult {
     :other_pages_show(mark) => not display.shows(mark)
   }
 
-  is_past_end = is_at_end and listing.end is :past_end_shows(_)
-  match @position(rows, listing, display) {
+  position = @position(rows, listing, display)
+  if is_at_end and listing.end is :past_end_shows(_) {
+    // Other rows mean that a page was skipped, or that the last one has changed.
+    has_nothing_new = rows.is_empty() or @taken.last() == rows
+    return if has_nothing_new and position is not :elsewhere { :complete } else { :out_of_order }
+  }
+
+  match position {
     :elsewhere => :out_of_order
-    :latest => if is_past_end { :complete } else { :unchanged }
-    // The application has counted a page that isn't there, and these are the last page's rows
-    // again.
-    :next if is_past_end and @taken.last() == rows => :complete
+    :latest => :unchanged
     :next => {
       if listing.page_number is none { @seen.add(rows) }
       @taken.push(rows)

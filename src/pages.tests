@@ -59,11 +59,19 @@ test "the last page isn't kept twice when its number goes on past the end" {
   late = Listing { ..numbered, end: :past_end_shows(flag) }
   expect paging(late, ["ab  1 ", "ab  2*"]) == "more complete a,b"
   expect paging(late, ["ab  1 ", "ab  2 ", "ab  3*"]) == "more more complete a,b;a,b"
-  expect paging(late, ["ab  1 ", "cd  2*"]) == "more complete a,b;c,d"
+  expect paging(late, ["ab  1 ", "cd  2*"]) == "more out_of_order a,b"
   expect paging(late, ["ab  1 ", "ab  3*"]) == "more out_of_order a,b"
 }
 
 test "a record that's added as the list ends doesn't bring its page twice" {
   late = Listing { ..each(plain, numbered), end: :past_end_shows(flag) }
   expect paging(late, ["ab  1 ", "abcd2*"]) == "more out_of_order a,b"
+}
+
+test "past the end, the rows may be blank, but they can't be new" {
+  late = Listing { ..each(plain, numbered), end: :past_end_shows(flag) }
+  expect paging(late, ["ab  1 ", "    1*"]) == "more complete a,b"
+  expect paging(late, ["    1*"]) == "complete "
+  expect paging(late, ["ab  1 ", "abcd1*"]) == "more out_of_order a,b"
+  expect paging(late, ["ab  1*"]) == "out_of_order "
 }
