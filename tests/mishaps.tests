@@ -405,6 +405,17 @@ test "after one mishap, each style of list is still read whole" {
   }
 }
 
+// A host whose history has the same record again and again.
+fn host_with_fees(count: Size, style: ListStyle) -> Host {
+  fee = Payment { account: "17", amount: "1.00", reference: "FEE" }
+  Host { place: :ask_history, style, has_funds: true, ledger: List.filled(count, fee) }
+}
+
+test "a last page that's like the one before isn't lost when the host skips past it" {
+  host = host_with_fees(4, ListStyle { flagging: :past_end, is_numbered: true })
+  expect run_checked("history", host, after(1, :after_acting(:skip_page))) is :done(_)
+}
+
 // The longest attempt takes three moves, a step and every page turn. Each surprise may cost a key
 // and allows another attempt, and a lookup gets as many again.
 const most_keys = 2 * (Int(limits.max_surprises) + 1) * (3 + 1 + Int(limits.max_page_turns) + 1)
