@@ -34,8 +34,7 @@ pub spec fn Pages.add_up_to(self, rows: [Row], listing: Listing, display: Displa
     and if listing.end is :past_end_shows(_) {
       rows == earlier
         and (shown.is_empty() or @taken.last() == shown)
-        and (may_be_page(@taken.size, listing, display)
-          or may_be_page(@taken.size + 1, listing, display))
+        and may_be_page(max(@taken.size, 1), listing, display)
     } else {
       rows == earlier + shown and may_be_page(@taken.size + 1, listing, display)
     }

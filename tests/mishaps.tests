@@ -416,6 +416,17 @@ test "a last page that's like the one before isn't lost when the host skips past
   expect run_checked("history", host, after(1, :after_acting(:skip_page))) is :done(_)
 }
 
+test "a numbered list of equal records is read whole, wherever it jumps" {
+  style = ListStyle { flagging: each(Flagging.all), is_numbered: true, page_size: each(1, 2) }
+  jump = each(Fault.skip_page, :rewind, :repaint)
+  for count in 0..=4 {
+    for calm_turns in 0..5 {
+      turns = after(calm_turns, :after_acting(jump))
+      expect run_checked("history", host_with_fees(count, style), turns) is :done(_)
+    }
+  }
+}
+
 // The longest attempt takes three moves, a step and every page turn. Each surprise may cost a key
 // and allows another attempt, and a lookup gets as many again.
 const most_keys = 2 * (Int(limits.max_surprises) + 1) * (3 + 1 + Int(limits.max_page_turns) + 1)
