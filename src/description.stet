@@ -46,8 +46,20 @@ pub data Listing {
 }
 
 // How a list says that it's over. `past_end_shows` is for one that only says so when it's asked for
-// another page, and leaves the last page's rows on the screen.
-pub type ListEnd = last_page_shows(Mark) | other_pages_show(Mark) | past_end_shows(Mark)
+// another page, and then shows the last page's number, with its rows or none. `extra_page_shows` is
+// the same, but the number goes up by one.
+pub type ListEnd =
+  | last_page_shows(Mark)
+  | other_pages_show(Mark)
+  | past_end_shows(Mark)
+  | extra_page_shows(Mark)
+
+pub fn ListEnd.mark(self) -> read Mark {
+  match self {
+    :last_page_shows(mark) | :other_pages_show(mark) => mark
+    :past_end_shows(mark) | :extra_page_shows(mark) => mark
+  }
+}
 
 // A task submits unless it says that it only reads, and then its last step has to press one of that
 // screen's `submit_keys`. So one slip in a map can't turn a payment into something that's retried.

@@ -30,13 +30,13 @@ pub spec fn Pages.go_on_from(self, earlier: Pages, listing: Listing, display: Di
 pub spec fn Pages.add_up_to(self, rows: [Row], listing: Listing, display: Display) -> Bool {
   earlier = @taken.flat_map(page => page)
   shown = read_rows(listing, display)
+  number = if listing.end is :past_end_shows(_) { max(@taken.size, 1) } else { @taken.size + 1 }
   shows_end(listing, display)
-    and if listing.end is :past_end_shows(_) {
-      rows == earlier
-        and (shown.is_empty() or @taken.last() == shown)
-        and may_be_page(max(@taken.size, 1), listing, display)
+    and may_be_page(number, listing, display)
+    and if listing.end is :past_end_shows(_) | :extra_page_shows(_) {
+      rows == earlier and (shown.is_empty() or @taken.last() == shown)
     } else {
-      rows == earlier + shown and may_be_page(@taken.size + 1, listing, display)
+      rows == earlier + shown
     }
 }
 
@@ -48,7 +48,7 @@ spec fn may_be_page(number: Int, listing: Listing, display: Display) -> Bool {
 
 pub spec fn shows_end(listing: Listing, display: Display) -> Bool {
   match listing.end {
-    :last_page_shows(mark) | :past_end_shows(mark) => display.shows(mark)
+    :last_page_shows(mark) | :past_end_shows(mark) | :extra_page_shows(mark) => display.shows(mark)
     :other_pages_show(mark) => not display.shows(mark)
   }
 }
@@ -63,18 +63,15 @@ pub fn Pages.add(edit self, listing: Listing, display: Display) -> PageResult {
 
   rows = read_rows(listing, display)
   is_at_end = match listing.end {
-    :last_page_shows(mark) | :past_end_shows(mark) => display.shows(mark)
+    :last_page_shows(mark) | :past_end_shows(mark) | :extra_page_shows(mark) => display.shows(mark)
     :other_pages_show(mark) => not display.shows(mark)
   }
 
-  position = @position(rows, listing, display)
-  if is_at_end and listing.end is :past_end_shows(_) {
-    // Other rows mean that a page was skipped, or that the last one has changed.
-    has_nothing_new = rows.is_empty() or @taken.last() == rows
-    return if has_nothing_new and position is not :elsewhere { :complete } else { :out_of_order }
+  if is_at_end and listing.end is :past_end_shows(_) | :extra_page_shows(_) {
+    return if @is_just_past_end(rows, listing, display) { :complete } else { :out_of_order }
   }
 
-  match position {
+  match @position(rows, listing, display) {
     :elsewhere => :out_of_order
     :latest => :unchanged
     :next => {
@@ -83,6 +80,15 @@ pub fn Pages.add(edit self, listing: Listing, display: Display) -> PageResult {
       if is_at_end { :complete } else { :more }
     }
   }
+}
+
+// Any other rows or number would mean that a page was skipped, or that the last one has changed.
+fn Pages.is_just_past_end(self, rows: List<Row>, listing: Listing, display: Display) -> Bool {
+  if not rows.is_empty() and @taken.last() != rows { return false }
+  if listing.page_number is none { return true }
+
+  has_new_number = listing.end is :extra_page_shows(_) or @taken.is_empty()
+  @position(rows, listing, display) == if has_new_number { :next } else { :latest }
 }
 
 // It compares rows and not whole screens, since a screen may have a clock on it.

@@ -56,7 +56,7 @@ test "a list may say that there's more, or only say afterward that there wasn't"
 }
 
 test "the last page isn't kept twice when its number goes on past the end" {
-  late = Listing { ..numbered, end: :past_end_shows(flag) }
+  late = Listing { ..numbered, end: :extra_page_shows(flag) }
   expect paging(late, ["ab  1 ", "ab  2*"]) == "more complete a,b"
   expect paging(late, ["ab  1 ", "ab  2 ", "ab  3*"]) == "more more complete a,b;a,b"
   expect paging(late, ["ab  1 ", "cd  2*"]) == "more out_of_order a,b"
@@ -64,7 +64,11 @@ test "the last page isn't kept twice when its number goes on past the end" {
 }
 
 test "a record that's added as the list ends doesn't bring its page twice" {
-  late = Listing { ..each(plain, numbered), end: :past_end_shows(flag) }
+  late = Listing {
+    ..each(plain, numbered),
+    end: each(:past_end_shows(flag), :extra_page_shows(flag)),
+  }
+
   expect paging(late, ["ab  1 ", "abcd2*"]) == "more out_of_order a,b"
 }
 
@@ -74,4 +78,11 @@ test "past the end, the rows may be blank, but they can't be new" {
   expect paging(late, ["    1*"]) == "complete "
   expect paging(late, ["ab  1 ", "abcd1*"]) == "more out_of_order a,b"
   expect paging(late, ["ab  1*"]) == "out_of_order "
+}
+
+test "the number past the end has to be the one that the map calls for" {
+  staying = Listing { ..numbered, end: :past_end_shows(flag) }
+  counting = Listing { ..numbered, end: :extra_page_shows(flag) }
+  expect paging(staying, ["ab  1 ", each("ab  2*", "    2*")]) == "more out_of_order a,b"
+  expect paging(counting, ["ab  1 ", "ab  1*"]) == "more out_of_order a,b"
 }

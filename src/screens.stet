@@ -78,11 +78,7 @@ fn check_listing(listing: Listing, grid: Grid, place: Str) fails MapError {
 
   check_fields(listing.columns, listing.rows_per_page, grid, place)
   if listing.page_number is some(field) { check_fields([field], 1, grid, place) }
-  match listing.end {
-    :last_page_shows(mark) | :other_pages_show(mark) | :past_end_shows(mark) => {
-      check_mark(mark, grid, place)
-    }
-  }
+  check_mark(listing.end.mark(), grid, place)
 }
 
 fn check_mark(mark: Mark, grid: Grid, place: Str) fails MapError {

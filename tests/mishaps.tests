@@ -60,7 +60,8 @@ fn description_for(style: ListStyle) -> Description {
     listing.end = match style.flagging {
       :on_last_page => :last_page_shows(flag)
       :on_other_pages => :other_pages_show(flag)
-      :past_end | :past_end_counting => :past_end_shows(flag)
+      :past_end => :past_end_shows(flag)
+      :past_end_counting => :extra_page_shows(flag)
     }
   }
 
