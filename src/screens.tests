@@ -112,3 +112,14 @@ test "three fields in any order are refused exactly if two of them share a cell"
     }
   }
 }
+
+test "a list's mark with a zero in it is refused" {
+  listing = Listing {
+    columns: [Field { name: "item", row: 1, column: 5, width: 2 }],
+    rows_per_page: 1,
+    next_key: 8,
+    end: :other_pages_show(bottom("MORE\0")),
+  }
+
+  expect load([Screen { name: "items", marks: [top("LIST")], listing }]) fails MapError { .. }
+}
