@@ -123,3 +123,33 @@ test "a list's mark with a zero in it is refused" {
 
   expect load([Screen { name: "items", marks: [top("LIST")], listing }]) fails MapError { .. }
 }
+
+// A screen that has the mark in one of the places where a map can put it.
+fn screen_with(mark: Mark) -> Screen {
+  screen = Screen { name: "items", marks: [top("LIST")] }
+  match each(0..3) {
+    0 => Screen { ..screen, marks: [mark] }
+    1 => Screen { ..screen, unless: [mark] }
+    else => {
+      end: ListEnd = each(
+        :last_page_shows(mark),
+        :other_pages_show(mark),
+        :past_end_shows(mark),
+        :extra_page_shows(mark),
+      )
+      columns = [Field { name: "item", row: 1, column: 5, width: 2 }]
+      Screen { ..screen, listing: Listing { columns, rows_per_page: 1, next_key: 8, end } }
+    }
+  }
+}
+
+test "any mark that's accepted is seen on a screen that has its text" (drawn: Char) {
+  c = each(drawn, '\0', '\t', ' ', 'ü')
+  mark = bottom(each("{c}AB", "A{c}B", "AB{c}"))
+  display = Display.parse(grid, "LIST  {mark.text}   ") else panic("12 characters")
+  if display.shows(mark) {
+    expect load([screen_with(mark)]) succeeds
+  } else {
+    expect load([screen_with(mark)]) fails MapError { .. }
+  }
+}
