@@ -18,6 +18,7 @@ pub table MapProblem | message: Str {
   needless_lookup    | "a task that only reads has nothing to look up"
   vague_lookup       | "a lookup has to match at least one of the task's inputs"
   blind_submit       | "it could submit somebody else's work, so it has to fill or check each of its screen's fields"
+  zero_in_mark       | "a screen's zeros are read as blanks, so a mark with one could never match"
 }
 
 // `place` says where in the description the problem is, in words.

@@ -82,6 +82,11 @@ fn check_listing(listing: Listing, grid: Grid, place: Str) fails MapError {
 }
 
 fn check_mark(mark: Mark, grid: Grid, place: Str) fails MapError {
+  // The error doesn't quote this text, since C would stop printing at the zero.
+  if mark.text.has('\0') {
+    fail MapError { problem: :zero_in_mark, place: "{place}, mark in row {mark.row}" }
+  }
+
   if not grid.holds(mark.row, mark.column, mark.text.char_count()) {
     fail MapError { problem: :off_the_grid, place: "{place}, mark {mark.text}" }
   }

@@ -121,7 +121,10 @@ test "a list's mark with a zero in it is refused" {
     end: :other_pages_show(bottom("MORE\0")),
   }
 
-  expect load([Screen { name: "items", marks: [top("LIST")], listing }]) fails MapError { .. }
+  expect load([Screen { name: "items", marks: [top("LIST")], listing }]) fails MapError {
+    problem: :zero_in_mark,
+    place: "screen items, list, mark in row 2",
+  }
 }
 
 // A screen that has the mark in one of the places where a map can put it.
@@ -150,6 +153,6 @@ test "any mark that's accepted is seen on a screen that has its text" (drawn: Ch
   if display.shows(mark) {
     expect load([screen_with(mark)]) succeeds
   } else {
-    expect load([screen_with(mark)]) fails MapError { .. }
+    expect load([screen_with(mark)]) fails MapError { problem: :zero_in_mark, .. }
   }
 }
