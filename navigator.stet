@@ -110,6 +110,12 @@ export fn Job.recover(chart: Chart, task: Str, given: [Input], limits: Limits) -
   claim if succeeds { result.is_for(chart, task, given, limits) }
   claim if succeeds { result.procedure.only_reads or result.may_have_submitted() }
 
+  // It has taken no step, so nothing that was left on the screen can pass for its answer.
+  claim if succeeds { result.steps_taken() == 0 }
+  claim if succeeds {
+    (result.outcome is none) == (result.procedure.only_reads or result.procedure.search is not none)
+  }
+
   var job = Job.start(chart, task, given, limits)
   if not job.procedure.only_reads { _ = job.look_up(:interrupted) }
   job

@@ -279,6 +279,11 @@ test "a job that's recovered only looks its task up" {
   expect reader.on("ASK BALANCE") == "send [17  ]enter" and reader.on("BALANCE|17|1") == "done 17,1"
 }
 
+test "a job that's recovered doesn't take a history that was left on the screen" {
+  var job = Job.recover(Chart.new(bank.description()), "pay", details(), limits)
+  expect job.on(each("HISTORY|17|R1    9.50||END", last_page)) == "send back"
+}
+
 test "a lookup may end on a screen with no list" {
   lookup = Lookup {
     route: bank.inquiry("ASK BALANCE", "BALANCE"),
