@@ -251,6 +251,15 @@ test "an unclear outcome is looked up, and the form isn't filled in again" {
   expect job.on(page) == outcome
 }
 
+test "each kind of unclear answer is looked up" {
+  var job = submitted("pay")
+  answer = each("ABEND", "POSTED|R1|||         NOTICE", confirm, "POSTED|R2|0042", "LOCKED")
+  var action = job.on(answer)
+  if action.starts_with("wait") { action = job.on_timeout() }
+  expect action.starts_with("reconnect") and job.on("ASK HISTORY") == "send [17  ]enter"
+  expect job.on("HISTORY|17|R1    9.50") == "found 17 R1,9.50"
+}
+
 test "in a new session, an answer or a confirmation is somebody else's" {
   var job = submitted("pay")
   expect job.on_timeout() == "reconnect no_answer"

@@ -44,10 +44,20 @@ spec fn is_accounted_for(action: Action, before: Job, after: Job) -> Bool {
     and (if action is :submit(_) { before.may_still_submit() })
     and after.surprises_left() <= before.surprises_left()
     and (if action is :finished(outcome) {
-      after.outcome == outcome
+      after.outcome == outcome and (before.outcome is not none or is_last_resort(outcome, after))
     } else {
       after.outcome is none
     })
+}
+
+// A job doesn't give up while it has a surprise left or a lookup to try, unless the screen settles
+// the matter. `is_borne_out` says when it does.
+spec fn is_last_resort(outcome: Outcome, job: Job) -> Bool {
+  (:failed(trouble) | :needs_person(trouble)) = outcome else return true
+  job.phase is not :awaiting_answer
+    and (trouble is :too_many_pages | :not_found | :lookup_refused
+      or job.surprises == job.limits.max_surprises
+      or (job.may_have_submitted() and job.procedure.search is none))
 }
 
 // Whether an action is one that the job may take on this screen.
@@ -126,9 +136,15 @@ spec fn is_borne_out(outcome: Outcome, job: Job, id: Size, display: Display) -> 
       and reading.is_of(screen, display)
     :refused(reading) =>
       job.steps_taken() > 0 and job.script().refusals.has(id) and reading.is_of(screen, display)
-    :needs_person(:not_found) =>
-      job.is_at_goal(id, display) and not job.sees_record(screen, display)
-    :needs_person(_) | :failed(_) => true
+    :needs_person(trouble) | :failed(trouble) => match trouble {
+      :not_found => job.is_at_goal(id, display)
+        and not job.sees_record(screen, display)
+        and if screen.listing is some(listing) { shows_end(listing, display) }
+      :lookup_refused => job.steps_taken() > 0 and job.script().refusals.has(id)
+      :too_many_pages =>
+        job.is_at_goal(id, display) and job.pages.taken.size >= job.limits.max_page_turns
+      else => true
+    }
   }
 }
 
