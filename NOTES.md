@@ -1,17 +1,27 @@
 # Notes
 
 ## Open questions
+- **Can the application show a notice, or jump to another screen, before it has taken the latest
+  keys?** A job answers such a screen in the same session. If the earlier keys then reach a confirmation
+  first, and the job's next key submits there, as Enter might, it goes through without a `submit`, and
+  rules 3 and 4 fail. The alternative is a new session whenever that could happen, which would fail any
+  task that always gets a notice on its way.
 - **May a submit be tried again when the lookup finds nothing?** Taken as no. The application may
   still be working on it, so the task goes to a person.
 - **Does "once per task" cover a restart of the gateway?** The library stores nothing, so the gateway
   has to record that it's about to submit, and begin again with `Job.recover`, which never submits.
 - **Must every list have page numbers?** Taken as no, since many old screens have none. But without
   them, a page that the application skips can't be noticed, and a list with two identical pages fails.
-  With or without them, rows that shift while a list is being read aren't noticed.
+  A page that's repainted with a changed row is also kept twice. With or without them, rows that shift
+  while a list is being read aren't noticed.
+- **May a list's end mark lie among its rows?** Taken as yes, since a blank last row may be all that
+  ends a list. But then a record that looks like the mark cuts the list short, and a mark that isn't
+  blank comes back as a record. The alternative is to refuse such a map.
 - **Must a task account for every field on its way to a submit?** Taken as no, since a task that
-  changes a phone number has to leave the address alone. A map is only refused (`blind_submit`) if
-  nothing ties the submitted screen to the task. So rule 5 still rests on the map where a form has a
-  field that the task neither fills nor checks later.
+  changes a phone number has to leave the address alone. So rule 5 rests on the map. `blind_submit` lets
+  through a task that leaves out a form's amount, or only types "Y" into a confirmation's one field, and
+  either submits what somebody left there. The alternative is for each step to list the fields that it
+  leaves alone, and to refuse a map that forgets one.
 
 ## Rules that must always hold
 1. Nothing is typed into a screen that matches no description, or more than one.
@@ -28,6 +38,8 @@
 - An unknown or ambiguous screen is waited out until the gateway's deadline, and so is the screen that
   the latest keys were sent to. So a step or a move can't lead to its own screen: describe the form and
   its answer as two.
+- A notice doesn't answer keys. The screen under it, and any notice dismissed since those keys, are
+  waited out too. So a notice that swallows keys costs a deadline and a new session.
 - Each timeout, notice, unexpected screen, dead end, wrong value and page out of order uses up one of
   `max_surprises`. A lookup gets as many again.
 - After a notice, a job goes on where it was. After any other surprise it takes its route from the
@@ -39,9 +51,10 @@
 - A missing, repeated or unused input is refused, and so is a blank one that the lookup matches on.
 - Fields are read and compared without the blanks around them, and otherwise exactly. So give a value
   in the form that the application shows it in.
-- A screen with the wrong number of characters, or that isn't UTF-8, is unknown. A zero is a blank.
+- A screen with the wrong number of characters, or that isn't UTF-8, is unknown. A zero is a blank,
+  and a mark that has one is refused.
 - A list's blank rows are left out. A lookup stops at the first page that has a match.
-- A page that has a `past_end_shows` mark and the previous page's rows isn't kept again, even if its
-  number has gone up by one. A true last page with the same rows would be lost if the application
-  skipped straight past it.
+- Under a `past_end_shows` or `extra_page_shows` mark, the rows have to be the last page's or blank, and
+  any number has to be the last page's, or one more for `extra_page_shows`. Anything else is a page out
+  of order. A list that shows its mark without being asked for more needs `last_page_shows`.
 - A move only types fixed text, so a sign-on's user and password go in the map.

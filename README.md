@@ -24,6 +24,8 @@ are numbers of your own choice.
 - A **screen** has marks that identify it, fields, and moves that lead to other screens. It may hold
   a list, or be a notice that's dismissed by a key. List **every** key that can change data in its
   `submit_keys`, since that's all that the library knows of them.
+- A **list** has a mark that says where it ends. Choose one that no record could show, and give the
+  field of its page number if it has one.
 - A **task** has a route of steps. Each checks some fields, fills others and presses a key. The
   library finds the shortest way to the first step. Fill every field that matters, even with a blank,
   since a form may hold what somebody left there. Check the values on a confirmation screen.
@@ -34,9 +36,9 @@ are numbers of your own choice.
 
 ## Running a task
 
-Call `nav_Job_start` with the task's inputs, and then `nav_Job_see` with the screen that's showing. A
-screen is all of its characters in UTF-8, with nothing between the rows. Only pass one once the
-keyboard is unlocked, and act on the answer before you take another.
+Call `nav_Job_start` with the task's inputs, set a deadline, and call `nav_Job_see` with the screen
+that's showing. A screen is all of its characters in UTF-8, with nothing between the rows. Only pass one
+once the keyboard is unlocked, and act on the answer before you take another.
 
 | The action | What you do |
 |-|-|
@@ -74,6 +76,8 @@ For any map that's accepted, and any screens and timeouts in any order:
   move types each of its values whole, with blanks to the end of the field.
 - A step is only taken on its own screen, if all of its checks hold there. Each but the first follows
   the job's own previous step, in the same session, with only notices and waits between.
+- A screen that has been given keys gets no more until the job has keyed another screen or asked for a
+  new session, whatever notices come between. The exception is a list that shows a new page.
 
 **Submitting**
 - A key in the screen's `submit_keys` is always given as `submit`, and a job does that at most once.
@@ -86,9 +90,13 @@ For any map that's accepted, and any screens and timeouts in any order:
   goal's checks holding. `refused` only comes from one of the route's refusals, after one of the job's
   own steps. Each has the fields that the screen shows.
 - `found` needs one row that meets all of the lookup's matches, or the screen itself if it has no list.
-  No input that it matches on is blank. A lookup never pages past such a row, or says `not_found` on it.
+  No input that it matches on is blank. A lookup never pages past such a row, or says `not_found` on it
+  or before its list's end.
 - A list is only `done` on a page that shows its end, and is the pages that this attempt read, in order.
-  If they're numbered, they run from 1 with none skipped or repeated.
+  If they're numbered, they run from 1 with none skipped or repeated. What's shown past the end is never
+  kept, and has no row that the last page lacked.
+- Unless you call `nav_Job_give_up`, a job only gives up when its surprises or page turns have run out,
+  its lookup is refused or finds nothing, or it may have submitted and has no lookup.
 
 **Limits**
 - Each `send`, `submit` and `reconnect` uses up a surprise, a step of the route or a page turn, or else
@@ -108,22 +116,23 @@ abort the process. So would running out of memory. The proofs say nothing about 
 
 ## What's only tested
 
-The proofs limit what a job may do, and one that always gave up would meet them. These are only tested:
+The proofs limit what a job may do, and one that always waited would meet them. These are only tested:
 
-- That a job gets its task done, and that an unclear outcome is looked up before it goes to a person.
+- That a job gets its task or its lookup done, and wastes no surprises on the way.
 - That moves take the shortest way, and so that a job always ends.
-- That a repaint of the screen that just got keys is waited out.
 - That a list without page numbers has no page twice, that a page's rows keep their order and number,
   and which rows `found` gives.
 - That a good map and good inputs are accepted, and that other faults are refused, such as fills that
-  overlap, a character that can't be typed, or a task that could submit somebody else's screen.
+  overlap, a character that can't be typed, a mark with a zero, or a `blind_submit`.
 
 Most of that runs against a model application that loses keys and answers, repaints, garbles values,
 skips numbered pages and jumps to wrong screens, once or for ever. Its list comes with each kind of end,
 with and without page numbers.
 
 Nothing checks that your map is true to the application, or that a task fills or checks every field of
-a form that matters. If it leaves one out, what somebody else left there may be submitted.
+a form that matters. If it leaves one out, what somebody else left there may be submitted. The proofs
+are about the screens that you pass in, and not the one that a key lands on if the application changes
+it unasked. [NOTES.md](NOTES.md) has these as open questions.
 
 On a map of 2,000 screens, starting a job takes about 1 ms, and each screen under 0.1 ms. A list of a
 million records takes about 4 s and 450 MB.
