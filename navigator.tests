@@ -225,6 +225,13 @@ test "a payment is only confirmed straight after the job's own form, with its ow
   expect job.give_up() == :failed(:interrupted) and job.on(confirm) == "failed interrupted"
 }
 
+test "a payment that's posted without its confirmation isn't made again" {
+  var job = pay(each("pay", "pay blind"))
+  expect job.on("PAY") == fill_form
+  if each(false, true) { expect job.on(notice) == "send clear" }
+  expect job.on("POSTED|R1|0042") == "person early_answer"
+}
+
 test "with no lookup, an unclear outcome goes to a person" {
   var job = submitted("pay blind")
   match each(0..5) {
