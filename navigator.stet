@@ -141,6 +141,11 @@ export fn Job.see(edit self, received: [u8]) -> Action {
       and takes_turns(result, old self, self, id)
   }
 
+  claim if Display.parse(@screens.grid, received) is some(display)
+      and @screens.recognize(display) is :known(id) {
+    heeds_early_answer(result, old self, id, display)
+  }
+
   claim if result is :wait(_) { is_in_same_place(old self, self) }
   claim is_accounted_for(result, old self, self)
 
@@ -198,6 +203,7 @@ fn Job.respond(edit self, id: Size, display: Display) -> Action {
   claim is_called_for(result, old self, self, id, display)
   claim makes_progress(result, old self, self, id)
   claim takes_turns(result, old self, self, id)
+  claim heeds_early_answer(result, old self, id, display)
 
   script = @script()
 

@@ -148,6 +148,18 @@ spec fn is_borne_out(outcome: Outcome, job: Job, id: Size, display: Display) -> 
   }
 }
 
+// A screen that shows the task as carried out, partway along its route, never leads to another try,
+// by this job or by a gateway that's told it failed.
+spec fn heeds_early_answer(action: Action, job: Job, id: Size, display: Display) -> Bool {
+  script = job.procedure.script
+  next = script.legs.get(job.steps_taken()) else return true
+  is_off_route = job.may_still_submit() and job.steps_taken() > 0 and id != next.stop.screen
+  looks_done = id == script.goal.screen and job.inputs.are_shown(script.goal.checks, display)
+  if is_off_route and looks_done and not job.awaits_answer_on(id) {
+    action is :finished(:needs_person(_))
+  }
+}
+
 // Whether keys were sent to this screen, and may still be on their way.
 spec fn Job.awaits_answer_on(self, id: Size) -> Bool { @keyed_on.has(id) }
 

@@ -193,6 +193,7 @@ type Fault =
   | jump(Place)
   | rewind
   | skip_page
+  | skip_confirmation
   | garble
   | garble_amount
   | garble_reference
@@ -244,6 +245,9 @@ fn Run.exchange(edit self, keys: Keystrokes, turn: Turn) -> Action {
     :rewind => @host.page = 0
     // Without numbers, no program could tell that a page was skipped.
     :skip_page => if @host.style.is_numbered { @host.page += 1 }
+    :skip_confirmation => {
+      if keys.screen == "PAY" and @host.place is :confirm { @host.act(bank.post, []) }
+    }
     :garble => if @host.place is :confirm | :balance | :history { @host.form.account = "99" }
     :garble_amount => if @host.place is :confirm { @host.form.amount = "500.00" }
     :garble_reference => if @host.place is :confirm { @host.form.reference = "Z9" }
@@ -300,8 +304,8 @@ fn run_checked(task: Str, host: Host, turns: [Turn]) -> Outcome {
     }
     :found(reading) => expect posted == [ours] and reading.rows == [[ours.reference, ours.amount]]
     :refused(_) => expect posted.is_empty() and not host.has_funds
-    :failed(_) => expect run.submits == 0
-    :needs_person(_) => expect run.submits == 1
+    :failed(_) => expect run.submits == 0 and posted.is_empty()
+    :needs_person(_) => expect run.submits == 1 or posted == [ours]
   }
 
   outcome
@@ -352,6 +356,7 @@ fn every_mishap() -> List<Turn> {
     :repaint_after_notice,
     :rewind,
     :skip_page,
+    :skip_confirmation,
     :garble,
     :garble_amount,
     :garble_reference,
@@ -366,7 +371,7 @@ fn after(calm_turns: Size, mishap: Turn) -> List<Turn> {
   List.filled(calm_turns, Turn.normal) + [mishap]
 }
 
-test "after one mishap a task is still done, unless its submit never arrived" {
+test "after one mishap a task is still done, unless its submit never arrived or was skipped" {
   for mishap in every_mishap() {
     for calm_turns in 0..6 {
       host = Host.new(:sign_on, true, 5)
@@ -378,6 +383,8 @@ test "after one mishap a task is still done, unless its submit never arrived" {
       outcome = run_checked("pay", host, turns)
       if calm_turns == 3 and mishap is :instead_of_acting(_) {
         expect outcome == :needs_person(:not_found)
+      } else if calm_turns == 2 and mishap is :after_acting(:skip_confirmation) {
+        expect outcome is :needs_person(_)
       } else {
         expect outcome is :done(_) | :found(_)
       }
