@@ -3,9 +3,9 @@
 ## Open questions
 - **Can the application show a notice, or jump to another screen, before it has taken the latest
   keys?** A job answers such a screen in the same session. If the earlier keys then reach a confirmation
-  first, and the job's next key submits there, as Enter might, it goes through without a `submit`, and
-  rules 3 and 4 fail. The alternative is a new session whenever that could happen, which would fail any
-  task that always gets a notice on its way.
+  first, and the job's next key submits there, as Enter might, it goes through without a `submit`.
+  Rules 3 and 4 then rest on the goal's screen arriving (`early_answer`). The alternative is a new
+  session whenever that could happen, which would fail any task that always gets a notice on its way.
 - **May a submit be tried again when the lookup finds nothing?** Taken as no. The application may
   still be working on it, so the task goes to a person.
 - **Does "once per task" cover a restart of the gateway?** The library stores nothing, so the gateway
@@ -46,6 +46,9 @@
   first step, and reads its list again. A timeout, a dead end, a wrong value or a page out of order
   also asks for a new session.
 - A goal or a refusal only counts as the answer to the job's own step, in the same session.
+- If the goal of a task that submits comes after one of its steps but before the submit, with its checks
+  holding, the task goes straight to a person (`early_answer`). So does a stray jump to a goal that has
+  no checks.
 - A value may have printable ASCII and the map's `extra_characters`, but no control characters. Its
   length is counted in characters, and it also has to fit each field that it's only compared with.
 - A missing, repeated or unused input is refused, and so is a blank one that the lookup matches on.

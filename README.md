@@ -84,6 +84,8 @@ For any map that's accepted, and any screens and timeouts in any order:
   One from `nav_Job_recover` never does.
 - A job that has submitted never reports `failed`, and a task that submits isn't `done` before it has
   submitted. Once a job has an outcome, every later call gives that outcome.
+- If the goal's screen comes in place of a later step's, with its checks holding, the task isn't tried
+  again, and goes to a person. The exception is a screen that may be a repaint, which gets no keys.
 
 **Answers**
 - `done` and `found` only come from the goal's screen, after the job's own last step, with all of the
@@ -96,7 +98,8 @@ For any map that's accepted, and any screens and timeouts in any order:
   If they're numbered, they run from 1 with none skipped or repeated. What's shown past the end is never
   kept, and has no row that the last page lacked.
 - Unless you call `nav_Job_give_up`, a job only gives up when its surprises or page turns have run out,
-  its lookup is refused or finds nothing, or it may have submitted and has no lookup.
+  its lookup is refused or finds nothing, its goal comes early, or it may have submitted and has no
+  lookup.
 
 **Limits**
 - Each `send`, `submit` and `reconnect` uses up a surprise, a step of the route or a page turn, or else

@@ -216,6 +216,11 @@ fn Job.respond(edit self, id: Size, display: Display) -> Action {
     :approaching(expected) => if expected == id { return @approach(id, display) }
     :following(taken) => {
       if script.stop(taken).screen == id { return @follow(taken, id, display) }
+
+      // The application may have gone ahead without the submit, so another try could do it twice.
+      // There's no lookup, since the gateway hasn't saved the task, and a crash would rerun it.
+      if @is_early_answer(id, display) { return @finish(:needs_person(:early_answer)) }
+
       if script.refusals.has(id) and @pages.taken.is_empty() {
         if @phase is :looking_up { return @finish(:needs_person(:lookup_refused)) }
         return @finish(:refused(Reading.of(@screens.all[id], display)))
@@ -230,6 +235,12 @@ fn Job.respond(edit self, id: Size, display: Display) -> Action {
 
   if @stage is :approaching(none) { return @approach(id, display) }
   @start_over(:unexpected_screen) else @approach(id, display)
+}
+
+fn Job.is_early_answer(self, id: Size, display: Display) -> Bool {
+  goal = @procedure.script.goal
+  is_unsubmitted = @phase is :before_submit and not @procedure.only_reads
+  is_unsubmitted and id == goal.screen and @inputs.are_shown(goal.checks, display)
 }
 
 // Heads for the route's first screen.

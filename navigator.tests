@@ -232,6 +232,12 @@ test "a payment that's posted without its confirmation isn't made again" {
   expect job.on("POSTED|R1|0042") == "person early_answer"
 }
 
+test "an earlier payment's answer doesn't stop a job" {
+  var job = pay("pay")
+  expect job.on("POSTED|R1|0041") == "send back" and job.on("MENU") == "send [3]enter"
+  expect job.on("PAY") == fill_form and job.on("POSTED|R2|0042") == "send back"
+}
+
 test "with no lookup, an unclear outcome goes to a person" {
   var job = submitted("pay blind")
   match each(0..5) {

@@ -22,6 +22,7 @@ spec fn Job.is_for(self, chart: Chart, task: Str, given: [Input], limits: Limits
 spec fn is_truthful(outcome: Outcome, phase: Phase, only_reads: Bool) -> Bool {
   match outcome {
     :failed(_) => phase is :before_submit
+    :needs_person(:early_answer) => not only_reads
     :needs_person(_) | :found(_) => phase is not :before_submit
     :done(_) => only_reads or phase is :awaiting_answer
     :refused(_) => phase is not :looking_up
@@ -55,7 +56,7 @@ spec fn is_accounted_for(action: Action, before: Job, after: Job) -> Bool {
 spec fn is_last_resort(outcome: Outcome, job: Job) -> Bool {
   (:failed(trouble) | :needs_person(trouble)) = outcome else return true
   job.phase is not :awaiting_answer
-    and (trouble is :too_many_pages | :not_found | :lookup_refused
+    and (trouble is :too_many_pages | :not_found | :lookup_refused | :early_answer
       or job.surprises == job.limits.max_surprises
       or (job.may_have_submitted() and job.procedure.search is none))
 }
@@ -141,6 +142,9 @@ spec fn is_borne_out(outcome: Outcome, job: Job, id: Size, display: Display) -> 
         and not job.sees_record(screen, display)
         and if screen.listing is some(listing) { shows_end(listing, display) }
       :lookup_refused => job.steps_taken() > 0 and job.script().refusals.has(id)
+      :early_answer => job.steps_taken() > 0
+        and job.script().goal.screen == id
+        and job.inputs.are_shown(job.script().goal.checks, display)
       :too_many_pages =>
         job.is_at_goal(id, display) and job.pages.taken.size >= job.limits.max_page_turns
       else => true

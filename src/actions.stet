@@ -44,6 +44,7 @@ pub table Trouble   | description: Str {
   not_found         | "the lookup didn't find the record, though it may still come"
   lookup_refused    | "the application refused the lookup"
   interrupted       | "the gateway stopped the task"
+  early_answer      | "the application showed the task as carried out before it was submitted"
 }
 
 export fn Trouble.message(self) -> Str { @description }

@@ -305,7 +305,8 @@ fn run_checked(task: Str, host: Host, turns: [Turn]) -> Outcome {
     :found(reading) => expect posted == [ours] and reading.rows == [[ours.reference, ours.amount]]
     :refused(_) => expect posted.is_empty() and not host.has_funds
     :failed(_) => expect run.submits == 0 and posted.is_empty()
-    :needs_person(_) => expect run.submits == 1 or posted == [ours]
+    :needs_person(:early_answer) => expect run.submits == 0 and posted == [ours]
+    :needs_person(_) => expect run.submits == 1
   }
 
   outcome
@@ -384,7 +385,7 @@ test "after one mishap a task is still done, unless its submit never arrived or 
       if calm_turns == 3 and mishap is :instead_of_acting(_) {
         expect outcome == :needs_person(:not_found)
       } else if calm_turns == 2 and mishap is :after_acting(:skip_confirmation) {
-        expect outcome is :needs_person(_)
+        expect outcome == :needs_person(:early_answer)
       } else {
         expect outcome is :done(_) | :found(_)
       }
