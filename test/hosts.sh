@@ -18,5 +18,8 @@ diff example/demo.txt $out/demo.txt
 build gateway_test test/gateway_test.c example/bank_map.c example/gateway.c example/terminal.c
 $out/gateway_test
 
+build variants_test test/variants_test.c example/bank_map.c example/gateway.c example/terminal.c
+$out/variants_test
+
 build large_test test/large_test.c
 $out/large_test
