@@ -146,6 +146,12 @@ export fn Job.see(edit self, received: [u8]) -> Action {
     heeds_early_answer(result, old self, id, display)
   }
 
+  // No key that's pressed on one screen would submit on the one that the job is waiting for.
+  claim if Display.parse(@screens.grid, received) is some(display)
+      and @screens.recognize(display) is :known(id) {
+    spares_awaited_screen(result, old self, id)
+  }
+
   claim if result is :wait(_) { is_in_same_place(old self, self) }
   claim is_accounted_for(result, old self, self)
 
@@ -204,6 +210,7 @@ fn Job.respond(edit self, id: Size, display: Display) -> Action {
   claim makes_progress(result, old self, self, id)
   claim takes_turns(result, old self, self, id)
   claim heeds_early_answer(result, old self, id, display)
+  claim spares_awaited_screen(result, old self, id)
 
   script = @script()
 

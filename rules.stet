@@ -176,6 +176,20 @@ spec fn takes_turns(action: Action, before: Job, after: Job, id: Size) -> Bool {
   }
 }
 
+// Whether this session's latest move, step or page turn should lead to this screen. `is_called_for`
+// ties the stage to those keys.
+spec fn Job.is_waiting_for(self, id: Size) -> Bool {
+  @stage == :approaching(id) or (@stage is :following(taken) and @script().stop(taken).screen == id)
+}
+
+// Keys for any other screen may land on the awaited one, so they mustn't change data there.
+spec fn spares_awaited_screen(action: Action, job: Job, id: Size) -> Bool {
+  (:send(keys) | :submit(keys)) = action else return true
+  every other, screen in job.screens.all {
+    if other != id and job.is_waiting_for(other) { not screen.submit_keys.has(keys.key) }
+  }
+}
+
 // Whatever makes the gateway set a new deadline uses up a surprise, one of the route's steps or a
 // page turn, or else is a move that follows on from the last. That moves get nearer is only tested.
 spec fn makes_progress(action: Action, before: Job, after: Job, id: Size) -> Bool {

@@ -77,6 +77,7 @@ type Host {
   form: Payment = Payment { account: "99", amount: "500.00", reference: "Z9" },
   page: Size = 0,
   has_notice: Bool = false,
+  uses_enter_throughout: Bool = false,
 }
 
 fn Host.new(
@@ -92,6 +93,20 @@ fn Host.new(
   // A lookup that strayed into the other account's history would find this.
   lookalike = Payment { ..ours, account: "99" }
   Host { place, style, has_funds, ledger: [lookalike] + ledger }
+}
+
+fn Host.chart(self) -> Chart {
+  var description = description_for(@style)
+  if @uses_enter_throughout { bank.use_enter_throughout(edit description) }
+  Chart.new(description)
+}
+
+fn Host.confirm_key(self) -> Int {
+  if @uses_enter_throughout { bank.enter } else { bank.post }
+}
+
+fn Host.dismiss_key(self) -> Int {
+  if @uses_enter_throughout { bank.enter } else { bank.clear }
 }
 
 fn Host.statement(self, account: Str) -> List<Payment> {
@@ -145,8 +160,12 @@ fn Host.take_keys(edit self, keys: Keystrokes) {
   }
 
   typed = cells.chunks(20).map(row => Text(row.map(c => "{c}").join("").trim()))
-  expect (keys.key == bank.clear) == @has_notice
-  if @has_notice { @has_notice = false } else { @act(keys.key, typed) }
+  if @has_notice {
+    expect keys.key == @dismiss_key()
+    @has_notice = false
+  } else {
+    @act(keys.key, typed)
+  }
 }
 
 fn Host.act(edit self, key: Int, typed: [Text]) {
@@ -157,7 +176,7 @@ fn Host.act(edit self, key: Int, typed: [Text]) {
 
   expect key == match @place {
     :history => bank.forward
-    :confirm => bank.post
+    :confirm => @confirm_key()
     else => bank.enter
   }
 
@@ -194,6 +213,8 @@ type Fault =
   | rewind
   | skip_page
   | skip_confirmation
+  | notice_before_confirmation
+  | screen_before_confirmation(Place)
   | garble
   | garble_amount
   | garble_reference
@@ -230,6 +251,7 @@ fn Run.exchange(edit self, keys: Keystrokes, turn: Turn) -> Action {
   if turn is not :instead_of_acting(_) { @host.take_keys(keys) }
   (:after_acting(fault) | :instead_of_acting(fault)) = turn else return @job.see(@host.screen())
 
+  is_confirming = keys.screen == "PAY" and @host.place is :confirm
   match fault {
     :silence => return @job.timed_out()
     :notice => @host.has_notice = true
@@ -245,8 +267,17 @@ fn Run.exchange(edit self, keys: Keystrokes, turn: Turn) -> Action {
     :rewind => @host.page = 0
     // Without numbers, no program could tell that a page was skipped.
     :skip_page => if @host.style.is_numbered { @host.page += 1 }
-    :skip_confirmation => {
-      if keys.screen == "PAY" and @host.place is :confirm { @host.act(bank.post, []) }
+    :skip_confirmation => if is_confirming { @host.act(@host.confirm_key(), []) }
+    :notice_before_confirmation => {
+      if is_confirming {
+        return @overtake(Host { ..@host, has_notice: true }.screen())
+      }
+    }
+    :screen_before_confirmation(place) => {
+      // Those three would be answers to the form, and no program could tell that they were false.
+      if is_confirming and place is not :confirm | :posted | :refused {
+        return @overtake(Host { ..@host, place }.screen())
+      }
     }
     :garble => if @host.place is :confirm | :balance | :history { @host.form.account = "99" }
     :garble_amount => if @host.place is :confirm { @host.form.amount = "500.00" }
@@ -263,6 +294,15 @@ fn Run.exchange(edit self, keys: Keystrokes, turn: Turn) -> Action {
   }
 
   @job.see(@host.screen())
+}
+
+// A screen comes ahead of the confirmation. Any key for it lands on the confirmation, and then the
+// session drops.
+fn Run.overtake(edit self, screen: Str) -> Action {
+  action = @job.see(screen)
+  :send(keys) = action else return action
+  if keys.key == @host.confirm_key() { @host.act(keys.key, []) }
+  @job.timed_out()
 }
 
 fn Run.finish(edit self, turns: [Turn]) -> Outcome {
@@ -287,7 +327,7 @@ fn Run.finish(edit self, turns: [Turn]) -> Outcome {
 
 // Runs a task, and checks what it reports against the host's books.
 fn run_checked(task: Str, host: Host, turns: [Turn]) -> Outcome {
-  chart = Chart.new(description_for(host.style))
+  chart = host.chart()
   var run = Run { chart, task, host, job: job_for(chart, task, false) }
   outcome = run.finish(turns)
   posted = run.host.ledger[host.ledger.size..]
@@ -321,11 +361,11 @@ test "whatever goes wrong, a job ends and tells the truth" (
   has_funds: Bool,
   earlier_payments: PaymentCount,
   style: ListStyle,
+  uses_enter_throughout: Bool,
   turns: List<Turn>,
 ) {
-  for task in tasks {
-    _ = run_checked(task, Host.new(place, has_funds, earlier_payments, style), turns)
-  }
+  host = Host { ..Host.new(place, has_funds, earlier_payments, style), uses_enter_throughout }
+  for task in tasks { _ = run_checked(task, host, turns) }
 }
 
 test "with no mishaps, each task is done from any screen" {
@@ -389,6 +429,16 @@ test "after one mishap a task is still done, unless its submit never arrived or 
       } else {
         expect outcome is :done(_) | :found(_)
       }
+    }
+  }
+}
+
+test "whichever screen comes ahead of the confirmation, a payment is made once" {
+  host = Host { ..Host.new(:pay, true, 3), uses_enter_throughout: each(false, true) }
+  screens = Place.all.map(place => Fault.screen_before_confirmation(place))
+  for fault in screens + [Fault.notice_before_confirmation] {
+    for task in ["pay", "pay blind"] {
+      expect run_checked(task, host, [:after_acting(fault)]) is :done(_)
     }
   }
 }
