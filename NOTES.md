@@ -1,11 +1,6 @@
 # Notes
 
 ## Open questions
-- **Can the application show a notice, or jump to another screen, before it has taken the latest
-  keys?** A job answers such a screen in the same session. If the earlier keys then reach a confirmation
-  first, and the job's next key submits there, as Enter might, it goes through without a `submit`.
-  Rules 3 and 4 then rest on the goal's screen arriving (`early_answer`). The alternative is a new
-  session whenever that could happen, which would fail any task that always gets a notice on its way.
 - **May a submit be tried again when the lookup finds nothing?** Taken as no. The application may
   still be working on it, so the task goes to a person.
 - **Does "once per task" cover a restart of the gateway?** The library stores nothing, so the gateway
@@ -33,6 +28,7 @@
 5. A task never submits, or gives me, what somebody else left on the screen.
 6. A list comes back whole, with no page missing or repeated, or not at all.
 7. A task ends, however the application behaves, as long as the gateway reports its timeouts.
+8. A job never presses a key on one screen that would submit on the screen that it's waiting for.
 
 ## Other rules
 - An unknown or ambiguous screen is waited out until the gateway's deadline, and so is the screen that
@@ -44,7 +40,9 @@
   `max_surprises`. A lookup gets as many again.
 - After a notice, a job goes on where it was. After any other surprise it takes its route from the
   first step, and reads its list again. A timeout, a dead end, a wrong value or a page out of order
-  also asks for a new session.
+  also asks for a new session, and so does a notice or a screen whose key rule 8 holds back.
+- Rule 8 only applies where a key would be pressed. An unexpected screen that's a dead end, or fails the
+  first step's checks, is reported as that, and costs two surprises.
 - A goal or a refusal only counts as the answer to the job's own step, in the same session.
 - If the goal of a task that submits comes after one of its steps but before the submit, with its checks
   holding, the task goes straight to a person (`early_answer`). So does a stray jump to a goal that has

@@ -64,6 +64,30 @@ be on its way. Free what you're given with its `nav_drop_` function. Threads may
 not a job. Names and the map's texts have to be valid UTF-8, or the call aborts. Screens and input
 values may be any bytes.
 
+## A key that also submits
+
+Say that Enter both dismisses a notice and confirms a payment. If the notice comes just ahead of the
+confirmation, its Enter could land there. So while a job waits for the screen that its latest move, step
+or page turn should lead to, it presses no key elsewhere that submits on that screen. It gives
+`reconnect(unexpected_screen)` instead, for one surprise. Like any new session, that ends the job if no
+surprise is left, and after the submit it leads to the lookup or a person.
+
+**This can't catch** a key that lands on any screen but the awaited one:
+
+- The application may go to a confirmation that the map doesn't lead to, or stay on one that the job has
+  tried to leave.
+- A job may leave a stray screen by a harmless key, and then it waits for where that key leads. If the
+  earlier confirmation still comes, a later Enter may land on it.
+
+Nor does it know of a key that's missing from `submit_keys`. In each case a payment may be made with no
+`submit`, and then be made again or reported as `failed`. So dismiss and move by keys that submit
+nowhere, if the application has any.
+
+**A notice that always comes just there** would fail the task, since every session meets it. Give it
+another dismissing key if it takes one. Otherwise describe it as an ordinary screen, with no
+`dismiss_key`, and give the route a step that presses Enter on it, between the form and the confirmation.
+If other notices look like it, tell them apart by `marks` and `unless`.
+
 ## What's proved
 
 For any map that's accepted, and any screens and timeouts in any order:
@@ -82,6 +106,8 @@ For any map that's accepted, and any screens and timeouts in any order:
 **Submitting**
 - A key in the screen's `submit_keys` is always given as `submit`, and a job does that at most once.
   One from `nav_Job_recover` never does.
+- While a job waits for the screen that its latest move, step or page turn should lead to, it gives no
+  other screen a key that's in the awaited one's `submit_keys`.
 - A job that has submitted never reports `failed`, and a task that submits isn't `done` before it has
   submitted. Once a job has an outcome, every later call gives that outcome.
 - If the goal's screen comes in place of a later step's, with its checks holding, the task isn't tried
@@ -114,14 +140,15 @@ calls every claim "not proved".
 
 ## What's checked at run time
 
-Five things that the library assumes of a checked map and its routes are checked as it runs, and would
+Six things that the library assumes of a checked map and its routes are checked as it runs, and would
 abort the process. So would running out of memory. The proofs say nothing about a call that aborts.
 
 ## What's only tested
 
 The proofs limit what a job may do, and one that always waited would meet them. These are only tested:
 
-- That a job gets its task or its lookup done, and wastes no surprises on the way.
+- That a job gets its task or its lookup done, and wastes no surprises on the way. That includes
+  pressing the keys that needn't be held back, and spending just one surprise on one that is.
 - That moves take the shortest way, and so that a job always ends.
 - That a list without page numbers has no page twice, that a page's rows keep their order and number,
   and which rows `found` gives.
@@ -130,12 +157,12 @@ The proofs limit what a job may do, and one that always waited would meet them. 
 
 Most of that runs against a model application that loses keys and answers, repaints, garbles values,
 skips numbered pages and jumps to wrong screens, once or for ever. Its list comes with each kind of end,
-with and without page numbers.
+with and without page numbers. It can also let a key for another screen land on its confirmation.
 
 Nothing checks that your map is true to the application, or that a task fills or checks every field of
 a form that matters. If it leaves one out, what somebody else left there may be submitted. The proofs
 are about the screens that you pass in, and not the one that a key lands on if the application changes
-it unasked. [NOTES.md](NOTES.md) has these as open questions.
+it unasked.
 
 On a map of 2,000 screens, starting a job takes about 1 ms, and each screen under 0.1 ms. A list of a
 million records takes about 4 s and 450 MB.

@@ -235,19 +235,47 @@ fn Job.respond(edit self, id: Size, display: Display) -> Action {
     }
   }
 
+  // The awaited screen may still be on its way, and a key that's pressed here could land on it.
+  unsafe_keys = @awaited_submit_keys()
   if @screens.all[id].dismiss_key is some(key) {
+    if unsafe_keys.has(key) { return @reconnect(:unexpected_screen) }
     if not @allow_surprise() { return @reconnect(:too_many_notices) }
     return :send(@press(id, [], key))
   }
 
   if @stage is :approaching(none) { return @approach(id, display) }
-  @start_over(:unexpected_screen) else @approach(id, display)
+  if @start_over(:unexpected_screen) is some(last_action) { return last_action }
+  if @approach_key(id, display) is some(key) and unsafe_keys.has(key) {
+    return @drop_session(:unexpected_screen)
+  }
+
+  @approach(id, display)
+}
+
+// The keys that submit on the screen that the latest move, step or page turn should lead to.
+fn Job.awaited_submit_keys(self) -> List<Key> {
+  awaited = match @stage {
+    :approaching(expected) => expected else return []
+    :following(taken) => @script().stop(taken).screen
+  }
+
+  screen = @screens.all.get(awaited) else panic("a move or a step leads to a screen of its chart")
+  screen.submit_keys
 }
 
 fn Job.is_early_answer(self, id: Size, display: Display) -> Bool {
   goal = @procedure.script.goal
   is_unsubmitted = @phase is :before_submit and not @procedure.only_reads
   is_unsubmitted and id == goal.screen and @inputs.are_shown(goal.checks, display)
+}
+
+// The key that `approach` would press here, if any.
+fn Job.approach_key(self, id: Size, display: Display) -> Key? {
+  proved require id < @screens.all.size
+
+  first = @script().legs[0]
+  if id != first.stop.screen { return @moves.first_exit(id, first.stop.screen)?.key }
+  if @inputs.are_shown(first.stop.checks, display) { first.key } else { none }
 }
 
 // Heads for the route's first screen.
@@ -358,9 +386,14 @@ fn Job.wait(edit self, trouble: Trouble) -> Action {
 fn Job.reconnect(edit self, trouble: Trouble) -> Action {
   proved require @outcome is none
 
+  @start_over(trouble) else @drop_session(trouble)
+}
+
+// Asks for a new session, for a job that has already started over.
+fn Job.drop_session(edit self, trouble: Trouble) -> Action {
   @keyed_on.clear()
   @holdup = :no_answer
-  @start_over(trouble) else :reconnect(trouble)
+  :reconnect(trouble)
 }
 
 // Forgets the progress along the route. If the job can't go on, this returns its last action.
