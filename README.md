@@ -29,6 +29,9 @@ are numbers of your own choice.
 - A **task** has a route of steps. Each checks some fields, fills others and presses a key. The
   library finds the shortest way to the first step. Fill every field that matters, even with a blank,
   since a form may hold what somebody left there. Check the values on a confirmation screen.
+- A step's `leaves_alone` names the fields that it neither types into nor compares, on purpose, such as
+  the address when a phone number is changed. Each has to be a field of its screen (`no_such_field`) that
+  the step doesn't fill or check (`not_left_alone`).
 - A task that submits has to type or check one of its inputs before its last step. Otherwise that step
   has to fill or check every field of its screen, and there has to be at least one.
 - A task that submits may have a **lookup**, which is a route to where its record would be. Match on

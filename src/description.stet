@@ -82,7 +82,14 @@ pub data Route {
 }
 
 // On `screen`, if it shows what `checks` says, type `fills` and press `key`.
-pub data Step { screen: Text, checks: List<Binding> = [], fills: List<Binding> = [], key: Key }
+pub data Step {
+  screen: Text,
+  checks: List<Binding> = [],
+  fills: List<Binding> = [],
+  key: Key,
+  // The fields that it neither types into nor compares, on purpose. They keep whatever they hold.
+  leaves_alone: List<Text> = [],
+}
 
 // What a field is to be given, or is expected to show.
 pub data Binding { field: Text, source: Source }

@@ -19,6 +19,7 @@ pub table MapProblem | message: Str {
   vague_lookup       | "a lookup has to match at least one of the task's inputs"
   blind_submit       | "it could submit somebody else's work, so it has to fill or check each of its screen's fields"
   zero_in_mark       | "a screen's zeros are read as blanks, so a mark with one could never match"
+  not_left_alone     | "a step can't fill or check a field that it leaves alone"
 }
 
 // `place` says where in the description the problem is, in words.

@@ -29,6 +29,10 @@ pub fn Leg.submits(self, screens: Screens) -> Bool { @screen(screens).submit_key
 
 fn Leg.slots(self) -> List<Slot> { @fills + @stop.checks }
 
+fn Leg.fills_or_checks(self, field: Field) -> Bool {
+  @fills.any(slot => slot.field == field) or @stop.checks.any(slot => slot.field == field)
+}
+
 pub data Script { legs: List<Leg>, goal: Stop, refusals: List<Size> }
 
 // Returns the stop that comes after this many legs.
@@ -201,8 +205,7 @@ fn submits_blindly(earlier: [Leg], last: Leg, screens: Screens) -> Bool {
   if earlier.any(leg => leg.slots().any(slot => slot.source is :input(_))) { return false }
 
   fields = last.screen(screens).fields
-  slots = last.slots()
-  fields.is_empty() or fields.any(field => not slots.any(slot => slot.field == field))
+  fields.is_empty() or fields.any(field => not last.fills_or_checks(field))
 }
 
 fn step_place(place: Str, index: Size) -> Text { "{place}, step {index + 1}" }
@@ -239,9 +242,16 @@ fn leg_for(step: Step, screens: Screens, place: Str) -> Leg fails MapError {
   claim if succeeds { result.is_as_mapped(step, screens) }
 
   stop = stop_for(step.screen, step.checks, screens, place)
-  fills = slots_for(step.fills, screens.all[stop.screen].fields, screens, place)
-  check_apart(fills.map(slot => slot.field), place)
-  Leg { stop, fills, key: step.key }
+  fields = screens.all[stop.screen].fields
+  leg = Leg { stop, fills: slots_for(step.fills, fields, screens, place), key: step.key }
+  check_apart(leg.fills.map(slot => slot.field), place)
+  for name in step.leaves_alone {
+    if leg.fills_or_checks(field_named(fields, name, place)) {
+      fail MapError { problem: :not_left_alone, place: "{place}, field {name}" }
+    }
+  }
+
+  leg
 }
 
 fn stop_for(name: Str, checks: [Binding], screens: Screens, place: Str) -> Stop fails MapError {

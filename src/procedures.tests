@@ -45,6 +45,20 @@ test step_complaint {
   [], [input("account"), fixed("1")] => "overlapping_fills: task t, step 1, field account"
 }
 
+fn leaving_complaint(checks: [Binding], fills: [Binding], leaves_alone: [Text]) -> Text {
+  route_complaint(route([Step { screen: "HISTORY", checks, fills, key: enter, leaves_alone }]))
+}
+
+// The amount is a column of this screen's list, and not one of its fields.
+test leaving_complaint {
+  [], [], ["account"]                 => "none"
+  [], [], ["account", "account"]      => "none"
+  [], [], ["account", "memo"]         => "no_such_field: task t, step 1, field memo"
+  [], [], ["amount"]                  => "no_such_field: task t, step 1, field amount"
+  [fixed("1")], [], ["account"]       => "not_left_alone: task t, step 1, field account"
+  [], [input("account")], ["account"] => "not_left_alone: task t, step 1, field account"
+}
+
 const details: List<Binding> = [input("account"), input("amount"), input("reference")]
 const confirm = Step { screen: "CONFIRM", checks: details, key: post }
 

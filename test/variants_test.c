@@ -26,6 +26,17 @@ static nav_Screen *screen_named(const char *name) {
   return screen;
 }
 
+static bool is_refused(nav_MapProblem problem, const char *place) {
+  nav_ChartOrMapError chart = nav_Chart_new(&map);
+  if (chart.kind == nav_ChartOrMapError_ok) {
+    nav_drop_Chart(&chart.ok);
+    return false;
+  }
+  bool is_expected = chart.failed.problem == problem && is_text(chart.failed.place, place);
+  nav_drop_MapError(&chart.failed);
+  return is_expected;
+}
+
 // The transfer is of 25.00, and the history is of the account that it's from.
 static nav_Job start(const char *task, uint32_t max_surprises) {
   nav_Input account = input("account", "1001");
@@ -119,9 +130,31 @@ static void test_enter_dismisses_a_broadcast_elsewhere(void) {
   nav_drop_Job(&job);
 }
 
+#define BINDINGS(...) ((nav_BindingList)LIST(nav_Binding, __VA_ARGS__))
+#define ONLY(name) ((nav_TextList)LIST(nav_Text, TEXT(name)))
+#define ALL_BUT_AMOUNT BINDINGS(INPUT("from", "from"), INPUT("to", "to"), INPUT("reference", "reference"))
+
+static void test_a_field_is_left_alone(void) {
+  reset_map();
+  transfer_steps[0].leaves_alone = ONLY("memo");
+  CHECK(is_refused(nav_MapProblem_no_such_field, "task transfer, step 1, field memo"));
+  transfer_steps[0].leaves_alone = ONLY("amount");
+  CHECK(is_refused(nav_MapProblem_not_left_alone, "task transfer, step 1, field amount"));
+
+  transfer_steps[0].fills = ALL_BUT_AMOUNT;
+  nav_Job job = start("transfer", 3);
+  const nav_Action *form = see(&job, SCREEN(MARK(1, 30, "FUNDS TRANSFER"), MARK(5, 20, "500.00")));
+  CHECK(sends(form, ENTER) && form->send.entries.size == 3);
+  for (int i = 0; i < 3; i++) CHECK(form->send.entries.data[i].row != 5);
+  nav_MarkList confirmation = SCREEN(MARK(1, 30, "CONFIRM TRANSFER"), PAYMENT, MARK(5, 20, "500.00"));
+  CHECK(reconnects(see(&job, confirmation), nav_Trouble_wrong_value));
+  nav_drop_Job(&job);
+}
+
 int main(void) {
   test_another_key_is_pressed_before_the_confirmation();
   test_enter_dismisses_a_broadcast_elsewhere();
   test_enter_is_held_back_before_the_confirmation(BROADCAST_SCREEN);
   test_enter_is_held_back_before_the_confirmation(MENU_SCREEN);
+  test_a_field_is_left_alone();
 }
