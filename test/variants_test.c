@@ -26,6 +26,13 @@ static nav_Screen *screen_named(const char *name) {
   return screen;
 }
 
+static bool loads(void) {
+  nav_ChartOrMapError chart = nav_Chart_new(&map);
+  if (chart.kind == nav_ChartOrMapError_ok) nav_drop_Chart(&chart.ok);
+  else nav_drop_MapError(&chart.failed);
+  return chart.kind == nav_ChartOrMapError_ok;
+}
+
 static bool is_refused(nav_MapProblem problem, const char *place) {
   nav_ChartOrMapError chart = nav_Chart_new(&map);
   if (chart.kind == nav_ChartOrMapError_ok) {
@@ -151,10 +158,68 @@ static void test_a_field_is_left_alone(void) {
   nav_drop_Job(&job);
 }
 
+static void test_a_forgotten_field_is_named(void) {
+  reset_map();
+  transfer_steps[0].fills = ALL_BUT_AMOUNT;
+  CHECK(is_refused(nav_MapProblem_blind_submit, "task transfer, step 1, field amount"));
+
+  reset_map();
+  transfer_steps[1].checks = BINDINGS(INPUT("from", "from"), INPUT("amount", "amount"), INPUT("reference", "reference"));
+  CHECK(is_refused(nav_MapProblem_blind_submit, "task transfer, step 2, field to"));
+}
+
+#define HISTORY_SCREEN(page, ...) \
+  SCREEN(MARK(1, 30, "PAYMENT HISTORY"), MARK(1, 75, page), MARK(3, 20, "1001"), __VA_ARGS__)
+#define RECORD(row, reference) MARK(row, 2, reference), MARK(row, 20, "2002"), MARK(row, 32, "25.00")
+
+static void test_reading_need_not_account_for_a_field(void) {
+  reset_map();
+  screen_named("inquiry")->fields = (nav_FieldList)LIST(nav_Field, FIELD("account", 3, 20, 8), FIELD("branch", 4, 20, 4));
+  nav_MarkList only_page = HISTORY_SCREEN("1", RECORD(6, "R1"), MARK(24, 2, "END OF LIST"));
+
+  nav_Job history = start("history", 3);
+  CHECK(sends(see(&history, INQUIRY_SCREEN), ENTER));
+  CHECK(finishes(see(&history, only_page), nav_Outcome_done));
+  nav_drop_Job(&history);
+
+  nav_Job transfer = start("transfer", 3);
+  CHECK(sends(see(&transfer, FORM_SCREEN), ENTER));
+  CHECK(submits(see(&transfer, CONFIRM_SCREEN), PF10));
+  CHECK(sends(see(&transfer, INQUIRY_SCREEN), ENTER));
+  CHECK(finishes(see(&transfer, only_page), nav_Outcome_found));
+  nav_drop_Job(&transfer);
+}
+
+static void test_a_fixed_yes_is_blind(void) {
+  nav_Field fields[] = {FIELD("sure", 3, 20, 1), FIELD("reference", 4, 20, 12), FIELD("amount", 5, 20, 10)};
+  nav_Step step = {.screen = TEXT("sure"), .fills = LIST(nav_Binding, FIXED("sure", "Y")), .key = PF10};
+  reset_map();
+  screens[map.screens.size++] = (nav_Screen){
+    .name = TEXT("sure"), .marks = LIST(nav_Mark, MARK(1, 30, "ARE YOU SURE")),
+    .fields = {fields, 1, 0}, .submit_keys = LIST(int64_t, PF10),
+  };
+  tasks[1] = (nav_Task){
+    .name = TEXT("agree"),
+    .route = {.steps = {&step, 1, 0}, .goal = TEXT("posted"), .goal_checks = BINDINGS(INPUT("reference", "reference"))},
+  };
+  CHECK(is_refused(nav_MapProblem_blind_submit, "task agree, step 1"));
+
+  screen_named("sure")->fields.size = 2;
+  step.checks = BINDINGS(INPUT("reference", "reference"));
+  CHECK(loads());
+
+  screen_named("sure")->fields.size = 3;
+  step.leaves_alone = ONLY("amount");
+  CHECK(is_refused(nav_MapProblem_blind_submit, "task agree, step 1"));
+}
+
 int main(void) {
   test_another_key_is_pressed_before_the_confirmation();
   test_enter_dismisses_a_broadcast_elsewhere();
   test_enter_is_held_back_before_the_confirmation(BROADCAST_SCREEN);
   test_enter_is_held_back_before_the_confirmation(MENU_SCREEN);
   test_a_field_is_left_alone();
+  test_reading_need_not_account_for_a_field();
+  test_a_forgotten_field_is_named();
+  test_a_fixed_yes_is_blind();
 }
