@@ -29,6 +29,15 @@ export fn Chart.new(description: Description) -> Chart fails MapError {
     }
   }
 
+  // Each task that submits uses an input, and fills, checks or leaves alone every field on its
+  // steps.
+  claim if succeeds {
+    every at, task in description.tasks {
+      result.procedures.get(at) is some(procedure)
+        and procedure.submits_knowingly(task, result.screens)
+    }
+  }
+
   screens = Screens.new(description)
   moves = Moves.new(screens)
   _ = index_names(description.tasks.map(task => task.name), "task")

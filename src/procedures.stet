@@ -82,6 +82,29 @@ pub spec fn Procedure.submits_only_last(self, screens: Screens) -> Bool {
     })
 }
 
+// A task that submits types or checks an input of its own, and forgets no field on its way.
+pub spec fn Procedure.submits_knowingly(self, task: Task, screens: Screens) -> Bool {
+  if @only_reads { return true }
+
+  (any leg in @script.legs { has_input(leg.fills) or has_input(leg.stop.checks) })
+    and every at, leg in @script.legs {
+      task.route.steps.get(at) is some(step) and leg.accounts_for_fields(step.leaves_alone, screens)
+    }
+}
+
+spec fn has_input(slots: [Slot]) -> Bool {
+  any slot in slots { slot.source is :input(_) }
+}
+
+spec fn Leg.accounts_for_fields(self, left_alone: [Text], screens: Screens) -> Bool {
+  screen = screens.all.get(@stop.screen) else return false
+  every field in screen.fields {
+    (any slot in @fills { slot.field == field })
+      or (any slot in @stop.checks { slot.field == field })
+      or left_alone.has(field.name)
+  }
+}
+
 // The procedure has each of the task's steps, checks, fills, refusals and matches, and no others.
 pub spec fn Procedure.is_as_mapped(self, task: Task, screens: Screens) -> Bool {
   @name == task.name
@@ -132,6 +155,7 @@ spec fn are_bound(slots: [Slot], bindings: [Binding], fields: [Field]) -> Bool {
 
 pub fn Procedure.new(task: Task, screens: Screens) -> Procedure fails MapError {
   claim if succeeds { result.is_as_mapped(task, screens) }
+  claim if succeeds { result.submits_knowingly(task, screens) }
   claim if succeeds {
     result.submits_only_last(screens) and result.only_reads == task.only_reads
   }
