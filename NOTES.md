@@ -12,11 +12,6 @@
 - **May a list's end mark lie among its rows?** Taken as yes, since a blank last row may be all that
   ends a list. But then a record that looks like the mark cuts the list short, and a mark that isn't
   blank comes back as a record. The alternative is to refuse such a map.
-- **Must a task account for every field on its way to a submit?** Taken as no, since a task that
-  changes a phone number has to leave the address alone. So rule 5 rests on the map. `blind_submit` lets
-  through a task that leaves out a form's amount, or only types "Y" into a confirmation's one field, and
-  either submits what somebody left there. The alternative is for each step to list the fields that it
-  leaves alone, and to refuse a map that forgets one.
 
 ## Rules that must always hold
 1. Nothing is typed into a screen that matches no description, or more than one.
@@ -25,10 +20,13 @@
 3. Nothing is submitted twice: a task sends a submitting key at most once.
 4. Once a task has been submitted, I'm never told that it wasn't. If the outcome is unclear, it's
    looked up or goes to a person.
-5. A task never submits, or gives me, what somebody else left on the screen.
+5. A task never submits, or gives me, what somebody else left on the screen, apart from a field that its
+   map leaves alone on purpose.
 6. A list comes back whole, with no page missing or repeated, or not at all.
 7. A task ends, however the application behaves, as long as the gateway reports its timeouts.
 8. A job never presses a key on one screen that would submit on the screen that it's waiting for.
+9. If a map loads, each task that submits uses an input of its own, and fills, checks or knowingly
+   leaves alone every field on its steps.
 
 ## Other rules
 - An unknown or ambiguous screen is waited out until the gateway's deadline, and so is the screen that
@@ -58,4 +56,7 @@
 - Under a `past_end_shows` or `extra_page_shows` mark, the rows have to be the last page's or blank, and
   any number has to be the last page's, or one more for `extra_page_shows`. Anything else is a page out
   of order. A list that shows its mark without being asked for more needs `last_page_shows`.
+- A `blind_submit` names the first step that forgets a field, and the first such field in its screen's
+  list. If none is forgotten, it names the last step. `leaves_alone` is checked in a lookup and in a task
+  that only reads too, and may name a field twice.
 - A move only types fixed text, so a sign-on's user and password go in the map.

@@ -32,8 +32,11 @@ are numbers of your own choice.
 - A step's `leaves_alone` names the fields that it neither types into nor compares, on purpose, such as
   the address when a phone number is changed. Each has to be a field of its screen (`no_such_field`) that
   the step doesn't fill or check (`not_left_alone`).
-- A task that submits has to type or check one of its inputs before its last step. Otherwise that step
-  has to fill or check every field of its screen, and there has to be at least one.
+- A task that submits is refused as `blind_submit` unless all of these hold:
+  - Each step fills, checks or leaves alone every field of its screen. A list's columns don't count, and
+    a lookup's steps needn't do this.
+  - At least one step fills or checks an input. The goal's checks and the lookup don't count.
+  - If only the last step does, it fills or checks every field of its screen, and leaves none alone.
 - A task that submits may have a **lookup**, which is a route to where its record would be. Match on
   a reference that no other task uses.
 
@@ -107,6 +110,8 @@ For any map that's accepted, and any screens and timeouts in any order:
   new session, whatever notices come between. The exception is a list that shows a new page.
 
 **Submitting**
+- A task that submits fills or checks an input in at least one of its steps, and each step fills, checks
+  or leaves alone every field that the map gives its screen.
 - A key in the screen's `submit_keys` is always given as `submit`, and a job does that at most once.
   One from `nav_Job_recover` never does.
 - While a job waits for the screen that its latest move, step or page turn should lead to, it gives no
@@ -156,16 +161,16 @@ The proofs limit what a job may do, and one that always waited would meet them. 
 - That a list without page numbers has no page twice, that a page's rows keep their order and number,
   and which rows `found` gives.
 - That a good map and good inputs are accepted, and that other faults are refused, such as fills that
-  overlap, a character that can't be typed, a mark with a zero, or a `blind_submit`.
+  overlap, a character that can't be typed, a mark with a zero, a wrong name in `leaves_alone`, or a last
+  step that leaves a field alone with no input before it. So is the place that a refusal names.
 
 Most of that runs against a model application that loses keys and answers, repaints, garbles values,
 skips numbered pages and jumps to wrong screens, once or for ever. Its list comes with each kind of end,
 with and without page numbers. It can also let a key for another screen land on its confirmation.
 
-Nothing checks that your map is true to the application, or that a task fills or checks every field of
-a form that matters. If it leaves one out, what somebody else left there may be submitted. The proofs
-are about the screens that you pass in, and not the one that a key lands on if the application changes
-it unasked.
+Nothing checks that your map is true to the application. If a screen's description lacks a field, or a
+step leaves alone one that matters, what somebody else left there may be submitted. The proofs are about
+the screens that you pass in, and not the one that a key lands on if the application changes it unasked.
 
 On a map of 2,000 screens, starting a job takes about 1 ms, and each screen under 0.1 ms. A list of a
 million records takes about 4 s and 450 MB.

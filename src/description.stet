@@ -88,6 +88,7 @@ pub data Step {
   fills: List<Binding> = [],
   key: Key,
   // The fields that it neither types into nor compares, on purpose. They keep whatever they hold.
+  // In a task that submits, each of the screen's other fields has to be filled or checked.
   leaves_alone: List<Text> = [],
 }
 

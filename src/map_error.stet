@@ -17,7 +17,7 @@ pub table MapProblem | message: Str {
   no_submit_key      | "the last step of a task that submits has to press one of its screen's submit_keys"
   needless_lookup    | "a task that only reads has nothing to look up"
   vague_lookup       | "a lookup has to match at least one of the task's inputs"
-  blind_submit       | "it could submit somebody else's work, so it has to fill or check each of its screen's fields"
+  blind_submit       | "it could submit somebody else's work, since it uses no input or doesn't account for a field"
   zero_in_mark       | "a screen's zeros are read as blanks, so a mark with one could never match"
   not_left_alone     | "a step can't fill or check a field that it leaves alone"
 }

@@ -29,6 +29,8 @@ pub fn Leg.submits(self, screens: Screens) -> Bool { @screen(screens).submit_key
 
 fn Leg.slots(self) -> List<Slot> { @fills + @stop.checks }
 
+fn Leg.uses_input(self) -> Bool { @slots().any(slot => slot.source is :input(_)) }
+
 fn Leg.fills_or_checks(self, field: Field) -> Bool {
   @fills.any(slot => slot.field == field) or @stop.checks.any(slot => slot.field == field)
 }
@@ -168,6 +170,10 @@ pub fn Procedure.new(task: Task, screens: Screens) -> Procedure fails MapError {
     last = script.legs.size - 1
     check_harmless(script.legs[..last], screens, place)
     if not script.legs[last].submits(screens) { fail MapError { problem: :no_submit_key, place } }
+    for index, step in task.route.steps {
+      check_none_forgotten(script.legs[index], step.leaves_alone, screens, step_place(place, index))
+    }
+
     if submits_blindly(script.legs[..last], script.legs[last], screens) {
       fail MapError { problem: :blind_submit, place: step_place(place, last) }
     }
@@ -222,14 +228,24 @@ fn check_harmless(legs: [Leg], screens: Screens, place: Str) fails MapError {
   }
 }
 
-// A job may start on any screen, with somebody else's work on it. So either one of its own inputs
-// has to lead to the screen that it submits, or it has to account for all that's there. A fixed
-// text on the way isn't enough, since a menu's option or a "Y" suits anybody's work.
-fn submits_blindly(earlier: [Leg], last: Leg, screens: Screens) -> Bool {
-  if earlier.any(leg => leg.slots().any(slot => slot.source is :input(_))) { return false }
+// A field that a step forgets would be submitted with whatever somebody left in it.
+fn check_none_forgotten(leg: Leg, left_alone: [Text], screens: Screens, place: Str) fails MapError {
+  claim succeeds == leg.accounts_for_fields(left_alone, screens)
 
-  fields = last.screen(screens).fields
-  fields.is_empty() or fields.any(field => not last.fills_or_checks(field))
+  for field in leg.screen(screens).fields {
+    if not leg.fills_or_checks(field) and not left_alone.has(field.name) {
+      fail MapError { problem: :blind_submit, place: "{place}, field {field.name}" }
+    }
+  }
+}
+
+// A job may start on any screen, with somebody else's work on it. So either one of its own inputs
+// has to lead to the screen that it submits, or it has to use one there and leave no field alone. A
+// fixed text isn't enough, since a menu's option or a "Y" suits anybody's work.
+fn submits_blindly(earlier: [Leg], last: Leg, screens: Screens) -> Bool {
+  if earlier.any(leg => leg.uses_input()) { return false }
+
+  not last.uses_input() or last.screen(screens).fields.any(field => not last.fills_or_checks(field))
 }
 
 fn step_place(place: Str, index: Size) -> Text { "{place}, step {index + 1}" }

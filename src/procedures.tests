@@ -62,7 +62,20 @@ test leaving_complaint {
 const details: List<Binding> = [input("account"), input("amount"), input("reference")]
 const confirm = Step { screen: "CONFIRM", checks: details, key: post }
 
-fn submit_complaint(steps: [Step]) -> Text { complaint(Task { name: "t", route: route(steps) }) }
+// Has the step leave alone each field that it doesn't fill or check.
+fn leaving_the_rest(step: Step) -> Step {
+  description = bank.description()
+  screen = description.screens.first_where(screen => screen.name == step.screen)
+    else panic("the bank has this screen")
+  used = (step.fills + step.checks).map(binding => binding.field)
+  names = screen.fields.map(field => field.name)
+  Step { ..step, leaves_alone: names.filter(name => not used.has(name)) }
+}
+
+// The task forgets no field.
+fn submit_complaint(steps: [Step]) -> Text {
+  complaint(Task { name: "t", route: route(steps.map(leaving_the_rest)) })
+}
 
 test submit_complaint {
   [ask, confirm]          => "none"
@@ -105,9 +118,36 @@ test "a task may submit what its own input led to, or a screen that it accounts 
   expect submit_complaint([Step { ..untouched_form, checks: details }, unchecked]) == "none"
   expect submit_complaint([Step { ..unchecked, fills: details[..1], checks: details[1..] }])
     == "none"
+}
 
+test "a task that submits needs an input in a step, and not just in its goal or its lookup" {
   all_fixed = details.map(binding => Binding { ..binding, source: :fixed("1") })
-  expect submit_complaint([Step { ..unchecked, fills: all_fixed }]) == "none"
+  step = each(Step { ..unchecked, fills: all_fixed }, Step { ..unchecked, checks: all_fixed })
+  expect submit_complaint([step]) == "blind_submit: task t, step 1"
+  expect submit_complaint([Step { ..untouched_form, fills: all_fixed }, step])
+    == "blind_submit: task t, step 2"
+
+  checked = Route { ..route([step]), goal_checks: [input("account")] }
+  lookup = Lookup { route: bank.inquiry("ASK HISTORY", "HISTORY"), matches: [input("reference")] }
+  expect complaint(Task { name: "t", route: checked, lookup }) == "blind_submit: task t, step 1"
+}
+
+// The task goes by the history, whose list has columns that it doesn't mention.
+fn forgetful_complaint(left_on_history: [Text], fills: [Binding], checks: [Binding]) -> Text {
+  steps = [
+    Step { screen: "HISTORY", key: enter, leaves_alone: left_on_history },
+    Step { ..untouched_form, fills },
+    Step { ..unchecked, checks },
+  ]
+  complaint(Task { name: "t", route: route(steps) })
+}
+
+test forgetful_complaint {
+  ["account"], details, details      => "none"
+  [], details, details               => "blind_submit: task t, step 1, field account"
+  ["account"], details[..1], details => "blind_submit: task t, step 2, field amount"
+  ["account"], details[..2], []      => "blind_submit: task t, step 2, field reference"
+  ["account"], details, details[1..] => "blind_submit: task t, step 3, field account"
 }
 
 test "two tasks can't have the same name" {
