@@ -213,6 +213,32 @@ static void test_a_fixed_yes_is_blind(void) {
   CHECK(is_refused(nav_MapProblem_blind_submit, "task agree, step 1"));
 }
 
+static void end_history_by(int row, int column, const char *text) {
+  reset_map();
+  screen_named("history")->listing.value.end.last_page_shows = (nav_Mark){row, column, {text, strlen(text), 0}};
+}
+
+static void test_an_end_mark_is_kept_off_the_records(void) {
+  end_history_by(8, 2, "END");
+  CHECK(!loads());
+  end_history_by(6, 13, "END");
+  CHECK(!loads());
+  end_history_by(8, 14, "END");
+  CHECK(loads());
+  end_history_by(9, 2, "END");
+  CHECK(loads());
+}
+
+static void test_a_blank_row_ends_a_list(void) {
+  end_history_by(8, 2, "            ");
+  nav_Job job = start("history", 3);
+  CHECK(sends(see(&job, INQUIRY_SCREEN), ENTER));
+  CHECK(sends(see(&job, HISTORY_SCREEN("1", RECORD(6, "A1"), RECORD(7, "A2"), RECORD(8, "ENDOW"))), PF8));
+  const nav_Action *last = see(&job, HISTORY_SCREEN("2", RECORD(6, "A4")));
+  CHECK(finishes(last, nav_Outcome_done) && last->finished.done.rows.size == 4);
+  nav_drop_Job(&job);
+}
+
 int main(void) {
   test_another_key_is_pressed_before_the_confirmation();
   test_enter_dismisses_a_broadcast_elsewhere();
@@ -222,4 +248,6 @@ int main(void) {
   test_reading_need_not_account_for_a_field();
   test_a_forgotten_field_is_named();
   test_a_fixed_yes_is_blind();
+  test_a_blank_row_ends_a_list();
+  test_an_end_mark_is_kept_off_the_records();
 }
