@@ -16,6 +16,10 @@ pub type Screens {
   claim every screen in @all { not has_stray_submit_key(screen) }
   // Reading a field that's off the grid would abort the gateway.
   claim every screen in @all { has_fields_on_grid(screen, @grid) }
+  // No record's text can pass for the mark that ends its list.
+  claim every screen in @all {
+    if screen.listing is some(listing) { keeps_mark_off_records(listing) }
+  }
   claim every name, id in @ids { id < @all.size and @all[id].name == name }
 
 pub type Recognition = known(Size) | unknown | ambiguous
@@ -61,8 +65,24 @@ spec fn are_on_grid(fields: [Field], row_count: Int, grid: Grid) -> Bool {
   }
 }
 
+// The end mark is all blanks, or none of its cells is one that a record is read from.
+spec fn keeps_mark_off_records(listing: Listing) -> Bool {
+  mark = listing.end.mark()
+  chars = mark.text.char_list()
+  (every c in chars { c == ' ' })
+    or every at in 0..chars.size { not is_record_cell(listing, mark.row, mark.column + at) }
+}
+
+spec fn is_record_cell(listing: Listing, row: Int, column: Int) -> Bool {
+  any field in listing.columns {
+    field.row <= row < field.row + listing.rows_per_page
+      and field.column <= column < field.column + field.width
+  }
+}
+
 fn check_layout(screen: Screen, grid: Grid) fails MapError {
   claim if succeeds { has_fields_on_grid(screen, grid) }
+  claim if succeeds and screen.listing is some(listing) { keeps_mark_off_records(listing) }
 
   place = "screen {screen.name}"
   if screen.marks.is_empty() { fail MapError { problem: :no_marks, place } }
