@@ -9,9 +9,6 @@
   them, a page that the application skips can't be noticed, and a list with two identical pages fails.
   A page that's repainted with a changed row is also kept twice. With or without them, rows that shift
   while a list is being read aren't noticed.
-- **May a list's end mark lie among its rows?** Taken as yes, since a blank last row may be all that
-  ends a list. But then a record that looks like the mark cuts the list short, and a mark that isn't
-  blank comes back as a record. The alternative is to refuse such a map.
 
 ## Rules that must always hold
 1. Nothing is typed into a screen that matches no description, or more than one.

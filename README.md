@@ -24,8 +24,10 @@ are numbers of your own choice.
 - A **screen** has marks that identify it, fields, and moves that lead to other screens. It may hold
   a list, or be a notice that's dismissed by a key. List **every** key that can change data in its
   `submit_keys`, since that's all that the library knows of them.
-- A **list** has a mark that says where it ends. Choose one that no record could show, and give the
-  field of its page number if it has one.
+- A **list** has a mark that says where it ends. A mark of any kind that shares a cell with one of the
+  list's columns, in any of its rows, is refused (`mark_among_rows`) unless it's all blanks. Put a blank
+  one on cells that no record leaves empty, or that record would be taken for the mark. Give the field of
+  the page number if there is one.
 - A **task** has a route of steps. Each checks some fields, fills others and presses a key. The
   library finds the shortest way to the first step. Fill every field that matters, even with a blank,
   since a form may hold what somebody left there. Check the values on a confirmation screen.
@@ -131,6 +133,7 @@ For any map that's accepted, and any screens and timeouts in any order:
 - A list is only `done` on a page that shows its end, and is the pages that this attempt read, in order.
   If they're numbered, they run from 1 with none skipped or repeated. What's shown past the end is never
   kept, and has no row that the last page lacked.
+- A list's end mark is all blanks, or shares no cell with its records.
 - Unless you call `nav_Job_give_up`, a job only gives up when its surprises or page turns have run out,
   its lookup is refused or finds nothing, its goal comes early, or it may have submitted and has no
   lookup.

@@ -20,6 +20,7 @@ pub table MapProblem | message: Str {
   blind_submit       | "it could submit somebody else's work, since it uses no input or doesn't account for a field"
   zero_in_mark       | "a screen's zeros are read as blanks, so a mark with one could never match"
   not_left_alone     | "a step can't fill or check a field that it leaves alone"
+  mark_among_rows    | "it shares a cell with one of the list's columns, so a record could be taken for it"
 }
 
 // `place` says where in the description the problem is, in words.

@@ -98,7 +98,21 @@ fn check_listing(listing: Listing, grid: Grid, place: Str) fails MapError {
 
   check_fields(listing.columns, listing.rows_per_page, grid, place)
   if listing.page_number is some(field) { check_fields([field], 1, grid, place) }
-  check_mark(listing.end.mark(), grid, place)
+  mark = listing.end.mark()
+  check_mark(mark, grid, place)
+
+  // An empty row may be all that ends a list, so blanks are allowed there.
+  if lies_among_rows(mark, listing) and mark.text.char_list().any(c => c != ' ') {
+    fail MapError { problem: :mark_among_rows, place: "{place}, mark {mark.text}" }
+  }
+}
+
+fn lies_among_rows(mark: Mark, listing: Listing) -> Bool {
+  listing.columns.any(field => {
+    field.row <= mark.row < Int(field.row) + listing.rows_per_page
+      and mark.column < Int(field.column) + field.width
+      and field.column < mark.column + mark.text.char_count()
+  })
 }
 
 fn check_mark(mark: Mark, grid: Grid, place: Str) fails MapError {

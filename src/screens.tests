@@ -127,6 +127,10 @@ test "a list's mark with a zero in it is refused" {
   }
 }
 
+fn every_end(mark: Mark) -> List<ListEnd> {
+  [:last_page_shows(mark), :other_pages_show(mark), :past_end_shows(mark), :extra_page_shows(mark)]
+}
+
 // A screen that has the mark in one of the places where a map can put it.
 fn screen_with(mark: Mark) -> Screen {
   screen = Screen { name: "items", marks: [top("LIST")] }
@@ -134,12 +138,7 @@ fn screen_with(mark: Mark) -> Screen {
     0 => Screen { ..screen, marks: [mark] }
     1 => Screen { ..screen, unless: [mark] }
     else => {
-      end: ListEnd = each(
-        :last_page_shows(mark),
-        :other_pages_show(mark),
-        :past_end_shows(mark),
-        :extra_page_shows(mark),
-      )
+      end = each(every_end(mark))
       columns = [Field { name: "item", row: 1, column: 5, width: 2 }]
       Screen { ..screen, listing: Listing { columns, rows_per_page: 1, next_key: 8, end } }
     }
@@ -154,5 +153,40 @@ test "any mark that's accepted is seen on a screen that has its text" (drawn: Ch
     expect load([screen_with(mark)]) succeeds
   } else {
     expect load([screen_with(mark)]) fails MapError { problem: :zero_in_mark, .. }
+  }
+}
+
+// Each x is a cell of a record. The second column starts a row lower than the first.
+const record_cells: List<Text> = [
+  ".........",
+  ".xx......",
+  ".xx...x..",
+  "......x..",
+  ".........",
+]
+
+fn end_complaint(end: ListEnd) -> Text {
+  columns = [
+    Field { name: "left", row: 2, column: 2, width: 2 },
+    Field { name: "right", row: 3, column: 7, width: 1 },
+  ]
+  listing = Listing { columns, rows_per_page: 2, next_key: 8, end }
+  screen = Screen { name: "items", marks: [top("LIST")], listing }
+  description = Description { grid: Grid { rows: 5, columns: 9 }, screens: [screen] }
+  _ = Screens.new(description) catch e { return e.problem.name }
+  "none"
+}
+
+test "an end mark is refused exactly if it isn't all blanks, and covers a record's cell" {
+  (text, is_all_blanks) =
+    each(("*", false), ("üüü", false), (" E ", false), ("MORE", false), ("\t", false), ("  ", true))
+  width = text.char_count()
+  for row, cells in record_cells {
+    for column in 0..=cells.size - width {
+      is_refused = not is_all_blanks and cells[column..column + width].has('x')
+      for end in every_end(Mark { row: u16(row + 1), column: u16(column + 1), text }) {
+        expect end_complaint(end) == if is_refused { "mark_among_rows" } else { "none" }
+      }
+    }
   }
 }

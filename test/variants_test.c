@@ -220,9 +220,9 @@ static void end_history_by(int row, int column, const char *text) {
 
 static void test_an_end_mark_is_kept_off_the_records(void) {
   end_history_by(8, 2, "END");
-  CHECK(!loads());
+  CHECK(is_refused(nav_MapProblem_mark_among_rows, "screen history, list, mark END"));
   end_history_by(6, 13, "END");
-  CHECK(!loads());
+  CHECK(is_refused(nav_MapProblem_mark_among_rows, "screen history, list, mark END"));
   end_history_by(8, 14, "END");
   CHECK(loads());
   end_history_by(9, 2, "END");
