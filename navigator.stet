@@ -235,15 +235,26 @@ fn Job.respond(edit self, id: Size, display: Display) -> Action {
     }
   }
 
-  // The awaited screen may still be on its way, and a key that's pressed here could land on it.
-  unsafe_keys = @awaited_submit_keys()
   if @screens.all[id].dismiss_key is some(key) {
-    if unsafe_keys.has(key) { return @reconnect(:unexpected_screen) }
+    if @awaited_submit_keys().has(key) { return @reconnect(:unexpected_screen) }
     if not @allow_surprise() { return @reconnect(:too_many_notices) }
     return :send(@press(id, [], key))
   }
 
   if @stage is :approaching(none) { return @approach(id, display) }
+  @start_over_from(id, display)
+}
+
+// Begins the route again from a screen that came in place of the awaited one.
+fn Job.start_over_from(edit self, id: Size, display: Display) -> Action {
+  proved require @outcome is none and id < @screens.all.size and not @keyed_on.has(id)
+  claim suits(result, @screens.all[id]) and is_accounted_for(result, old self, self)
+  claim is_called_for(result, old self, self, id, display)
+  claim makes_progress(result, old self, self, id)
+  claim takes_turns(result, old self, self, id)
+  claim spares_awaited_screen(result, old self, id)
+
+  unsafe_keys = @awaited_submit_keys()
   if @start_over(:unexpected_screen) is some(last_action) { return last_action }
   if @approach_key(id, display) is some(key) and unsafe_keys.has(key) {
     return @drop_session(:unexpected_screen)
@@ -252,7 +263,8 @@ fn Job.respond(edit self, id: Size, display: Display) -> Action {
   @approach(id, display)
 }
 
-// The keys that submit on the screen that the latest move, step or page turn should lead to.
+// The keys that submit on the screen that the latest move, step or page turn should lead to. That
+// screen may still be on its way, so a key that's pressed on any other could land on it.
 fn Job.awaited_submit_keys(self) -> List<Key> {
   awaited = match @stage {
     :approaching(expected) => expected else return []
@@ -285,6 +297,10 @@ fn Job.approach(edit self, id: Size, display: Display) -> Action {
   claim suits(result, @screens.all[id]) and is_accounted_for(result, old self, self)
   claim is_called_for(result, old self, self, id, display)
   claim makes_progress(result, old self, self, id)
+  claim result is not :wait(_)
+  claim if result is :send(keys) | :submit(keys) {
+    (old self).approach_key(id, display) == keys.key and @awaits_answer_on(id)
+  }
 
   first = @script().stop(0).screen
   if id == first { return @follow(0, id, display) }
