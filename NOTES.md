@@ -1,14 +1,7 @@
 # Notes
 
 ## Open questions
-- **May a submit be tried again when the lookup finds nothing?** Taken as no. The application may
-  still be working on it, so the task goes to a person.
-- **Does "once per task" cover a restart of the gateway?** The library stores nothing, so the gateway
-  has to record that it's about to submit, and begin again with `Job.recover`, which never submits.
-- **Must every list have page numbers?** Taken as no, since many old screens have none. But without
-  them, a page that the application skips can't be noticed, and a list with two identical pages fails.
-  A page that's repainted with a changed row is also kept twice. With or without them, rows that shift
-  while a list is being read aren't noticed.
+None.
 
 ## Rules that must always hold
 1. Nothing is typed into a screen that matches no description, or more than one.
@@ -19,11 +12,16 @@
    looked up or goes to a person.
 5. A task never submits, or gives me, what somebody else left on the screen, apart from a field that its
    map leaves alone on purpose.
-6. A list comes back whole, with no page missing or repeated, or not at all.
+6. A list comes back whole, with no page missing or repeated, or not at all. It needn't have page
+   numbers, and README.md says what can go unnoticed with and without them.
 7. A task ends, however the application behaves, as long as the gateway reports its timeouts.
 8. A job never presses a key on one screen that would submit on the screen that it's waiting for.
 9. If a map loads, each task that submits uses an input of its own, and fills, checks or knowingly
    leaves alone every field on its steps.
+10. A submit is never tried again because its lookup found nothing. The application may still be working
+    on it, so the task goes to a person.
+11. The gateway saves a task before its submit, and after a restart takes it up with `Job.recover`, which
+    never submits. The library stores nothing, so rules 3 and 4 rest on this across a restart.
 
 ## Other rules
 - An unknown or ambiguous screen is waited out until the gateway's deadline, and so is the screen that

@@ -40,7 +40,8 @@ are numbers of your own choice.
   - At least one step fills or checks an input. The goal's checks and the lookup don't count.
   - If only the last step does, it fills or checks every field of its screen, and leaves none alone.
 - A task that submits may have a **lookup**, which is a route to where its record would be. Match on
-  a reference that no other task uses.
+  a reference that no other task uses. If it finds nothing, the task goes to a person, and is never
+  submitted again.
 
 ## Running a task
 
@@ -95,6 +96,19 @@ nowhere, if the application has any.
 another dismissing key if it takes one. Otherwise describe it as an ordinary screen, with no
 `dismiss_key`, and give the route a step that presses Enter on it, between the form and the confirmation.
 If other notices look like it, tell them apart by `marks` and `unless`.
+
+## What can go unnoticed in a list
+
+A list needn't have page numbers, but without them a job can only compare rows:
+
+- A page that the application skips isn't noticed, and nor is a list that opens past its first page. The
+  job is `done` with those records missing.
+- A page that comes again with a changed row is taken for a new one, so its other records come twice.
+- Two pages with the same rows are taken for one page shown twice, so such a list can't be read.
+
+Even with numbers, rows that shift or overlap between pages aren't noticed. If a record is added or
+removed while the list is read, or each page repeats a row of the one before, the job is `done` with
+records missing or repeated. A lookup that misses its record in any of these ways goes to a person.
 
 ## What's proved
 
