@@ -87,6 +87,8 @@ surprise is left, and after the submit it leads to the lookup or a person.
   tried to leave.
 - A job may leave a stray screen by a harmless key, and then it waits for where that key leads. If the
   earlier confirmation still comes, a later Enter may land on it.
+- A notice's Enter may land on an awaited form, where it doesn't submit but brings the confirmation. The
+  Enter that the job then sends for the form lands on that.
 
 Nor does it know of a key that's missing from `submit_keys`. In each case a payment may be made with no
 `submit`, and then be made again or reported as `failed`. So dismiss and move by keys that submit
@@ -95,7 +97,8 @@ nowhere, if the application has any.
 **A notice that always comes just there** would fail the task, since every session meets it. Give it
 another dismissing key if it takes one. Otherwise describe it as an ordinary screen, with no
 `dismiss_key`, and give the route a step that presses Enter on it, between the form and the confirmation.
-If other notices look like it, tell them apart by `marks` and `unless`.
+That's only safe if the application waits for that Enter before it shows the confirmation. If other
+notices look like this one, tell them apart by `marks` and `unless`.
 
 ## What can go unnoticed in a list
 
