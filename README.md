@@ -192,5 +192,5 @@ Nothing checks that your map is true to the application. If a screen's descripti
 step leaves alone one that matters, what somebody else left there may be submitted. The proofs are about
 the screens that you pass in, and not the one that a key lands on if the application changes it unasked.
 
-On a map of 2,000 screens, starting a job takes about 1 ms, and each screen under 0.1 ms. A list of a
-million records takes about 4 s and 450 MB.
+On a map of 2,000 screens, starting a job takes about 1 ms, and each screen up to about 0.1 ms. A list
+of a million records takes about 4 s and 450 MB.
