@@ -1,7 +1,9 @@
 # Notes
 
 ## Open questions
-None.
+- Should a map be refused if a pick's selection field isn't in the same row as any of its list's columns?
+  The ticket doesn't list that as a fault, so it loads, and the field is taken to be the top record's. If
+  that's a slip, the selection goes beside another record than the one that matched.
 
 ## Rules that must always hold
 1. Nothing is typed into a screen that matches no description, or more than one.
@@ -22,6 +24,10 @@ None.
     on it, so the task goes to a person.
 11. The gateway saves a task before its submit, and after a restart takes it up with `Job.recover`, which
     never submits. The library stores nothing, so rules 3 and 4 rest on this across a restart.
+12. A selection is only typed beside a row that meets every match, on the screen that was just passed in.
+13. A job never picks if that reading of the list showed another matching row. With a back key, it has
+    read the list to its end.
+14. Paging never submits, in either direction. Rules 3 and 7 hold for a task that picks too.
 
 ## Other rules
 - An unknown or ambiguous screen is waited out until the gateway's deadline, and so is the screen that
@@ -32,17 +38,19 @@ None.
 - Each timeout, notice, unexpected screen, dead end, wrong value and page out of order uses up one of
   `max_surprises`. A lookup gets as many again.
 - After a notice, a job goes on where it was. After any other surprise it takes its route from the
-  first step, and reads its list again. A timeout, a dead end, a wrong value or a page out of order
-  also asks for a new session, and so does a notice or a screen whose key rule 8 holds back.
+  first step, and reads each list again from its first page. A timeout, a dead end, a wrong value or a page
+  out of order also asks for a new session, and so does a notice or a screen whose key rule 8 holds back.
 - Rule 8 only applies where a key would be pressed. An unexpected screen that's a dead end, or fails the
   first step's checks, is reported as that, and costs two surprises.
-- A goal or a refusal only counts as the answer to the job's own step, in the same session.
+- A goal or a refusal only counts as the answer to the job's own step, in the same session. A page
+  turn isn't a step.
 - If the goal of a task that submits comes after one of its steps but before the submit, with its checks
   holding, the task goes straight to a person (`early_answer`). So does a stray jump to a goal that has
   no checks.
 - A value may have printable ASCII and the map's `extra_characters`, but no control characters. Its
   length is counted in characters, and it also has to fit each field that it's only compared with.
-- A missing, repeated or unused input is refused, and so is a blank one that the lookup matches on.
+- A missing, repeated or unused input is refused, and so is a blank one that the lookup or a pick
+  matches on.
 - Fields are read and compared without the blanks around them, and otherwise exactly. So give a value
   in the form that the application shows it in.
 - A screen with the wrong number of characters, or that isn't UTF-8, is unknown. A zero is a blank,
@@ -51,6 +59,16 @@ None.
 - Under a `past_end_shows` or `extra_page_shows` mark, the rows have to be the last page's or blank, and
   any number has to be the last page's, or one more for `extra_page_shows`. Anything else is a page out
   of order. A list that shows its mark without being asked for more needs `last_page_shows`.
+- A pick turns pages by the same rules as any list, and a turn types nothing. Each screen of its list has
+  to meet the step's checks, with only blanks and underscores in its selection fields, or it's a wrong
+  value. That includes a repaint, an empty row and a screen past the end.
+- A pick's matches only count on a page that came in order, so not on a repaint, even one that has changed.
+  A second matching row ends the job at once (`several_rows`), and so does a list with none (`no_such_row`).
+- On the way back, each page has to show the rows and any number that it had, though its blank rows may
+  have moved. The page just left is waited out if it hasn't changed. Anything else is a page out of order.
+- For a pick, a screen with a `past_end_shows` mark and rows is the last page. Any other screen past the
+  end is a page after it, and its rows aren't matched.
+- Turns in both directions count against `max_page_turns`, afresh for each list and each attempt.
 - A `blind_submit` names the first step that forgets a field, and the first such field in its screen's
   list. If none is forgotten, it names the last step. `leaves_alone` is checked in a lookup and in a task
   that only reads too, and may name a field twice.
