@@ -99,7 +99,7 @@ export fn Job.start(chart: Chart, task: Str, given: [Input], limits: Limits) -> 
   procedure = chart.procedures.first_where(candidate => candidate.name == task)
     else fail StartError { problem: :no_such_task, name: task }
   inputs = Inputs.new(given, procedure.slots(), chart.screens.extra_characters)
-  if procedure.search is some(search) { inputs.check_filled(search.matches) }
+  inputs.check_filled(procedure.matches())
   Job { screens: chart.screens, moves: chart.moves, procedure, inputs, limits }
 }
 

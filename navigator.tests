@@ -1,4 +1,4 @@
-import ./src/description { Binding, Description, Lookup, Step, Task }
+import ./src/description { Binding, Description, Lookup, Pick, Step, Task }
 import ./src/display { Mark }
 import ./tests/bank { given, paint }
 
@@ -485,4 +485,26 @@ test "a notice that always comes before the confirmation can be mapped as a step
     Job.start(Chart.new(description), "pay", details(), Limits { ..limits, max_surprises: 0 })
   expect job.on("PAY") == fill_form and job.on(notice) == "send enter"
   expect job.on(confirm) == "submit enter" and job.on("POSTED|R1|0042") == "done R1,0042"
+}
+
+test "an input that a pick matches on has to fit its column, and can't be blank" {
+  var description = bank.description(), route = bank.opening(bank.pick())
+  route.steps[1].pick = Pick {
+    ..bank.pick(),
+    matches: [Binding { field: "reference", source: :input("earlier") }],
+  }
+
+  lookup = Lookup { route, matches: [bank.input("amount"), bank.input("reference")] }
+  description.tasks = [
+    Task { name: "open", only_reads: true, route },
+    Task { name: "pay", route: bank.payment(), lookup },
+  ]
+  chart = Chart.new(description)
+  (task, others) = each(("open", List.filled(1, given("account", "17"))), ("pay", details()))
+  expect Job.start(chart, task, others + [given("earlier", "12345")], limits) succeeds
+
+  (value, problem) = each(("", "blank"), ("  ", "blank"), ("123456", "too_long"))
+  expect Job.start(chart, task, others + [given("earlier", value)], limits) fails StartError(e)
+    and e.problem.name == problem
+    and e.name == "earlier"
 }

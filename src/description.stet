@@ -90,6 +90,17 @@ pub data Step {
   // The fields that it neither types into nor compares, on purpose. They keep whatever they hold.
   // In a task that submits, each of the screen's other fields has to be filled or checked.
   leaves_alone: List<Text> = [],
+  pick: Pick? = none,
+}
+
+// Has a step find a row in its screen's list, and type `text` beside it after the step's fills. A
+// route's first step can't pick, since a list that was left on the screen may be on any page.
+pub data Pick {
+  // These name the list's columns, and one row has to meet them all. At least one uses an input.
+  matches: List<Binding>,
+  // The top row's selection field. It comes again in each of the rows below.
+  selection: Field,
+  text: Text,
 }
 
 // What a field is to be given, or is expected to show.

@@ -15,7 +15,7 @@ pub table StartProblem | message: Str {
   duplicate_input      | "the input is given twice"
   too_long             | "the value is too long for its field"
   untypeable           | "the value has a character that can't be typed"
-  blank                | "the lookup matches on this input, so it can't be blank"
+  blank                | "the lookup or a pick matches on this input, so it can't be blank"
 }
 
 // `name` is the task's or the input's. The value is left out, so that this is safe to log.
@@ -85,7 +85,8 @@ pub spec fn Inputs.are_filled(self, slots: [Slot]) -> Bool {
   }
 }
 
-// A blank would match somebody else's record, and a submit that was lost would seem to be found.
+// A blank would match somebody else's record. That would be picked, or a submit that was lost would
+// seem to be found.
 pub fn Inputs.check_filled(self, matches: [Slot]) fails StartError {
   claim succeeds == @are_filled(matches)
 

@@ -1,9 +1,9 @@
 // Tasks that have been checked, with each screen and field looked up.
 
-import ./description { Binding, Lookup, Route, Screen, Source, Step, Task }
+import ./description { Binding, Listing, Lookup, Pick, Route, Screen, Source, Step, Task }
 import ./display { Field }
 import ./map_error { MapError }
-import ./screens { Screens, check_apart, field_named }
+import ./screens { Screens, check_apart, check_fields, field_named }
 import ./typing { Key }
 
 // A field, and where its text comes from.
@@ -19,7 +19,23 @@ pub fn Slot.new(field: Field, source: Source) -> Slot {
 // A screen along a route, and what it has to show.
 pub data Stop { screen: Size, checks: List<Slot> }
 
-pub data Leg { stop: Stop, fills: List<Slot>, key: Key }
+// A step's pick, with the list that it's made from.
+pub type Picker {
+  pub readonly listing: Listing,
+  pub readonly matches: List<Slot>,
+  pub readonly selection: Field,
+  pub readonly text: Text,
+}
+  claim @text.char_count() <= @selection.width
+  claim @selection.row + @listing.rows_per_page - 1 <= u16.max_value()
+
+pub fn Picker.selection_field(self, rows_below: u16) -> Field {
+  proved require rows_below < @listing.rows_per_page
+
+  Field { ..@selection, row: @selection.row + rows_below }
+}
+
+pub data Leg { stop: Stop, fills: List<Slot>, key: Key, picker: Picker? }
 
 fn Leg.screen(self, screens: Screens) -> read Screen {
   screens.all.get(@stop.screen) else panic("a leg's screen comes from its own chart")
@@ -27,7 +43,23 @@ fn Leg.screen(self, screens: Screens) -> read Screen {
 
 pub fn Leg.submits(self, screens: Screens) -> Bool { @screen(screens).submit_keys.has(@key) }
 
-fn Leg.slots(self) -> List<Slot> { @fills + @stop.checks }
+pub fn Leg.matches(self) -> [Slot] {
+  if @picker is some(picker) { picker.matches } else { [] }
+}
+
+fn Leg.slots(self) -> List<Slot> { @fills + @stop.checks + @matches() }
+
+// Every field that the leg may type into.
+fn Leg.typed_fields(self) -> List<Field> {
+  var fields = @fills.map(slot => slot.field)
+  if @picker is some(picker) {
+    for rows_below in 0..picker.listing.rows_per_page {
+      fields.push(picker.selection_field(rows_below))
+    }
+  }
+
+  fields
+}
 
 fn Leg.uses_input(self) -> Bool { @slots().any(slot => slot.source is :input(_)) }
 
@@ -52,7 +84,7 @@ spec fn are_among(wanted: [Slot], slots: [Slot]) -> Bool {
   every slot in wanted { slots.has(slot) }
 }
 
-// Every field that the script types into or checks.
+// Every field that the script types into or compares.
 fn Script.slots(self) -> List<Slot> {
   claim @has_slots_among(result)
 
@@ -199,6 +231,13 @@ pub fn Procedure.slots(self) -> List<Slot> {
   @script.slots() + search.script.slots() + search.matches
 }
 
+// Every field by which the task or its lookup tells its own row or record from others.
+pub fn Procedure.matches(self) -> List<Slot> {
+  own = @script.legs.flat_map(leg => leg.matches())
+  search = @search else return own
+  own + search.script.legs.flat_map(leg => leg.matches()) + search.matches
+}
+
 fn search_for(lookup: Lookup, screens: Screens, place: Str) -> Search fails MapError {
   claim if succeeds { result.is_as_mapped(lookup, screens) }
   claim if succeeds {
@@ -256,6 +295,11 @@ fn script_for(route: Route, screens: Screens, place: Str) -> Script fails MapErr
   // With no step, a job could take an earlier job's screen for its own answer.
   if route.steps.is_empty() { fail MapError { problem: :no_steps, place } }
 
+  // A list that was left on the screen may be somebody else's, and on any page.
+  if route.steps[0].pick is not none {
+    fail MapError { problem: :bad_pick, place: step_place(place, 0) }
+  }
+
   var legs = List<Leg>()
   for index, step in route.steps { legs.push(leg_for(step, screens, step_place(place, index))) }
   script = Script {
@@ -282,9 +326,13 @@ fn leg_for(step: Step, screens: Screens, place: Str) -> Leg fails MapError {
   claim if succeeds { result.is_as_mapped(step, screens) }
 
   stop = stop_for(step.screen, step.checks, screens, place)
-  fields = screens.all[stop.screen].fields
-  leg = Leg { stop, fills: slots_for(step.fills, fields, screens, place), key: step.key }
-  check_apart(leg.fills.map(slot => slot.field), place)
+  screen = screens.all[stop.screen]
+  fields = screen.fields
+  var picker: Picker? = none
+  if step.pick is some(pick) { picker = picker_for(pick, screen, screens, place) }
+
+  leg = Leg { stop, fills: slots_for(step.fills, fields, screens, place), key: step.key, picker }
+  check_apart(leg.typed_fields(), place)
   for name in step.leaves_alone {
     if leg.fills_or_checks(field_named(fields, name, place)) {
       fail MapError { problem: :not_left_alone, place: "{place}, field {name}" }
@@ -292,6 +340,18 @@ fn leg_for(step: Step, screens: Screens, place: Str) -> Leg fails MapError {
   }
 
   leg
+}
+
+fn picker_for(pick: Pick, screen: Screen, screens: Screens, place: Str) -> Picker fails MapError {
+  listing = screen.listing else fail MapError { problem: :bad_pick, place }
+  if not pick.matches.any(binding => binding.source is :input(_)) or pick.text.is_blank() {
+    fail MapError { problem: :bad_pick, place }
+  }
+
+  matches = slots_for(pick.matches, listing.columns, screens, place)
+  check_fields([pick.selection], listing.rows_per_page, screens.grid, place)
+  screens.check_fixed_text(pick.text, pick.selection, place)
+  Picker { listing, matches, selection: pick.selection, text: pick.text }
 }
 
 fn stop_for(name: Str, checks: [Binding], screens: Screens, place: Str) -> Stop fails MapError {

@@ -178,3 +178,75 @@ test "a task that only reads can't have a lookup" {
   expect complaint(Task { name: "t", only_reads: true, route: route([ask]), lookup })
     == "needless_lookup: task t"
 }
+
+fn pick_complaint(pick: Pick) -> Text { route_complaint(bank.opening(pick)) }
+
+fn matching(matches: [Binding]) -> Pick { Pick { ..bank.pick(), matches } }
+
+fn typing(text: Str) -> Pick { Pick { ..bank.pick(), text } }
+
+fn selecting_at(row: u16, column: u16, width: u16) -> Pick {
+  Pick { ..bank.pick(), selection: Field { name: "select", row, column, width } }
+}
+
+fn amount(text: Str) -> Binding { Binding { field: "amount", source: :fixed(text) } }
+
+test pick_complaint {
+  matching([input("reference"), amount("1")])       => "none"
+  matching([])                                      => "bad_pick: task t, step 2"
+  matching([amount("1")])                           => "bad_pick: task t, step 2"
+  matching([input("account")])                      => "no_such_field: task t, step 2, field account"
+  matching([input("reference"), amount("1234567")]) => "too_long: task t, step 2, field amount"
+  typing(" ü")                                      => "none"
+  typing("")                                        => "bad_pick: task t, step 2"
+  typing("  ")                                      => "bad_pick: task t, step 2"
+  typing("SEL")                                     => "too_long: task t, step 2, field select"
+  typing("ö")                                       => "untypeable: task t, step 2, field select"
+  selecting_at(3, 19, 2)                            => "none"
+  selecting_at(3, 20, 2)                            => "off_the_grid: task t, step 2, field select"
+  selecting_at(3, 17, 0)                            => "off_the_grid: task t, step 2, field select"
+  selecting_at(5, 17, 2)                            => "off_the_grid: task t, step 2, field select"
+  selecting_at(65535, 17, 2)                        => "off_the_grid: task t, step 2, field select"
+}
+
+const picking = Step { screen: "HISTORY", key: enter, pick: bank.pick() }
+
+test "a pick needs a list, and a step before it" {
+  expect route_complaint(route([picking])) == "bad_pick: task t, step 1"
+  expect route_complaint(route([ask, Step { ..picking, screen: "PAY" }]))
+    == "bad_pick: task t, step 2"
+  expect lookup_complaint([picking], "BALANCE", [input("balance")])
+    == "bad_pick: task t, lookup, step 1"
+}
+
+// The history has a memo of two cells at this place, which the step that picks fills.
+fn memo_complaint(row: u16, column: u16) -> Text {
+  var description = bank.description()
+  for edit screen in description.screens {
+    if screen.name == "HISTORY" {
+      screen.fields.push(Field { name: "memo", row, column, width: 2 })
+    }
+  }
+
+  steps = [ask, Step { ..picking, fills: [input("memo")] }]
+  description.tasks = [Task { name: "t", only_reads: true, route: route(steps) }]
+  _ = Chart.new(description) catch e { return e.problem.name }
+  "none"
+}
+
+test memo_complaint {
+  2, 17 => "none"
+  3, 16 => "overlapping_fills"
+  4, 15 => "none"
+  4, 18 => "overlapping_fills"
+  4, 19 => "none"
+  5, 17 => "none"
+}
+
+test "a pick's matches count as checking their inputs, but not the fields of its screen" {
+  expect submit_complaint([ask, Step { ..picking, pick: none }, unchecked])
+    == "blind_submit: task t, step 3"
+  expect submit_complaint([ask, picking, unchecked]) == "none"
+  expect complaint(Task { name: "t", route: route([leaving_the_rest(ask), picking, confirm]) })
+    == "blind_submit: task t, step 2, field account"
+}

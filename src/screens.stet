@@ -126,7 +126,7 @@ fn check_mark(mark: Mark, grid: Grid, place: Str) fails MapError {
   }
 }
 
-fn check_fields(fields: [Field], row_count: u16, grid: Grid, place: Str) fails MapError {
+pub fn check_fields(fields: [Field], row_count: u16, grid: Grid, place: Str) fails MapError {
   claim if succeeds { are_on_grid(fields, row_count, grid) }
 
   _ = index_names(fields.map(field => field.name), "{place}, field")

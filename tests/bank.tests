@@ -1,7 +1,7 @@
 // The map of a small bank application, which the other tests share.
 
 import /src/description {
-  Binding, Description, Listing, Lookup, Move, Route, Screen, Step, Task, Value,
+  Binding, Description, Listing, Lookup, Move, Pick, Route, Screen, Step, Task, Value,
 }
 import /src/display { Field, Grid, Mark }
 import /src/inputs { Input }
@@ -72,6 +72,7 @@ fn screens() -> List<Screen> {
     Screen { ..screen("CONFIRM", details), submit_keys: [post] },
     screen("POSTED", [field("reference", 2, 5), field("receipt", 3, 4)]),
     screen("REFUSED", [field("reason", 2, 20)]),
+    screen("DETAILS", details + [field("status", 5, 4)]),
     screen("LOCKED", [], []),
     Screen {
       name: "NOTICE",
@@ -102,6 +103,19 @@ pub fn payment() -> Route {
     goal_checks: [input("reference")],
     refusals: ["REFUSED"],
   }
+}
+
+// Types an S beside the payment that has the task's reference.
+pub fn pick() -> Pick {
+  selection = Field { name: "select", row: 3, column: 17, width: 2 }
+  Pick { matches: [input("reference")], selection, text: "S" }
+}
+
+// Opens a payment from its account's history.
+pub fn opening(pick: Pick) -> Route {
+  var route = inquiry("ASK HISTORY", "DETAILS")
+  route.steps.push(Step { screen: "HISTORY", checks: [input("account")], key: enter, pick })
+  route
 }
 
 pub fn description() -> Description {
