@@ -9,12 +9,13 @@ import ./src/actions { Action, Outcome, Reading, Trouble }
 import ./src/chart { Chart }
 import ./src/description { Screen }
 import ./src/display { Display }
+import ./src/finder { Finder, has_no_selection }
 import ./src/inputs { Input, Inputs, StartError }
 import ./src/moves { Moves }
 import ./src/pages { Pages, Row, read_row, shows_end }
 import ./src/procedures { Procedure, Script, Search }
 import ./src/screens { Screens, is_only_match }
-import ./src/typing { Entry, Key, Keystrokes }
+import ./src/typing { Entry, Key, Keystrokes, entry_for }
 
 pub data Limits {
   // How many timeouts, notices, wrong screens and dead ends a job recovers from. A lookup gets as
@@ -40,7 +41,9 @@ pub type Job {
   limits: Limits,
   phase: Phase = :before_submit,
   stage: Stage = :approaching(none),
+  // What this attempt has read of the goal's list, and of the list that the next step picks from.
   pages: Pages = Pages(),
+  finder: Finder = Finder(),
   // The screen that this session's latest move, step or page turn was sent to, and each notice
   // dismissed since. A notice isn't an answer, so any of those keys may still be on its way.
   keyed_on: List<Size> = [],
@@ -216,7 +219,7 @@ fn Job.respond(edit self, id: Size, display: Display) -> Action {
 
   // This may only be a repaint, with the keys still on their way. More keys would then land on
   // whatever comes next. A list's pages share a screen, so `Pages` tells those apart.
-  is_page = id == script.goal.screen and not @pages.taken.is_empty()
+  is_page = @is_paging() and @stage is :following(taken) and script.stop(taken).screen == id
   if @keyed_on.has(id) and not is_page { return @wait(:unchanged_screen) }
 
   match @stage {
@@ -228,7 +231,7 @@ fn Job.respond(edit self, id: Size, display: Display) -> Action {
       // There's no lookup, since the gateway hasn't saved the task, and a crash would rerun it.
       if @is_early_answer(id, display) { return @finish(:needs_person(:early_answer)) }
 
-      if script.refusals.has(id) and @pages.taken.is_empty() {
+      if script.refusals.has(id) and not @is_paging() {
         if @phase is :looking_up { return @finish(:needs_person(:lookup_refused)) }
         return @finish(:refused(Reading.of(@screens.all[id], display)))
       }
@@ -244,6 +247,9 @@ fn Job.respond(edit self, id: Size, display: Display) -> Action {
   if @stage is :approaching(none) { return @approach(id, display) }
   @start_over_from(id, display)
 }
+
+// Whether a page turn has come since the job's latest step.
+fn Job.is_paging(self) -> Bool { not @pages.taken.is_empty() or @finder.turns > 0 }
 
 // Begins the route again from a screen that came in place of the awaited one.
 fn Job.start_over_from(edit self, id: Size, display: Display) -> Action {
@@ -323,7 +329,23 @@ fn Job.follow(edit self, taken: Size, id: Size, display: Display) -> Action {
   if not @inputs.are_shown(script.stop(taken).checks, display) { return @reconnect(:wrong_value) }
 
   leg = script.legs.get(taken) else return @read_goal(id, display)
-  keystrokes = @press(id, @inputs.entries(leg.fills), leg.key)
+  var entries = @inputs.entries(leg.fills)
+  if leg.picker is some(picker) {
+    if not has_no_selection(picker, display) { return @reconnect(:wrong_value) }
+    match @finder.see(picker, @inputs, display, @limits.max_page_turns) {
+      :row(rows_below) => entries.push(entry_for(picker.selection_field(rows_below), picker.text))
+      :turn(key) => return :send(@press(id, [], key))
+      :unchanged => return @wait(:unchanged_screen)
+      :out_of_order => return @reconnect(:page_out_of_order)
+      :several_rows => return @finish(@outcome_of(:several_rows))
+      :no_such_row => return @finish(@outcome_of(:no_such_row))
+      :too_many_pages => return @finish(@outcome_of(:too_many_pages))
+    }
+
+    @finder = Finder()
+  }
+
+  keystrokes = @press(id, entries, leg.key)
   @stage = :following(taken + 1)
   if not leg.submits(@screens) { return :send(keystrokes) }
 
@@ -419,6 +441,7 @@ fn Job.start_over(edit self, trouble: Trouble) -> Action? {
   if @phase is :awaiting_answer { return @look_up(trouble) }
   @stage = :approaching(none)
   @pages = Pages()
+  @finder = Finder()
   if @allow_surprise() { none } else { @finish(@outcome_of(trouble)) }
 }
 

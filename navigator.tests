@@ -1,4 +1,4 @@
-import ./src/description { Binding, Description, Lookup, Pick, Step, Task }
+import ./src/description { Binding, Description, Lookup, Pick, Route, Step, Task }
 import ./src/display { Mark }
 import ./tests/bank { given, paint }
 
@@ -507,4 +507,104 @@ test "an input that a pick matches on has to fit its column, and can't be blank"
   expect Job.start(chart, task, others + [given("earlier", value)], limits) fails StartError(e)
     and e.problem.name == problem
     and e.name == "earlier"
+}
+
+// A job that has just asked for the history in which it's to pick.
+fn picking(route: Route, reference: Str) -> Job {
+  task = Task { name: "open", only_reads: true, route }
+  chart = Chart.new(Description { ..bank.description(), tasks: [task] })
+  inputs = [given("account", "17"), given("reference", reference)]
+  var job = Job.start(chart, "open", inputs, limits)
+  expect job.on("ASK HISTORY") == "send [17  ]enter"
+  job
+}
+
+fn opening(reference: Str) -> Job { picking(bank.opening(bank.pick()), reference) }
+
+// Whether the job types an S in this row of the screen, and nothing else, and presses Enter.
+fn Job.picks(edit self, rows: Str, row: u16) -> Bool {
+  @see(paint(rows.split('|').list())) == :send(Keystrokes {
+    screen: "HISTORY",
+    entries: [Entry { row, column: 17, text: "S " }],
+    key: bank.enter,
+  })
+}
+
+test "a row is picked on the first page that has it, through repaints and notices" {
+  var job = opening("A4")
+  expect job.on(first_page) == "send forward" and job.on(first_page) == "wait unchanged_screen"
+  expect job.on(notice) == "send clear" and job.picks(second_page, 4)
+  expect job.on("HISTORY|17|A3    3.00|A4    4.00      S") == "wait unchanged_screen"
+  expect job.on("DETAILS|17|4.00|A4") == "done 17,4.00,A4,"
+}
+
+test "a blank row doesn't move the selection" {
+  var job = opening("A2")
+  expect job.picks("HISTORY|17||A2    2.00", 4)
+}
+
+test "a row that's there twice, or not at all, ends the job" {
+  var job = opening("A3")
+  expect job.on(first_page) == "send forward"
+  (page, outcome) = each(
+    ("HISTORY|17|A3    3.00|A3    3.00", "failed several_rows"),
+    ("HISTORY|17|A3    3.00|A3    4.00|END", "failed several_rows"),
+    (last_page, "failed no_such_row"),
+  )
+  expect job.on(page) == outcome and job.on(second_page) == outcome
+}
+
+test "a page with another account or somebody's selection gets no keys" {
+  var job = opening("A4")
+  expect job.on("HISTORY|17|A1    1.00      __|A2    2.00       _") == "send forward"
+  page = each(
+    "HISTORY|18|A3    3.00|A4    4.00",
+    "HISTORY|17|A3    3.00      _D|A4    4.00",
+    "HISTORY|17|A3    3.00|A4    4.00      S",
+    "HISTORY|17|A3    3.00|                D",
+  )
+  expect job.on(page) == "reconnect wrong_value"
+}
+
+test "a search that's broken off begins again, with all of its page turns" {
+  var job = opening("A5")
+  expect job.on(first_page) == "send forward" and job.on(second_page) == "send forward"
+  match each(0..3) {
+    0 => expect job.on(first_page) == "reconnect page_out_of_order"
+    1 => expect job.on_timeout() == "reconnect no_answer"
+    else => expect job.on("REFUSED|TRY LATER") == "send back" and job.on("MENU") == "send [2]enter"
+  }
+
+  expect job.on("ASK HISTORY") == "send [17  ]enter" and job.on(first_page) == "send forward"
+  expect job.on(second_page) == "send forward"
+  if each(true, false) {
+    expect job.picks(last_page, 3)
+  } else {
+    expect job.on("HISTORY|17|A6    6.00") == "failed too_many_pages"
+  }
+}
+
+test "the application may refuse the step before a pick, or the pick" {
+  var job = opening("A3")
+  if each(true, false) {
+    expect job.on(first_page) == "send forward" and job.picks(second_page, 3)
+  }
+
+  expect job.on("REFUSED|NO ACCESS") == "refused NO ACCESS"
+}
+
+test "each list on a route is read afresh, and only the goal's is in the outcome" {
+  var route = bank.opening(bank.pick())
+  leave = Step { screen: "DETAILS", key: bank.enter }
+  route.steps = route.steps + [leave, route.steps[1], leave]
+  route.goal = "HISTORY"
+  var job = picking(route, "A5")
+  for _ in 0..2 {
+    expect job.on(first_page) == "send forward" and job.on(second_page) == "send forward"
+    expect job.picks(last_page, 3) and job.on(last_page) == "wait unchanged_screen"
+    expect job.on("DETAILS") == "send enter"
+  }
+
+  expect job.on(first_page) == "send forward" and job.on(second_page) == "send forward"
+  expect job.on(last_page) == "done 17 A1,1.00 A2,2.00 A3,3.00 A4,4.00 A5,5.00"
 }

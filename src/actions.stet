@@ -45,6 +45,8 @@ pub table Trouble   | description: Str {
   lookup_refused    | "the application refused the lookup"
   interrupted       | "the gateway stopped the task"
   early_answer      | "the application showed the task as carried out before it was submitted"
+  several_rows      | "more than one row of the list matches, so none was picked"
+  no_such_row       | "no row of the list matches"
 }
 
 export fn Trouble.message(self) -> Str { @description }
