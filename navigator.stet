@@ -21,7 +21,8 @@ pub data Limits {
   // How many timeouts, notices, wrong screens and dead ends a job recovers from. A lookup gets as
   // many again.
   max_surprises: u32,
-  // How often one list's next page is asked for. A longer list fails, and isn't cut short.
+  // How often one list's next or previous page is asked for. A longer list fails, and isn't cut
+  // short.
   max_page_turns: u32,
 }
 

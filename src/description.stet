@@ -101,6 +101,9 @@ pub data Pick {
   // The top row's selection field. It comes again in each of the rows below.
   selection: Field,
   text: Text,
+  // The key that shows the previous page. With one, the whole list is read before a row is picked.
+  // Without, the first page that has a match is taken, so matches have to be unique.
+  back_key: Key? = none,
 }
 
 // What a field is to be given, or is expected to show.

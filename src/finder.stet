@@ -1,5 +1,6 @@
 // Pages through a list in search of the one row that a step is to pick.
 
+import ./description { Listing }
 import ./display { Display }
 import ./inputs { Inputs }
 import ./pages { Pages }
@@ -7,7 +8,15 @@ import ./procedures { Picker }
 import ./typing { Key }
 
 // One reading of one list.
-pub type Finder { pub readonly pages: Pages = Pages(), pub readonly turns: u32 = 0 }
+pub type Finder {
+  pub readonly pages: Pages = Pages(),
+  // The latest page that came in order, counting from 1, and the one that has the matching row.
+  pub readonly page: Size = 0,
+  pub readonly row_page: Size? = none,
+  // Once the list's end has come, each turn goes back.
+  pub readonly has_seen_end: Bool = false,
+  pub readonly turns: u32 = 0,
+}
 
 pub fn Finder.new() -> Finder { Finder {} }
 
@@ -29,18 +38,48 @@ pub fn Finder.see(
   display: Display,
   max_turns: u32,
 ) -> Finding {
-  progress = @pages.add(picker.listing, display)
-  if progress is :unchanged { return :unchanged }
-  if progress is :out_of_order { return :out_of_order }
+  if @take_page(picker.listing, display) is some(refusal) { return refusal }
 
-  rows = matching_rows(picker, inputs, display)
-  if rows.size > 1 { return :several_rows }
-  if rows.first() is some(rows_below) { return :row(rows_below) }
-  if progress is :complete { return :no_such_row }
+  // A page after the last only repeats its rows.
+  if @page <= @pages.taken.size {
+    rows = matching_rows(picker, inputs, display)
+    if rows.first() is some(rows_below) {
+      if rows.size > 1 or (@row_page is some(page) and page != @page) { return :several_rows }
+      @row_page = @page
+      if picker.back_key is none or @has_seen_end { return :row(rows_below) }
+    }
+  }
+
+  var key = picker.listing.next_key
+  if @has_seen_end {
+    // With no back key, a matching row would have been picked as soon as it was seen.
+    key = picker.back_key else return :no_such_row
+    if @row_page is none { return :no_such_row }
+  }
 
   if @turns >= max_turns { return :too_many_pages }
   @turns += 1
-  :turn(picker.listing.next_key)
+  :turn(key)
+}
+
+// Moves on to the page that's showing, or says why it isn't the one that was asked for.
+fn Finder.take_page(edit self, listing: Listing, display: Display) -> Finding? {
+  if @has_seen_end {
+    if @pages.shows_again(@page, listing, display) { return :unchanged }
+    if @page <= 1 or not @pages.shows_again(@page - 1, listing, display) { return :out_of_order }
+    @page -= 1
+    return none
+  }
+
+  match @pages.add(listing, display) {
+    :unchanged => return :unchanged
+    :out_of_order => return :out_of_order
+    :more => {}
+    :complete => @has_seen_end = true
+  }
+
+  @page = @pages.latest_number(listing, display)
+  none
 }
 
 fn matching_rows(picker: Picker, inputs: Inputs, display: Display) -> List<u16> {

@@ -62,13 +62,14 @@ pub fn Pages.add(edit self, listing: Listing, display: Display) -> PageResult {
   }
 
   rows = read_rows(listing, display)
-  is_at_end = match listing.end {
-    :last_page_shows(mark) | :past_end_shows(mark) | :extra_page_shows(mark) => display.shows(mark)
-    :other_pages_show(mark) => not display.shows(mark)
+  if is_past_end(listing, display) {
+    return if @is_just_past_end(rows, listing, display) { :complete } else { :out_of_order }
   }
 
-  if is_at_end and listing.end is :past_end_shows(_) | :extra_page_shows(_) {
-    return if @is_just_past_end(rows, listing, display) { :complete } else { :out_of_order }
+  is_at_end = match listing.end {
+    :last_page_shows(mark) => display.shows(mark)
+    :other_pages_show(mark) => not display.shows(mark)
+    :past_end_shows(_) | :extra_page_shows(_) => false
   }
 
   match @position(rows, listing, display) {
@@ -80,6 +81,29 @@ pub fn Pages.add(edit self, listing: Listing, display: Display) -> PageResult {
       if is_at_end { :complete } else { :more }
     }
   }
+}
+
+fn is_past_end(listing: Listing, display: Display) -> Bool {
+  listing.end is :past_end_shows(mark) | :extra_page_shows(mark) and display.shows(mark)
+}
+
+// Which page the screen that `add` has just taken counts as, from 1. A `past_end_shows` mark with
+// rows is on the last page, and any other screen past the end is a page after it.
+pub fn Pages.latest_number(self, listing: Listing, display: Display) -> Size {
+  is_after_last = is_past_end(listing, display)
+    and (listing.end is :extra_page_shows(_) or read_rows(listing, display).is_empty())
+  if is_after_last { @taken.size + 1 } else { @taken.size }
+}
+
+// Whether the display is this page of a list that has been read to its end, as it was then.
+pub fn Pages.shows_again(self, number: Int, listing: Listing, display: Display) -> Bool {
+  rows = read_rows(listing, display)
+  if is_past_end(listing, display) {
+    return @is_just_past_end(rows, listing, display) and number == @latest_number(listing, display)
+  }
+
+  if listing.page_number is some(field) and display.read(field).to_int() != number { return false }
+  1 <= number <= @taken.size and @taken[number - 1] == rows
 }
 
 // Any other rows or number would mean that a page was skipped, or that the last one has changed.

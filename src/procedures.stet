@@ -25,6 +25,7 @@ pub type Picker {
   pub readonly matches: List<Slot>,
   pub readonly selection: Field,
   pub readonly text: Text,
+  pub readonly back_key: Key?,
 }
   claim @text.char_count() <= @selection.width
   claim @selection.row + @listing.rows_per_page - 1 <= u16.max_value()
@@ -351,7 +352,11 @@ fn picker_for(pick: Pick, screen: Screen, screens: Screens, place: Str) -> Picke
   matches = slots_for(pick.matches, listing.columns, screens, place)
   check_fields([pick.selection], listing.rows_per_page, screens.grid, place)
   screens.check_fixed_text(pick.text, pick.selection, place)
-  Picker { listing, matches, selection: pick.selection, text: pick.text }
+  if pick.back_key is some(key) and screen.submit_keys.has(key) {
+    fail MapError { problem: :stray_submit_key, place }
+  }
+
+  Picker { listing, matches, selection: pick.selection, text: pick.text, back_key: pick.back_key }
 }
 
 fn stop_for(name: Str, checks: [Binding], screens: Screens, place: Str) -> Stop fails MapError {

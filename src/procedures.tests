@@ -250,3 +250,21 @@ test "a pick's matches count as checking their inputs, but not the fields of its
   expect complaint(Task { name: "t", route: route([leaving_the_rest(ask), picking, confirm]) })
     == "blind_submit: task t, step 2, field account"
 }
+
+test "a back key can't submit, though the step that picks may" {
+  var description = bank.description()
+  for edit screen in description.screens {
+    if screen.name == "HISTORY" { screen.submit_keys = [post] }
+  }
+
+  var cancel = bank.opening(Pick { ..bank.pick(), back_key: bank.backward })
+  cancel.steps[1].key = post
+  description.tasks = [Task { name: "t", route: cancel }]
+  expect Chart.new(description) succeeds
+
+  description.tasks[0].route.steps[1].pick = Pick { ..bank.pick(), back_key: post }
+  expect Chart.new(description) fails MapError {
+    problem: :stray_submit_key,
+    place: "task t, step 2",
+  }
+}

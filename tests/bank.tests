@@ -8,6 +8,7 @@ import /src/inputs { Input }
 
 pub const enter = 0
 pub const back = 3
+pub const backward = 7
 pub const forward = 8
 pub const post = 10
 pub const clear = 30
@@ -15,6 +16,7 @@ pub const clear = 30
 pub table key_name(key: Int) -> Str {
   0    => "enter"
   3    => "back"
+  7    => "backward"
   8    => "forward"
   10   => "post"
   30   => "clear"
