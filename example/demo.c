@@ -1,4 +1,4 @@
-// Makes a few transfers on an application that misbehaves, and then lists them.
+// Makes a few transfers on an application that misbehaves, lists them, and looks at two payees.
 #include "gateway.h"
 
 static void print_reading(const char *verdict, const nav_Reading *reading) {
@@ -76,5 +76,12 @@ int main(void) {
   printf("The account's history:\n");
   nav_Input account = input("account", "10442871");
   run_task(&chart.ok, &terminal, "history", (nav_InputSlice){&account, 1});
+
+  const char *payees[] = {"BAKER", "EVANS"};
+  for (int i = 0; i < 2; i++) {
+    printf("The payee %s:\n", payees[i]);
+    nav_Input inputs[] = {input("customer", "C-7731"), input("payee", payees[i])};
+    run_task(&chart.ok, &terminal, "show payee", (nav_InputSlice){inputs, 2});
+  }
   nav_drop_Chart(&chart.ok);
 }

@@ -62,3 +62,19 @@ The account's history:
      reference=GAS-02 to=20993310 amount=80.00
      reference=WATER-03 to=20993310 amount=42.10
      reference=PHONE-04 to=20993310 amount=9.99
+The payee BAKER:
+  keys on history
+  keys on menu
+  keys on customer
+  keys on payees
+  keys on payees
+  keys on payees
+  keys on payees
+  keys on payees
+  => done, name BAKER, status ACTIVE
+The payee EVANS:
+  keys on payee
+  keys on menu
+  keys on customer
+  keys on payees
+  => failed: more than one row of the list matches, so none was picked

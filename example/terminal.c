@@ -3,7 +3,12 @@
 #include <stdlib.h>
 #include <string.h>
 
-enum { PAGE_SIZE = 3 };
+enum { PAGE_SIZE = 3, PAYEE_COUNT = 7 };
+
+static const struct { const char *name, *account; } payees[PAYEE_COUNT] = {
+  {"ADAMS", "20993310"}, {"BAKER", "31200457"}, {"CLARK", "40118862"}, {"DAVIS", "52730019"},
+  {"EVANS", "60455128"}, {"EVANS", "71002943"}, {"FOX", "88214506"},
+};
 
 void terminal_type(Terminal *t, int row, int column, const char *text, size_t size) {
   memcpy(&t->screen[row - 1][column - 1], text, size);
@@ -25,10 +30,14 @@ static void get_field(const Terminal *t, int row, char *value, size_t capacity) 
   value[size] = 0;
 }
 
-static void paint_history(Terminal *t) {
+static void paint_paging(Terminal *t, int record_count) {
   char page[24];
   snprintf(page, sizeof page, "PAGE %3d", t->page + 1);
   put(t, 1, 70, page);
+  put(t, 24, 2, record_count > (t->page + 1) * PAGE_SIZE ? "PF8=MORE" : "END OF LIST");
+}
+
+static void paint_history(Terminal *t) {
   put_field(t, 3, "ACCOUNT", t->form.from);
 
   int count = 0;
@@ -39,12 +48,22 @@ static void paint_history(Terminal *t) {
     put(t, row, 20, payment->to);
     put(t, row, 32, payment->amount);
   }
-  put(t, 24, 2, count > (t->page + 1) * PAGE_SIZE ? "PF8=MORE" : "END OF LIST");
+  paint_paging(t, count);
+}
+
+static void paint_payees(Terminal *t) {
+  put_field(t, 3, "CUSTOMER", t->customer);
+  for (int i = 0, payee = t->page * PAGE_SIZE; i < PAGE_SIZE && payee < PAYEE_COUNT; i++, payee++) {
+    put(t, 6 + i, 2, "__");
+    put(t, 6 + i, 6, payees[payee].name);
+    put(t, 6 + i, 20, payees[payee].account);
+  }
+  paint_paging(t, PAYEE_COUNT);
 }
 
 static void paint(Terminal *t) {
   static const char *titles[] = {
-    "SIGN ON", "MAIN MENU", "ACCOUNT INQUIRY", "PAYMENT HISTORY",
+    "SIGN ON", "MAIN MENU", "ACCOUNT INQUIRY", "PAYMENT HISTORY", "CUSTOMER INQUIRY", "PAYEE LIST", "PAYEE DETAILS",
     "FUNDS TRANSFER", "CONFIRM TRANSFER", "TRANSFER POSTED", "FUNDS TRANSFER",
   };
   memset(t->screen, ' ', sizeof t->screen);
@@ -55,6 +74,11 @@ static void paint(Terminal *t) {
 
   put(t, 1, 30, titles[t->place]);
   if (t->place == HISTORY) paint_history(t);
+  if (t->place == PAYEES) paint_payees(t);
+  if (t->place == PAYEE) {
+    put_field(t, 3, "NAME", payees[t->payee].name);
+    put_field(t, 4, "STATUS", "ACTIVE");
+  }
   if (t->place == REFUSED) put(t, 23, 2, "ERROR: OVER THE DAILY LIMIT");
   if (t->place >= TRANSFER) {  // The form keeps what was last typed into it.
     put_field(t, 3, "FROM", t->form.from);
@@ -64,9 +88,18 @@ static void paint(Terminal *t) {
   }
 }
 
+static Place select_payee(Terminal *t) {
+  for (int i = 0; i < PAGE_SIZE; i++) {
+    t->payee = t->page * PAGE_SIZE + i;
+    if (t->payee < PAYEE_COUNT && t->screen[5 + i][1] == 'S') return PAYEE;
+  }
+  return PAYEES;
+}
+
 static Place act(Terminal *t, int key) {
   if (key == PF3) return MENU;
-  if (key == PF8 && t->place == HISTORY) t->page++;
+  if (key == PF8 && (t->place == HISTORY || t->place == PAYEES)) t->page++;
+  if (key == PF7 && t->place == PAYEES && t->page > 0) t->page--;
   if (key == PF10 && t->place == CONFIRM) {
     if (atof(t->form.amount) > 5000 || t->payment_count == MAX_PAYMENTS) return REFUSED;
     t->ledger[t->payment_count++] = t->form;
@@ -76,11 +109,16 @@ static Place act(Terminal *t, int key) {
 
   switch (t->place) {
   case SIGN_ON: return MENU;
-  case MENU: return t->screen[2][19] == '1' ? INQUIRY : TRANSFER;
+  case MENU: return t->screen[2][19] == '1' ? INQUIRY : t->screen[2][19] == '2' ? TRANSFER : CUSTOMER;
   case INQUIRY:
     get_field(t, 3, t->form.from, sizeof t->form.from);
     t->page = 0;
     return HISTORY;
+  case CUSTOMER:
+    get_field(t, 3, t->customer, sizeof t->customer);
+    t->page = 0;
+    return PAYEES;
+  case PAYEES: return select_payee(t);
   case TRANSFER:
     get_field(t, 3, t->form.from, sizeof t->form.from);
     get_field(t, 4, t->form.to, sizeof t->form.to);

@@ -56,6 +56,23 @@ static void test_recovery_never_submits(const nav_Chart *chart) {
   CHECK(terminal.payment_count == 1);
 }
 
+// Three keys lead to the list, four turn its pages, and the last picks.
+static void test_a_payee_is_picked_after_each_mishap(const nav_Chart *chart) {
+  for (Mishap mishap = NO_MISHAP; mishap <= SIGN_OFF; mishap++) {
+    for (int at = 1; at <= 8; at++) {
+      Terminal terminal = {.mishap = mishap, .mishap_at = at};
+      terminal_connect(&terminal);
+      nav_Input inputs[] = {input("customer", "C1"), input("payee", "BAKER")};
+      nav_JobOrStartError job = nav_Job_start(chart, str("show payee"), (nav_InputSlice){inputs, 2}, &limits);
+      CHECK(job.kind == nav_JobOrStartError_ok);
+      nav_Outcome outcome = run_job(&job.ok, &terminal, NULL);
+      CHECK(outcome.kind == nav_Outcome_done && terminal.place == PAYEE && terminal.payee == 1);
+      nav_drop_Outcome(&outcome);
+      nav_drop_Job(&job.ok);
+    }
+  }
+}
+
 static void check_refused(const nav_Chart *chart, const char *reference, nav_StartProblem problem) {
   nav_JobOrStartError job = begin(chart, reference, false);
   CHECK(job.kind == nav_JobOrStartError_failed && job.failed.problem == problem);
@@ -112,6 +129,7 @@ int main(void) {
   CHECK(chart.kind == nav_ChartOrMapError_ok);
   test_threads_share_a_chart(&chart.ok);
   test_recovery_never_submits(&chart.ok);
+  test_a_payee_is_picked_after_each_mishap(&chart.ok);
   test_bad_values(&chart.ok);
   test_faulty_map();
   test_blind_submit();

@@ -6,7 +6,7 @@
 // A copy of the bank's map, which each test resets and then changes.
 static nav_Description map;
 static nav_Screen screens[16];
-static nav_Task tasks[2];
+static nav_Task tasks[3];
 static nav_Step transfer_steps[2];
 
 static void reset_map(void) {
