@@ -1,47 +1,11 @@
 // Tests variants of the example's bank map, on screens that are painted by hand.
-#include <string.h>
-#include "check.h"
-#include "gateway.h"
+#include "variants.h"
 
-// A copy of the bank's map, which each test resets and then changes.
-static nav_Description map;
-static nav_Screen screens[16];
-static nav_Task tasks[3];
 static nav_Step transfer_steps[2];
 
 static void reset_map(void) {
-  map = bank_map;
-  map.screens.data = memcpy(screens, map.screens.data, map.screens.size * sizeof *screens);
-  map.tasks.data = memcpy(tasks, map.tasks.data, sizeof tasks);
+  copy_bank_map();
   tasks[1].route.steps.data = memcpy(transfer_steps, tasks[1].route.steps.data, sizeof transfer_steps);
-}
-
-static bool is_text(nav_Text text, const char *expected) {
-  return text.size == strlen(expected) && memcmp(text.data, expected, text.size) == 0;
-}
-
-static nav_Screen *screen_named(const char *name) {
-  nav_Screen *screen = screens;
-  while (!is_text(screen->name, name)) CHECK(++screen < screens + map.screens.size);
-  return screen;
-}
-
-static bool loads(void) {
-  nav_ChartOrMapError chart = nav_Chart_new(&map);
-  if (chart.kind == nav_ChartOrMapError_ok) nav_drop_Chart(&chart.ok);
-  else nav_drop_MapError(&chart.failed);
-  return chart.kind == nav_ChartOrMapError_ok;
-}
-
-static bool is_refused(nav_MapProblem problem, const char *place) {
-  nav_ChartOrMapError chart = nav_Chart_new(&map);
-  if (chart.kind == nav_ChartOrMapError_ok) {
-    nav_drop_Chart(&chart.ok);
-    return false;
-  }
-  bool is_expected = chart.failed.problem == problem && is_text(chart.failed.place, place);
-  nav_drop_MapError(&chart.failed);
-  return is_expected;
 }
 
 // The transfer is of 25.00, and the history is of the account that it's from.
@@ -59,43 +23,12 @@ static nav_Job start(const char *task, uint32_t max_surprises) {
   return job.ok;
 }
 
-// A screen is given as the texts that it shows.
-#define SCREEN(...) ((nav_MarkList)LIST(nav_Mark, __VA_ARGS__))
 #define PAYMENT MARK(3, 20, "1001"), MARK(4, 20, "2002"), MARK(5, 20, "25.00"), MARK(6, 20, "R1")
 #define MENU_SCREEN SCREEN(MARK(1, 30, "MAIN MENU"))
 #define INQUIRY_SCREEN SCREEN(MARK(1, 30, "ACCOUNT INQUIRY"))
 #define FORM_SCREEN SCREEN(MARK(1, 30, "FUNDS TRANSFER"))
 #define CONFIRM_SCREEN SCREEN(MARK(1, 30, "CONFIRM TRANSFER"), PAYMENT)
 #define POSTED_SCREEN SCREEN(MARK(1, 30, "TRANSFER POSTED"), PAYMENT)
-#define BROADCAST_SCREEN SCREEN(MARK(12, 2, "*** BROADCAST ***"))
-
-// The answer lasts until the next call.
-static const nav_Action *see(nav_Job *job, nav_MarkList screen) {
-  static nav_Action answer = {.kind = nav_Action_wait};
-  Terminal terminal = {0};
-  for (const nav_Mark *mark = screen.data; mark < screen.data + screen.size; mark++) {
-    terminal_type(&terminal, mark->row, mark->column, mark->text.data, mark->text.size);
-  }
-  nav_drop_Action(&answer);
-  answer = nav_Job_see(job, (nav_Bytes){(const uint8_t *)terminal.screen, sizeof terminal.screen});
-  return &answer;
-}
-
-static bool sends(const nav_Action *action, int key) {
-  return action->kind == nav_Action_send && action->send.key == key;
-}
-
-static bool submits(const nav_Action *action, int key) {
-  return action->kind == nav_Action_submit && action->submit.key == key;
-}
-
-static bool reconnects(const nav_Action *action, nav_Trouble trouble) {
-  return action->kind == nav_Action_reconnect && action->reconnect == trouble;
-}
-
-static bool finishes(const nav_Action *action, int outcome) {
-  return action->kind == nav_Action_finished && action->finished.kind == outcome;
-}
 
 static void confirm_and_dismiss_by_enter(void) {
   static int64_t enter = ENTER;
@@ -137,7 +70,6 @@ static void test_enter_dismisses_a_broadcast_elsewhere(void) {
   nav_drop_Job(&job);
 }
 
-#define BINDINGS(...) ((nav_BindingList)LIST(nav_Binding, __VA_ARGS__))
 #define ONLY(name) ((nav_TextList)LIST(nav_Text, TEXT(name)))
 #define ALL_BUT_AMOUNT BINDINGS(INPUT("from", "from"), INPUT("to", "to"), INPUT("reference", "reference"))
 
