@@ -21,5 +21,8 @@ $out/gateway_test
 build variants_test test/variants_test.c example/bank_map.c example/gateway.c example/terminal.c
 $out/variants_test
 
+build pick_test test/pick_test.c example/bank_map.c example/gateway.c example/terminal.c
+$out/pick_test
+
 build large_test test/large_test.c
 $out/large_test

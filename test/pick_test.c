@@ -1,0 +1,333 @@
+// Tests picks on variants of the example's bank map, on screens that are painted by hand.
+#include "variants.h"
+
+// The steps of "show payee", and the pick in its second.
+static nav_Step steps[2];
+static nav_Pick *const pick = &steps[1].pick.value;
+
+enum { NO_BACK_KEY, BACK_KEY };
+
+static void reset_map(bool has_back_key) {
+  copy_bank_map();
+  tasks[2].route.steps.data = memcpy(steps, tasks[2].route.steps.data, sizeof steps);
+  pick->back_key.is_some = has_back_key;
+}
+
+#define CUSTOMER_SCREEN SCREEN(MARK(1, 30, "CUSTOMER INQUIRY"))
+#define PAYEE_SCREEN(name, status) SCREEN(MARK(1, 30, "PAYEE DETAILS"), MARK(3, 20, name), MARK(4, 20, status))
+#define END MARK(24, 2, "END OF LIST")
+
+// A page has its number, three names, and any other texts, which are painted last.
+#define PAGE(number, first, second, third, ...) \
+  SCREEN(MARK(1, 30, "PAYEE LIST"), MARK(1, 75, number), MARK(3, 20, "C1"), \
+         MARK(6, 6, first), MARK(7, 6, second), MARK(8, 6, third), __VA_ARGS__)
+#define PAGE_1(...) PAGE("1", "ADAMS", "BAKER", "CLARK", __VA_ARGS__)
+#define PAGE_2(...) PAGE("2", "DAVIS", "", "EVANS", __VA_ARGS__)
+#define PAGE_3(...) PAGE("3", "FOX", "", "", __VA_ARGS__)
+
+static nav_JobOrStartError try_start(const char *task, const char *payee, uint32_t max_page_turns) {
+  nav_ChartOrMapError chart = nav_Chart_new(&map);
+  CHECK(chart.kind == nav_ChartOrMapError_ok);
+  nav_Input inputs[] = {input("customer", "C1"), input("payee", payee)};
+  nav_Limits limits = {.max_surprises = 3, .max_page_turns = max_page_turns};
+  nav_JobOrStartError job = nav_Job_start(&chart.ok, str(task), (nav_InputSlice){inputs, 2}, &limits);
+  nav_drop_Chart(&chart.ok);
+  return job;
+}
+
+// The job that's being tested, which lasts until the next one begins.
+static nav_JobOrStartError job = {.kind = nav_JobOrStartError_failed};
+
+static const nav_Action *on(nav_MarkList screen) { return see(&job.ok, screen); }
+
+// Starts a job, and takes its first step.
+static void begin(const char *task, const char *payee, uint32_t max_page_turns) {
+  if (job.kind == nav_JobOrStartError_ok) nav_drop_Job(&job.ok);
+  job = try_start(task, payee, max_page_turns);
+  CHECK(job.kind == nav_JobOrStartError_ok);
+  CHECK(sends(on(CUSTOMER_SCREEN), ENTER));
+}
+
+static void show_payee(const char *payee) { begin("show payee", payee, 50); }
+
+static bool turns(const nav_Action *action, int key) { return sends(action, key) && action->send.entries.size == 0; }
+
+static bool is_entry(nav_Entry entry, int row, int column, const char *text) {
+  return entry.row == row && entry.column == column && is_text(entry.text, text);
+}
+
+static bool picks(const nav_Action *action, int row) {
+  return sends(action, ENTER) && action->send.entries.size == 1 && is_entry(action->send.entries.data[0], row, 2, "S ");
+}
+
+static bool waits(const nav_Action *action) {
+  return action->kind == nav_Action_wait && action->wait == nav_Trouble_unchanged_screen;
+}
+
+static bool fails(const nav_Action *action, nav_Trouble trouble) {
+  return finishes(action, nav_Outcome_failed) && action->finished.failed == trouble;
+}
+
+static void test_the_first_page_with_a_match_is_picked_from(void) {
+  reset_map(NO_BACK_KEY);
+  show_payee("EVANS");
+  CHECK(turns(on(PAGE_1()), PF8));
+  CHECK(waits(on(PAGE_1())));
+  CHECK(sends(on(BROADCAST_SCREEN), CLEAR));
+  CHECK(picks(on(PAGE_2()), 8));
+  CHECK(waits(on(PAGE_2(MARK(8, 2, "S")))));
+  const nav_Action *last = on(PAYEE_SCREEN("EVANS", "ACTIVE"));
+  CHECK(finishes(last, nav_Outcome_done) && last->finished.done.rows.size == 0);
+}
+
+static void test_the_goal_has_its_own_pages_and_turns(void) {
+  reset_map(NO_BACK_KEY);
+  tasks[2].route.goal = (nav_Text)TEXT("history");
+  tasks[2].route.goal_checks.size = 0;
+  begin("show payee", "EVANS", 1);
+  CHECK(turns(on(PAGE_1()), PF8));
+  CHECK(picks(on(PAGE_2()), 8));
+  CHECK(turns(on(SCREEN(MARK(1, 30, "PAYMENT HISTORY"), MARK(1, 75, "1"), MARK(6, 2, "R1"))), PF8));
+  const nav_Action *last = on(SCREEN(MARK(1, 30, "PAYMENT HISTORY"), MARK(1, 75, "2"), MARK(6, 2, "R2"), END));
+  CHECK(finishes(last, nav_Outcome_done));
+  nav_TextListList rows = last->finished.done.rows;
+  CHECK(rows.size == 2 && is_text(rows.data[0].data[0], "R1") && is_text(rows.data[1].data[0], "R2"));
+}
+
+static void read_to_the_end(void) {
+  CHECK(turns(on(PAGE_1()), PF8));
+  CHECK(turns(on(PAGE_2()), PF8));
+  CHECK(turns(on(PAGE_3(END)), PF7));
+}
+
+static void test_a_back_key_reads_the_whole_list_first(void) {
+  reset_map(BACK_KEY);
+  begin("show payee", "BAKER", 4);
+  read_to_the_end();
+  CHECK(waits(on(PAGE_3(END))));
+  CHECK(turns(on(PAGE_2()), PF7));
+  CHECK(picks(on(PAGE_1()), 7));
+
+  begin("show payee", "BAKER", 3);
+  read_to_the_end();
+  CHECK(fails(on(PAGE_2()), nav_Trouble_too_many_pages));
+
+  begin("show payee", "FOX", 4);
+  CHECK(turns(on(PAGE_1()), PF8));
+  CHECK(turns(on(PAGE_2()), PF8));
+  CHECK(picks(on(PAGE_3(END)), 6));
+}
+
+static void test_a_changed_or_skipped_page_is_out_of_order(void) {
+  nav_MarkList new_first = PAGE("1", "ABBOT", "ADAMS", "BAKER", );
+  nav_MarkList new_second = PAGE("2", "CLARK", "DAVIS", "EVANS", );
+  reset_map(BACK_KEY);
+  show_payee("BAKER");
+  read_to_the_end();
+  CHECK(turns(on(PAGE_2()), PF7));
+  CHECK(reconnects(on(new_first), nav_Trouble_page_out_of_order));
+  CHECK(sends(on(CUSTOMER_SCREEN), ENTER));
+  CHECK(turns(on(new_first), PF8));
+  CHECK(turns(on(new_second), PF8));
+  CHECK(turns(on(PAGE_3(END)), PF7));
+  CHECK(turns(on(new_second), PF7));
+  CHECK(picks(on(new_first), 8));
+
+  reset_map(NO_BACK_KEY);
+  show_payee("FOX");
+  CHECK(turns(on(PAGE_1()), PF8));
+  CHECK(reconnects(on(PAGE_3(END)), nav_Trouble_page_out_of_order));
+}
+
+static void test_a_second_match_is_only_seen_with_a_back_key(void) {
+  reset_map(BACK_KEY);
+  show_payee("BAKER");
+  CHECK(turns(on(PAGE_1()), PF8));
+  CHECK(fails(on(PAGE_2(MARK(6, 6, "BAKER"))), nav_Trouble_several_rows));
+
+  reset_map(NO_BACK_KEY);
+  show_payee("BAKER");
+  CHECK(picks(on(PAGE_1()), 7));
+}
+
+static void test_two_rows_on_a_page_or_none_at_all(bool has_back_key) {
+  reset_map(has_back_key);
+  show_payee("BAKER");
+  CHECK(fails(on(PAGE_1(MARK(8, 6, "BAKER"))), nav_Trouble_several_rows));
+
+  show_payee("GREEN");
+  CHECK(turns(on(PAGE_1()), PF8));
+  CHECK(turns(on(PAGE_2()), PF8));
+  CHECK(fails(on(PAGE_3(END)), nav_Trouble_no_such_row));
+}
+
+static void check_not_started(const char *payee, nav_StartProblem problem) {
+  reset_map(NO_BACK_KEY);
+  nav_JobOrStartError refused = try_start("show payee", payee, 50);
+  CHECK(refused.kind == nav_JobOrStartError_failed && refused.failed.problem == problem);
+  nav_drop_StartError(&refused.failed);
+}
+
+static void test_every_page_is_checked(void) {
+  reset_map(NO_BACK_KEY);
+  show_payee("EVANS");
+  CHECK(turns(on(PAGE_1(MARK(6, 2, "__"), MARK(7, 2, "__"), MARK(8, 2, "__"))), PF8));
+  CHECK(reconnects(on(PAGE_2(MARK(3, 20, "C2"))), nav_Trouble_wrong_value));
+
+  show_payee("EVANS");
+  CHECK(reconnects(on(PAGE_1(MARK(8, 2, "D"))), nav_Trouble_wrong_value));
+}
+
+// Gives the list's screen a field at this place, which the step that picks fills.
+static void fill_a_reason_at(int row, int column) {
+  static nav_Field fields[] = {FIELD("customer", 3, 20, 8), FIELD("reason", 0, 0, 4)};
+  static nav_Binding fill = FIXED("reason", "GW");
+  fields[1].row = row;
+  fields[1].column = column;
+  screen_named("payees")->fields = (nav_FieldList){fields, 2, 0};
+  steps[1].fills = (nav_BindingList){&fill, 1, 0};
+}
+
+static void test_fills_are_only_typed_with_the_selection(void) {
+  reset_map(NO_BACK_KEY);
+  fill_a_reason_at(20, 20);
+  show_payee("EVANS");
+  CHECK(turns(on(PAGE_1()), PF8));
+  const nav_Action *action = on(PAGE_2());
+  CHECK(sends(action, ENTER) && action->send.entries.size == 2);
+  CHECK(is_entry(action->send.entries.data[0], 20, 20, "GW  ") && is_entry(action->send.entries.data[1], 8, 2, "S "));
+}
+
+// Suspends BAKER, hears no answer, and takes the lookup's first step.
+static void suspend_with_no_answer(void) {
+  reset_map(NO_BACK_KEY);
+  screen_named("payees")->submit_keys = (nav_IntList)LIST(int64_t, PF10);
+  nav_Step suspending[] = {steps[0], steps[1]};
+  suspending[1].key = PF10;
+  suspending[1].pick.value.text = (nav_Text)TEXT("X");
+  suspending[1].pick.value.back_key.is_some = true;
+  nav_Task task = {
+    .name = TEXT("suspend payee"),
+    .route = tasks[2].route,
+    .lookup = SOME({.route = tasks[2].route, .matches = BINDINGS(INPUT("name", "payee"), FIXED("status", "SUSPENDED"))}),
+  };
+  task.route.steps.data = suspending;
+  tasks[map.tasks.size++] = task;
+
+  begin("suspend payee", "BAKER", 50);
+  read_to_the_end();
+  CHECK(turns(on(PAGE_2()), PF7));
+  const nav_Action *action = on(PAGE_1());
+  CHECK(submits(action, PF10) && action->submit.entries.size == 1);
+  CHECK(is_entry(action->submit.entries.data[0], 7, 2, "X "));
+  nav_Action timeout = nav_Job_timed_out(&job.ok);
+  CHECK(reconnects(&timeout, nav_Trouble_no_answer));
+  CHECK(sends(on(CUSTOMER_SCREEN), ENTER));
+}
+
+static bool needs_person(const nav_Action *action, nav_Trouble trouble) {
+  return finishes(action, nav_Outcome_needs_person) && action->finished.needs_person == trouble;
+}
+
+static void test_a_pick_submits_and_is_looked_up(void) {
+  suspend_with_no_answer();
+  CHECK(picks(on(PAGE_1()), 7));
+  CHECK(finishes(on(PAYEE_SCREEN("BAKER", "SUSPENDED")), nav_Outcome_found));
+
+  suspend_with_no_answer();
+  CHECK(turns(on(PAGE("1", "ADAMS", "", "CLARK", )), PF8));
+  CHECK(turns(on(PAGE_2()), PF8));
+  CHECK(needs_person(on(PAGE_3(END)), nav_Trouble_no_such_row));
+
+  suspend_with_no_answer();
+  CHECK(needs_person(on(PAGE_1(MARK(8, 6, "BAKER"))), nav_Trouble_several_rows));
+}
+
+// Looks for FOX in a list that only says it's over when it's asked for another page.
+static void ask_past_the_end(nav_ListEnd end, bool is_numbered) {
+  reset_map(BACK_KEY);
+  screen_named("payees")->listing.value.end = end;
+  screen_named("payees")->listing.value.page_number.is_some = is_numbered;
+  show_payee("FOX");
+  CHECK(turns(on(PAGE_1()), PF8));
+  CHECK(turns(on(PAGE_2()), PF8));
+  CHECK(turns(on(PAGE_3()), PF8));
+}
+
+static void test_screens_past_the_end(void) {
+  nav_ListEnd past_end = {.kind = nav_ListEnd_past_end_shows, .past_end_shows = END};
+  ask_past_the_end(past_end, true);
+  CHECK(picks(on(PAGE_3(END)), 6));
+
+  ask_past_the_end(past_end, true);
+  CHECK(turns(on(PAGE("3", "", "", "", END)), PF7));
+  CHECK(picks(on(PAGE_3()), 6));
+
+  ask_past_the_end((nav_ListEnd){.kind = nav_ListEnd_extra_page_shows, .extra_page_shows = END}, false);
+  CHECK(turns(on(PAGE_3(END)), PF7));
+  CHECK(waits(on(PAGE_3(END))));
+  CHECK(picks(on(PAGE_3()), 6));
+}
+
+#define SECOND_STEP "task show payee, step 2"
+
+static void test_bad_picks(void) {
+  reset_map(BACK_KEY);
+  tasks[2].route.steps = (nav_StepList){&steps[1], 1, 0};
+  CHECK(is_refused(nav_MapProblem_bad_pick, "task show payee, step 1"));
+
+  reset_map(BACK_KEY);
+  pick->matches = BINDINGS(FIXED("name", "BAKER"));
+  CHECK(is_refused(nav_MapProblem_bad_pick, SECOND_STEP));
+
+  reset_map(BACK_KEY);
+  pick->text = (nav_Text)TEXT(" ");
+  CHECK(is_refused(nav_MapProblem_bad_pick, SECOND_STEP));
+
+  reset_map(BACK_KEY);
+  screen_named("payees")->listing.is_some = false;
+  CHECK(is_refused(nav_MapProblem_bad_pick, SECOND_STEP));
+}
+
+static void test_other_faults_in_a_pick(void) {
+  reset_map(BACK_KEY);
+  pick->matches = BINDINGS(INPUT("town", "payee"));
+  CHECK(is_refused(nav_MapProblem_no_such_field, SECOND_STEP ", field town"));
+
+  reset_map(BACK_KEY);
+  pick->text = (nav_Text)TEXT("SEL");
+  CHECK(is_refused(nav_MapProblem_too_long, SECOND_STEP ", field select"));
+
+  reset_map(BACK_KEY);
+  pick->selection.row = 23;
+  CHECK(is_refused(nav_MapProblem_off_the_grid, SECOND_STEP ", field select"));
+
+  reset_map(BACK_KEY);
+  fill_a_reason_at(8, 3);
+  CHECK(is_refused(nav_MapProblem_overlapping_fills, SECOND_STEP ", field reason"));
+
+  reset_map(BACK_KEY);
+  screen_named("payees")->submit_keys = (nav_IntList)LIST(int64_t, PF7);
+  CHECK(is_refused(nav_MapProblem_stray_submit_key, SECOND_STEP));
+  pick->back_key.is_some = false;
+  CHECK(loads());
+}
+
+int main(void) {
+  test_the_first_page_with_a_match_is_picked_from();
+  test_the_goal_has_its_own_pages_and_turns();
+  test_a_back_key_reads_the_whole_list_first();
+  test_a_changed_or_skipped_page_is_out_of_order();
+  test_a_second_match_is_only_seen_with_a_back_key();
+  test_two_rows_on_a_page_or_none_at_all(NO_BACK_KEY);
+  test_two_rows_on_a_page_or_none_at_all(BACK_KEY);
+  check_not_started("", nav_StartProblem_blank);
+  check_not_started("THIRTEEN LONG", nav_StartProblem_too_long);
+  test_every_page_is_checked();
+  test_fills_are_only_typed_with_the_selection();
+  test_a_pick_submits_and_is_looked_up();
+  test_screens_past_the_end();
+  test_bad_picks();
+  test_other_faults_in_a_pick();
+  nav_drop_Job(&job.ok);
+}
