@@ -4,7 +4,7 @@
 import /navigator { Job, Limits }
 import /src/actions { Action, Outcome }
 import /src/chart { Chart }
-import /src/description { Description }
+import /src/description { Binding, Description, Lookup, Pick, Task }
 import /src/display { Field, Mark }
 import /src/inputs { Input }
 import /src/typing { Keystrokes }
@@ -17,6 +17,7 @@ type Place =
   | balance
   | ask_history
   | history
+  | details
   | pay
   | confirm
   | posted
@@ -25,9 +26,9 @@ type Place =
 
 data Payment { account: Text, amount: Text, reference: Text }
 
-// When the history shows its flag. Asked for a page past the end, the last two leave the rows as
-// they were, and one of them counts a page all the same.
-type Flagging = on_last_page | on_other_pages | past_end | past_end_counting
+// When the history shows its flag. Asked for a page past the end, it may leave the rows as they
+// were, count a page all the same, or clear the rows.
+type Flagging = on_last_page | on_other_pages | past_end | past_end_counting | past_end_cleared
 
 type PageSize = u16 where 1 <= it <= 3
 
@@ -60,12 +61,31 @@ fn description_for(style: ListStyle) -> Description {
     listing.end = match style.flagging {
       :on_last_page => :last_page_shows(flag)
       :on_other_pages => :other_pages_show(flag)
-      :past_end => :past_end_shows(flag)
+      :past_end | :past_end_cleared => :past_end_shows(flag)
       :past_end_counting => :extra_page_shows(flag)
     }
   }
 
   description
+}
+
+// Adds tasks that pick a payment from the history. All but "open first" have a back key.
+fn add_picks(edit description: Description) {
+  for edit screen in description.screens {
+    if screen.name == "HISTORY" { screen.submit_keys = [bank.post] }
+  }
+
+  first = bank.opening(bank.pick())
+  careful = Pick { ..bank.pick(), back_key: bank.backward }
+  var cancel = bank.opening(Pick { ..careful, text: "X" })
+  cancel.steps[1].key = bank.post
+  is_void = Binding { field: "status", source: :fixed("VOID") }
+  lookup = Lookup { route: first, matches: [bank.input("reference"), is_void] }
+  description.tasks += [
+    Task { name: "open first", only_reads: true, route: first },
+    Task { name: "open", only_reads: true, route: bank.opening(careful) },
+    Task { name: "cancel", route: cancel, lookup },
+  ]
 }
 
 type Host {
@@ -78,6 +98,11 @@ type Host {
   page: Size = 0,
   has_notice: Bool = false,
   uses_enter_throughout: Bool = false,
+  // Whether somebody has left a D beside the history's top row.
+  has_stray_selection: Bool = false,
+  // Each payment that was picked in any way, and those that were picked to be canceled.
+  picked: List<Payment> = [],
+  canceled: List<Payment> = [],
 }
 
 fn Host.new(
@@ -98,6 +123,7 @@ fn Host.new(
 fn Host.chart(self) -> Chart {
   var description = description_for(@style)
   if @uses_enter_throughout { bank.use_enter_throughout(edit description) }
+  add_picks(edit description)
   Chart.new(description)
 }
 
@@ -122,17 +148,31 @@ fn Host.rows(self) -> List<Text> {
     :pay | :confirm => [@title(), @form.account, @form.amount, @form.reference]
     :posted => ["POSTED", @form.reference, "{@ledger.size}"]
     :history => @history_rows()
+    :details => {
+      payment = @picked.last() else return ["DETAILS", "99", "500.00", "Z9", "VOID"]
+      status = if @canceled.has(payment) { "VOID" } else { "PAID" }
+      ["DETAILS", payment.account, payment.amount, payment.reference, status]
+    }
     else => [@title()]
   }
 }
 
-fn Host.history_rows(self) -> List<Text> {
+fn Host.last_page(self) -> Size {
+  max(@statement(@form.account).size - 1, 0) / @style.page_size
+}
+
+fn Host.payments_shown(self) -> List<Payment> {
+  if @style.flagging is :past_end_cleared and @page > @last_page() { return [] }
   all = @statement(@form.account)
-  last_page = max(all.size - 1, 0) / @style.page_size
+  all[min(@page, @last_page()) * @style.page_size..].first_items(@style.page_size)
+}
+
+fn Host.history_rows(self) -> List<Text> {
+  last_page = @last_page()
   is_flagged = match @style.flagging {
     :on_last_page => @page >= last_page
     :on_other_pages => @page < last_page
-    :past_end | :past_end_counting => @page > last_page
+    :past_end | :past_end_counting | :past_end_cleared => @page > last_page
   }
 
   page = min(@page, last_page)
@@ -140,8 +180,9 @@ fn Host.history_rows(self) -> List<Text> {
   var title: Text = if is_flagged { "HISTORY  * " } else { "HISTORY    " }
   if @style.is_numbered { title.add("{number}") }
 
-  shown = all[page * @style.page_size..].first_items(@style.page_size)
-  [title, @form.account] + shown.map(payment => payment.reference.pad_end(6) + payment.amount)
+  var rows = @payments_shown().map(payment => payment.reference.pad_end(6) + payment.amount)
+  if @has_stray_selection and not rows.is_empty() { rows[0] = rows[0].pad_end(16) + "D" }
+  [title, @form.account] + rows
 }
 
 fn Host.screen(self) -> Text {
@@ -174,12 +215,9 @@ fn Host.act(edit self, key: Int, typed: [Text]) {
     return
   }
 
-  expect key == match @place {
-    :history => bank.forward
-    :confirm => @confirm_key()
-    else => bank.enter
-  }
+  if @place is :history { return @act_on_history(key, typed) }
 
+  expect key == if @place is :confirm { @confirm_key() } else { bank.enter }
   match @place {
     :sign_on => {
       expect typed[1] == "GW" and typed[2] == "PW1"
@@ -188,7 +226,6 @@ fn Host.act(edit self, key: Int, typed: [Text]) {
     :menu => @place = [Place.ask_balance, :ask_history, :pay][Int(typed[1][0] - '1')]
     :ask_balance => (@place, @form.account) = (:balance, typed[1])
     :ask_history => (@place, @form.account, @page) = (:history, typed[1], 0)
-    :history => @page += 1
     :pay => {
       @form = Payment { account: typed[1], amount: typed[2], reference: typed[3] }
       @place = :confirm
@@ -199,6 +236,33 @@ fn Host.act(edit self, key: Int, typed: [Text]) {
     }
     else => panic("{@place.name} only takes the key that goes back")
   }
+}
+
+fn Host.act_on_history(edit self, key: Int, typed: [Text]) {
+  selections = typed[2..].map(row => Text(row.pad_end(20)[16..18].trim()))
+  if key == bank.forward or key == bank.backward {
+    expect selections.all(text => text == "" or (text == "D" and @has_stray_selection))
+    @page = if key == bank.forward { @page + 1 } else { @previous_page() }
+    return
+  }
+
+  expect key == bank.enter or key == bank.post
+  expect selections.join("") == if key == bank.post { "X" } else { "S" }
+  row = selections.find_where(text => text != "") else panic("one row has a selection")
+  payment = @payments_shown()[row]
+  @picked.push(payment)
+  if key == bank.post { @canceled.push(payment) }
+  @place = :details
+}
+
+fn Host.previous_page(self) -> Size {
+  page = match @style.flagging {
+    :past_end_counting => @page
+    :past_end_cleared => min(@page, @last_page() + 1)
+    else => min(@page, @last_page())
+  }
+
+  max(page - 1, 0)
 }
 
 // What goes wrong with one set of keys. Whether the host acts on them is a separate choice.
@@ -212,6 +276,7 @@ type Fault =
   | jump(Place)
   | rewind
   | skip_page
+  | stray_selection
   | skip_confirmation
   | notice_before_confirmation
   | screen_before_confirmation(Place)
@@ -228,11 +293,15 @@ type Run { chart: Chart, task: Text, host: Host, job: Job, submits: Size = 0, ex
 const limits = Limits { max_surprises: 4, max_page_turns: 10 }
 const ours = Payment { account: "17", amount: "9.50", reference: "R1" }
 
+const picking_tasks: List<Text> = ["open first", "open", "cancel"]
+
 fn job_for(chart: Chart, task: Str, may_have_submitted: Bool) -> Job {
   var inputs: List<Input> = [given("account", ours.account)]
   if task.starts_with("pay") {
     inputs += [given("amount", ours.amount), given("reference", ours.reference)]
   }
+
+  if picking_tasks.has(task) { inputs.push(given("reference", ours.reference)) }
 
   if may_have_submitted {
     Job.recover(chart, task, inputs, limits)
@@ -242,7 +311,7 @@ fn job_for(chart: Chart, task: Str, may_have_submitted: Bool) -> Job {
 }
 
 fn Run.new_session(edit self) -> Action {
-  (@host.place, @host.has_notice) = (:sign_on, false)
+  (@host.place, @host.has_notice, @host.has_stray_selection) = (:sign_on, false, false)
   @job.see(@host.screen())
 }
 
@@ -265,8 +334,15 @@ fn Run.exchange(edit self, keys: Keystrokes, turn: Turn) -> Action {
       expect @job.see(before) is :wait(_)
     }
     :rewind => @host.page = 0
-    // Without numbers, no program could tell that a page was skipped.
-    :skip_page => if @host.style.is_numbered { @host.page += 1 }
+    // Without numbers, no program could tell that a page was skipped. Nor could it tell an empty
+    // list from one that opens past its only page, with the rows cleared.
+    :skip_page => {
+      would_look_empty = keys.screen != "HISTORY"
+        and @host.style.flagging is :past_end_cleared
+        and @host.last_page() == 0
+      if @host.style.is_numbered and not would_look_empty { @host.page += 1 }
+    }
+    :stray_selection => @host.has_stray_selection = true
     :skip_confirmation => if is_confirming { @host.act(@host.confirm_key(), []) }
     :notice_before_confirmation => {
       if is_confirming {
@@ -397,6 +473,7 @@ fn every_mishap() -> List<Turn> {
     :repaint_after_notice,
     :rewind,
     :skip_page,
+    :stray_selection,
     :skip_confirmation,
     :garble,
     :garble_amount,
@@ -486,6 +563,113 @@ test "a numbered list of equal records is read whole, wherever it jumps" {
   }
 }
 
+// A host whose history has this many payments, of which those at these places have our reference.
+fn host_for_picking(style: ListStyle, count: Size, wanted: [Int]) -> Host {
+  ledger = List.filled_by(count, n => {
+    reference: Text = if wanted.has(n) { ours.reference } else { "A{n}" }
+    Payment { account: "17", amount: "{n}.00", reference }
+  })
+
+  lookalike = Payment { ..ours, account: "99" }
+  Host { place: :ask_history, style, has_funds: true, ledger: [lookalike] + ledger }
+}
+
+// The payments that a task has to choose among. With no back key, those are on one page.
+fn candidates(task: Str, host: Host) -> List<Payment> {
+  all = host.statement("17")
+  for page in all.chunks(
+    if task == "open first" { Int(host.style.page_size) } else { all.size + 1 }
+  ) {
+    matching = page.filter(payment => payment.reference == ours.reference)
+    if not matching.is_empty() { return matching }
+  }
+
+  []
+}
+
+// Runs a task that picks, and checks what it picked and reports against the host's books.
+fn pick_checked(task: Str, chart: Chart, host: Host, turns: [Turn]) -> Outcome {
+  var run = Run { chart, task, host, job: job_for(chart, task, false) }
+  outcome = run.finish(turns)
+  wanted = candidates(task, host)
+  expect run.host.picked.all(payment => wanted == [payment])
+  expect run.host.canceled.size <= run.submits <= if task == "cancel" { 1 } else { 0 }
+
+  match outcome {
+    :done(reading) | :found(reading) => {
+      expect wanted.size == 1 and reading.field("amount") == wanted[0].amount
+      expect reading.rows.is_empty() and (task != "cancel" or run.host.canceled == wanted)
+    }
+    :failed(:several_rows) => expect wanted.size > 1
+    :failed(:no_such_row) => expect wanted.is_empty()
+    :failed(_) => expect run.submits == 0
+    :needs_person(trouble) =>
+      expect run.submits == 1 and trouble is not :several_rows | :no_such_row
+    :refused(_) => expect false
+  }
+
+  outcome
+}
+
+// Five pages, and one past the end, take all ten page turns there and back.
+type PickCount = Int where 0 <= it <= 5
+
+test "whatever goes wrong, only the one matching row is picked" (
+  style: ListStyle,
+  count: PickCount,
+  wanted: (PickCount, PickCount),
+  turns: List<Turn>,
+) {
+  host = host_for_picking(style, count, [wanted.0, wanted.1])
+  chart = host.chart()
+  for task in picking_tasks { _ = pick_checked(task, chart, host, turns) }
+}
+
+test "in each style of list, a row is picked wherever it is, unless there's another or none" {
+  style = any_style()
+  chart = host_for_picking(style, 0, []).chart()
+  for count in 0..=5 {
+    for first in 0..=count {
+      for second in first..=count {
+        host = host_for_picking(style, count, [first, second])
+        for task in picking_tasks {
+          outcome = pick_checked(task, chart, host, [])
+          match candidates(task, host).size {
+            0 => expect outcome == :failed(:no_such_row)
+            1 => expect outcome is :done(_)
+            else => expect outcome == :failed(:several_rows)
+          }
+        }
+      }
+    }
+  }
+}
+
+test "after one mishap a row is still picked, unless its submit never arrived" {
+  set_time_limit(120s)
+  style = ListStyle { flagging: each(Flagging.all), is_numbered: each(false, true) }
+  host = host_for_picking(style, 5, [each(1, 4)])
+  chart = host.chart()
+
+  // With no mishaps, the submit is the last set of keys.
+  var calm = Run { chart, task: "cancel", host, job: job_for(chart, "cancel", false) }
+  expect calm.finish([]) is :done(_)
+
+  for mishap in every_mishap() {
+    for calm_turns in 0..calm.exchanges {
+      for task in picking_tasks {
+        outcome = pick_checked(task, chart, host, after(calm_turns, mishap))
+        is_at_submit = task == "cancel" and calm_turns == calm.exchanges - 1
+        if is_at_submit and mishap is :instead_of_acting(_) {
+          expect outcome == :needs_person(:not_found)
+        } else {
+          expect outcome is :done(_) | :found(_)
+        }
+      }
+    }
+  }
+}
+
 // The longest attempt takes three moves, a step and every page turn. Each surprise may cost a key
 // and allows another attempt, and a lookup gets as many again.
 const most_keys = 2 * (Int(limits.max_surprises) + 1) * (3 + 1 + Int(limits.max_page_turns) + 1)
@@ -493,8 +677,9 @@ const most_keys = 2 * (Int(limits.max_surprises) + 1) * (3 + 1 + Int(limits.max_
 // After the start, the same turns come round again and again, in a history that's too long to
 // read.
 fn check_ends(task: Str, start: [Turn], cycle: [Turn]) {
-  chart = Chart.new(description_for(ListStyle {}))
-  var run = Run { chart, task, host: Host.new(:pay, true, 40), job: job_for(chart, task, false) }
+  host = Host.new(:pay, true, 40)
+  chart = host.chart()
+  var run = Run { chart, task, host, job: job_for(chart, task, false) }
   _ = run.finish(start + List.filled_by(most_keys + 1, at => cycle[at % cycle.size]))
   expect run.exchanges <= most_keys
 }
@@ -508,7 +693,7 @@ test "a job ends even if a mishap never stops" {
   for mishap in mishaps {
     for calm_turns in 0..5 {
       cycle = after(calm_turns, mishap)
-      for task in tasks { check_ends(task, [], cycle) }
+      for task in tasks + picking_tasks { check_ends(task, [], cycle) }
       check_ends("pay", after(1, :after_acting(:silence)), cycle)
     }
   }
