@@ -8,14 +8,14 @@ must only panic explicitly
 import ./src/actions { Action, Outcome, Reading, Trouble }
 import ./src/chart { Chart }
 import ./src/description { Screen }
-import ./src/display { Display }
+import ./src/display { Display, Field }
 import ./src/finder { Finder, has_no_selection }
 import ./src/inputs { Input, Inputs, StartError }
 import ./src/moves { Moves }
 import ./src/pages { Pages, Row, read_row, shows_end }
-import ./src/procedures { Procedure, Script, Search }
+import ./src/procedures { Picker, Procedure, Script, Search, Slot }
 import ./src/screens { Screens, is_only_match }
-import ./src/typing { Entry, Key, Keystrokes, entry_for }
+import ./src/typing { Entry, Key, Keystrokes, entry_for, is_typed_whole }
 
 pub data Limits {
   // How many timeouts, notices, wrong screens and dead ends a job recovers from. A lookup gets as
@@ -60,6 +60,8 @@ pub type Job {
     @inputs.fit_script(search.script) and @inputs.fit_all(search.matches)
   }
   claim if @procedure.search is some(search) { @inputs.are_filled(search.matches) }
+  claim @procedure.picks_safely(@screens) and @inputs.fill_picks(@procedure.script)
+  claim if @procedure.search is some(search) { @inputs.fill_picks(search.script) }
   // The job is past its route's last step exactly while it's waiting for the submit's answer.
   claim if @phase is :awaiting_answer {
     @stage is :following(taken) and taken == @procedure.script.legs.size
@@ -75,6 +77,10 @@ pub type Job {
   claim if not @pages.taken.is_empty() {
     @phase is not :awaiting_answer and @stage is :following(taken) and taken == @script().legs.size
   }
+  claim @finder.is_fresh()
+    or (@finder.turns > 0
+      and @next_picker() is some(picker)
+      and @finder.has_reason_to_go_on(picker))
   claim if @outcome is some(outcome) { is_truthful(outcome, @phase, @procedure.only_reads) }
   claim every method {
     identical(@screens, old @screens)
@@ -333,7 +339,9 @@ fn Job.follow(edit self, taken: Size, id: Size, display: Display) -> Action {
   var entries = @inputs.entries(leg.fills)
   if leg.picker is some(picker) {
     if not has_no_selection(picker, display) { return @reconnect(:wrong_value) }
-    match @finder.see(picker, @inputs, display, @limits.max_page_turns) {
+    finding = @finder.see(picker, @inputs, display, @limits.max_page_turns)
+    if finding is not :turn(_) | :unchanged { @finder = Finder() }
+    match finding {
       :row(rows_below) => entries.push(entry_for(picker.selection_field(rows_below), picker.text))
       :turn(key) => return :send(@press(id, [], key))
       :unchanged => return @wait(:unchanged_screen)
@@ -342,8 +350,6 @@ fn Job.follow(edit self, taken: Size, id: Size, display: Display) -> Action {
       :no_such_row => return @finish(@outcome_of(:no_such_row))
       :too_many_pages => return @finish(@outcome_of(:too_many_pages))
     }
-
-    @finder = Finder()
   }
 
   keystrokes = @press(id, entries, leg.key)
@@ -449,6 +455,7 @@ fn Job.start_over(edit self, trouble: Trouble) -> Action? {
 // Gives up on hearing the answer to the submit. With no lookup, this returns the job's last action.
 fn Job.look_up(edit self, trouble: Trouble) -> Action? {
   proved require @outcome is none and @pages.taken.is_empty() and not @procedure.only_reads
+  proved require @finder.is_fresh()
 
   @phase = :looking_up
   @stage = :approaching(none)

@@ -57,6 +57,7 @@ spec fn is_last_resort(outcome: Outcome, job: Job) -> Bool {
   (:failed(trouble) | :needs_person(trouble)) = outcome else return true
   job.phase is not :awaiting_answer
     and (trouble is :too_many_pages | :not_found | :lookup_refused | :early_answer
+      or trouble is :several_rows | :no_such_row
       or job.surprises == job.limits.max_surprises
       or (job.may_have_submitted() and job.procedure.search is none))
 }
@@ -70,6 +71,7 @@ spec fn is_called_for(action: Action, before: Job, after: Job, id: Size, display
       or is_move(keys, after, id)
       or (is_dismissal(keys, screen) and is_in_same_place(before, after))
       or is_page_turn(keys, before, after, id, display)
+      or is_turn_for_pick(keys, before, after, id, display)
     :wait(_) => is_in_same_place(before, after)
     :reconnect(_) => after.is_at_start()
     :finished(outcome) => is_borne_out(outcome, before, id, display)
@@ -90,8 +92,41 @@ spec fn is_next_step(
   (at == 0 or (before.steps_taken() == at and before.script() == after.script()))
     and leg.stop.screen == id
     and before.inputs.are_shown(leg.stop.checks, display)
-    and before.inputs.are_typed_whole(leg.fills, keys.entries)
     and keys.key == leg.key
+    and after.finder.is_fresh()
+    and if leg.picker is some(picker) {
+      is_pick(keys.entries, leg.fills, picker, before, display)
+    } else {
+      before.inputs.are_typed_whole(leg.fills, keys.entries)
+    }
+}
+
+// The entries are the fills, and then the pick's text in the selection field of the matching row.
+spec fn is_pick(
+  entries: [Entry],
+  fills: [Slot],
+  picker: Picker,
+  job: Job,
+  display: Display,
+) -> Bool {
+  selection = entries.last() else return false
+  job.inputs.are_typed_whole(fills, entries[..entries.size - 1])
+    and is_typed_whole(selection, Field { ..picker.selection, row: selection.row }, picker.text)
+    and job.finder.may_pick(selection.row - picker.selection.row, picker, job.inputs, display)
+    and has_no_selection(picker, display)
+}
+
+spec fn is_turn_for_pick(
+  keys: Keystrokes,
+  before: Job,
+  after: Job,
+  id: Size,
+  display: Display,
+) -> Bool {
+  picker = before.picker_on(id, display) else return false
+  keys.entries.is_empty()
+    and after.stage == before.stage
+    and before.finder.may_turn(keys.key, after.finder, picker, before.inputs, display)
 }
 
 spec fn is_move(keys: Keystrokes, after: Job, id: Size) -> Bool {
@@ -145,8 +180,14 @@ spec fn is_borne_out(outcome: Outcome, job: Job, id: Size, display: Display) -> 
       :early_answer => job.steps_taken() > 0
         and job.script().goal.screen == id
         and job.inputs.are_shown(job.script().goal.checks, display)
-      :too_many_pages =>
-        job.is_at_goal(id, display) and job.pages.taken.size >= job.limits.max_page_turns
+      :too_many_pages => (job.is_at_goal(id, display)
+          and job.pages.taken.size >= job.limits.max_page_turns)
+        or (job.picker_on(id, display) is not none
+          and job.finder.turns >= job.limits.max_page_turns)
+      :several_rows => job.picker_on(id, display) is some(picker)
+        and job.finder.sees_several_rows(picker, job.inputs, display)
+      :no_such_row => job.picker_on(id, display) is some(picker)
+        and job.finder.ends_with_no_row(picker, job.inputs, display)
       else => true
     }
   }
@@ -168,11 +209,13 @@ spec fn heeds_early_answer(action: Action, job: Job, id: Size, display: Display)
 spec fn Job.awaits_answer_on(self, id: Size) -> Bool { @keyed_on.has(id) }
 
 // A screen gets no more keys until its last ones are answered, or they'd land on whatever comes
-// next. A list's answer is a new page on the same screen.
+// next. A list's answer is a new page on the same screen, which may be turned or picked from.
 spec fn takes_turns(action: Action, before: Job, after: Job, id: Size) -> Bool {
+  is_new_page = after.pages.taken.size > before.pages.taken.size
+    or after.finder.turns > before.finder.turns
+    or (before.finder.turns > 0 and after.steps_taken() == before.steps_taken() + 1)
   if action is :send(_) | :submit(_) {
-    after.awaits_answer_on(id)
-      and (not before.awaits_answer_on(id) or after.pages.taken.size > before.pages.taken.size)
+    after.awaits_answer_on(id) and (not before.awaits_answer_on(id) or is_new_page)
   }
 }
 
@@ -199,7 +242,8 @@ spec fn makes_progress(action: Action, before: Job, after: Job, id: Size) -> Boo
 
   took_step = after.steps_taken() > before.steps_taken()
   turned_page = after.stage == before.stage
-    and before.pages.taken.size < after.pages.taken.size <= before.limits.max_page_turns
+    and (before.pages.taken.size < after.pages.taken.size <= before.limits.max_page_turns
+      or before.finder.turns < after.finder.turns <= before.limits.max_page_turns)
   moved_on = before.stage is :approaching(expected)
     and (expected is none or expected == id)
     and after.stage is :approaching(some(_))
@@ -228,6 +272,20 @@ spec fn Job.is_at_goal(self, id: Size, display: Display) -> Bool {
     and @inputs.are_shown(script.goal.checks, display)
 }
 
+// The pick of the job's next step, if it has one.
+spec fn Job.next_picker(self) -> Picker? {
+  :following(taken) = @stage else return none
+  (try @script().legs.get(taken)).picker
+}
+
+// The same, if this is that step's screen, with its checks holding and nobody's selection on it.
+spec fn Job.picker_on(self, id: Size, display: Display) -> Picker? {
+  picker = try @next_picker()
+  leg = try @script().legs.get(@steps_taken())
+  is_clean = @inputs.are_shown(leg.stop.checks, display) and has_no_selection(picker, display)
+  if leg.stop.screen == id and is_clean { picker } else { none }
+}
+
 // Whether the job is looking for its record, and one row of this screen meets all of its matches.
 spec fn Job.sees_record(self, screen: Screen, display: Display) -> Bool {
   row_count = if screen.listing is some(listing) { listing.rows_per_page } else { 1 }
@@ -241,6 +299,7 @@ spec fn is_in_same_place(before: Job, after: Job) -> Bool {
   after.phase == before.phase
     and after.stage == before.stage
     and identical(after.pages, before.pages)
+    and identical(after.finder, before.finder)
     and every id: Size {
       if before.awaits_answer_on(id) { after.awaits_answer_on(id) }
     }

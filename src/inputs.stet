@@ -44,6 +44,9 @@ pub spec fn Inputs.fit_all(self, slots: [Slot]) -> Bool {
 pub spec fn Inputs.fit_script(self, script: Script) -> Bool {
   @fit_all(script.goal.checks)
     and every leg in script.legs { @fit_all(leg.fills) and @fit_all(leg.stop.checks) }
+    and every leg in script.legs {
+      if leg.picker is some(picker) { @fit_all(picker.matches) }
+    }
 }
 
 pub spec fn Inputs.hold_whole(self, given: [Input]) -> Bool {
@@ -82,6 +85,12 @@ pub fn Inputs.new(given: [Input], slots: [Slot], extra_characters: Str) -> Input
 pub spec fn Inputs.are_filled(self, slots: [Slot]) -> Bool {
   every slot in slots {
     if slot.source is :input(name) { @values.get(name) is some(value) and not value.is_blank() }
+  }
+}
+
+pub spec fn Inputs.fill_picks(self, script: Script) -> Bool {
+  every leg in script.legs {
+    if leg.picker is some(picker) { @are_filled(picker.matches) }
   }
 }
 

@@ -53,12 +53,47 @@ pub spec fn shows_end(listing: Listing, display: Display) -> Bool {
   }
 }
 
+// Whether the display is one that a list only shows when it's asked to go past its end.
+pub spec fn shows_past_end(listing: Listing, display: Display) -> Bool {
+  listing.end is :past_end_shows(_) | :extra_page_shows(_) and shows_end(listing, display)
+}
+
+// Whether the display is past the end, and doesn't count as the last page.
+pub spec fn is_after_last_page(listing: Listing, display: Display) -> Bool {
+  is_last_page = listing.end is :past_end_shows(_) and read_rows(listing, display).size > 0
+  shows_past_end(listing, display) and not is_last_page
+}
+
+// Whether the display skips no page, as far as its rows and its number can tell.
+pub spec fn Pages.may_lead_to(self, listing: Listing, display: Display) -> Bool {
+  if shows_past_end(listing, display) {
+    @add_up_to(@taken.flat_map(page => page), listing, display)
+  } else {
+    may_be_page(@taken.size + 1, listing, display)
+  }
+}
+
+// Whether the display has the rows that this page had, and its number.
+pub spec fn Pages.had_page(self, number: Int, listing: Listing, display: Display) -> Bool {
+  1 <= number <= @taken.size
+    and @taken[number - 1] == read_rows(listing, display)
+    and may_be_page(number, listing, display)
+    and not is_after_last_page(listing, display)
+}
+
 // Takes the page that's showing, if it's the next one.
 pub fn Pages.add(edit self, listing: Listing, display: Display) -> PageResult {
   claim match result {
     :more => @go_on_from(old self, listing, display) and not shows_end(listing, display)
     :complete => (old self).add_up_to(@taken.flat_map(page => page), listing, display)
     :unchanged | :out_of_order => identical(self, old self)
+  }
+
+  claim if result is :more | :complete { (old self).may_lead_to(listing, display) }
+  claim if shows_past_end(listing, display) {
+    identical(self, old self)
+  } else if result is :complete {
+    @go_on_from(old self, listing, display)
   }
 
   rows = read_rows(listing, display)
@@ -90,6 +125,8 @@ fn is_past_end(listing: Listing, display: Display) -> Bool {
 // Which page the screen that `add` has just taken counts as, from 1. A `past_end_shows` mark with
 // rows is on the last page, and any other screen past the end is a page after it.
 pub fn Pages.latest_number(self, listing: Listing, display: Display) -> Size {
+  claim result == @taken.size + if is_after_last_page(listing, display) { 1 } else { 0 }
+
   is_after_last = is_past_end(listing, display)
     and (listing.end is :extra_page_shows(_) or read_rows(listing, display).is_empty())
   if is_after_last { @taken.size + 1 } else { @taken.size }
@@ -97,6 +134,8 @@ pub fn Pages.latest_number(self, listing: Listing, display: Display) -> Size {
 
 // Whether the display is this page of a list that has been read to its end, as it was then.
 pub fn Pages.shows_again(self, number: Int, listing: Listing, display: Display) -> Bool {
+  claim if result and number <= @taken.size { @had_page(number, listing, display) }
+
   rows = read_rows(listing, display)
   if is_past_end(listing, display) {
     return @is_just_past_end(rows, listing, display) and number == @latest_number(listing, display)

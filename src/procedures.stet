@@ -28,6 +28,7 @@ pub type Picker {
   pub readonly back_key: Key?,
 }
   claim @text.char_count() <= @selection.width
+  claim has_input(@matches) and not @text.is_blank()
   claim @selection.row + @listing.rows_per_page - 1 <= u16.max_value()
 
 pub fn Picker.selection_field(self, rows_below: u16) -> Field {
@@ -76,8 +77,16 @@ pub fn Script.stop(self, legs_taken: Size) -> read Stop {
 }
 
 pub spec fn Script.has_slots_among(self, slots: [Slot]) -> Bool {
-  are_among(@goal.checks, slots) and every leg in @legs {
-    are_among(leg.fills, slots) and are_among(leg.stop.checks, slots)
+  are_among(@goal.checks, slots)
+    and every leg in @legs {
+      are_among(leg.fills, slots) and are_among(leg.stop.checks, slots)
+    }
+    and @has_matches_among(slots)
+}
+
+pub spec fn Script.has_matches_among(self, slots: [Slot]) -> Bool {
+  every leg in @legs {
+    if leg.picker is some(picker) { are_among(picker.matches, slots) }
   }
 }
 
@@ -117,11 +126,34 @@ pub spec fn Procedure.submits_only_last(self, screens: Screens) -> Bool {
     })
 }
 
+// No route begins with a pick. Each pick reads its own screen's list, and its back key doesn't
+// submit.
+pub spec fn Procedure.picks_safely(self, screens: Screens) -> Bool {
+  @script.picks_safely(screens)
+    and if @search is some(search) { search.script.picks_safely(screens) }
+}
+
+spec fn Script.picks_safely(self, screens: Screens) -> Bool {
+  every at, leg in @legs {
+    if leg.picker is some(picker) {
+      at > 0 and screens.all.get(leg.stop.screen) is some(screen) and picker.is_safe_on(screen)
+    }
+  }
+}
+
+spec fn Picker.is_safe_on(self, screen: Screen) -> Bool {
+  screen.listing == @listing and if @back_key is some(key) { not screen.submit_keys.has(key) }
+}
+
 // A task that submits types or checks an input of its own, and forgets no field on its way.
 pub spec fn Procedure.submits_knowingly(self, task: Task, screens: Screens) -> Bool {
   if @only_reads { return true }
 
-  (any leg in @script.legs { has_input(leg.fills) or has_input(leg.stop.checks) })
+  (any leg in @script.legs {
+    has_input(leg.fills)
+      or has_input(leg.stop.checks)
+      or (leg.picker is some(picker) and has_input(picker.matches))
+  })
     and every at, leg in @script.legs {
       task.route.steps.get(at) is some(step) and leg.accounts_for_fields(step.leaves_alone, screens)
     }
@@ -140,7 +172,8 @@ spec fn Leg.accounts_for_fields(self, left_alone: [Text], screens: Screens) -> B
   }
 }
 
-// The procedure has each of the task's steps, checks, fills, refusals and matches, and no others.
+// The procedure has each of the task's steps, checks, fills, picks, refusals and matches, and no
+// others.
 pub spec fn Procedure.is_as_mapped(self, task: Task, screens: Screens) -> Bool {
   @name == task.name
     and @only_reads == task.only_reads
@@ -172,6 +205,19 @@ spec fn Leg.is_as_mapped(self, step: Step, screens: Screens) -> Bool {
   @stop.is_as_mapped(step.screen, step.checks, screens)
     and are_bound(@fills, step.fills, screens.all[@stop.screen].fields)
     and @key == step.key
+    and if step.pick is some(pick) {
+      @picker is some(picker) and picker.is_as_mapped(pick, screens.all[@stop.screen])
+    } else {
+      @picker is none
+    }
+}
+
+spec fn Picker.is_as_mapped(self, pick: Pick, screen: Screen) -> Bool {
+  screen.listing == @listing
+    and are_bound(@matches, pick.matches, @listing.columns)
+    and @selection == pick.selection
+    and @text == pick.text
+    and @back_key == pick.back_key
 }
 
 spec fn Stop.is_as_mapped(self, name: Str, checks: [Binding], screens: Screens) -> Bool {
@@ -191,6 +237,7 @@ spec fn are_bound(slots: [Slot], bindings: [Binding], fields: [Field]) -> Bool {
 pub fn Procedure.new(task: Task, screens: Screens) -> Procedure fails MapError {
   claim if succeeds { result.is_as_mapped(task, screens) }
   claim if succeeds { result.submits_knowingly(task, screens) }
+  claim if succeeds { result.picks_safely(screens) }
   claim if succeeds {
     result.submits_only_last(screens) and result.only_reads == task.only_reads
   }
@@ -234,13 +281,21 @@ pub fn Procedure.slots(self) -> List<Slot> {
 
 // Every field by which the task or its lookup tells its own row or record from others.
 pub fn Procedure.matches(self) -> List<Slot> {
+  claim @script.has_matches_among(result)
+  claim if @search is some(search) {
+    search.script.has_matches_among(result) and are_among(search.matches, result)
+  }
+
   own = @script.legs.flat_map(leg => leg.matches())
   search = @search else return own
   own + search.script.legs.flat_map(leg => leg.matches()) + search.matches
 }
 
 fn search_for(lookup: Lookup, screens: Screens, place: Str) -> Search fails MapError {
-  claim if succeeds { result.is_as_mapped(lookup, screens) }
+  claim if succeeds {
+    result.is_as_mapped(lookup, screens) and result.script.picks_safely(screens)
+  }
+
   claim if succeeds {
     result.script.legs.size > 0 and every leg in result.script.legs { not is_submit(leg, screens) }
   }
@@ -292,6 +347,7 @@ fn step_place(place: Str, index: Size) -> Text { "{place}, step {index + 1}" }
 
 fn script_for(route: Route, screens: Screens, place: Str) -> Script fails MapError {
   claim if succeeds { result.legs.size > 0 and result.is_as_mapped(route, screens) }
+  claim if succeeds { result.picks_safely(screens) }
 
   // With no step, a job could take an earlier job's screen for its own answer.
   if route.steps.is_empty() { fail MapError { problem: :no_steps, place } }
@@ -325,6 +381,9 @@ fn script_for(route: Route, screens: Screens, place: Str) -> Script fails MapErr
 
 fn leg_for(step: Step, screens: Screens, place: Str) -> Leg fails MapError {
   claim if succeeds { result.is_as_mapped(step, screens) }
+  claim if succeeds and result.picker is some(picker) {
+    picker.is_safe_on(screens.all[result.stop.screen])
+  }
 
   stop = stop_for(step.screen, step.checks, screens, place)
   screen = screens.all[stop.screen]
@@ -344,6 +403,10 @@ fn leg_for(step: Step, screens: Screens, place: Str) -> Leg fails MapError {
 }
 
 fn picker_for(pick: Pick, screen: Screen, screens: Screens, place: Str) -> Picker fails MapError {
+  claim if succeeds {
+    result.is_as_mapped(pick, screen) and result.is_safe_on(screen)
+  }
+
   listing = screen.listing else fail MapError { problem: :bad_pick, place }
   if not pick.matches.any(binding => binding.source is :input(_)) or pick.text.is_blank() {
     fail MapError { problem: :bad_pick, place }
