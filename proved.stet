@@ -3,7 +3,11 @@
 import ./navigator { Job, Limits }
 import ./src/actions { Action }
 import ./src/chart { Chart }
-import ./src/inputs { Input }
+import ./src/display { Display }
+import ./src/finder { Finder, Finding, has_match }
+import ./src/inputs { Input, Inputs }
+import ./src/pages { is_same_page, shows_end }
+import ./src/procedures { Picker }
 
 // One call that a gateway might make.
 pub type Event = screen(List<u8>) | timeout | give_up
@@ -67,4 +71,52 @@ pub fn answers_after_recovery(
 
   var job = Job.recover(chart, task, given, limits)
   answers(edit job, events)
+}
+
+// Shows one reading of a list any screens, until it's over, and returns what it made of each.
+pub fn findings(
+  picker: Picker,
+  inputs: Inputs,
+  displays: [Display],
+  max_turns: u32,
+) -> List<Finding> {
+  claim result.size <= displays.size
+  claim result.size == displays.size
+    or (result.last() is some(last) and last is not :turn(_) | :unchanged)
+
+  // No row is picked once a page with a match has been turned, except on that same page.
+  claim if result.last() is some(:row(_)) {
+    every at, finding in result {
+      if finding is :turn(_) and has_match(picker, inputs, displays[at]) {
+        is_same_page(picker.listing, displays[at], displays[result.size - 1])
+      }
+    }
+  }
+
+  // With a back key, no row is picked before the list's end has been shown.
+  claim if result.last() is some(:row(_)) and picker.back_key is not none {
+    any at in 0..result.size { shows_end(picker.listing, displays[at]) }
+  }
+
+  var finder = Finder(), found = List<Finding>()
+  for done, display in displays {
+    invariant found.size == done and finder.has_reason_to_go_on(picker)
+    invariant if finder.has_seen_end {
+      any at in 0..done { shows_end(picker.listing, displays[at]) }
+    }
+
+    invariant every at, finding in found {
+      finding is not :row(_)
+        and if finding is :turn(_) and has_match(picker, inputs, displays[at]) {
+          finder.row_page is some(page)
+            and finder.pages.had_page(page, picker.listing, displays[at])
+        }
+    }
+
+    finding = finder.see(picker, inputs, display, max_turns)
+    found.push(finding)
+    if finding is not :turn(_) | :unchanged { break }
+  }
+
+  found
 }

@@ -73,7 +73,7 @@ spec fn is_match(picker: Picker, inputs: Inputs, display: Display, rows_below: u
     and not is_after_last_page(picker.listing, display)
 }
 
-spec fn has_match(picker: Picker, inputs: Inputs, display: Display) -> Bool {
+pub spec fn has_match(picker: Picker, inputs: Inputs, display: Display) -> Bool {
   any row in 0..picker.listing.rows_per_page { is_match(picker, inputs, display, row) }
 }
 

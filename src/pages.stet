@@ -81,6 +81,14 @@ pub spec fn Pages.had_page(self, number: Int, listing: Listing, display: Display
     and not is_after_last_page(listing, display)
 }
 
+// Whether two displays have the same rows, and the same number if the list has one.
+pub spec fn is_same_page(listing: Listing, one: Display, other: Display) -> Bool {
+  read_rows(listing, one) == read_rows(listing, other)
+    and if listing.page_number is some(field) {
+      one.read(field).to_int() == other.read(field).to_int()
+    }
+}
+
 // Takes the page that's showing, if it's the next one.
 pub fn Pages.add(edit self, listing: Listing, display: Display) -> PageResult {
   claim match result {
