@@ -2,8 +2,8 @@
 
 A library for a C gateway, which steers an old text terminal application through a task. You give it
 a map of the screens, and then each screen that arrives. It finds its way, fills in fields, pages
-through lists and recovers from surprises, without submitting anything twice. It does no input or
-output: you keep the session and the clock.
+through lists, picks rows and recovers from surprises, without submitting anything twice. It does no
+input or output: you keep the session and the clock.
 
 ## Try it
 
@@ -11,7 +11,7 @@ output: you keep the session and the clock.
     cc -Iout example/*.c out/nav_rt.c out/libnav.a -pthread -o out/demo
     out/demo
 
-The demo makes transfers on a pretend bank application that misbehaves, and prints
+The demo makes transfers and picks payees on a pretend bank application that misbehaves, and prints
 [example/demo.txt](example/demo.txt). To write your own gateway, start from
 [example/bank_map.c](example/bank_map.c), which is a map, and [example/gateway.c](example/gateway.c),
 which is the loop. out/nav.h documents each type and call.
@@ -37,7 +37,8 @@ are numbers of your own choice.
 - A task that submits is refused as `blind_submit` unless all of these hold:
   - Each step fills, checks or leaves alone every field of its screen. A list's columns don't count, and
     a lookup's steps needn't do this.
-  - At least one step fills or checks an input. The goal's checks and the lookup don't count.
+  - At least one step fills or checks an input, or picks by one. The goal's checks and the lookup don't
+    count.
   - If only the last step does, it fills or checks every field of its screen, and leaves none alone.
 - A task that submits may have a **lookup**, which is a route to where its record would be. Match on
   a reference that no other task uses. If it finds nothing, the task goes to a person, and is never
@@ -72,6 +73,32 @@ After `failed` or `needs_person`, open a new session before the next job, since 
 be on its way. Free what you're given with its `nav_drop_` function. Threads may share a chart, but
 not a job. Names and the map's texts have to be valid UTF-8, or the call aborts. Screens and input
 values may be any bytes.
+
+## Picking a row
+
+Any step but a route's first may have a **pick**, even the one that submits, or one in a lookup. The job
+turns the pages of that screen's list until it has the row. Then it types the step's fills, types the
+pick's text beside the row, and presses the step's key. The example's "show payee" does this.
+
+| The pick's | What it is |
+|-|-|
+| `matches` | What the row's columns have to show. At least one is an input, and no such input may be blank. |
+| `selection` | The field to type into. Give it **in the list's top row**, since nothing checks that it's there. |
+| `text` | What to type there, such as "S". It can't be blank. |
+| `back_key` | The key that shows the previous page, if there is one. It can't be a submitting key. |
+
+- **With no back key,** the job picks on the first page that has a match, and never sees the later ones.
+  **Only use this where matches are unique,** as with an account number.
+- **With a back key,** it reads the whole list first, and then goes back to the row's page. Each page has
+  to be as it was. Turns in both directions count against `max_page_turns`, so allow twice the list's pages.
+
+A second matching row gives `failed(several_rows)`, and a list with none gives `failed(no_such_row)`. The
+job tries neither again, and in a lookup both are `needs_person`. Every page has to meet the step's
+checks, with only blanks and underscores in its selection fields. A pick's pages aren't in the outcome.
+
+A map is refused as `bad_pick` if the screen has no list, the step is its route's first, no match uses an
+input, or the text is blank. In every row, the selection field has to be on the grid and clear of the
+step's fills.
 
 ## A key that also submits
 
@@ -111,7 +138,13 @@ A list needn't have page numbers, but without them a job can only compare rows:
 
 Even with numbers, rows that shift or overlap between pages aren't noticed. If a record is added or
 removed while the list is read, or each page repeats a row of the one before, the job is `done` with
-records missing or repeated. A lookup that misses its record in any of these ways goes to a person.
+records missing or repeated. And a list that opens past its only page, with a `past_end_shows` mark and no
+rows, passes for an empty one. A lookup that misses its record in any of these ways goes to a person.
+
+A pick has the same blind spots. If it misses a row, it may say `no_such_row`, or pick one of two that
+match. If it sees its row twice, it says `several_rows`. Without page numbers, a repaint with a changed row
+passes for the page that was asked for, so a selection could land on the page that really comes. Where the
+application shows what was picked, check that in the next step, before the one that submits.
 
 ## What's proved
 
@@ -119,18 +152,33 @@ For any map that's accepted, and any screens and timeouts in any order:
 
 **What's typed**
 - Keys are only given for a screen that matches exactly one description.
-- They're a step of the task or its lookup, one of that screen's moves, its dismissing key or its
-  next-page key. Loading a map drops or changes none of its steps, checks, fills or matches.
+- They're a step of the task or its lookup, one of that screen's moves, its dismissing key, its next-page
+  key or a pick's back key. Loading a map drops or changes none of its steps, checks, fills, picks or
+  matches.
 - A job only starts if each value fits every field that it's typed into or compared with. A step or a
   move types each of its values whole, with blanks to the end of the field.
 - A step is only taken on its own screen, if all of its checks hold there. Each but the first follows
-  the job's own previous step, in the same session, with only notices and waits between.
+  the job's own previous step, in the same session, with only notices, waits and its own pick's page turns
+  between.
 - A screen that has been given keys gets no more until the job has keyed another screen or asked for a
   new session, whatever notices come between. The exception is a list that shows a new page.
 
+**Picking**
+- A step that picks types its fills, and then its text in one selection field. That field is as far below
+  the top one as a row that meets every match, on the screen that was just passed in. No input that it
+  matches on is blank.
+- No other row on that screen matches, and nor did one on any other page that this reading took. A
+  repaint isn't taken. With a back key, the list has shown its end.
+- A page is only turned or picked from if it meets the step's checks, and has only blanks and underscores
+  in its selection fields. Numbered pages run from 1 with none skipped. On the way back, each page is the
+  one before, with the rows and any number that it had.
+- A page turn types nothing and never submits. Each list and each attempt starts with no pages and no turns.
+- `several_rows` needs a second matching row on a page that came in order. `no_such_row` needs the list's
+  end, with no match on any page that this reading took.
+
 **Submitting**
-- A task that submits fills or checks an input in at least one of its steps, and each step fills, checks
-  or leaves alone every field that the map gives its screen.
+- A task that submits fills, checks or picks by an input in at least one of its steps, and each step fills,
+  checks or leaves alone every field that the map gives its screen.
 - A key in the screen's `submit_keys` is always given as `submit`, and a job does that at most once.
   One from `nav_Job_recover` never does.
 - While a job waits for the screen that its latest move, step or page turn should lead to, it gives no
@@ -152,8 +200,8 @@ For any map that's accepted, and any screens and timeouts in any order:
   kept, and has no row that the last page lacked.
 - A list's end mark is all blanks, or shares no cell with its records.
 - Unless you call `nav_Job_give_up`, a job only gives up when its surprises or page turns have run out,
-  its lookup is refused or finds nothing, its goal comes early, or it may have submitted and has no
-  lookup.
+  its lookup is refused or finds nothing, a pick finds several rows or none, its goal comes early, or it
+  may have submitted and has no lookup.
 
 **Limits**
 - Each `send`, `submit` and `reconnect` uses up a surprise, a step of the route or a page turn, or else
@@ -180,17 +228,21 @@ The proofs limit what a job may do, and one that always waited would meet them. 
 - That moves take the shortest way, and so that a job always ends.
 - That a list without page numbers has no page twice, that a page's rows keep their order and number,
   and which rows `found` gives.
+- That a pick finds a row that's there, and waits out a repaint.
 - That a good map and good inputs are accepted, and that other faults are refused, such as fills that
   overlap, a character that can't be typed, a mark with a zero, a wrong name in `leaves_alone`, or a last
-  step that leaves a field alone with no input before it. So is the place that a refusal names.
+  step that leaves a field alone with no input before it. So is a selection field that's off the grid or
+  overlaps a fill, and the problem and place that a refusal names.
 
 Most of that runs against a model application that loses keys and answers, repaints, garbles values,
 skips numbered pages and jumps to wrong screens, once or for ever. Its list comes with each kind of end,
-with and without page numbers. It can also let a key for another screen land on its confirmation.
+with and without page numbers, and it records which rows were picked. It can also leave a selection in
+its list, or let a key for another screen land on its confirmation.
 
 Nothing checks that your map is true to the application. If a screen's description lacks a field, or a
 step leaves alone one that matters, what somebody else left there may be submitted. The proofs are about
 the screens that you pass in, and not the one that a key lands on if the application changes it unasked.
 
 On a map of 2,000 screens, starting a job takes about 1 ms, and each screen up to about 0.1 ms. A list
-of a million records takes about 4 s and 450 MB.
+of a million records takes about 4 s and 450 MB. Picking from its first page with a back key takes about
+twice as long, and no more memory.

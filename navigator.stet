@@ -225,7 +225,7 @@ fn Job.respond(edit self, id: Size, display: Display) -> Action {
   script = @script()
 
   // This may only be a repaint, with the keys still on their way. More keys would then land on
-  // whatever comes next. A list's pages share a screen, so `Pages` tells those apart.
+  // whatever comes next. A list's pages share a screen, so their readers tell those apart.
   is_page = @is_paging() and @stage is :following(taken) and script.stop(taken).screen == id
   if @keyed_on.has(id) and not is_page { return @wait(:unchanged_screen) }
 
@@ -340,6 +340,8 @@ fn Job.follow(edit self, taken: Size, id: Size, display: Display) -> Action {
   if leg.picker is some(picker) {
     if not has_no_selection(picker, display) { return @reconnect(:wrong_value) }
     finding = @finder.see(picker, @inputs, display, @limits.max_page_turns)
+
+    // Any other finding ends this reading, so the next list or attempt begins afresh.
     if finding is not :turn(_) | :unchanged { @finder = Finder() }
     match finding {
       :row(rows_below) => entries.push(entry_for(picker.selection_field(rows_below), picker.text))
