@@ -230,9 +230,9 @@ The proofs limit what a job may do, and one that always waited would meet them. 
   and which rows `found` gives.
 - That a pick finds a row that's there, and waits out a repaint.
 - That a good map and good inputs are accepted, and that other faults are refused, such as fills that
-  overlap, a character that can't be typed, a mark with a zero, a wrong name in `leaves_alone`, or a last
-  step that leaves a field alone with no input before it. So is a selection field that's off the grid or
-  overlaps a fill, and the problem and place that a refusal names.
+  overlap, a character that can't be typed, a mark with a zero, a wrong name in `leaves_alone`, a last
+  step that leaves a field alone with no input before it, or a selection field that's off the grid or
+  overlaps a fill. So are the problem and the place that a refusal names.
 
 Most of that runs against a model application that loses keys and answers, repaints, garbles values,
 skips numbered pages and jumps to wrong screens, once or for ever. Its list comes with each kind of end,
