@@ -1,9 +1,10 @@
 # Notes
 
 ## Open questions
-- Should a map be refused if a pick's selection field isn't in the same row as any of its list's columns?
-  The ticket doesn't list that as a fault, so it loads, and the field is taken to be the top record's. If
-  that's a slip, the selection goes beside another record than the one that matched.
+- The ticket on busy notices has moves and steps sent again, and doesn't mention rules 3 and 8. I kept both
+  rules, so a submit isn't sent again, and nor is a key that submits on the awaited screen. Those screens are
+  waited out, and a submit that was really dropped goes to a person. Is a busy notice sure enough proof
+  that nothing was done to relax either rule? If it's ever wrong, a payment could be made twice.
 
 ## Rules that must always hold
 1. Nothing is typed into a screen that matches no description, or more than one.
@@ -28,18 +29,30 @@
 13. A job never picks if that reading of the list showed another matching row. With a back key, it has
     read the list to its end.
 14. Paging never submits, in either direction. Rules 3 and 7 hold for a task that picks too.
+15. Keys are only sent again after a notice that drops keys, and at most once for each dismissal.
+16. They're the same keys, on the same screen, in the same session.
+17. If a map loads, each pick's selection field is in the same row as every column of its list.
 
 ## Other rules
 - An unknown or ambiguous screen is waited out until the gateway's deadline, and so is the screen that
   the latest keys were sent to. So a step or a move can't lead to its own screen: describe the form and
   its answer as two.
 - A notice doesn't answer keys. The screen under it, and any notice dismissed since those keys, are
-  waited out too. So a notice that swallows keys costs a deadline and a new session.
+  waited out too. So a notice that swallows keys costs a deadline and a new session, unless the map says
+  that it `drops_keys`.
+- Once such a notice is dismissed, the latest move, step or page turn is sent again when its screen comes
+  back, for no surprise and no page turn. Other notices and screens that are waited out may come between.
+  A page is turned again just where it would be waited out. After that, any notice is dismissed afresh.
+- A submit, a pick's selection and a notice's dismissal are never sent again. Their screens are waited out,
+  whatever their fields show.
+- Any other step's checks have to hold again, or it's a wrong value. If they do, and rule 8 holds its key
+  back, the screen is waited out. So is the screen of a move that rule 8 keeps from being sent again.
 - Each timeout, notice, unexpected screen, dead end, wrong value and page out of order uses up one of
   `max_surprises`. A lookup gets as many again.
 - After a notice, a job goes on where it was. After any other surprise it takes its route from the
   first step, and reads each list again from its first page. A timeout, a dead end, a wrong value or a page
-  out of order also asks for a new session, and so does a notice or a screen whose key rule 8 holds back.
+  out of order also asks for a new session, and so does a notice or an unexpected screen whose key rule 8
+  holds back.
 - Rule 8 only applies where a key would be pressed. An unexpected screen that's a dead end, or fails the
   first step's checks, is reported as that, and costs two surprises.
 - A goal or a refusal only counts as the answer to the job's own step, in the same session. A page
