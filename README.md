@@ -83,7 +83,7 @@ pick's text beside the row, and presses the step's key. The example's "show paye
 | The pick's | What it is |
 |-|-|
 | `matches` | What the row's columns have to show. At least one is an input, and no such input may be blank. |
-| `selection` | The field to type into. Give it **in the list's top row**, since nothing checks that it's there. |
+| `selection` | The field to type into. Give it in the list's top row. |
 | `text` | What to type there, such as "S". It can't be blank. |
 | `back_key` | The key that shows the previous page, if there is one. It can't be a submitting key. |
 
@@ -97,8 +97,8 @@ job tries neither again, and in a lookup both are `needs_person`. Every page has
 checks, with only blanks and underscores in its selection fields. A pick's pages aren't in the outcome.
 
 A map is refused as `bad_pick` if the screen has no list, the step is its route's first, no match uses an
-input, or the text is blank. In every row, the selection field has to be on the grid and clear of the
-step's fills.
+input, the text is blank, or the selection field isn't in the same row as every column of the list. In every
+row, the selection field has to be on the grid (`off_the_grid`) and clear of the step's fills.
 
 ## A key that also submits
 

@@ -98,7 +98,8 @@ pub data Step {
 pub data Pick {
   // These name the list's columns, and one row has to meet them all. At least one uses an input.
   matches: List<Binding>,
-  // The top row's selection field. It comes again in each of the rows below.
+  // The top row's selection field, in the same row as every column of the list. It comes again in
+  // each of the rows below.
   selection: Field,
   text: Text,
   // The key that shows the previous page. With one, the whole list is read before a row is picked.

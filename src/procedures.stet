@@ -30,6 +30,8 @@ pub type Picker {
   claim @text.char_count() <= @selection.width
   claim has_input(@matches) and not @text.is_blank()
   claim @selection.row + @listing.rows_per_page - 1 <= u16.max_value()
+  // A selection goes in the row that its record was read from.
+  claim every column in @listing.columns { column.row == @selection.row }
 
 pub fn Picker.selection_field(self, rows_below: u16) -> Field {
   proved require rows_below < @listing.rows_per_page
@@ -417,6 +419,11 @@ fn picker_for(pick: Pick, screen: Screen, screens: Screens, place: Str) -> Picke
   screens.check_fixed_text(pick.text, pick.selection, place)
   if pick.back_key is some(key) and screen.submit_keys.has(key) {
     fail MapError { problem: :stray_submit_key, place }
+  }
+
+  // In any other row, the selection would go beside another record than the one that matched.
+  if listing.columns.any(column => column.row != pick.selection.row) {
+    fail MapError { problem: :bad_pick, place }
   }
 
   Picker { listing, matches, selection: pick.selection, text: pick.text, back_key: pick.back_key }

@@ -203,6 +203,10 @@ test pick_complaint {
   typing("SEL")                                     => "too_long: task t, step 2, field select"
   typing("ö")                                       => "untypeable: task t, step 2, field select"
   selecting_at(3, 19, 2)                            => "none"
+  selecting_at(2, 17, 2)                            => "bad_pick: task t, step 2"
+  selecting_at(4, 17, 2)                            => "bad_pick: task t, step 2"
+  selecting_at(0, 17, 2)                            => "off_the_grid: task t, step 2, field select"
+  selecting_at(4, 20, 2)                            => "off_the_grid: task t, step 2, field select"
   selecting_at(3, 20, 2)                            => "off_the_grid: task t, step 2, field select"
   selecting_at(3, 17, 0)                            => "off_the_grid: task t, step 2, field select"
   selecting_at(5, 17, 2)                            => "off_the_grid: task t, step 2, field select"

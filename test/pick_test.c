@@ -289,6 +289,20 @@ static void test_bad_picks(void) {
   CHECK(is_refused(nav_MapProblem_bad_pick, SECOND_STEP));
 }
 
+static void test_a_selection_is_in_the_row_of_every_column(void) {
+  reset_map(BACK_KEY);
+  pick->selection.row = 5;
+  CHECK(is_refused(nav_MapProblem_bad_pick, SECOND_STEP));
+  pick->selection.row = 7;
+  CHECK(is_refused(nav_MapProblem_bad_pick, SECOND_STEP));
+  pick->selection.row = 6;
+  CHECK(loads());
+
+  screen_named("payees")->listing.value.columns =
+    (nav_FieldList)LIST(nav_Field, FIELD("name", 6, 6, 12), FIELD("account", 7, 20, 8));
+  CHECK(is_refused(nav_MapProblem_bad_pick, SECOND_STEP));
+}
+
 static void test_other_faults_in_a_pick(void) {
   reset_map(BACK_KEY);
   pick->matches = BINDINGS(INPUT("town", "payee"));
@@ -328,6 +342,7 @@ int main(void) {
   test_a_pick_submits_and_is_looked_up();
   test_screens_past_the_end();
   test_bad_picks();
+  test_a_selection_is_in_the_row_of_every_column();
   test_other_faults_in_a_pick();
   nav_drop_Job(&job.ok);
 }
