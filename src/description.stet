@@ -25,6 +25,8 @@ pub data Screen {
   // Set this for a notice, which is a screen that may interrupt any other until it's dismissed.
   dismiss_key: Key? = none,
   listing: Listing? = none,
+  // Set this for a notice that means the application has thrown away the keys that it was sent.
+  drops_keys: Bool = false,
 }
 
 // A way to another screen that any task may take, any number of times.

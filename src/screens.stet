@@ -35,6 +35,10 @@ pub fn Screens.new(description: Description) -> Screens fails MapError {
     if has_stray_submit_key(screen) {
       fail MapError { problem: :stray_submit_key, place: "screen {screen.name}" }
     }
+
+    if screen.drops_keys and screen.dismiss_key is none {
+      fail MapError { problem: :not_a_notice, place: "screen {screen.name}" }
+    }
   }
 
   Screens {

@@ -61,6 +61,12 @@ test "a screen that can't be recognized or read is refused" {
   expect load([off_the_grid]) fails MapError { problem: :off_the_grid, .. }
 }
 
+test "only a notice can drop keys" {
+  busy = Screen { name: "busy", marks: [top("BUSY")], drops_keys: true }
+  expect load([busy]) fails MapError { problem: :not_a_notice, place: "screen busy" }
+  expect load([Screen { ..busy, dismiss_key: 1 }]) succeeds
+}
+
 test "a list has to lie on the grid, and its paging can't submit" {
   column = Field { name: "item", row: 1, column: 5, width: 2 }
   end: ListEnd = :last_page_shows(bottom("END"))
