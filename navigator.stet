@@ -32,6 +32,16 @@ type Stage = approaching(Size?) | following(Size)
 
 type Phase = before_submit | awaiting_answer | looking_up
 
+// A move, a step or a page turn that may have to be sent again.
+type Sent {
+  screen: Size,
+  keys: Keystrokes,
+  // What a step's screen has to show.
+  checks: List<Slot>,
+  // Whether a notice that drops keys has been dismissed since.
+  is_dropped: Bool = false,
+}
+
 // One run of one task. It has its own copy of what it needs from the chart, so that jobs can run on
 // different threads and outlive the chart.
 pub type Job {
@@ -48,6 +58,8 @@ pub type Job {
   // The screen that this session's latest move, step or page turn was sent to, and each notice
   // dismissed since. A notice isn't an answer, so any of those keys may still be on its way.
   keyed_on: List<Size> = [],
+  // That move, step or page turn, unless it submitted or picked a row.
+  sent: Sent? = none,
   // What to blame if the deadline passes now.
   holdup: Trouble = :no_answer,
   surprises: u32 = 0,
@@ -227,7 +239,7 @@ fn Job.respond(edit self, id: Size, display: Display) -> Action {
   // This may only be a repaint, with the keys still on their way. More keys would then land on
   // whatever comes next. A list's pages share a screen, so their readers tell those apart.
   is_page = @is_paging() and @stage is :following(taken) and script.stop(taken).screen == id
-  if @keyed_on.has(id) and not is_page { return @wait(:unchanged_screen) }
+  if @keyed_on.has(id) and not is_page { return @resend_or_wait(id, display) }
 
   match @stage {
     :approaching(expected) => if expected == id { return @approach(id, display) }
@@ -354,7 +366,10 @@ fn Job.follow(edit self, taken: Size, id: Size, display: Display) -> Action {
     }
   }
 
-  keystrokes = @press(id, entries, leg.key)
+  keystrokes = @press(id, entries, leg.key, leg.stop.checks)
+
+  // A selection is never typed again, since the rows may have moved.
+  if leg.picker is not none { @sent = none }
   @stage = :following(taken + 1)
   if not leg.submits(@screens) { return :send(keystrokes) }
 
@@ -415,14 +430,40 @@ fn Job.turn_page(edit self, id: Size, key: Key) -> Action {
   :send(@press(id, [], key))
 }
 
-fn Job.press(edit self, id: Size, take entries: List<Entry>, key: Key) -> Keystrokes {
+// Answers a screen that has already had its keys.
+fn Job.resend_or_wait(edit self, id: Size, display: Display) -> Action {
+  proved require @outcome is none and id < @screens.all.size
+
+  sent = @sent else return @wait(:unchanged_screen)
+  if sent.screen != id or not sent.is_dropped { return @wait(:unchanged_screen) }
+  if not @inputs.are_shown(sent.checks, display) { return @reconnect(:wrong_value) }
+
+  // If the first keys got through after all, these would land on the awaited screen.
+  if @awaited_submit_keys().has(sent.keys.key) { return @wait(:unchanged_screen) }
+  :send(@press(id, sent.keys.entries, sent.keys.key, sent.checks))
+}
+
+fn Job.press(
+  edit self,
+  id: Size,
+  take entries: List<Entry>,
+  key: Key,
+  checks: [Slot] = [],
+) -> Keystrokes {
   proved require id < @screens.all.size
 
   screen = @screens.all[id]
-  if screen.dismiss_key is none { @keyed_on.clear() }
+  keys = Keystrokes { screen: screen.name, entries, key }
+  if screen.dismiss_key is none {
+    @keyed_on.clear()
+    @sent = if screen.submit_keys.has(key) { none } else { Sent { screen: id, keys, checks } }
+  } else if screen.drops_keys and edit @sent is some(sent) {
+    sent.is_dropped = true
+  }
+
   @keyed_on.push(id)
   @holdup = :no_answer
-  Keystrokes { screen: screen.name, entries, key }
+  keys
 }
 
 fn Job.wait(edit self, trouble: Trouble) -> Action {
@@ -439,6 +480,7 @@ fn Job.reconnect(edit self, trouble: Trouble) -> Action {
 // Asks for a new session, for a job that has already started over.
 fn Job.drop_session(edit self, trouble: Trouble) -> Action {
   @keyed_on.clear()
+  @sent = none
   @holdup = :no_answer
   :reconnect(trouble)
 }

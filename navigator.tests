@@ -479,7 +479,9 @@ test "a notice that always comes before the confirmation can be mapped as a step
   route.steps.insert(1, Step { screen: "NOTICE", key: bank.enter })
   description.tasks = [Task { name: "pay", route }]
   bank.use_enter_throughout(edit description)
-  for edit screen in description.screens { screen.dismiss_key = none }
+  for edit screen in description.screens {
+    if screen.name == "NOTICE" { screen.dismiss_key = none }
+  }
 
   var job =
     Job.start(Chart.new(description), "pay", details(), Limits { ..limits, max_surprises: 0 })
@@ -607,4 +609,107 @@ test "each list on a route is read afresh, and only the goal's is in the outcome
 
   expect job.on(first_page) == "send forward" and job.on(second_page) == "send forward"
   expect job.on(last_page) == "done 17 A1,1.00 A2,2.00 A3,3.00 A4,4.00 A5,5.00"
+}
+
+fn Job.dismisses_busy(edit self) -> Bool { @on("BUSY") == "send clear" }
+
+test "a move or a step that was dropped is sent once more, for just the notice's surprise" {
+  var job = ask("balance")
+  for (screen, keys) in [("MENU", "send [1]enter"), ("ASK BALANCE", "send [17  ]enter")] {
+    expect job.on(screen) == keys and job.on(screen) == "wait unchanged_screen"
+    expect job.dismisses_busy()
+    expect job.on(screen) == keys and job.on(screen) == "wait unchanged_screen"
+  }
+
+  expect job.on("BALANCE|17|1.00") == "done 17,1.00"
+}
+
+test "dropped keys are sent again through other notices and waits, but a dismissal isn't" {
+  var job = pay("pay")
+  expect job.on("PAY") == fill_form
+  notices = each(["BUSY", notice], [notice, "BUSY"])
+  for screen in notices { expect job.on(screen) == "send clear" }
+  for screen in notices { expect job.on(screen) == "wait unchanged_screen" }
+  expect job.on("ABEND") == "wait unknown_screen"
+  expect job.on("PAY") == fill_form and job.on(confirm) == "submit post"
+}
+
+test "an application that's always busy uses up the surprises" {
+  var job = ask("balance")
+  for _ in 0..2 {
+    expect job.on("MENU") == "send [1]enter" and job.dismisses_busy()
+  }
+
+  expect job.on("MENU") == "send [1]enter" and job.on("BUSY") == "failed too_many_notices"
+}
+
+test "a busy notice doesn't carry over to later keys" {
+  var job = ask("balance")
+  if each(true, false) { expect job.on("MENU") == "send [1]enter" }
+  expect job.dismisses_busy()
+  (screen, keys) = each(("ASK BALANCE", "send [17  ]enter"), ("PAY", "send back"))
+  expect job.on(screen) == keys and job.on(screen) == "wait unchanged_screen"
+}
+
+test "a busy notice doesn't carry over to a new session" {
+  var job = ask("balance")
+  expect job.on("MENU") == "send [1]enter" and job.dismisses_busy()
+  expect job.on_timeout() == "reconnect no_answer"
+  expect job.on("MENU") == "send [1]enter" and job.on("MENU") == "wait unchanged_screen"
+}
+
+// A job that has asked for a balance by a step that checks the account, and types nothing.
+fn checking(take description: Description) -> Job {
+  step = Step { screen: "ASK BALANCE", checks: [bank.input("account")], key: bank.enter }
+  description.tasks[0].route.steps = [step]
+  patient = Limits { ..limits, max_surprises: 3 }
+  var job = Job.start(Chart.new(description), "balance", [given("account", "17")], patient)
+  expect job.on("ASK BALANCE|17") == "send enter"
+  job
+}
+
+test "a step's checks have to hold each time that it's sent again" {
+  var job = checking(bank.description())
+  if each(true, false) {
+    expect job.dismisses_busy() and job.on("ASK BALANCE|17") == "send enter"
+  }
+
+  expect job.on("ASK BALANCE|18") == "wait unchanged_screen"
+  expect job.dismisses_busy() and job.on("ASK BALANCE|18") == "reconnect wrong_value"
+}
+
+test "a submit is never sent again, though its lookup's keys are" {
+  var job = submitted("pay")
+  expect job.dismisses_busy() and job.on(each(confirm, "CONFIRM")) == "wait unchanged_screen"
+  if each(true, false) {
+    expect job.on("POSTED|R1|0042") == "done R1,0042"
+    return
+  }
+
+  expect job.on_timeout() == "reconnect unchanged_screen"
+  expect job.on("ASK HISTORY") == "send [17  ]enter" and job.dismisses_busy()
+  expect job.on("ASK HISTORY") == "send [17  ]enter" and job.on(last_page) == "person not_found"
+}
+
+test "a step or a move isn't sent again if its key would submit on the awaited screen" {
+  chart = Chart.new(also_submitting("CONFIRM", bank.enter))
+  var job = Job.start(chart, "pay", details(), limits)
+  expect job.on("PAY") == fill_form and job.dismisses_busy()
+  expect job.on("PAY") == "wait unchanged_screen" and job.on(confirm) == "submit post"
+
+  job = Job.start(Chart.new(also_submitting("MENU", bank.back)), "pay", details(), limits)
+  expect job.on("BALANCE") == "send back" and job.dismisses_busy()
+  expect job.on("BALANCE") == "wait unchanged_screen"
+
+  job = checking(also_submitting("BALANCE", bank.enter))
+  expect job.dismisses_busy() and job.on("ASK BALANCE|17") == "wait unchanged_screen"
+  expect job.on("ASK BALANCE|18") == "reconnect wrong_value"
+}
+
+test "a selection is never typed again" {
+  var job = opening("A4")
+  expect job.on(first_page) == "send forward" and job.picks(second_page, 4)
+  expect job.dismisses_busy()
+  expect job.on(each(second_page, first_page, "HISTORY|18")) == "wait unchanged_screen"
+  expect job.on("DETAILS|17|4.00|A4") == "done 17,4.00,A4,"
 }

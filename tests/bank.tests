@@ -81,6 +81,7 @@ fn screens() -> List<Screen> {
       marks: [Mark { row: 5, column: 10, text: "NOTICE" }],
       dismiss_key: clear,
     },
+    Screen { ..screen("BUSY", [], []), dismiss_key: clear, drops_keys: true },
   ]
 }
 
