@@ -358,7 +358,7 @@ fn Job.follow(edit self, taken: Size, id: Size, display: Display) -> Action {
     match finding {
       :row(rows_below) => entries.push(entry_for(picker.selection_field(rows_below), picker.text))
       :turn(key) => return :send(@press(id, [], key))
-      :unchanged => return @wait(:unchanged_screen)
+      :unchanged => return @resend_or_wait(id, display)
       :out_of_order => return @reconnect(:page_out_of_order)
       :several_rows => return @finish(@outcome_of(:several_rows))
       :no_such_row => return @finish(@outcome_of(:no_such_row))
@@ -393,7 +393,7 @@ fn Job.read_goal(edit self, id: Size, display: Display) -> Action {
   if screen.listing is some(listing) {
     match @pages.add(listing, display) {
       :more => return @turn_page(id, listing.next_key)
-      :unchanged => return @wait(:unchanged_screen)
+      :unchanged => return @resend_or_wait(id, display)
       :out_of_order => return @reconnect(:page_out_of_order)
       :complete => reading = reading.with_rows(listing, replace(edit @pages, Pages()).into_rows())
     }

@@ -713,3 +713,37 @@ test "a selection is never typed again" {
   expect job.on(each(second_page, first_page, "HISTORY|18")) == "wait unchanged_screen"
   expect job.on("DETAILS|17|4.00|A4") == "done 17,4.00,A4,"
 }
+
+test "a page is turned again, at no cost in page turns, and isn't kept twice" {
+  var job = on_first_page()
+  expect job.dismisses_busy() and job.on(first_page) == "send forward"
+  expect job.on(second_page) == "send forward" and job.dismisses_busy()
+  expect job.on(second_page) == "send forward" and job.on(second_page) == "wait unchanged_screen"
+  expect job.on(last_page) == "done 17 A1,1.00 A2,2.00 A3,3.00 A4,4.00 A5,5.00"
+}
+
+test "after a busy notice, any other page is handled as ever" {
+  var job = if each(true, false) { looking_up() } else { opening("A5") }
+  expect job.on(first_page) == "send forward" and job.dismisses_busy()
+  if each(true, false) {
+    expect job.on("HISTORY|18|A1    1.00|A2    2.00") == "reconnect wrong_value"
+  } else {
+    expect job.on(second_page) == "send forward" and job.on(second_page) == "wait unchanged_screen"
+  }
+}
+
+test "a pick's page is turned again in either direction" {
+  var job = picking(bank.opening(Pick { ..bank.pick(), back_key: bank.backward }), "A2")
+  for (page, keys) in [(first_page, "send forward"), (last_page, "send backward")] {
+    expect job.on(page) == keys and job.dismisses_busy()
+    expect job.on(page) == keys and job.on(page) == "wait unchanged_screen"
+  }
+
+  expect job.picks(first_page, 4)
+}
+
+test "a page that comes back with somebody's selection isn't turned again" {
+  var job = opening("A4")
+  expect job.on(first_page) == "send forward" and job.dismisses_busy()
+  expect job.on("{first_page}      D") == "reconnect wrong_value"
+}
