@@ -62,6 +62,10 @@ static nav_Screen screens[] = {
 
   {.name = TEXT("broadcast"), .marks = LIST(nav_Mark, MARK(12, 2, "*** BROADCAST ***")),
    .dismiss_key = SOME(CLEAR)},
+
+  // The application has thrown away what it was sent, so the job sends that again.
+  {.name = TEXT("busy"), .marks = LIST(nav_Mark, MARK(12, 2, "SYSTEM BUSY")),
+   .dismiss_key = SOME(CLEAR), .drops_keys = true},
 };
 
 #define PAYMENT \

@@ -53,6 +53,7 @@ int main(void) {
   struct { const char *story, *amount, *reference; Mishap mishap; int at; } transfers[] = {
     {"All goes well", "1250.00", "RENT-01", NO_MISHAP, 0},
     {"A broadcast interrupts", "80.00", "GAS-02", BROADCAST, 3},
+    {"The application is busy", "31.00", "POWER-08", BUSY, 3},
     {"The application crashes on the way", "42.10", "WATER-03", ABEND, 2},
     {"The answer to the submit is lost", "9.99", "PHONE-04", LOSE_ANSWER, 4},
     {"The submit itself is lost", "15.00", "GYM-05", LOSE_KEY, 4},

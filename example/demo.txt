@@ -11,6 +11,14 @@ A broadcast interrupts:
   keys on broadcast
   SUBMIT on confirm
   => done, from 10442871, to 20993310, amount 80.00, reference GAS-02
+The application is busy:
+  keys on posted
+  keys on menu
+  keys on transfer
+  keys on busy
+  keys on transfer
+  SUBMIT on confirm
+  => done, from 10442871, to 20993310, amount 31.00, reference POWER-08
 The application crashes on the way:
   keys on posted
   keys on menu
@@ -60,6 +68,7 @@ The account's history:
   => done, account 10442871
      reference=RENT-01 to=20993310 amount=1250.00
      reference=GAS-02 to=20993310 amount=80.00
+     reference=POWER-08 to=20993310 amount=31.00
      reference=WATER-03 to=20993310 amount=42.10
      reference=PHONE-04 to=20993310 amount=9.99
 The payee BAKER:

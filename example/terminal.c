@@ -67,8 +67,8 @@ static void paint(Terminal *t) {
     "FUNDS TRANSFER", "CONFIRM TRANSFER", "TRANSFER POSTED", "FUNDS TRANSFER",
   };
   memset(t->screen, ' ', sizeof t->screen);
-  if (t->has_broadcast) {
-    put(t, 12, 2, "*** BROADCAST *** SYSTEM CLOSES AT 22:00");
+  if (t->notice) {
+    put(t, 12, 2, t->notice);
     return;
   }
 
@@ -131,17 +131,19 @@ static Place act(Terminal *t, int key) {
 
 void terminal_connect(Terminal *t) {
   t->place = SIGN_ON;
-  t->has_broadcast = false;
+  t->notice = NULL;
   paint(t);
 }
 
 bool terminal_press(Terminal *t, int key) {
   Mishap mishap = ++t->key_count == t->mishap_at ? t->mishap : NO_MISHAP;
   if (mishap == LOSE_KEY) return false;
-  if (!t->has_broadcast) t->place = act(t, key);
+  if (!t->notice && mishap != BUSY) t->place = act(t, key);
 
   if (mishap == SIGN_OFF) t->place = SIGN_ON;
-  t->has_broadcast = mishap == BROADCAST;
+  t->notice = mishap == BROADCAST ? "*** BROADCAST *** SYSTEM CLOSES AT 22:00"
+    : mishap == BUSY ? "SYSTEM BUSY - PLEASE RETRY"
+    : NULL;
   paint(t);
   if (mishap == ABEND) put(t, 1, 1, "DFHAC2206 TRANSACTION FAILED WITH ABEND ASRA");
   return mishap != LOSE_ANSWER;

@@ -8,7 +8,7 @@ enum { ROWS = 24, COLUMNS = 80, MAX_PAYMENTS = 32 };
 enum { ENTER = 0x7D, CLEAR = 0x6D, PF3 = 0xF3, PF7 = 0xF7, PF8 = 0xF8, PF10 = 0x7A };  // As on a 3270.
 
 typedef enum { SIGN_ON, MENU, INQUIRY, HISTORY, CUSTOMER, PAYEES, PAYEE, TRANSFER, CONFIRM, POSTED, REFUSED } Place;
-typedef enum { NO_MISHAP, LOSE_KEY, LOSE_ANSWER, BROADCAST, ABEND, SIGN_OFF } Mishap;
+typedef enum { NO_MISHAP, LOSE_KEY, LOSE_ANSWER, BROADCAST, BUSY, ABEND, SIGN_OFF } Mishap;
 typedef struct { char from[9], to[9], amount[11], reference[13]; } Payment;
 
 typedef struct {
@@ -16,7 +16,7 @@ typedef struct {
 
   // The application's side.
   Place place;
-  bool has_broadcast;
+  const char *notice;  // What's showing in place of the screen, or NULL.
   Payment form, ledger[MAX_PAYMENTS];
   char customer[9];
   int payment_count, page, payee;

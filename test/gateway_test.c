@@ -31,7 +31,7 @@ static void *test_each_mishap_at_each_key(void *chart) {
       Terminal terminal = {.mishap = mishap, .mishap_at = at, .form.reference = "LEFT-BEHIND!"};
       terminal_connect(&terminal);
       int expected = at < SUBMIT || mishap == NO_MISHAP || mishap == BROADCAST ? nav_Outcome_done
-        : mishap == LOSE_KEY ? nav_Outcome_needs_person
+        : mishap == LOSE_KEY || mishap == BUSY ? nav_Outcome_needs_person
         : nav_Outcome_found;
       CHECK(transfer(chart, &terminal, "R1", false) == expected);
       CHECK(terminal.payment_count == (expected == nav_Outcome_needs_person ? 0 : 1));
