@@ -13,18 +13,6 @@ static void reset_map(bool has_back_key) {
   pick->back_key.is_some = has_back_key;
 }
 
-#define CUSTOMER_SCREEN SCREEN(MARK(1, 30, "CUSTOMER INQUIRY"))
-#define PAYEE_SCREEN(name, status) SCREEN(MARK(1, 30, "PAYEE DETAILS"), MARK(3, 20, name), MARK(4, 20, status))
-#define END MARK(24, 2, "END OF LIST")
-
-// A page has its number, three names, and any other texts, which are painted last.
-#define PAGE(number, first, second, third, ...) \
-  SCREEN(MARK(1, 30, "PAYEE LIST"), MARK(1, 75, number), MARK(3, 20, "C1"), \
-         MARK(6, 6, first), MARK(7, 6, second), MARK(8, 6, third), __VA_ARGS__)
-#define PAGE_1(...) PAGE("1", "ADAMS", "BAKER", "CLARK", __VA_ARGS__)
-#define PAGE_2(...) PAGE("2", "DAVIS", "", "EVANS", __VA_ARGS__)
-#define PAGE_3(...) PAGE("3", "FOX", "", "", __VA_ARGS__)
-
 static nav_JobOrStartError try_start(const char *task, const char *payee, uint32_t max_page_turns) {
   nav_ChartOrMapError chart = nav_Chart_new(&map);
   CHECK(chart.kind == nav_ChartOrMapError_ok);
@@ -49,24 +37,6 @@ static void begin(const char *task, const char *payee, uint32_t max_page_turns) 
 }
 
 static void show_payee(const char *payee) { begin("show payee", payee, 50); }
-
-static bool turns(const nav_Action *action, int key) { return sends(action, key) && action->send.entries.size == 0; }
-
-static bool is_entry(nav_Entry entry, int row, int column, const char *text) {
-  return entry.row == row && entry.column == column && is_text(entry.text, text);
-}
-
-static bool picks(const nav_Action *action, int row) {
-  return sends(action, ENTER) && action->send.entries.size == 1 && is_entry(action->send.entries.data[0], row, 2, "S ");
-}
-
-static bool waits(const nav_Action *action) {
-  return action->kind == nav_Action_wait && action->wait == nav_Trouble_unchanged_screen;
-}
-
-static bool fails(const nav_Action *action, nav_Trouble trouble) {
-  return finishes(action, nav_Outcome_failed) && action->finished.failed == trouble;
-}
 
 static void test_the_first_page_with_a_match_is_picked_from(void) {
   reset_map(NO_BACK_KEY);

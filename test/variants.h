@@ -48,6 +48,29 @@ static bool is_refused(nav_MapProblem problem, const char *place) {
 #define SCREEN(...) ((nav_MarkList)LIST(nav_Mark, __VA_ARGS__))
 #define BROADCAST_SCREEN SCREEN(MARK(12, 2, "*** BROADCAST ***"))
 
+#define PAYMENT MARK(3, 20, "1001"), MARK(4, 20, "2002"), MARK(5, 20, "25.00"), MARK(6, 20, "R1")
+#define MENU_SCREEN SCREEN(MARK(1, 30, "MAIN MENU"))
+#define INQUIRY_SCREEN SCREEN(MARK(1, 30, "ACCOUNT INQUIRY"))
+#define FORM_SCREEN SCREEN(MARK(1, 30, "FUNDS TRANSFER"))
+#define CONFIRM_SCREEN SCREEN(MARK(1, 30, "CONFIRM TRANSFER"), PAYMENT)
+#define POSTED_SCREEN SCREEN(MARK(1, 30, "TRANSFER POSTED"), PAYMENT)
+
+#define HISTORY_SCREEN(page, ...) \
+  SCREEN(MARK(1, 30, "PAYMENT HISTORY"), MARK(1, 75, page), MARK(3, 20, "1001"), __VA_ARGS__)
+#define RECORD(row, reference) MARK(row, 2, reference), MARK(row, 20, "2002"), MARK(row, 32, "25.00")
+
+#define CUSTOMER_SCREEN SCREEN(MARK(1, 30, "CUSTOMER INQUIRY"))
+#define PAYEE_SCREEN(name, status) SCREEN(MARK(1, 30, "PAYEE DETAILS"), MARK(3, 20, name), MARK(4, 20, status))
+#define END MARK(24, 2, "END OF LIST")
+
+// A page of payees has its number, three names, and any other texts, which are painted last.
+#define PAGE(number, first, second, third, ...) \
+  SCREEN(MARK(1, 30, "PAYEE LIST"), MARK(1, 75, number), MARK(3, 20, "C1"), \
+         MARK(6, 6, first), MARK(7, 6, second), MARK(8, 6, third), __VA_ARGS__)
+#define PAGE_1(...) PAGE("1", "ADAMS", "BAKER", "CLARK", __VA_ARGS__)
+#define PAGE_2(...) PAGE("2", "DAVIS", "", "EVANS", __VA_ARGS__)
+#define PAGE_3(...) PAGE("3", "FOX", "", "", __VA_ARGS__)
+
 // The answer lasts until the next call.
 static const nav_Action *see(nav_Job *job, nav_MarkList screen) {
   static nav_Action answer = {.kind = nav_Action_wait};
@@ -74,4 +97,24 @@ static bool reconnects(const nav_Action *action, nav_Trouble trouble) {
 
 static bool finishes(const nav_Action *action, int outcome) {
   return action->kind == nav_Action_finished && action->finished.kind == outcome;
+}
+
+static inline bool turns(const nav_Action *action, int key) {
+  return sends(action, key) && action->send.entries.size == 0;
+}
+
+static inline bool is_entry(nav_Entry entry, int row, int column, const char *text) {
+  return entry.row == row && entry.column == column && is_text(entry.text, text);
+}
+
+static inline bool picks(const nav_Action *action, int row) {
+  return sends(action, ENTER) && action->send.entries.size == 1 && is_entry(action->send.entries.data[0], row, 2, "S ");
+}
+
+static inline bool waits(const nav_Action *action) {
+  return action->kind == nav_Action_wait && action->wait == nav_Trouble_unchanged_screen;
+}
+
+static inline bool fails(const nav_Action *action, nav_Trouble trouble) {
+  return finishes(action, nav_Outcome_failed) && action->finished.failed == trouble;
 }

@@ -23,13 +23,6 @@ static nav_Job start(const char *task, uint32_t max_surprises) {
   return job.ok;
 }
 
-#define PAYMENT MARK(3, 20, "1001"), MARK(4, 20, "2002"), MARK(5, 20, "25.00"), MARK(6, 20, "R1")
-#define MENU_SCREEN SCREEN(MARK(1, 30, "MAIN MENU"))
-#define INQUIRY_SCREEN SCREEN(MARK(1, 30, "ACCOUNT INQUIRY"))
-#define FORM_SCREEN SCREEN(MARK(1, 30, "FUNDS TRANSFER"))
-#define CONFIRM_SCREEN SCREEN(MARK(1, 30, "CONFIRM TRANSFER"), PAYMENT)
-#define POSTED_SCREEN SCREEN(MARK(1, 30, "TRANSFER POSTED"), PAYMENT)
-
 static void confirm_and_dismiss_by_enter(void) {
   static int64_t enter = ENTER;
   reset_map();
@@ -99,10 +92,6 @@ static void test_a_forgotten_field_is_named(void) {
   transfer_steps[1].checks = BINDINGS(INPUT("from", "from"), INPUT("amount", "amount"), INPUT("reference", "reference"));
   CHECK(is_refused(nav_MapProblem_blind_submit, "task transfer, step 2, field to"));
 }
-
-#define HISTORY_SCREEN(page, ...) \
-  SCREEN(MARK(1, 30, "PAYMENT HISTORY"), MARK(1, 75, page), MARK(3, 20, "1001"), __VA_ARGS__)
-#define RECORD(row, reference) MARK(row, 2, reference), MARK(row, 20, "2002"), MARK(row, 32, "25.00")
 
 static void test_reading_need_not_account_for_a_field(void) {
   reset_map();
