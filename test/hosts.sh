@@ -24,5 +24,8 @@ $out/variants_test
 build pick_test test/pick_test.c example/bank_map.c example/gateway.c example/terminal.c
 $out/pick_test
 
+build busy_test test/busy_test.c example/bank_map.c example/gateway.c example/terminal.c
+$out/busy_test
+
 build large_test test/large_test.c
 $out/large_test

@@ -1,0 +1,186 @@
+// Tests what's sent again after the example's busy notice, on screens that are painted by hand.
+#include "variants.h"
+
+#define BUSY_SCREEN SCREEN(MARK(12, 2, "SYSTEM BUSY - PLEASE RETRY"))
+#define HISTORY_1 HISTORY_SCREEN("1", RECORD(6, "A1"))
+#define HISTORY_2 HISTORY_SCREEN("2", RECORD(6, "A2"))
+#define HISTORY_3 HISTORY_SCREEN("3", RECORD(6, "A3"), END)
+#define BRANCH_SCREEN(branch) SCREEN(MARK(1, 30, "ACCOUNT INQUIRY"), MARK(4, 20, branch))
+
+// The job that's being tested, which lasts until the next one begins.
+static nav_JobOrStartError job = {.kind = nav_JobOrStartError_failed};
+
+static void begin(const char *task, nav_InputSlice inputs, uint32_t max_surprises, uint32_t max_page_turns) {
+  if (job.kind == nav_JobOrStartError_ok) nav_drop_Job(&job.ok);
+  nav_ChartOrMapError chart = nav_Chart_new(&map);
+  CHECK(chart.kind == nav_ChartOrMapError_ok);
+  nav_Limits limits = {.max_surprises = max_surprises, .max_page_turns = max_page_turns};
+  job = nav_Job_start(&chart.ok, str(task), inputs, &limits);
+  CHECK(job.kind == nav_JobOrStartError_ok);
+  nav_drop_Chart(&chart.ok);
+}
+
+static void begin_history(uint32_t max_surprises, uint32_t max_page_turns) {
+  nav_Input account = input("account", "1001");
+  begin("history", (nav_InputSlice){&account, 1}, max_surprises, max_page_turns);
+}
+
+static void begin_transfer(void) {
+  nav_Input payment[] = {input("from", "1001"), input("to", "2002"), input("amount", "25.00"), input("reference", "R1")};
+  begin("transfer", (nav_InputSlice){payment, 4}, 3, 50);
+}
+
+static const nav_Action *on(nav_MarkList screen) { return see(&job.ok, screen); }
+
+static bool dismisses(nav_MarkList notice) { return turns(on(notice), CLEAR); }
+
+// Whether the action types just this, into the screen's top field, and presses Enter.
+static bool enters(const nav_Action *action, const char *text) {
+  return sends(action, ENTER) && action->send.entries.size == 1 && is_entry(action->send.entries.data[0], 3, 20, text);
+}
+
+static bool leaves_the_menu(void) { return enters(on(MENU_SCREEN), "1"); }
+
+static bool asks_for_the_history(void) { return enters(on(INQUIRY_SCREEN), "1001    "); }
+
+static bool fills_the_form(void) {
+  const nav_Action *action = on(FORM_SCREEN);
+  if (!sends(action, ENTER) || action->send.entries.size != 4) return false;
+  const nav_Entry *entries = action->send.entries.data;
+  return is_entry(entries[0], 3, 20, "1001    ") && is_entry(entries[1], 4, 20, "2002    ")
+    && is_entry(entries[2], 5, 20, "25.00     ") && is_entry(entries[3], 6, 20, "R1          ");
+}
+
+static void test_a_move_is_sent_once_more(void) {
+  begin_history(1, 50);
+  CHECK(leaves_the_menu());
+  CHECK(dismisses(BUSY_SCREEN));
+  CHECK(leaves_the_menu());
+  CHECK(waits(on(MENU_SCREEN)));
+  CHECK(asks_for_the_history());
+}
+
+static void test_only_the_busy_notice_has_a_form_sent_again(bool is_busy, bool has_broadcast) {
+  begin_transfer();
+  CHECK(fills_the_form());
+  if (is_busy) CHECK(dismisses(BUSY_SCREEN));
+  if (has_broadcast) CHECK(dismisses(BROADCAST_SCREEN));
+  CHECK(is_busy ? fills_the_form() : waits(on(FORM_SCREEN)));
+}
+
+static void drop_the_second_turn(void) {
+  begin_history(3, 2);
+  CHECK(asks_for_the_history());
+  CHECK(turns(on(HISTORY_1), PF8));
+  CHECK(turns(on(HISTORY_2), PF8));
+  CHECK(dismisses(BUSY_SCREEN));
+}
+
+static void test_a_page_is_turned_again(void) {
+  drop_the_second_turn();
+  CHECK(turns(on(HISTORY_2), PF8));
+  const nav_Action *last = on(HISTORY_3);
+  CHECK(finishes(last, nav_Outcome_done));
+  nav_TextListList rows = last->finished.done.rows;
+  CHECK(rows.size == 3 && is_text(rows.data[0].data[0], "A1"));
+  CHECK(is_text(rows.data[1].data[0], "A2") && is_text(rows.data[2].data[0], "A3"));
+
+  drop_the_second_turn();
+  CHECK(reconnects(on(HISTORY_1), nav_Trouble_page_out_of_order));
+}
+
+static void test_a_pick_turns_back_again_but_selects_once(void) {
+  nav_Input inputs[] = {input("customer", "C1"), input("payee", "BAKER")};
+  begin("show payee", (nav_InputSlice){inputs, 2}, 3, 4);
+  CHECK(sends(on(CUSTOMER_SCREEN), ENTER));
+  CHECK(turns(on(PAGE_1()), PF8));
+  CHECK(turns(on(PAGE_2()), PF8));
+  CHECK(turns(on(PAGE_3(END)), PF7));
+  CHECK(dismisses(BUSY_SCREEN));
+  CHECK(turns(on(PAGE_3(END)), PF7));
+  CHECK(turns(on(PAGE_2()), PF7));
+  CHECK(picks(on(PAGE_1()), 7));
+  CHECK(dismisses(BUSY_SCREEN));
+  CHECK(waits(on(PAGE_1())));
+}
+
+static void test_each_dismissal_costs_a_surprise(void) {
+  begin_history(3, 50);
+  for (int i = 0; i < 3; i++) CHECK(asks_for_the_history() && dismisses(BUSY_SCREEN));
+  CHECK(asks_for_the_history());
+  CHECK(fails(on(BUSY_SCREEN), nav_Trouble_too_many_notices));
+
+  begin_history(3, 50);
+  CHECK(asks_for_the_history() && dismisses(BUSY_SCREEN));
+  CHECK(waits(on(BUSY_SCREEN)));
+  CHECK(asks_for_the_history());
+}
+
+static void test_nothing_carries_over(void) {
+  begin_history(3, 50);
+  CHECK(leaves_the_menu() && dismisses(BUSY_SCREEN));
+  CHECK(asks_for_the_history());
+  CHECK(waits(on(INQUIRY_SCREEN)));
+
+  begin_history(3, 50);
+  CHECK(leaves_the_menu() && dismisses(BUSY_SCREEN));
+  nav_Action timeout = nav_Job_timed_out(&job.ok);
+  CHECK(reconnects(&timeout, nav_Trouble_no_answer));
+  CHECK(leaves_the_menu());
+  CHECK(waits(on(MENU_SCREEN)));
+
+  begin_history(3, 50);
+  CHECK(dismisses(BUSY_SCREEN) && leaves_the_menu());
+  CHECK(waits(on(MENU_SCREEN)));
+}
+
+static void test_a_lookup_does_not_turn_past_its_record(void) {
+  begin_transfer();
+  CHECK(fills_the_form());
+  CHECK(submits(on(CONFIRM_SCREEN), PF10));
+  CHECK(dismisses(BUSY_SCREEN));
+  CHECK(waits(on(CONFIRM_SCREEN)));
+  CHECK(asks_for_the_history());
+  CHECK(turns(on(HISTORY_1), PF8));
+  CHECK(dismisses(BUSY_SCREEN));
+  CHECK(finishes(on(HISTORY_SCREEN("1", RECORD(6, "R1"))), nav_Outcome_found));
+}
+
+static void test_a_step_is_checked_again(void) {
+  copy_bank_map();
+  screen_named("inquiry")->fields = (nav_FieldList)LIST(nav_Field, FIELD("account", 3, 20, 8), FIELD("branch", 4, 20, 2));
+  nav_Step step = tasks[0].route.steps.data[0];
+  step.checks = BINDINGS(FIXED("branch", "01"));
+  tasks[0].route.steps.data = &step;
+
+  begin_history(3, 50);
+  CHECK(enters(on(BRANCH_SCREEN("01")), "1001    ") && dismisses(BUSY_SCREEN));
+  CHECK(enters(on(BRANCH_SCREEN("01")), "1001    "));
+
+  begin_history(3, 50);
+  CHECK(enters(on(BRANCH_SCREEN("01")), "1001    ") && dismisses(BUSY_SCREEN));
+  CHECK(reconnects(on(BRANCH_SCREEN("02")), nav_Trouble_wrong_value));
+}
+
+static void test_a_menu_cannot_drop_keys(void) {
+  copy_bank_map();
+  CHECK(loads());
+  screen_named("menu")->drops_keys = true;
+  CHECK(is_refused(nav_MapProblem_not_a_notice, "screen menu"));
+}
+
+int main(void) {
+  copy_bank_map();
+  test_a_move_is_sent_once_more();
+  test_only_the_busy_notice_has_a_form_sent_again(true, false);
+  test_only_the_busy_notice_has_a_form_sent_again(true, true);
+  test_only_the_busy_notice_has_a_form_sent_again(false, true);
+  test_a_page_is_turned_again();
+  test_a_pick_turns_back_again_but_selects_once();
+  test_each_dismissal_costs_a_surprise();
+  test_nothing_carries_over();
+  test_a_lookup_does_not_turn_past_its_record();
+  test_a_step_is_checked_again();
+  test_a_menu_cannot_drop_keys();
+  nav_drop_Job(&job.ok);
+}
