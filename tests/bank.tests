@@ -140,11 +140,11 @@ pub fn description() -> Description {
   }
 }
 
-// Makes Enter the key that confirms a payment, and the one that dismisses a notice.
+// Makes Enter the key that confirms a payment, and the one that dismisses the ordinary notice.
 pub fn use_enter_throughout(edit map: Description) {
   for edit described in map.screens {
     if not described.submit_keys.is_empty() { described.submit_keys = [enter] }
-    if described.dismiss_key is not none { described.dismiss_key = enter }
+    if described.name == "NOTICE" { described.dismiss_key = enter }
   }
 
   for edit task in map.tasks {

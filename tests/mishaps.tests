@@ -97,6 +97,8 @@ type Host {
   form: Payment = Payment { account: "99", amount: "500.00", reference: "Z9" },
   page: Size = 0,
   has_notice: Bool = false,
+  // Whether the busy notice is up. The ordinary one may cover it.
+  is_busy: Bool = false,
   uses_enter_throughout: Bool = false,
   // Whether somebody has left a D beside the history's top row.
   has_stray_selection: Bool = false,
@@ -139,10 +141,13 @@ fn Host.statement(self, account: Str) -> List<Payment> {
   @ledger.filter(payment => payment.account == account)
 }
 
-fn Host.title(self) -> Text { @place.name.upper_ascii().replace("_", " ") }
+fn Host.title(self) -> Text {
+  if @is_busy { "BUSY" } else { @place.name.upper_ascii().replace("_", " ") }
+}
 
 fn Host.rows(self) -> List<Text> {
   if @has_notice { return ["", "", "", "", "         NOTICE"] }
+  if @is_busy { return [@title()] }
   match @place {
     :balance => ["BALANCE", @form.account, "{@form.account}.00"]
     :pay | :confirm => [@title(), @form.account, @form.amount, @form.reference]
@@ -204,6 +209,9 @@ fn Host.take_keys(edit self, keys: Keystrokes) {
   if @has_notice {
     expect keys.key == @dismiss_key()
     @has_notice = false
+  } else if @is_busy {
+    expect keys.key == bank.clear
+    @is_busy = false
   } else {
     @act(keys.key, typed)
   }
@@ -269,6 +277,7 @@ fn Host.previous_page(self) -> Size {
 type Fault =
   | silence
   | notice
+  | busy
   | garbage
   | overlay
   | repaint
@@ -279,6 +288,7 @@ type Fault =
   | stray_selection
   | skip_confirmation
   | notice_before_confirmation
+  | busy_before_confirmation
   | screen_before_confirmation(Place)
   | garble
   | garble_amount
@@ -312,6 +322,7 @@ fn job_for(chart: Chart, task: Str, may_have_submitted: Bool) -> Job {
 
 fn Run.new_session(edit self) -> Action {
   (@host.place, @host.has_notice, @host.has_stray_selection) = (:sign_on, false, false)
+  @host.is_busy = false
   @job.see(@host.screen())
 }
 
@@ -324,6 +335,7 @@ fn Run.exchange(edit self, keys: Keystrokes, turn: Turn) -> Action {
   match fault {
     :silence => return @job.timed_out()
     :notice => @host.has_notice = true
+    :busy => @host.is_busy = true
     :garbage => expect @job.see(paint(["ABEND ASRA"])) is :wait(_)
     :overlay => expect @job.see(paint(["MENU", "", "", "", "         NOTICE"])) is :wait(_)
     :repaint => expect @job.see(before) is :wait(_)
@@ -347,6 +359,13 @@ fn Run.exchange(edit self, keys: Keystrokes, turn: Turn) -> Action {
     :notice_before_confirmation => {
       if is_confirming {
         return @overtake(Host { ..@host, has_notice: true }.screen())
+      }
+    }
+    // The notice is wrong: the form got through, and only its repaint comes back.
+    :busy_before_confirmation => {
+      if is_confirming {
+        action = @job.see(paint(["BUSY"]))
+        return if action is :send(_) { @overtake(before) } else { action }
       }
     }
     :screen_before_confirmation(place) => {
@@ -467,6 +486,7 @@ fn every_mishap() -> List<Turn> {
   faults: List<Fault> = [
     :silence,
     :notice,
+    :busy,
     :garbage,
     :overlay,
     :repaint,
@@ -513,7 +533,7 @@ test "after one mishap a task is still done, unless its submit never arrived or 
 test "whichever screen comes ahead of the confirmation, a payment is made once" {
   host = Host { ..Host.new(:pay, true, 3), uses_enter_throughout: each(false, true) }
   screens = Place.all.map(place => Fault.screen_before_confirmation(place))
-  for fault in screens + [Fault.notice_before_confirmation] {
+  for fault in screens + [Fault.notice_before_confirmation, :busy_before_confirmation] {
     for task in ["pay", "pay blind"] {
       expect run_checked(task, host, [:after_acting(fault)]) is :done(_)
     }
@@ -666,6 +686,25 @@ test "after one mishap a row is still picked, unless its submit never arrived" {
           expect outcome is :done(_) | :found(_)
         }
       }
+    }
+  }
+}
+
+test "each time that keys are dropped, it only costs a dismissal and those keys" {
+  host = Host { ..host_for_picking(any_style(), 4, [0]), place: :sign_on }
+  chart = host.chart()
+  dropped: List<Turn> = [:instead_of_acting(:busy), :normal]
+  for task in tasks + picking_tasks {
+    var calm = Run { chart, task, host, job: job_for(chart, task, false) }
+    outcome = calm.finish([])
+    expect outcome is :done(_)
+
+    // The other tasks end with a submit or a selection, which isn't sent again.
+    repeatable = calm.exchanges - if task == "balance" or task == "history" { 0 } else { 1 }
+    for calm_turns in 0..repeatable {
+      var run = Run { chart, task, host, job: job_for(chart, task, false) }
+      expect run.finish(List.filled(calm_turns, Turn.normal) + dropped + dropped) == outcome
+      expect run.exchanges == calm.exchanges + 4 and run.host == calm.host
     }
   }
 }
