@@ -93,6 +93,12 @@ pub type Job {
     or (@finder.turns > 0
       and @next_picker() is some(picker)
       and @finder.has_reason_to_go_on(picker))
+  // Neither a submit nor a dismissal is ever kept for sending again.
+  claim if @sent is some(sent) {
+    @screens.all.get(sent.screen) is some(screen)
+      and screen.dismiss_key is none
+      and suits(:send(sent.keys), screen)
+  }
   claim if @outcome is some(outcome) { is_truthful(outcome, @phase, @procedure.only_reads) }
   claim every method {
     identical(@screens, old @screens)
@@ -160,7 +166,7 @@ export fn Job.see(edit self, received: [u8]) -> Action {
       and @screens.recognize(display) is :known(id)
       and is_called_for(result, old self, self, id, display)
       and makes_progress(result, old self, self, id)
-      and takes_turns(result, old self, self, id)
+      and takes_turns(result, old self, self, id, display)
   }
 
   claim if Display.parse(@screens.grid, received) is some(display)
@@ -174,7 +180,13 @@ export fn Job.see(edit self, received: [u8]) -> Action {
     spares_awaited_screen(result, old self, id)
   }
 
-  claim if result is :wait(_) { is_in_same_place(old self, self) }
+  // Keys may only be sent again after a notice that drops them, and once for each dismissal.
+  claim if Display.parse(@screens.grid, received) is some(display)
+      and @screens.recognize(display) is :known(id) {
+    tracks_sent_keys(result, old self, self, id)
+  }
+
+  claim if result is :wait(_) { is_in_same_place(old self, self) and @sent == old @sent }
   claim is_accounted_for(result, old self, self)
 
   if @outcome is some(outcome) { return :finished(outcome) }
@@ -230,7 +242,8 @@ fn Job.respond(edit self, id: Size, display: Display) -> Action {
   claim suits(result, @screens.all[id]) and is_accounted_for(result, old self, self)
   claim is_called_for(result, old self, self, id, display)
   claim makes_progress(result, old self, self, id)
-  claim takes_turns(result, old self, self, id)
+  claim tracks_sent_keys(result, old self, self, id)
+  claim takes_turns(result, old self, self, id, display)
   claim heeds_early_answer(result, old self, id, display)
   claim spares_awaited_screen(result, old self, id)
 
@@ -276,7 +289,8 @@ fn Job.start_over_from(edit self, id: Size, display: Display) -> Action {
   claim suits(result, @screens.all[id]) and is_accounted_for(result, old self, self)
   claim is_called_for(result, old self, self, id, display)
   claim makes_progress(result, old self, self, id)
-  claim takes_turns(result, old self, self, id)
+  claim tracks_sent_keys(result, old self, self, id)
+  claim takes_turns(result, old self, self, id, display)
   claim spares_awaited_screen(result, old self, id)
 
   unsafe_keys = @awaited_submit_keys()
@@ -322,6 +336,7 @@ fn Job.approach(edit self, id: Size, display: Display) -> Action {
   claim suits(result, @screens.all[id]) and is_accounted_for(result, old self, self)
   claim is_called_for(result, old self, self, id, display)
   claim makes_progress(result, old self, self, id)
+  claim tracks_sent_keys(result, old self, self, id)
   claim result is not :wait(_)
   claim if result is :send(keys) | :submit(keys) {
     (old self).approach_key(id, display) == keys.key and @awaits_answer_on(id)
@@ -343,6 +358,7 @@ fn Job.follow(edit self, taken: Size, id: Size, display: Display) -> Action {
   claim suits(result, @screens.all[id]) and is_accounted_for(result, old self, self)
   claim is_called_for(result, old self, self, id, display)
   claim makes_progress(result, old self, self, id)
+  claim tracks_sent_keys(result, old self, self, id)
 
   script = @script()
   if not @inputs.are_shown(script.stop(taken).checks, display) { return @reconnect(:wrong_value) }
@@ -382,6 +398,7 @@ fn Job.read_goal(edit self, id: Size, display: Display) -> Action {
   claim suits(result, @screens.all[id]) and is_accounted_for(result, old self, self)
   claim is_called_for(result, old self, self, id, display)
   claim makes_progress(result, old self, self, id)
+  claim tracks_sent_keys(result, old self, self, id)
 
   screen = @screens.all[id]
   if @phase is :awaiting_answer { return @finish(:done(Reading.of(screen, display))) }

@@ -72,14 +72,16 @@ spec fn is_called_for(action: Action, before: Job, after: Job, id: Size, display
       or (is_dismissal(keys, screen) and is_in_same_place(before, after))
       or is_page_turn(keys, before, after, id, display)
       or is_turn_for_pick(keys, before, after, id, display)
-    :wait(_) => is_in_same_place(before, after)
+      or is_resend(keys, before, after, id, display)
+    :wait(_) => is_in_same_place(before, after) and after.sent == before.sent
     :reconnect(_) => after.is_at_start()
     :finished(outcome) => is_borne_out(outcome, before, id, display)
   }
 }
 
 // A step is taken on its own screen, straight after the one before it, and only if each of its
-// checks holds. It types each of its values whole.
+// checks holds. It types each of its values whole. It's only kept for sending again along with its
+// checks, and never if it picks.
 spec fn is_next_step(
   keys: Keystrokes,
   before: Job,
@@ -94,6 +96,9 @@ spec fn is_next_step(
     and before.inputs.are_shown(leg.stop.checks, display)
     and keys.key == leg.key
     and after.finder.is_fresh()
+    and (if after.sent is some(sent) and sent.screen == id {
+      leg.picker is none and sent.checks == leg.stop.checks
+    })
     and if leg.picker is some(picker) {
       is_pick(keys.entries, leg.fills, picker, before, display)
     } else {
@@ -158,6 +163,42 @@ spec fn is_page_turn(
     and not shows_end(listing, display)
 }
 
+// The same keys go to the same screen, which meets its checks again, and the job stays where it
+// was.
+spec fn is_resend(keys: Keystrokes, before: Job, after: Job, id: Size, display: Display) -> Bool {
+  sent = before.sent else return false
+  before.had_keys_dropped_on(id)
+    and keys == sent.keys
+    and before.inputs.are_shown(sent.checks, display)
+    and after.sent == Sent { ..sent, is_dropped: false }
+    and has_same_progress(before, after)
+    and if before.is_paging() and before.is_waiting_for(id) { before.may_turn_again(id, display) }
+}
+
+// The page has to be as fit to turn as it was the first time.
+spec fn Job.may_turn_again(self, id: Size, display: Display) -> Bool {
+  @picker_on(id, display) is not none
+    or (@is_at_goal(id, display) and not @sees_record(@screens.all[id], display))
+}
+
+spec fn Job.had_keys_dropped_on(self, id: Size) -> Bool {
+  @sent is some(sent) and sent.screen == id and sent.is_dropped
+}
+
+// Only this session's latest move, step or page turn is kept for sending again. It's only taken as
+// dropped once a notice that drops keys has been dismissed since it was last sent.
+spec fn tracks_sent_keys(action: Action, before: Job, after: Job, id: Size) -> Bool {
+  screen = before.screens.all[id]
+  (:send(keys) | :submit(keys)) = action else return true
+  sent = after.sent else return true
+  if screen.dismiss_key is not none {
+    earlier = before.sent else return false
+    return sent == Sent { ..earlier, is_dropped: earlier.is_dropped or screen.drops_keys }
+  }
+
+  sent.screen == id and sent.keys == keys and not sent.is_dropped
+}
+
 // An answer only counts if it follows the job's own step.
 spec fn is_borne_out(outcome: Outcome, job: Job, id: Size, display: Display) -> Bool {
   screen = job.screens.all[id]
@@ -208,14 +249,16 @@ spec fn heeds_early_answer(action: Action, job: Job, id: Size, display: Display)
 // Whether keys were sent to this screen, and may still be on their way.
 spec fn Job.awaits_answer_on(self, id: Size) -> Bool { @keyed_on.has(id) }
 
-// A screen gets no more keys until its last ones are answered, or they'd land on whatever comes
-// next. A list's answer is a new page on the same screen, which may be turned or picked from.
-spec fn takes_turns(action: Action, before: Job, after: Job, id: Size) -> Bool {
+// A screen gets no more keys until its last ones are answered or dropped, or they'd land on
+// whatever comes next. A list's answer is a new page on the same screen, which may be turned or
+// picked from.
+spec fn takes_turns(action: Action, before: Job, after: Job, id: Size, display: Display) -> Bool {
   is_new_page = after.pages.taken.size > before.pages.taken.size
     or after.finder.turns > before.finder.turns
     or (before.finder.turns > 0 and after.steps_taken() == before.steps_taken() + 1)
+  is_sent_again = action is :send(keys) and is_resend(keys, before, after, id, display)
   if action is :send(_) | :submit(_) {
-    after.awaits_answer_on(id) and (not before.awaits_answer_on(id) or is_new_page)
+    after.awaits_answer_on(id) and (not before.awaits_answer_on(id) or is_new_page or is_sent_again)
   }
 }
 
@@ -233,8 +276,9 @@ spec fn spares_awaited_screen(action: Action, job: Job, id: Size) -> Bool {
   }
 }
 
-// Whatever makes the gateway set a new deadline uses up a surprise, one of the route's steps or a
-// page turn, or else is a move that follows on from the last. That moves get nearer is only tested.
+// Whatever makes the gateway set a new deadline uses up a surprise, one of the route's steps, a
+// page turn or the one resend that a dismissal allows, or else is a move that follows on from the
+// last. That moves get nearer is only tested.
 spec fn makes_progress(action: Action, before: Job, after: Job, id: Size) -> Bool {
   if action is :wait(_) | :finished(_) or after.surprises_left() < before.surprises_left() {
     return true
@@ -247,9 +291,10 @@ spec fn makes_progress(action: Action, before: Job, after: Job, id: Size) -> Boo
   moved_on = before.stage is :approaching(expected)
     and (expected is none or expected == id)
     and after.stage is :approaching(some(_))
+  resent = before.had_keys_dropped_on(id) and after.sent is some(sent) and not sent.is_dropped
   action is not :reconnect(_)
     and after.surprises_left() == before.surprises_left()
-    and (took_step or turned_page or moved_on)
+    and (took_step or turned_page or moved_on or resent)
 }
 
 // This includes a lookup's own, and one for starting it.
@@ -263,7 +308,7 @@ spec fn Job.steps_taken(self) -> Int {
   if @stage is :following(taken) { taken } else { 0 }
 }
 
-spec fn Job.is_at_start(self) -> Bool { @stage is :approaching(none) }
+spec fn Job.is_at_start(self) -> Bool { @stage is :approaching(none) and @sent is none }
 
 spec fn Job.is_at_goal(self, id: Size, display: Display) -> Bool {
   script = @script()
@@ -296,11 +341,14 @@ spec fn Job.sees_record(self, screen: Screen, display: Display) -> Bool {
 
 // The job has neither moved on, nor taken anything for the answer to its keys.
 spec fn is_in_same_place(before: Job, after: Job) -> Bool {
+  has_same_progress(before, after) and every id: Size {
+    if before.awaits_answer_on(id) { after.awaits_answer_on(id) }
+  }
+}
+
+spec fn has_same_progress(before: Job, after: Job) -> Bool {
   after.phase == before.phase
     and after.stage == before.stage
     and identical(after.pages, before.pages)
     and identical(after.finder, before.finder)
-    and every id: Size {
-      if before.awaits_answer_on(id) { after.awaits_answer_on(id) }
-    }
 }
