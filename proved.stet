@@ -8,6 +8,7 @@ import ./src/finder { Finder, Finding, has_match }
 import ./src/inputs { Input, Inputs }
 import ./src/pages { is_same_page, shows_end }
 import ./src/procedures { Picker }
+import ./src/screens { Screens }
 
 // One call that a gateway might make.
 pub type Event = screen(List<u8>) | timeout | give_up
@@ -71,6 +72,69 @@ pub fn answers_after_recovery(
 
   var job = Job.recover(chart, task, given, limits)
   answers(edit job, events)
+}
+
+// Shows a job a screen, any others, and then one more, and returns what it said to each.
+pub fn answers_on_return(
+  edit job: Job,
+  screens: Screens,
+  first: [u8],
+  between: [List<u8>],
+  last: [u8],
+) -> (Action, List<Action>, Action) {
+  proved require job.uses_screens(screens)
+  claim result.1.size == between.size
+
+  // If a screen with no list gets keys twice, with only waits and dismissals between, then they're
+  // the same keys, they don't submit, and one of those notices drops keys.
+  claim if id_of(first, screens) is some(id)
+      and id_of(last, screens) == id
+      and screens.all[id].listing is none
+      and screens.all[id].dismiss_key is none
+      and result.0 is :send(keys) | :submit(keys)
+      and result.2 is :send(_) | :submit(_)
+      and only_waits_or_dismisses(result.1, between, screens) {
+    result.2 == :send(keys) and dismisses_busy(result.1, between, screens)
+  }
+
+  opening = job.see(first)
+  var actions = List<Action>()
+  for done, received in between {
+    invariant actions.size == done and job.uses_screens(screens)
+    invariant if id_of(first, screens) is some(id)
+        and screens.all[id].dismiss_key is none
+        and opening is :send(keys) | :submit(keys)
+        and only_waits_or_dismisses(actions, between, screens) {
+      job.last_sent(keys, id, dismisses_busy(actions, between, screens))
+    }
+
+    actions.push(job.see(received))
+  }
+
+  (opening, actions, job.see(last))
+}
+
+spec fn id_of(received: [u8], screens: Screens) -> Size? {
+  if screens.recognize(try Display.parse(screens.grid, received)) is :known(id) { id } else { none }
+}
+
+spec fn only_waits_or_dismisses(actions: [Action], shown: [List<u8>], screens: Screens) -> Bool {
+  every at, action in actions {
+    action is :wait(_)
+      or (action is :send(_)
+        and at < shown.size
+        and id_of(shown[at], screens) is some(id)
+        and screens.all[id].dismiss_key is not none)
+  }
+}
+
+spec fn dismisses_busy(actions: [Action], shown: [List<u8>], screens: Screens) -> Bool {
+  any at, action in actions {
+    action is :send(_)
+      and at < shown.size
+      and id_of(shown[at], screens) is some(id)
+      and screens.all[id].drops_keys
+  }
 }
 
 // Shows one reading of a list any screens, until it's over, and returns what it made of each.

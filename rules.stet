@@ -10,6 +10,8 @@ pub spec fn Job.may_still_submit(self) -> Bool {
 
 pub spec fn Job.has_ended_with(self, outcome: Outcome) -> Bool { @outcome == outcome }
 
+pub spec fn Job.uses_screens(self, screens: Screens) -> Bool { identical(@screens, screens) }
+
 spec fn Job.is_for(self, chart: Chart, task: Str, given: [Input], limits: Limits) -> Bool {
   identical(@screens, chart.screens)
     and identical(@moves, chart.moves)
@@ -186,17 +188,26 @@ spec fn Job.had_keys_dropped_on(self, id: Size) -> Bool {
 }
 
 // Only this session's latest move, step or page turn is kept for sending again. It's only taken as
-// dropped once a notice that drops keys has been dismissed since it was last sent.
+// dropped once a notice that drops keys has been dismissed since it was last sent. A dismissal
+// answers no keys.
 spec fn tracks_sent_keys(action: Action, before: Job, after: Job, id: Size) -> Bool {
   screen = before.screens.all[id]
   (:send(keys) | :submit(keys)) = action else return true
-  sent = after.sent else return true
-  if screen.dismiss_key is not none {
-    earlier = before.sent else return false
-    return sent == Sent { ..earlier, is_dropped: earlier.is_dropped or screen.drops_keys }
-  }
+  if screen.dismiss_key is none { return after.last_sent(keys, id, false) }
 
-  sent.screen == id and sent.keys == keys and not sent.is_dropped
+  still_awaits_answers(before, after)
+    and if after.sent is some(sent) {
+      before.sent is some(earlier)
+        and sent == Sent { ..earlier, is_dropped: earlier.is_dropped or screen.drops_keys }
+    }
+}
+
+// The job awaits an answer on this screen, and has no other keys that it could send again.
+pub spec fn Job.last_sent(self, keys: Keystrokes, id: Size, may_be_dropped: Bool) -> Bool {
+  @awaits_answer_on(id)
+    and if @sent is some(sent) {
+      sent.screen == id and sent.keys == keys and (may_be_dropped or not sent.is_dropped)
+    }
 }
 
 // An answer only counts if it follows the job's own step.
@@ -253,12 +264,14 @@ spec fn Job.awaits_answer_on(self, id: Size) -> Bool { @keyed_on.has(id) }
 // whatever comes next. A list's answer is a new page on the same screen, which may be turned or
 // picked from.
 spec fn takes_turns(action: Action, before: Job, after: Job, id: Size, display: Display) -> Bool {
+  has_list = before.screens.all[id].listing is not none
   is_new_page = after.pages.taken.size > before.pages.taken.size
     or after.finder.turns > before.finder.turns
     or (before.finder.turns > 0 and after.steps_taken() == before.steps_taken() + 1)
   is_sent_again = action is :send(keys) and is_resend(keys, before, after, id, display)
   if action is :send(_) | :submit(_) {
-    after.awaits_answer_on(id) and (not before.awaits_answer_on(id) or is_new_page or is_sent_again)
+    after.awaits_answer_on(id)
+      and (not before.awaits_answer_on(id) or (has_list and is_new_page) or is_sent_again)
   }
 }
 
@@ -341,7 +354,11 @@ spec fn Job.sees_record(self, screen: Screen, display: Display) -> Bool {
 
 // The job has neither moved on, nor taken anything for the answer to its keys.
 spec fn is_in_same_place(before: Job, after: Job) -> Bool {
-  has_same_progress(before, after) and every id: Size {
+  has_same_progress(before, after) and still_awaits_answers(before, after)
+}
+
+spec fn still_awaits_answers(before: Job, after: Job) -> Bool {
+  every id: Size {
     if before.awaits_answer_on(id) { after.awaits_answer_on(id) }
   }
 }
