@@ -23,7 +23,8 @@ are numbers of your own choice.
 
 - A **screen** has marks that identify it, fields, and moves that lead to other screens. It may hold
   a list, or be a notice that's dismissed by a key. List **every** key that can change data in its
-  `submit_keys`, since that's all that the library knows of them.
+  `submit_keys`, since that's all that the library knows of them. Only a notice may say that it
+  `drops_keys` (`not_a_notice`).
 - A **list** has a mark that says where it ends. A mark of any kind that shares a cell with one of the
   list's columns, in any of its rows, is refused (`mark_among_rows`) unless it's all blanks. Put a blank
   one on cells that no record leaves empty, or that record would be taken for the mark. Give the field of
@@ -100,13 +101,32 @@ A map is refused as `bad_pick` if the screen has no list, the step is its route'
 input, the text is blank, or the selection field isn't in the same row as every column of the list. In every
 row, the selection field has to be on the grid (`off_the_grid`) and clear of the step's fills.
 
+## A busy application
+
+Say that a notice `drops_keys` if it means that the application has thrown away what it was sent, like the
+example's "SYSTEM BUSY". When a job has dismissed it, and the screen that it sent its keys to comes back, it
+sends them once more. That goes for moves, steps and page turns in either direction. The notice costs its
+usual surprise, and sending again costs no surprise and no page turn. A step's checks have to hold again,
+or it's `wrong_value`.
+
+These aren't sent again, and their screen is waited out:
+
+- **The submit.** If no answer comes, the task goes to its lookup or a person.
+- **A key that submits on the awaited screen,** such as a form's Enter if Enter also confirms.
+- **A pick's selection,** since the rows may have moved.
+- **A notice's dismissing key.**
+
+Only say `drops_keys` of a notice that always does. If the first keys get through after all, the second
+land on whatever comes next, and a list without page numbers could lose a page unnoticed.
+
 ## A key that also submits
 
 Say that Enter both dismisses a notice and confirms a payment. If the notice comes just ahead of the
 confirmation, its Enter could land there. So while a job waits for the screen that its latest move, step
 or page turn should lead to, it presses no key elsewhere that submits on that screen. It gives
 `reconnect(unexpected_screen)` instead, for one surprise. Like any new session, that ends the job if no
-surprise is left, and after the submit it leads to the lookup or a person.
+surprise is left, and after the submit it leads to the lookup or a person. If the key would only have been
+sent again after a busy notice, the job just waits.
 
 **This can't catch** a key that lands on any screen but the awaited one:
 
@@ -115,7 +135,8 @@ surprise is left, and after the submit it leads to the lookup or a person.
 - A job may leave a stray screen by a harmless key, and then it waits for where that key leads. If the
   earlier confirmation still comes, a later Enter may land on it.
 - A notice's Enter may land on an awaited form, where it doesn't submit but brings the confirmation. The
-  Enter that the job then sends for the form lands on that.
+  Enter that the job then sends for the form lands on that. The same goes for an Enter that's sent again
+  after a notice that didn't really drop the first.
 
 Nor does it know of a key that's missing from `submit_keys`. In each case a payment may be made with no
 `submit`, and then be made again or reported as `failed`. So dismiss and move by keys that submit
@@ -134,7 +155,8 @@ A list needn't have page numbers, but without them a job can only compare rows:
 - A page that the application skips isn't noticed, and nor is a list that opens past its first page. The
   job is `done` with those records missing.
 - A page that comes again with a changed row is taken for a new one, so its other records come twice.
-- Two pages with the same rows are taken for one page shown twice, so such a list can't be read.
+- Two pages with the same rows are taken for one page shown twice, so such a list can't be read. If a
+  notice that drops keys comes just there, the second is turned, and its records are missing.
 
 Even with numbers, rows that shift or overlap between pages aren't noticed. If a record is added or
 removed while the list is read, or each page repeats a row of the one before, the job is `done` with
@@ -161,12 +183,20 @@ For any map that's accepted, and any screens and timeouts in any order:
   the job's own previous step, in the same session, with only notices, waits and its own pick's page turns
   between.
 - A screen that has been given keys gets no more until the job has keyed another screen or asked for a
-  new session, whatever notices come between. The exception is a list that shows a new page.
+  new session. The exceptions are a list that shows a new page, and keys that are sent again.
+
+**Sending again**
+- Keys are only sent again after a notice that drops keys has been dismissed, and at most once for each
+  dismissal. They're the job's latest move, step or page turn, with the same entries, on the same screen
+  and in the same session.
+- A submit, a selection and a dismissal are never sent again.
+- A step's checks hold again, and a page that's turned again meets its checks too. The job stays where it
+  was, with no page kept and no turn counted.
 
 **Picking**
 - A step that picks types its fills, and then its text in one selection field. That field is as far below
   the top one as a row that meets every match, on the screen that was just passed in. No input that it
-  matches on is blank.
+  matches on is blank. The top selection field is in the same row as every column of its list.
 - No other row on that screen matches, and nor did one on any other page that this reading took. A
   repaint isn't taken. With a back key, the list has shown its end.
 - A page is only turned or picked from if it meets the step's checks, and has only blanks and underscores
@@ -186,7 +216,8 @@ For any map that's accepted, and any screens and timeouts in any order:
 - A job that has submitted never reports `failed`, and a task that submits isn't `done` before it has
   submitted. Once a job has an outcome, every later call gives that outcome.
 - If the goal's screen comes in place of a later step's, with its checks holding, the task isn't tried
-  again, and goes to a person. The exception is a screen that may be a repaint, which gets no keys.
+  again, and goes to a person. The exception is a screen that may be a repaint, which gets no keys but
+  those that a notice dropped.
 
 **Answers**
 - `done` and `found` only come from the goal's screen, after the job's own last step, with all of the
@@ -204,9 +235,9 @@ For any map that's accepted, and any screens and timeouts in any order:
   may have submitted and has no lookup.
 
 **Limits**
-- Each `send`, `submit` and `reconnect` uses up a surprise, a step of the route or a page turn, or else
-  is a move from where the last move should have led, or an attempt's first. `max_surprises` and
-  `max_page_turns` hold in a lookup too.
+- Each `send`, `submit` and `reconnect` uses up a surprise, a step of the route, a page turn or the one
+  resend that a dismissal allows, or else is a move from where the last move should have led, or an
+  attempt's first. `max_surprises` and `max_page_turns` hold in a lookup too.
 - No index or sum in this library's code goes out of range.
 
 out/nav.h lists the three `every method` claims of `Job` as "not proved". That label is wrong:
@@ -229,15 +260,19 @@ The proofs limit what a job may do, and one that always waited would meet them. 
 - That a list without page numbers has no page twice, that a page's rows keep their order and number,
   and which rows `found` gives.
 - That a pick finds a row that's there, and waits out a repaint.
+- That dropped keys do get sent again, for no further surprise, and that a page is only turned again where
+  it would have been waited out.
 - That a good map and good inputs are accepted, and that other faults are refused, such as fills that
   overlap, a character that can't be typed, a mark with a zero, a wrong name in `leaves_alone`, a last
-  step that leaves a field alone with no input before it, or a selection field that's off the grid or
-  overlaps a fill. So are the problem and the place that a refusal names.
+  step that leaves a field alone with no input before it, a selection field that's off the grid or
+  overlaps a fill, or `drops_keys` on a screen that isn't a notice. So are the problem and the place that a
+  refusal names.
 
 Most of that runs against a model application that loses keys and answers, repaints, garbles values,
 skips numbered pages and jumps to wrong screens, once or for ever. Its list comes with each kind of end,
 with and without page numbers, and it records which rows were picked. It can also leave a selection in
-its list, or let a key for another screen land on its confirmation.
+its list, show a busy notice whether or not it dropped the keys, or let a key for another screen land on its
+confirmation.
 
 Nothing checks that your map is true to the application. If a screen's description lacks a field, or a
 step leaves alone one that matters, what somebody else left there may be submitted. The proofs are about
