@@ -156,7 +156,7 @@ A list needn't have page numbers, but without them a job can only compare rows:
   job is `done` with those records missing.
 - A page that comes again with a changed row is taken for a new one, so its other records come twice.
 - Two pages with the same rows are taken for one page shown twice, so such a list can't be read. If a
-  notice that drops keys comes just there, the second is turned, and its records are missing.
+  notice wrongly says that the turn between them was dropped, the second is turned, and its records are lost.
 
 Even with numbers, rows that shift or overlap between pages aren't noticed. If a record is added or
 removed while the list is read, or each page repeats a row of the one before, the job is `done` with
