@@ -170,7 +170,12 @@ application shows what was picked, check that in the next step, before the one t
 
 ## What's proved
 
-For any map that's accepted, and any screens and timeouts in any order:
+These hold for any map that's accepted, and any screens and timeouts in any order. They share two gaps:
+
+- **Lists without page numbers.** There a "page" is whatever the job took for one. Telling a new page from a
+  repaint is only tested, and a repaint with a changed row does pass for a new page.
+- **Timeouts.** The rules on when a job gives up, and for what reason, are proved for `nav_Job_see`. That a
+  timeout doesn't end a job too soon, or with the wrong reason, is only tested.
 
 **What's typed**
 - Keys are only given for a screen that matches exactly one description.
@@ -180,12 +185,15 @@ For any map that's accepted, and any screens and timeouts in any order:
 - A job only starts if each value fits every field that it's typed into or compared with. A step or a
   move types each of its values whole, with blanks to the end of the field.
 - A step is only taken on its own screen, if all of its checks hold there. Each but the first follows
-  the job's own previous step, in the same session, with only notices, waits and its own pick's page turns
-  between.
+  the job's own previous step, in the same session. Only notices, waits, keys that are sent again and its
+  own pick's page turns come between.
 - A screen that has been given keys gets no more until the job has keyed another screen or asked for a
   new session. The exceptions are a list that shows a new page, and keys that are sent again.
 
 **Sending again**
+
+These rules don't cover starting the route over after a surprise, which may repeat anything but the submit.
+
 - Keys are only sent again after a notice that drops keys has been dismissed, and at most once for each
   dismissal. They're the job's latest move, step or page turn, with the same entries, on the same screen
   and in the same session.
@@ -197,14 +205,14 @@ For any map that's accepted, and any screens and timeouts in any order:
 - A step that picks types its fills, and then its text in one selection field. That field is as far below
   the top one as a row that meets every match, on the screen that was just passed in. No input that it
   matches on is blank. The top selection field is in the same row as every column of its list.
-- No other row on that screen matches, and nor did one on any other page that this reading took. A
-  repaint isn't taken. With a back key, the list has shown its end.
+- No other row on that screen matches, and nor did one on any other page that this attempt read. A match
+  that only shows up when a page is repainted isn't counted. With a back key, the list has shown its end.
 - A page is only turned or picked from if it meets the step's checks, and has only blanks and underscores
   in its selection fields. Numbered pages run from 1 with none skipped. On the way back, each page is the
   one before, with the rows and any number that it had.
 - A page turn types nothing and never submits. Each list and each attempt starts with no pages and no turns.
 - `several_rows` needs a second matching row on a page that came in order. `no_such_row` needs the list's
-  end, with no match on any page that this reading took.
+  end, with no match on any page that this attempt read.
 
 **Submitting**
 - A task that submits fills, checks or picks by an input in at least one of its steps, and each step fills,
@@ -215,9 +223,10 @@ For any map that's accepted, and any screens and timeouts in any order:
   other screen a key that's in the awaited one's `submit_keys`.
 - A job that has submitted never reports `failed`, and a task that submits isn't `done` before it has
   submitted. Once a job has an outcome, every later call gives that outcome.
-- If the goal's screen comes in place of a later step's, with its checks holding, the task isn't tried
-  again, and goes to a person. The exception is a screen that may be a repaint, which gets no keys but
-  those that a notice dropped.
+- If the goal's screen comes after a step but before the submit, with its checks holding, the task should go
+  to a person. That's only proved while the job is waiting for its next step's screen, and if the goal isn't
+  that screen or the one that it has just keyed. **Otherwise, as after a stray screen or a timeout, the job
+  may still submit, or report `failed`.** [REVIEWS.md](REVIEWS.md) has cases.
 
 **Answers**
 - `done` and `found` only come from the goal's screen, after the job's own last step, with all of the
@@ -235,9 +244,10 @@ For any map that's accepted, and any screens and timeouts in any order:
   may have submitted and has no lookup.
 
 **Limits**
-- Each `send`, `submit` and `reconnect` uses up a surprise, a step of the route, a page turn or the one
-  resend that a dismissal allows, or else is a move from where the last move should have led, or an
-  attempt's first. `max_surprises` and `max_page_turns` hold in a lookup too.
+- A job keeps to `max_surprises` and `max_page_turns`, and so does its lookup.
+- Apart from moves, each `send`, `submit` and `reconnect` uses up a surprise, a step of the route, a page turn
+  or the one resend that a dismissal allows. A move costs a surprise too, unless it's an attempt's first or
+  starts where the last one should have led.
 - No index or sum in this library's code goes out of range.
 
 out/nav.h lists the three `every method` claims of `Job` as "not proved". That label is wrong:
@@ -257,8 +267,9 @@ The proofs limit what a job may do, and one that always waited would meet them. 
 - That a job gets its task or its lookup done, and wastes no surprises on the way. That includes
   pressing the keys that needn't be held back, and spending just one surprise on one that is.
 - That moves take the shortest way, and so that a job always ends.
-- That a list without page numbers has no page twice, that a page's rows keep their order and number,
-  and which rows `found` gives.
+- That a list without page numbers has no page twice, that a page gives just its own records, once each
+  and in order, and which rows `found` gives.
+- That a reading's columns have the right names, and that `nav_Reading_field` gives the field that you name.
 - That a pick finds a row that's there, and waits out a repaint.
 - That dropped keys do get sent again, for no further surprise, and that a page is only turned again where
   it would have been waited out.
