@@ -69,3 +69,65 @@ In a scratch copy, `stet prove` still passed with each of these slips. The progr
 - An unchanged page of a list without numbers is taken for the next one.
 - Each record of a page is returned twice.
 - A reading's column names are reversed, or `nav_Reading_field` returns another field's text.
+
+## 2027-01-07, at dfaee3f
+
+This second review of the same code looked where the first didn't. I called a release build from C. Besides the
+cases below, I tried these, and found nothing wrong:
+
+- 200,000 random applications with a known answer. Their routes had up to five steps and several picks, including
+  picks that submit and picks in a lookup. They met lost keys and answers, repaints, notices, stray screens, and
+  crashes followed by `nav_Job_recover`. Each outcome was right, and each move was on a shortest way.
+- Wiping and freeing the map and the inputs once they were passed in, the chart before its job ran, and the job
+  before its outcome was read. Valgrind found no bad access and no leak in 2,000 of those runs.
+- Maps of 20,000 screens and tasks, or with 200 fields or 500 moves on each of 2,000 screens. Each loads in 0.2 s.
+- A list without numbers whose 50,000 pages all have the same rows in different orders. It's no slower.
+
+The cases use the same map, limits and transfer as above.
+
+### Bug: `nav_Reading_field` takes longer the more records a reading has, so an export takes minutes
+
+**Input.** Widen the history's page number to 6, allow enough page turns, and read a "history" of 50,000 records.
+Write a line for each record, with the account from `nav_Reading_field(reading, "account")`.
+
+**The right answer** is well under a second. The reading has one field, and nav.h says only that the call
+"Returns a field's text, which is borrowed from the reading". README.md offers lists of a million records, and
+gives no warning. With the call moved out of the loop, the same lines take 7 ms.
+
+**What it did.** It took 150 s. The example's own map can't go past 2,997 records, where it takes just 0.1 s.
+
+| Records | Reading the list | One call | A call for each record |
+|-|-|-|-|
+| 3 | | 0.0001 ms | |
+| 10,000 | 0.02 s | 0.2 ms | 1.8 s |
+| 50,000 | 0.07 s | 3 ms | 150 s |
+| 100,000 | 0.2 s | 9 ms | stopped after 500 s |
+| 1,000,000 | 1.9 s | 90 ms | not run, but about a day at that rate |
+
+### Gaps for the owner to decide
+
+README.md or NOTES.md allows each of these, but each could hurt. I saw them all, and the worst come first.
+
+1. **A stray screen can lose a page that the job has already read.** Take the page numbers off the history. The
+   inquiry, page 1 with A1 to A3, the inquiry again, and then the late page 2 with A4 and the end give `done` with
+   A4 alone. A pick likewise says `no_such_row` for a BAKER that it saw on page 1, or picks a second BAKER on page 2.
+   To the job, that's README.md's list that opens past its first page, but the application skipped nothing.
+   Should a stray screen during a page turn ask for a new session?
+2. **Somebody else's refusal counts as the answer to the submit.** After `submit`, pass in the transfer error with
+   account 7777, 9000.00 and reference OTHER. The job is `refused`, and stays so when its own posted screen follows.
+   A posted screen with those values would lead to the lookup, but a map can't give a refusal checks. Rules 4 and 5
+   read as if this couldn't happen. Should a refusal have checks?
+3. **A dropped submit can be reported as made.** Make the transfer's goal the menu, with no checks. The form, the
+   confirmation, the busy notice and the menu give `done`, though the notice said that the keys were thrown away.
+   On the example's own application, a second transfer R1 whose submit is dropped is `found`, with one payment in
+   the ledger. README.md does say not to reuse a reference. Should a dropped submit always go to a person?
+4. **A name that fills its column matches any longer one.** Have "show payee" submit an "X", and ask for the twelve
+   characters "ACME TRADING". The job gives `submit` beside "ACME TRADING 2", the only such row. The goal's check
+   then sends it to a person, with the wrong payee already suspended. Should README.md warn of cut names?
+5. **A record can pass for a screen's mark.** Give the history ten rows, and a payment in row 12 whose reference is
+   "SYSTEM BUSY". That page is ambiguous in every session, so the job is `failed` for as long as the record stays
+   there. Only a list's end mark is kept off its rows. Should README.md say to give such a notice an `unless`?
+6. **A list's fields come from its last screen.** A "balance" that only page 1 shows is blank in a `done` history
+   of two pages. README.md just says "You get its fields".
+7. **A selection field may lie inside a column.** With the payees' selection at column 16, the map loads, and the
+   "S" is typed into the end of BAKER's name. Should that be `bad_pick`?
