@@ -1,11 +1,5 @@
 # Notes
 
-## Open questions
-- The ticket on busy notices has moves and steps sent again, and doesn't mention rules 3 and 8. I kept both
-  rules, so a submit isn't sent again, and nor is a key that submits on the awaited screen. Those screens are
-  waited out, and a submit that was really dropped goes to a person. Is a busy notice sure enough proof
-  that nothing was done to relax either rule? If it's ever wrong, a payment could be made twice.
-
 ## Rules that must always hold
 1. Nothing is typed into a screen that matches no description, or more than one.
 2. A value is typed whole or not at all. If one is too long for its field, the task is refused before
@@ -44,7 +38,7 @@
   back, for no surprise and no page turn. Other notices and screens that are waited out may come between.
   A page is turned again just where it would be waited out. After that, any notice is dismissed afresh.
 - A submit, a pick's selection and a notice's dismissal are never sent again. Their screens are waited out,
-  whatever their fields show.
+  whatever their fields show. A busy notice relaxes neither rule 3 nor rule 8.
 - Any other step's checks have to hold again, or it's a wrong value. If they do, and rule 8 holds its key
   back, the screen is waited out. So is the screen of a move that rule 8 keeps from being sent again.
 - Each timeout, notice, unexpected screen, dead end, wrong value and page out of order uses up one of
