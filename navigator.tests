@@ -232,6 +232,56 @@ test "a payment that's posted without its confirmation isn't made again" {
   expect job.on("POSTED|R1|0042") == "person early_answer"
 }
 
+// Shows the job each of these screens, or reports a timeout. None may end it or have it submit.
+fn Job.go_through(edit self, events: [Str]) {
+  for event in events {
+    action = if event == "timeout" { @on_timeout() } else { @on(event) }
+    expect action.cut(' ').0 is "send" | "wait" | "reconnect"
+  }
+}
+
+test "a payment that's shown as posted isn't made again, whatever came since its form" {
+  var job = pay(each("pay", "pay blind"))
+  expect job.on("PAY") == fill_form
+  events: List<Str> = ["MENU", "PAY", "POSTED|R2|0041", "ABEND", "BUSY", notice, "timeout"]
+  job.go_through([each(events), each(events)])
+  expect job.on("POSTED|R1|0042") == "person early_answer"
+}
+
+// A job whose payment has another goal.
+fn paying_toward(goal: Str, goal_checks: [Binding], first_steps: [Step] = []) -> Job {
+  route = Route { steps: first_steps + bank.payment().steps, goal, goal_checks }
+  chart = Chart.new(Description { ..bank.description(), tasks: [Task { name: "pay", route }] })
+  Job.start(chart, "pay", details(), limits)
+}
+
+test "a goal that checks no input is only an early answer in a session that has had a step" {
+  receipt = Binding { field: "receipt", source: :fixed("0042") }
+  var job = paying_toward("POSTED", List.filled(each(0, 1), receipt))
+  job.go_through(["PAY", each("timeout", "CONFIRM|99")])
+  expect job.on("POSTED|R2|0042") == "send back"
+  job.go_through(["MENU", "PAY", "MENU"])
+  expect job.on("POSTED|R2|0042") == "person early_answer"
+}
+
+test "a goal that a move leads to is only an early answer in place of a step's screen" {
+  var job = paying_toward("MENU", [])
+  job.go_through(["PAY", each("timeout", "BALANCE"), "MENU", "PAY"])
+  if each(true, false) {
+    expect job.on("MENU") == "person early_answer"
+  } else {
+    expect job.on(confirm) == "submit post" and job.on("MENU") == "done "
+  }
+}
+
+test "a goal that's also a step's screen is only an early answer in place of another step's" {
+  step = Step { screen: "POSTED", key: bank.enter, leaves_alone: ["reference", "receipt"] }
+  var job = paying_toward("POSTED", [bank.input("reference")], [step])
+  job.go_through(["POSTED|R1", "timeout", "POSTED|R1"])
+  expect job.on("POSTED|R1") == "wait unchanged_screen" and job.on("PAY") == fill_form
+  expect job.on("POSTED|R1") == "person early_answer"
+}
+
 test "an earlier payment's answer doesn't stop a job" {
   var job = pay("pay")
   expect job.on("POSTED|R1|0041") == "send back" and job.on("MENU") == "send [3]enter"

@@ -1,7 +1,6 @@
 // Tests what's sent again after the example's busy notice, on screens that are painted by hand.
 #include "variants.h"
 
-#define BUSY_SCREEN SCREEN(MARK(12, 2, "SYSTEM BUSY - PLEASE RETRY"))
 #define HISTORY_1 HISTORY_SCREEN("1", RECORD(6, "A1"))
 #define HISTORY_2 HISTORY_SCREEN("2", RECORD(6, "A2"))
 #define HISTORY_3 HISTORY_SCREEN("3", RECORD(6, "A3"), END)

@@ -195,10 +195,6 @@ static void suspend_with_no_answer(void) {
   CHECK(sends(on(CUSTOMER_SCREEN), ENTER));
 }
 
-static bool needs_person(const nav_Action *action, nav_Trouble trouble) {
-  return finishes(action, nav_Outcome_needs_person) && action->finished.needs_person == trouble;
-}
-
 static void test_a_pick_submits_and_is_looked_up(void) {
   suspend_with_no_answer();
   CHECK(picks(on(PAGE_1()), 7));

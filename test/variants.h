@@ -47,8 +47,10 @@ static bool is_refused(nav_MapProblem problem, const char *place) {
 // A screen is given as the texts that it shows.
 #define SCREEN(...) ((nav_MarkList)LIST(nav_Mark, __VA_ARGS__))
 #define BROADCAST_SCREEN SCREEN(MARK(12, 2, "*** BROADCAST ***"))
+#define BUSY_SCREEN SCREEN(MARK(12, 2, "SYSTEM BUSY - PLEASE RETRY"))
 
 #define PAYMENT MARK(3, 20, "1001"), MARK(4, 20, "2002"), MARK(5, 20, "25.00"), MARK(6, 20, "R1")
+#define OTHER_PAYMENT MARK(3, 20, "7777"), MARK(4, 20, "2002"), MARK(5, 20, "9000.00"), MARK(6, 20, "OTHER")
 #define MENU_SCREEN SCREEN(MARK(1, 30, "MAIN MENU"))
 #define INQUIRY_SCREEN SCREEN(MARK(1, 30, "ACCOUNT INQUIRY"))
 #define FORM_SCREEN SCREEN(MARK(1, 30, "FUNDS TRANSFER"))
@@ -117,4 +119,8 @@ static inline bool waits(const nav_Action *action) {
 
 static inline bool fails(const nav_Action *action, nav_Trouble trouble) {
   return finishes(action, nav_Outcome_failed) && action->finished.failed == trouble;
+}
+
+static inline bool needs_person(const nav_Action *action, nav_Trouble trouble) {
+  return finishes(action, nav_Outcome_needs_person) && action->finished.needs_person == trouble;
 }

@@ -160,6 +160,61 @@ static void test_a_blank_row_ends_a_list(void) {
   nav_drop_Job(&job);
 }
 
+static nav_Job fill_the_form(void) {
+  nav_Job job = start("transfer", 3);
+  CHECK(sends(see(&job, FORM_SCREEN), ENTER));
+  return job;
+}
+
+static void time_out(nav_Job *job) {
+  nav_Action action = nav_Job_timed_out(job);
+  CHECK(reconnects(&action, nav_Trouble_no_answer));
+}
+
+static void check_posted_is_early(nav_Job job) {
+  CHECK(needs_person(see(&job, POSTED_SCREEN), nav_Trouble_early_answer));
+  nav_drop_Job(&job);
+}
+
+static void test_an_early_answer_counts_whatever_came_between(void) {
+  reset_map();
+  nav_Job job = fill_the_form();
+  CHECK(sends(see(&job, MENU_SCREEN), ENTER));
+  check_posted_is_early(job);
+
+  job = fill_the_form();
+  CHECK(sends(see(&job, BROADCAST_SCREEN), CLEAR));
+  CHECK(sends(see(&job, BUSY_SCREEN), CLEAR));
+  CHECK(sends(see(&job, MENU_SCREEN), ENTER));
+  check_posted_is_early(job);
+
+  job = fill_the_form();
+  time_out(&job);
+  check_posted_is_early(job);
+}
+
+static void test_what_is_no_early_answer(void) {
+  reset_map();
+  nav_Job job = start("transfer", 3);
+  CHECK(sends(see(&job, POSTED_SCREEN), PF3));
+  nav_drop_Job(&job);
+
+  job = fill_the_form();
+  CHECK(sends(see(&job, MENU_SCREEN), ENTER));
+  CHECK(sends(see(&job, SCREEN(MARK(1, 30, "TRANSFER POSTED"), OTHER_PAYMENT)), PF3));
+  nav_drop_Job(&job);
+
+  tasks[1].route.goal = (nav_Text)TEXT("menu");
+  tasks[1].route.goal_checks.size = 0;
+  job = fill_the_form();
+  time_out(&job);
+  CHECK(sends(see(&job, MENU_SCREEN), ENTER));
+  CHECK(sends(see(&job, FORM_SCREEN), ENTER));
+  CHECK(submits(see(&job, CONFIRM_SCREEN), PF10));
+  CHECK(finishes(see(&job, MENU_SCREEN), nav_Outcome_done));
+  nav_drop_Job(&job);
+}
+
 int main(void) {
   test_another_key_is_pressed_before_the_confirmation();
   test_enter_dismisses_a_broadcast_elsewhere();
@@ -171,4 +226,6 @@ int main(void) {
   test_a_fixed_yes_is_blind();
   test_a_blank_row_ends_a_list();
   test_an_end_mark_is_kept_off_the_records();
+  test_what_is_no_early_answer();
+  test_an_early_answer_counts_whatever_came_between();
 }
