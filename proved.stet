@@ -46,14 +46,18 @@ pub fn answers(edit job: Job, events: [Event]) -> List<Action> {
 
     invariant actions.count(is_reconnect) + job.surprises_left() <= (old job).surprises_left()
 
-    actions.push(match event {
-      :screen(received) => job.see(received)
-      :timeout => job.timed_out()
-      :give_up => :finished(job.give_up())
-    })
+    actions.push(answer(edit job, event))
   }
 
   actions
+}
+
+fn answer(edit job: Job, event: Event) -> Action {
+  match event {
+    :screen(received) => job.see(received)
+    :timeout => job.timed_out()
+    :give_up => :finished(job.give_up())
+  }
 }
 
 fn is_submit(action: Action) -> Bool { action is :submit(_) }
@@ -73,6 +77,32 @@ pub fn answers_after_recovery(
   var job = Job.recover(chart, task, given, limits)
   answers(edit job, events)
 }
+
+// Makes any calls on a job that has just taken a step, and then shows it one more screen.
+pub fn answers_after_step(edit job: Job, between: [Event], last: [u8]) -> (List<Action>, Action) {
+  proved require job.steps_taken() > 0 and job.may_still_submit()
+  claim result.0.size == between.size
+
+  // A task that's shown as carried out before its submit goes to a person, whatever came between.
+  // By the claims of `answers`, the job then never submits or says that it failed.
+  claim if job.looks_done_on(last)
+      and not job.may_pass_goal()
+      and result.0.all(goes_on_unsubmitted)
+      and (job.goal_checks_input() or not result.0.any(is_reconnect)) {
+    result.1 == :finished(:needs_person(:early_answer))
+  }
+
+  var actions = List<Action>()
+  for event in between {
+    invariant if actions.all(goes_on_unsubmitted) { job.may_still_submit() }
+
+    actions.push(answer(edit job, event))
+  }
+
+  (actions, job.see(last))
+}
+
+spec fn goes_on_unsubmitted(action: Action) -> Bool { action is not :submit(_) | :finished(_) }
 
 // Shows a job a screen, any others, and then one more, and returns what it said to each.
 pub fn answers_on_return(

@@ -257,6 +257,26 @@ spec fn heeds_early_answer(action: Action, job: Job, id: Size, display: Display)
   }
 }
 
+// Whether this is the task's goal, with its checks holding.
+pub spec fn Job.looks_done_on(self, received: [u8]) -> Bool {
+  goal = @procedure.script.goal
+  Display.parse(@screens.grid, received) is some(display)
+    and @screens.recognize(display) == :known(goal.screen)
+    and @inputs.are_shown(goal.checks, display)
+}
+
+// Whether the task's goal is also a step's screen, or one that a move leads to.
+pub spec fn Job.may_pass_goal(self) -> Bool {
+  goal = @procedure.script.goal.screen
+  (any leg in @procedure.script.legs { leg.stop.screen == goal }) or any own in @moves.exits {
+    any exit in own { exit.to == goal }
+  }
+}
+
+pub spec fn Job.goal_checks_input(self) -> Bool {
+  any slot in @procedure.script.goal.checks { slot.source is :input(_) }
+}
+
 // Whether keys were sent to this screen, and may still be on their way.
 spec fn Job.awaits_answer_on(self, id: Size) -> Bool { @keyed_on.has(id) }
 
@@ -317,7 +337,7 @@ pub spec fn Job.surprises_left(self) -> Int {
     + if @phase is :looking_up { 0 } else { @limits.max_surprises + 1 }
 }
 
-spec fn Job.steps_taken(self) -> Int {
+pub spec fn Job.steps_taken(self) -> Int {
   if @stage is :following(taken) { taken } else { 0 }
 }
 
