@@ -26,6 +26,7 @@
 15. Keys are only sent again after a notice that drops keys, and at most once for each dismissal.
 16. They're the same keys, on the same screen, in the same session.
 17. If a map loads, each pick's selection field is in the same row as every column of its list.
+18. Once a job has been shown an early answer, it never submits or reports `failed`.
 
 ## Other rules
 - An unknown or ambiguous screen is waited out until the gateway's deadline, and so is the screen that
@@ -49,11 +50,10 @@
   holds back.
 - Rule 8 only applies where a key would be pressed. An unexpected screen that's a dead end, or fails the
   first step's checks, is reported as that, and costs two surprises.
-- A goal or a refusal only counts as the answer to the job's own step, in the same session. A page
-  turn isn't a step.
-- If the goal of a task that submits comes after one of its steps but before the submit, with its checks
-  holding, the task goes straight to a person (`early_answer`). So does a stray jump to a goal that has
-  no checks.
+- Apart from an early answer, a goal or a refusal only counts as the answer to the job's own step, in the
+  same session. A page turn isn't a step.
+- A stray jump to a goal that has no checks is an early answer too. In README.md's limits on early answers,
+  a step is one of the task's own and not its lookup's, and a move is any in the map.
 - A value may have printable ASCII and the map's `extra_characters`, but no control characters. Its
   length is counted in characters, and it also has to fit each field that it's only compared with.
 - A missing, repeated or unused input is refused, and so is a blank one that the lookup or a pick

@@ -75,6 +75,19 @@ be on its way. Free what you're given with its `nav_drop_` function. Threads may
 not a job. Names and the map's texts have to be valid UTF-8, or the call aborts. Screens and input
 values may be any bytes.
 
+## An early answer
+
+An application may carry a task out before it's submitted. So after a step and until the submit, the goal's
+screen with its checks holding gives `needs_person(early_answer)`, whatever came between. **In these cases
+it doesn't,** and the job may still submit, or report `failed`:
+
+- The job hasn't taken a step yet, so the screen is taken for one that an earlier task left.
+- The goal checks no input, and the job has taken no step in this session.
+- The goal is also a step's screen, or a move leads to it. Such a goal only counts while the job waits for
+  its next step's screen, and only if it's neither that screen nor the one that was just keyed.
+
+So give a task that submits a goal of its own, and check an input there.
+
 ## Picking a row
 
 Any step but a route's first may have a **pick**, even the one that submits, or one in a lookup. The job
@@ -223,10 +236,9 @@ These rules don't cover starting the route over after a surprise, which may repe
   other screen a key that's in the awaited one's `submit_keys`.
 - A job that has submitted never reports `failed`, and a task that submits isn't `done` before it has
   submitted. Once a job has an outcome, every later call gives that outcome.
-- If the goal's screen comes after a step but before the submit, with its checks holding, the task should go
-  to a person. That's only proved while the job is waiting for its next step's screen, and if the goal isn't
-  that screen or the one that it has just keyed. **Otherwise, as after a stray screen or a timeout, the job
-  may still submit, or report `failed`.** [REVIEWS.md](REVIEWS.md) has cases.
+- After a step and until the submit, the goal's screen with its checks holding sends the task to a person,
+  whatever came between, apart from the cases under [An early answer](#an-early-answer). The job then never
+  submits or reports `failed`. No other screen gives `early_answer`.
 
 **Answers**
 - `done` and `found` only come from the goal's screen, after the job's own last step, with all of the

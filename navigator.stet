@@ -32,6 +32,8 @@ type Stage = approaching(Size?) | following(Size)
 
 type Phase = before_submit | awaiting_answer | looking_up
 
+type LatestStep = not_yet | in_this_session | in_earlier_session
+
 // A move, a step or a page turn that may have to be sent again.
 type Sent {
   screen: Size,
@@ -52,6 +54,8 @@ pub type Job {
   limits: Limits,
   phase: Phase = :before_submit,
   stage: Stage = :approaching(none),
+  // This outlasts an attempt, since a step's answer may come after the job has started over.
+  latest_step: LatestStep = :not_yet,
   // What this attempt has read of the goal's list, and of the list that the next step picks from.
   pages: Pages = Pages(),
   finder: Finder = Finder(),
@@ -83,6 +87,7 @@ pub type Job {
   }
   claim if @phase is :looking_up and @procedure.search is none { @stage is :approaching(_) }
   claim if @stage is :following(taken) { 1 <= taken <= @script().legs.size }
+  claim if @stage is :following(_) { @latest_step is :in_this_session }
   claim if @procedure.only_reads { @phase is :before_submit }
   claim @surprises <= @limits.max_surprises
   // No page is left over from an earlier attempt.
@@ -247,6 +252,10 @@ fn Job.respond(edit self, id: Size, display: Display) -> Action {
   claim heeds_early_answer(result, old self, id, display)
   claim spares_awaited_screen(result, old self, id)
 
+  // The application may have gone ahead without the submit, so another try could do it twice.
+  // There's no lookup, since the gateway hasn't saved the task, and a crash would rerun it.
+  if @is_early_answer(id, display) { return @finish(:needs_person(:early_answer)) }
+
   script = @script()
 
   // This may only be a repaint, with the keys still on their way. More keys would then land on
@@ -258,10 +267,6 @@ fn Job.respond(edit self, id: Size, display: Display) -> Action {
     :approaching(expected) => if expected == id { return @approach(id, display) }
     :following(taken) => {
       if script.stop(taken).screen == id { return @follow(taken, id, display) }
-
-      // The application may have gone ahead without the submit, so another try could do it twice.
-      // There's no lookup, since the gateway hasn't saved the task, and a crash would rerun it.
-      if @is_early_answer(id, display) { return @finish(:needs_person(:early_answer)) }
 
       if script.refusals.has(id) and not @is_paging() {
         if @phase is :looking_up { return @finish(:needs_person(:lookup_refused)) }
@@ -316,8 +321,23 @@ fn Job.awaited_submit_keys(self) -> List<Key> {
 
 fn Job.is_early_answer(self, id: Size, display: Display) -> Bool {
   goal = @procedure.script.goal
-  is_unsubmitted = @phase is :before_submit and not @procedure.only_reads
-  is_unsubmitted and id == goal.screen and @inputs.are_shown(goal.checks, display)
+  if @phase is not :before_submit or @procedure.only_reads { return false }
+  if id != goal.screen or not @inputs.are_shown(goal.checks, display) { return false }
+
+  // A job may pass such a goal on its way, so it's only an answer in place of the next step's
+  // screen.
+  if @procedure.script.legs.any(leg => leg.stop.screen == id) or @moves.lead_to(id) {
+    return @stage is :following(taken)
+      and @script().stop(taken).screen != id
+      and not @keyed_on.has(id)
+  }
+
+  match @latest_step {
+    :not_yet => false
+    :in_this_session => true
+    // A new session may open on anybody's answer, and only an input tells the task's own.
+    :in_earlier_session => goal.checks.any(slot => slot.source is :input(_))
+  }
 }
 
 // The key that `approach` would press here, if any.
@@ -387,6 +407,7 @@ fn Job.follow(edit self, taken: Size, id: Size, display: Display) -> Action {
   // A selection is never typed again, since the rows may have moved.
   if leg.picker is not none { @sent = none }
   @stage = :following(taken + 1)
+  @latest_step = :in_this_session
   if not leg.submits(@screens) { return :send(keystrokes) }
 
   @phase = :awaiting_answer
@@ -450,6 +471,14 @@ fn Job.turn_page(edit self, id: Size, key: Key) -> Action {
 // Answers a screen that has already had its keys.
 fn Job.resend_or_wait(edit self, id: Size, display: Display) -> Action {
   proved require @outcome is none and id < @screens.all.size
+  proved require if @phase is :looking_up { @procedure.search is not none }
+  proved require if @is_paging() and @is_waiting_for(id) { @may_turn_again(id, display) }
+  claim suits(result, @screens.all[id]) and is_accounted_for(result, old self, self)
+  claim is_called_for(result, old self, self, id, display)
+  claim makes_progress(result, old self, self, id)
+  claim tracks_sent_keys(result, old self, self, id)
+  claim takes_turns(result, old self, self, id, display)
+  claim spares_awaited_screen(result, old self, id)
 
   sent = @sent else return @wait(:unchanged_screen)
   if sent.screen != id or not sent.is_dropped { return @wait(:unchanged_screen) }
@@ -496,8 +525,11 @@ fn Job.reconnect(edit self, trouble: Trouble) -> Action {
 
 // Asks for a new session, for a job that has already started over.
 fn Job.drop_session(edit self, trouble: Trouble) -> Action {
+  proved require @stage is :approaching(none)
+
   @keyed_on.clear()
   @sent = none
+  if @latest_step is :in_this_session { @latest_step = :in_earlier_session }
   @holdup = :no_answer
   :reconnect(trouble)
 }

@@ -95,6 +95,7 @@ pub fn answers_after_step(edit job: Job, between: [Event], last: [u8]) -> (List<
   var actions = List<Action>()
   for event in between {
     invariant if actions.all(goes_on_unsubmitted) { job.may_still_submit() }
+    invariant job.has_stepped() and (job.has_stepped_in_session() or actions.any(is_reconnect))
 
     actions.push(answer(edit job, event))
   }

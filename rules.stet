@@ -46,11 +46,25 @@ spec fn is_accounted_for(action: Action, before: Job, after: Job) -> Bool {
   (action is :submit(_)) == (not before.may_have_submitted() and after.may_have_submitted())
     and (if action is :submit(_) { before.may_still_submit() })
     and after.surprises_left() <= before.surprises_left()
+    and remembers_steps(action, before, after)
     and (if action is :finished(outcome) {
       after.outcome == outcome and (before.outcome is not none or is_last_resort(outcome, after))
     } else {
       after.outcome is none
     })
+}
+
+pub spec fn Job.has_stepped(self) -> Bool { @latest_step is not :not_yet }
+
+pub spec fn Job.has_stepped_in_session(self) -> Bool { @latest_step is :in_this_session }
+
+// A job neither forgets a step nor makes one up, and only a reconnect ends a session.
+spec fn remembers_steps(action: Action, before: Job, after: Job) -> Bool {
+  if after.steps_taken() > 0 { return after.has_stepped_in_session() }
+
+  after.has_stepped() == before.has_stepped()
+    and after.has_stepped_in_session()
+      == (before.has_stepped_in_session() and action is not :reconnect(_))
 }
 
 // A job doesn't give up while it has a surprise left or a lookup to try, unless the screen settles
@@ -229,7 +243,7 @@ spec fn is_borne_out(outcome: Outcome, job: Job, id: Size, display: Display) -> 
         and not job.sees_record(screen, display)
         and if screen.listing is some(listing) { shows_end(listing, display) }
       :lookup_refused => job.steps_taken() > 0 and job.script().refusals.has(id)
-      :early_answer => job.steps_taken() > 0
+      :early_answer => job.may_be_answered_early()
         and job.script().goal.screen == id
         and job.inputs.are_shown(job.script().goal.checks, display)
       :too_many_pages => (job.is_at_goal(id, display)
@@ -243,6 +257,13 @@ spec fn is_borne_out(outcome: Outcome, job: Job, id: Size, display: Display) -> 
       else => true
     }
   }
+}
+
+// Once a job has started over, a goal that it may pass on its way isn't an answer. In a new
+// session, nor is one that checks no input.
+spec fn Job.may_be_answered_early(self) -> Bool {
+  if @may_pass_goal() { return @steps_taken() > 0 }
+  @has_stepped_in_session() or (@has_stepped() and @goal_checks_input())
 }
 
 // A screen that shows the task as carried out, partway along its route, never leads to another try,

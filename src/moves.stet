@@ -74,6 +74,10 @@ fn exit_for(move: Move, screen: Screen, screens: Screens) -> Exit fails MapError
   Exit { entries, key: move.key, to }
 }
 
+pub fn Moves.lead_to(self, screen: Size) -> Bool {
+  @exits.any(own => own.any(exit => exit.to == screen))
+}
+
 // Returns the first move of a shortest way between two different screens.
 pub fn Moves.first_exit(self, from: Size, to: Size) -> read Exit? {
   proved require from < @exits.size
