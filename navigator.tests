@@ -288,6 +288,57 @@ test "an earlier payment's answer doesn't stop a job" {
   expect job.on("PAY") == fill_form and job.on("POSTED|R2|0042") == "send back"
 }
 
+// The refusal also shows an account and a reference, and not where any goal does.
+fn chart_with_detailed_refusal() -> Chart {
+  var description = bank.description()
+  for edit screen in description.screens {
+    if screen.name == "REFUSED" {
+      screen.fields.push(Field { name: "account", row: 3, column: 1, width: 4 })
+      screen.fields.push(Field { name: "reference", row: 4, column: 1, width: 5 })
+    }
+  }
+
+  Chart.new(description)
+}
+
+test "a refusal with another reference doesn't answer a step or the submit" {
+  var job = Job.start(chart_with_detailed_refusal(), "pay blind", details(), limits)
+  expect job.on("PAY") == fill_form and job.on("REFUSED|NO|17|R2") == "reconnect wrong_value"
+  expect job.on("PAY") == fill_form and job.on(confirm) == "submit post"
+
+  // This route's goal doesn't check the account.
+  (refusal, outcome) = each(
+    ("REFUSED|NO|17|R2", "person wrong_value"),
+    ("REFUSED|NO|18|R1", "refused NO,18,R1"),
+    ("REFUSED|NO", "refused NO,,"),
+  )
+  expect job.on(refusal) == outcome
+}
+
+test "a lookup's or a reading's refusal is compared with its own goal's inputs" {
+  (task, inputs, refused) = each(
+    ("pay", details(), "person lookup_refused"),
+    ("history", List.filled(1, given("account", "17")), "refused NO,17,R2"),
+  )
+  var job = Job.recover(chart_with_detailed_refusal(), task, inputs, limits)
+  job.go_through(["ASK HISTORY"])
+  expect job.on("REFUSED|NO|18|R1") == "reconnect wrong_value"
+  job.go_through(["ASK HISTORY"])
+  expect job.on("REFUSED|NO|17|R2") == refused
+}
+
+test "a refusal's field isn't compared if the goal checks it against a fixed text" {
+  route = Route {
+    ..bank.payment(),
+    goal_checks: [Binding { field: "reference", source: :fixed("R1") }],
+    refusals: ["DETAILS"],
+  }
+
+  chart = Chart.new(Description { ..bank.description(), tasks: [Task { name: "pay", route }] })
+  var job = Job.start(chart, "pay", details(), limits)
+  expect job.on("PAY") == fill_form and job.on("DETAILS|||R2") == "refused ,,R2,"
+}
+
 test "with no lookup, an unclear outcome goes to a person" {
   var job = submitted("pay blind")
   match each(0..5) {

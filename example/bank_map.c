@@ -6,8 +6,7 @@
 #define OPTION(digit, screen) \
   {.fills = LIST(nav_Value, VALUE("option", digit)), .key = ENTER, .to = TEXT(screen)}
 #define PAYMENT_FIELDS \
-  LIST(nav_Field, FIELD("from", 3, 20, 8), FIELD("to", 4, 20, 8), FIELD("amount", 5, 20, 10), \
-       FIELD("reference", 6, 20, 12))
+  FIELD("from", 3, 20, 8), FIELD("to", 4, 20, 8), FIELD("amount", 5, 20, 10), FIELD("reference", 6, 20, 12)
 
 // The bank's lists only differ in their columns.
 #define LIST_OF(...) SOME({ \
@@ -37,18 +36,19 @@ static nav_Screen screens[] = {
   // The form and its error have the same title, so `unless` keeps them apart.
   {.name = TEXT("transfer"), .marks = TITLE("FUNDS TRANSFER"), .moves = BACK_TO_MENU,
    .unless = LIST(nav_Mark, MARK(23, 2, "ERROR:")),
-   .fields = PAYMENT_FIELDS},
+   .fields = LIST(nav_Field, PAYMENT_FIELDS)},
 
+  // Its payment fields tell a job's own refusal from somebody else's.
   {.name = TEXT("transfer error"), .moves = BACK_TO_MENU,
    .marks = LIST(nav_Mark, MARK(1, 30, "FUNDS TRANSFER"), MARK(23, 2, "ERROR:")),
-   .fields = LIST(nav_Field, FIELD("reason", 23, 9, 70))},
+   .fields = LIST(nav_Field, FIELD("reason", 23, 9, 70), PAYMENT_FIELDS)},
 
   {.name = TEXT("confirm"), .marks = TITLE("CONFIRM TRANSFER"), .moves = BACK_TO_MENU,
-   .fields = PAYMENT_FIELDS,
+   .fields = LIST(nav_Field, PAYMENT_FIELDS),
    .submit_keys = LIST(int64_t, PF10)},
 
   {.name = TEXT("posted"), .marks = TITLE("TRANSFER POSTED"), .moves = BACK_TO_MENU,
-   .fields = PAYMENT_FIELDS},
+   .fields = LIST(nav_Field, PAYMENT_FIELDS)},
 
   {.name = TEXT("customer"), .marks = TITLE("CUSTOMER INQUIRY"), .moves = BACK_TO_MENU,
    .fields = LIST(nav_Field, FIELD("customer", 3, 20, 8))},

@@ -57,7 +57,7 @@ The bank says no:
   keys on menu
   keys on transfer
   SUBMIT on confirm
-  => refused, reason OVER THE DAILY LIMIT
+  => refused, reason OVER THE DAILY LIMIT, from 10442871, to 20993310, amount 9000.00, reference CAR-06
 The reference is too long:
   => not started: reference: the value is too long for its field
 The account's history:

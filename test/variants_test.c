@@ -215,6 +215,32 @@ static void test_what_is_no_early_answer(void) {
   nav_drop_Job(&job);
 }
 
+#define ERROR_SCREEN(...) SCREEN(MARK(1, 30, "FUNDS TRANSFER"), MARK(23, 2, "ERROR: NO FUNDS"), __VA_ARGS__)
+
+static void test_my_own_refusal_counts(nav_MarkList error) {
+  reset_map();
+  nav_Job job = fill_the_form();
+  CHECK(submits(see(&job, CONFIRM_SCREEN), PF10));
+  CHECK(finishes(see(&job, error), nav_Outcome_refused));
+  nav_drop_Job(&job);
+}
+
+static void test_another_refusal_is_a_wrong_value(nav_MarkList error) {
+  reset_map();
+  nav_Job job = fill_the_form();
+  CHECK(submits(see(&job, CONFIRM_SCREEN), PF10));
+  CHECK(reconnects(see(&job, error), nav_Trouble_wrong_value));
+  CHECK(sends(see(&job, INQUIRY_SCREEN), ENTER));
+  CHECK(finishes(see(&job, HISTORY_SCREEN("1", RECORD(6, "R1"))), nav_Outcome_found));
+  nav_drop_Job(&job);
+
+  job = fill_the_form();
+  CHECK(reconnects(see(&job, error), nav_Trouble_wrong_value));
+  CHECK(sends(see(&job, FORM_SCREEN), ENTER));
+  CHECK(submits(see(&job, CONFIRM_SCREEN), PF10));
+  nav_drop_Job(&job);
+}
+
 int main(void) {
   test_another_key_is_pressed_before_the_confirmation();
   test_enter_dismisses_a_broadcast_elsewhere();
@@ -228,4 +254,9 @@ int main(void) {
   test_an_end_mark_is_kept_off_the_records();
   test_what_is_no_early_answer();
   test_an_early_answer_counts_whatever_came_between();
+  test_my_own_refusal_counts(ERROR_SCREEN(PAYMENT));
+  test_my_own_refusal_counts(ERROR_SCREEN());
+  test_my_own_refusal_counts(ERROR_SCREEN(MARK(6, 20, "R1")));
+  test_another_refusal_is_a_wrong_value(ERROR_SCREEN(OTHER_PAYMENT));
+  test_another_refusal_is_a_wrong_value(ERROR_SCREEN(MARK(5, 20, "9000.00")));
 }
