@@ -236,13 +236,12 @@ spec fn is_borne_out(outcome: Outcome, job: Job, id: Size, display: Display) -> 
     :found(reading) => job.is_at_goal(id, display)
       and job.sees_record(screen, display)
       and reading.is_of(screen, display)
-    :refused(reading) =>
-      job.steps_taken() > 0 and job.script().refusals.has(id) and reading.is_of(screen, display)
+    :refused(reading) => job.is_refused(id, display) and reading.is_of(screen, display)
     :needs_person(trouble) | :failed(trouble) => match trouble {
       :not_found => job.is_at_goal(id, display)
         and not job.sees_record(screen, display)
         and if screen.listing is some(listing) { shows_end(listing, display) }
-      :lookup_refused => job.steps_taken() > 0 and job.script().refusals.has(id)
+      :lookup_refused => job.is_refused(id, display)
       :early_answer => job.may_be_answered_early()
         and job.script().goal.screen == id
         and job.inputs.are_shown(job.script().goal.checks, display)
@@ -369,6 +368,14 @@ spec fn Job.is_at_goal(self, id: Size, display: Display) -> Bool {
   @stage == :following(script.legs.size)
     and script.goal.screen == id
     and @inputs.are_shown(script.goal.checks, display)
+}
+
+// One of the route's refusals follows the job's own step, and shows nobody else's values.
+spec fn Job.is_refused(self, id: Size, display: Display) -> Bool {
+  script = @script()
+  @steps_taken() > 0
+    and script.refusals.has(id)
+    and not @inputs.are_contradicted(script.goal.checks, @screens.all[id].fields, display)
 }
 
 // The pick of the job's next step, if it has one.

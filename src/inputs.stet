@@ -1,7 +1,7 @@
 // The values that a task is given, checked against every field that they're meant for.
 
 import ./description { Source }
-import ./display { Display }
+import ./display { Display, Field }
 import ./procedures { Script, Slot }
 import ./typing { Entry, entry_for, is_short_enough, is_typeable, is_typed_whole }
 
@@ -144,4 +144,20 @@ pub fn Inputs.are_shown(self, checks: [Slot], display: Display, rows_below: u16 
   }
 
   checks.all(slot => display.read(slot.field, rows_below) == @value(slot.source).trim())
+}
+
+// Whether a field with the name of one that's checked against an input shows some other value.
+pub spec fn Inputs.are_contradicted(
+  self,
+  checks: [Slot],
+  fields: [Field],
+  display: Display,
+) -> Bool {
+  any slot in checks {
+    slot.source is :input(_) and any field in fields {
+      field.name == slot.field.name
+        and display.read(field) != ""
+        and not (@text_for(slot) is some(text) and display.read(field) == text.trim())
+    }
+  }
 }
