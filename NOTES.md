@@ -1,5 +1,10 @@
 # Notes
 
+## Open questions
+- Should a value that's too long for a refusal's field be refused at the start, as for any other field that
+  it's compared with? I let the task start, since it can still be carried out. But a refusal that shows the
+  value cut short is then a wrong value.
+
 ## Rules that must always hold
 1. Nothing is typed into a screen that matches no description, or more than one.
 2. A value is typed whole or not at all. If one is too long for its field, the task is refused before
@@ -27,6 +32,7 @@
 16. They're the same keys, on the same screen, in the same session.
 17. If a map loads, each pick's selection field is in the same row as every column of its list.
 18. Once a job has been shown an early answer, it never submits or reports `failed`.
+19. I'm never told `refused` by a screen whose compared fields show somebody else's values.
 
 ## Other rules
 - An unknown or ambiguous screen is waited out until the gateway's deadline, and so is the screen that
@@ -54,8 +60,10 @@
   same session. A page turn isn't a step.
 - A stray jump to a goal that has no checks is an early answer too. In README.md's limits on early answers,
   a step is one of the task's own and not its lookup's, and a move is any in the map.
+- Refusals are compared in a task that only reads too, and a lookup's go by the lookup's own goal.
 - A value may have printable ASCII and the map's `extra_characters`, but no control characters. Its
-  length is counted in characters, and it also has to fit each field that it's only compared with.
+  length is counted in characters, and it also has to fit each field that it's only compared with, apart
+  from a refusal's.
 - A missing, repeated or unused input is refused, and so is a blank one that the lookup or a pick
   matches on.
 - Fields are read and compared without the blanks around them, and otherwise exactly. So give a value

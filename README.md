@@ -35,6 +35,9 @@ are numbers of your own choice.
 - A step's `leaves_alone` names the fields that it neither types into nor compares, on purpose, such as
   the address when a phone number is changed. Each has to be a field of its screen (`no_such_field`) that
   the step doesn't fill or check (`not_left_alone`).
+- A route's **refusals** are the screens by which the application says no. If a refusal's field has the name
+  of one that the route's goal checks against an input, it has to show that input or be blank. Otherwise
+  it's `wrong_value`. **A refusal without such fields is taken on trust,** and so is one where they're all blank.
 - A task that submits is refused as `blind_submit` unless all of these hold:
   - Each step fills, checks or leaves alone every field of its screen. A list's columns don't count, and
     a lookup's steps needn't do this.
@@ -195,8 +198,8 @@ These hold for any map that's accepted, and any screens and timeouts in any orde
 - They're a step of the task or its lookup, one of that screen's moves, its dismissing key, its next-page
   key or a pick's back key. Loading a map drops or changes none of its steps, checks, fills, picks or
   matches.
-- A job only starts if each value fits every field that it's typed into or compared with. A step or a
-  move types each of its values whole, with blanks to the end of the field.
+- A job only starts if each value fits every field that it's typed into or compared with, apart from a
+  refusal's. A step or a move types each of its values whole, with blanks to the end of the field.
 - A step is only taken on its own screen, if all of its checks hold there. Each but the first follows
   the job's own previous step, in the same session. Only notices, waits, keys that are sent again and its
   own pick's page turns come between.
@@ -243,7 +246,8 @@ These rules don't cover starting the route over after a surprise, which may repe
 **Answers**
 - `done` and `found` only come from the goal's screen, after the job's own last step, with all of the
   goal's checks holding. `refused` only comes from one of the route's refusals, after one of the job's
-  own steps. Each has the fields that the screen shows.
+  own steps, with the job's own input or a blank in each compared field. Each has the fields that the
+  screen shows.
 - `found` needs one row that meets all of the lookup's matches, or the screen itself if it has no list.
   No input that it matches on is blank. A lookup never pages past such a row, or says `not_found` on it
   or before its list's end.

@@ -70,7 +70,7 @@ pub type Job {
   outcome: Outcome? = none,
 }
   claim @moves.never_submit(@screens) and @procedure.submits_only_last(@screens)
-  // No value is too long for a field that the job may type it into or compare it with.
+  // No value is too long for a field that a step, a goal or a match types it into or compares.
   claim @inputs.fit_script(@procedure.script)
   claim if @procedure.search is some(search) {
     @inputs.fit_script(search.script) and @inputs.fit_all(search.matches)
@@ -269,6 +269,10 @@ fn Job.respond(edit self, id: Size, display: Display) -> Action {
       if script.stop(taken).screen == id { return @follow(taken, id, display) }
 
       if script.refusals.has(id) and not @is_paging() {
+        if not @inputs.are_shown_or_blank(script.goal.checks, @screens.all[id].fields, display) {
+          return @reconnect(:wrong_value)
+        }
+
         if @phase is :looking_up { return @finish(:needs_person(:lookup_refused)) }
         return @finish(:refused(Reading.of(@screens.all[id], display)))
       }

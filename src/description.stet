@@ -79,7 +79,8 @@ pub data Route {
   // The screen that the last step leads to, and what that has to show.
   goal: Text,
   goal_checks: List<Binding> = [],
-  // Screens by which the application says no to a step, having changed nothing.
+  // Screens by which the application says no to a step, having changed nothing. A field there with
+  // the name of one that the goal checks against an input has to show that input, or be blank.
   refusals: List<Text> = [],
 }
 

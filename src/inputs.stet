@@ -161,3 +161,16 @@ pub spec fn Inputs.are_contradicted(
     }
   }
 }
+
+// Compares another screen's fields with the inputs that their namesakes are checked against.
+pub fn Inputs.are_shown_or_blank(self, checks: [Slot], fields: [Field], display: Display) -> Bool {
+  claim result == not @are_contradicted(checks, fields, display)
+
+  checks.all(
+    slot => slot.source is :fixed(_) or fields.all(field => {
+      if field.name != slot.field.name { return true }
+      shown = display.read(field)
+      shown == "" or shown == @value(slot.source).trim()
+    })
+  )
+}

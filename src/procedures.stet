@@ -96,7 +96,7 @@ spec fn are_among(wanted: [Slot], slots: [Slot]) -> Bool {
   every slot in wanted { slots.has(slot) }
 }
 
-// Every field that the script types into or compares.
+// Every field that the script types into or compares, apart from a refusal's.
 fn Script.slots(self) -> List<Slot> {
   claim @has_slots_among(result)
 
@@ -270,7 +270,7 @@ pub fn Procedure.new(task: Task, screens: Screens) -> Procedure fails MapError {
   Procedure { name: task.name, only_reads: task.only_reads, script, search }
 }
 
-// Every field that the task or its lookup types into or compares.
+// Every field that the task or its lookup types into or compares, apart from a refusal's.
 pub fn Procedure.slots(self) -> List<Slot> {
   claim @script.has_slots_among(result)
   claim if @search is some(search) {
