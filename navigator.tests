@@ -728,11 +728,31 @@ test "a move or a step that was dropped is sent once more, for just the notice's
 test "dropped keys are sent again through other notices and waits, but a dismissal isn't" {
   var job = pay("pay")
   expect job.on("PAY") == fill_form
-  notices = each(["BUSY", notice], [notice, "BUSY"])
+  notices = ["BUSY", notice]
   for screen in notices { expect job.on(screen) == "send clear" }
   for screen in notices { expect job.on(screen) == "wait unchanged_screen" }
   expect job.on("ABEND") == "wait unknown_screen"
   expect job.on("PAY") == fill_form and job.on(confirm) == "submit post"
+}
+
+test "keys aren't sent again if a busy notice may only have dropped a dismissal" {
+  var job = ask("history")
+  screen = each("MENU", "ASK HISTORY", first_page)
+  if screen == first_page { job.go_through(["ASK HISTORY"]) }
+  expect job.on(screen).starts_with("send")
+  expect job.on(notice) == "send clear" and job.dismisses_busy()
+  expect job.on(screen) == "wait unchanged_screen"
+  expect job.on(each(notice, "BUSY")) == "wait unchanged_screen"
+}
+
+test "keys that were sent again go by the first notice since then" {
+  var job = ask("balance", 4)
+  job.go_through(["MENU", "BUSY", notice])
+  expect job.on("MENU") == "send [1]enter"
+  (notices, action) =
+    each((["BUSY", notice], "send [1]enter"), ([notice, "BUSY"], "wait unchanged_screen"))
+  job.go_through(notices)
+  expect job.on("MENU") == action
 }
 
 test "an application that's always busy uses up the surprises" {

@@ -145,6 +145,27 @@ static void test_a_lookup_does_not_turn_past_its_record(void) {
   CHECK(finishes(on(HISTORY_SCREEN("1", RECORD(6, "R1"))), nav_Outcome_found));
 }
 
+static void turn_the_first_page(void) {
+  begin_history(3, 50);
+  CHECK(asks_for_the_history());
+  CHECK(turns(on(FULL_HISTORY_1), PF8));
+}
+
+static void test_only_the_first_notice_counts(void) {
+  turn_the_first_page();
+  CHECK(dismisses(BROADCAST_SCREEN) && dismisses(BUSY_SCREEN));
+  CHECK(waits(on(FULL_HISTORY_1)));
+  CHECK(gives_a1_to_a4(on(LAST_HISTORY_2)));
+
+  turn_the_first_page();
+  CHECK(dismisses(BUSY_SCREEN) && dismisses(BROADCAST_SCREEN));
+  CHECK(turns(on(FULL_HISTORY_1), PF8));
+
+  begin_history(3, 50);
+  CHECK(leaves_the_menu() && dismisses(BROADCAST_SCREEN) && dismisses(BUSY_SCREEN));
+  CHECK(waits(on(MENU_SCREEN)));
+}
+
 static void test_a_step_is_checked_again(void) {
   copy_bank_map();
   screen_named("inquiry")->fields = (nav_FieldList)LIST(nav_Field, FIELD("account", 3, 20, 8), FIELD("branch", 4, 20, 2));
@@ -179,6 +200,7 @@ int main(void) {
   test_each_dismissal_costs_a_surprise();
   test_nothing_carries_over();
   test_a_lookup_does_not_turn_past_its_record();
+  test_only_the_first_notice_counts();
   test_a_step_is_checked_again();
   test_a_menu_cannot_drop_keys();
   nav_drop_Job(&job.ok);

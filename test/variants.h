@@ -60,6 +60,8 @@ static bool is_refused(nav_MapProblem problem, const char *place) {
 #define HISTORY_SCREEN(page, ...) \
   SCREEN(MARK(1, 30, "PAYMENT HISTORY"), MARK(1, 75, page), MARK(3, 20, "1001"), __VA_ARGS__)
 #define RECORD(row, reference) MARK(row, 2, reference), MARK(row, 20, "2002"), MARK(row, 32, "25.00")
+#define FULL_HISTORY_1 HISTORY_SCREEN("1", RECORD(6, "A1"), RECORD(7, "A2"), RECORD(8, "A3"))
+#define LAST_HISTORY_2 HISTORY_SCREEN("2", RECORD(6, "A4"), END)
 
 #define CUSTOMER_SCREEN SCREEN(MARK(1, 30, "CUSTOMER INQUIRY"))
 #define PAYEE_SCREEN(name, status) SCREEN(MARK(1, 30, "PAYEE DETAILS"), MARK(3, 20, name), MARK(4, 20, status))
@@ -123,4 +125,11 @@ static inline bool fails(const nav_Action *action, nav_Trouble trouble) {
 
 static inline bool needs_person(const nav_Action *action, nav_Trouble trouble) {
   return finishes(action, nav_Outcome_needs_person) && action->finished.needs_person == trouble;
+}
+
+static inline bool gives_a1_to_a4(const nav_Action *action) {
+  if (!finishes(action, nav_Outcome_done) || action->finished.done.rows.size != 4) return false;
+  const nav_TextList *rows = action->finished.done.rows.data;
+  return is_text(rows[0].data[0], "A1") && is_text(rows[1].data[0], "A2")
+    && is_text(rows[2].data[0], "A3") && is_text(rows[3].data[0], "A4");
 }
