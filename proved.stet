@@ -117,7 +117,7 @@ pub fn answers_on_return(
   claim result.1.size == between.size
 
   // If a screen with no list gets keys twice, with only waits and dismissals between, then they're
-  // the same keys, they don't submit, and one of those notices drops keys.
+  // the same keys, they don't submit, and the first of those notices drops keys.
   claim if id_of(first, screens) is some(id)
       and id_of(last, screens) == id
       and screens.all[id].listing is none
@@ -125,7 +125,7 @@ pub fn answers_on_return(
       and result.0 is :send(keys) | :submit(keys)
       and result.2 is :send(_) | :submit(_)
       and only_waits_or_dismisses(result.1, between, screens) {
-    result.2 == :send(keys) and dismisses_busy(result.1, between, screens)
+    result.2 == :send(keys) and dismisses_busy_first(result.1, between, screens)
   }
 
   opening = job.see(first)
@@ -136,7 +136,8 @@ pub fn answers_on_return(
         and screens.all[id].dismiss_key is none
         and opening is :send(keys) | :submit(keys)
         and only_waits_or_dismisses(actions, between, screens) {
-      job.last_sent(keys, id, dismisses_busy(actions, between, screens))
+      job.last_sent(keys, id, dismisses_busy_first(actions, between, screens))
+        and (job.has_dismissed_notice() or every action in actions { action is :wait(_) })
     }
 
     actions.push(job.see(received))
@@ -159,12 +160,13 @@ spec fn only_waits_or_dismisses(actions: [Action], shown: [List<u8>], screens: S
   }
 }
 
-spec fn dismisses_busy(actions: [Action], shown: [List<u8>], screens: Screens) -> Bool {
+spec fn dismisses_busy_first(actions: [Action], shown: [List<u8>], screens: Screens) -> Bool {
   any at, action in actions {
     action is :send(_)
       and at < shown.size
       and id_of(shown[at], screens) is some(id)
       and screens.all[id].drops_keys
+      and every earlier in 0..at { actions[earlier] is :wait(_) }
   }
 }
 

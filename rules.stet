@@ -202,18 +202,27 @@ spec fn Job.had_keys_dropped_on(self, id: Size) -> Bool {
 }
 
 // Only this session's latest move, step or page turn is kept for sending again. It's only taken as
-// dropped once a notice that drops keys has been dismissed since it was last sent. A dismissal
+// dropped if the first notice that was dismissed since it was last sent drops keys. A dismissal
 // answers no keys.
 spec fn tracks_sent_keys(action: Action, before: Job, after: Job, id: Size) -> Bool {
   screen = before.screens.all[id]
   (:send(keys) | :submit(keys)) = action else return true
   if screen.dismiss_key is none { return after.last_sent(keys, id, false) }
 
+  drops_them = screen.drops_keys and not before.has_dismissed_notice()
   still_awaits_answers(before, after)
+    and after.has_dismissed_notice()
     and if after.sent is some(sent) {
       before.sent is some(earlier)
-        and sent == Sent { ..earlier, is_dropped: earlier.is_dropped or screen.drops_keys }
+        and sent == Sent { ..earlier, is_dropped: earlier.is_dropped or drops_them }
     }
+}
+
+// Whether a notice has been dismissed since the latest move, step or page turn.
+pub spec fn Job.has_dismissed_notice(self) -> Bool {
+  any id in @keyed_on {
+    @screens.all.get(id) is some(screen) and screen.dismiss_key is not none
+  }
 }
 
 // The job awaits an answer on this screen, and has no other keys that it could send again.
