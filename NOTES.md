@@ -28,7 +28,7 @@
 13. A job never picks if that reading of the list showed another matching row. With a back key, it has
     read the list to its end.
 14. Paging never submits, in either direction. Rules 3 and 7 hold for a task that picks too.
-15. Keys are only sent again after a notice that drops keys, and at most once for each dismissal.
+15. Keys are only sent again if the first notice after them drops keys, and at most once for each dismissal.
 16. They're the same keys, on the same screen, in the same session.
 17. If a map loads, each pick's selection field is in the same row as every column of its list.
 18. Once a job has been shown an early answer, it never submits or reports `failed`.
@@ -41,8 +41,9 @@
 - A notice doesn't answer keys. The screen under it, and any notice dismissed since those keys, are
   waited out too. So a notice that swallows keys costs a deadline and a new session, unless the map says
   that it `drops_keys`.
-- Once such a notice is dismissed, the latest move, step or page turn is sent again when its screen comes
-  back, for no surprise and no page turn. Other notices and screens that are waited out may come between.
+- If such a notice is the first to be dismissed since the latest move, step or page turn, that's sent again
+  when its screen comes back, for no surprise and no page turn. Later notices, and screens that are waited
+  out, may come between.
   A page is turned again just where it would be waited out. After that, any notice is dismissed afresh.
 - A submit, a pick's selection and a notice's dismissal are never sent again. Their screens are waited out,
   whatever their fields show. A busy notice relaxes neither rule 3 nor rule 8.

@@ -120,10 +120,10 @@ row, the selection field has to be on the grid (`off_the_grid`) and clear of the
 ## A busy application
 
 Say that a notice `drops_keys` if it means that the application has thrown away what it was sent, like the
-example's "SYSTEM BUSY". When a job has dismissed it, and the screen that it sent its keys to comes back, it
-sends them once more. That goes for moves, steps and page turns in either direction. The notice costs its
-usual surprise, and sending again costs no surprise and no page turn. A step's checks have to hold again,
-or it's `wrong_value`.
+example's "SYSTEM BUSY". If it's the first notice that a job dismisses after sending keys, and the screen
+that it sent them to comes back, it sends them once more. That goes for moves, steps and page turns in either
+direction. The notice costs its usual surprise, and sending again costs no surprise and no page turn. A
+step's checks have to hold again, or it's `wrong_value`.
 
 These aren't sent again, and their screen is waited out:
 
@@ -131,6 +131,7 @@ These aren't sent again, and their screen is waited out:
 - **A key that submits on the awaited screen,** such as a form's Enter if Enter also confirms.
 - **A pick's selection,** since the rows may have moved.
 - **A notice's dismissing key.**
+- **Keys that an ordinary notice followed first,** since a later busy notice may only have dropped its dismissal.
 
 Only say `drops_keys` of a notice that always does. If the first keys get through after all, the second
 land on whatever comes next, and a list without page numbers could lose a page unnoticed.
@@ -210,9 +211,9 @@ These hold for any map that's accepted, and any screens and timeouts in any orde
 
 These rules don't cover starting the route over after a surprise, which may repeat anything but the submit.
 
-- Keys are only sent again after a notice that drops keys has been dismissed, and at most once for each
-  dismissal. They're the job's latest move, step or page turn, with the same entries, on the same screen
-  and in the same session.
+- Keys are only sent again if the first notice that was dismissed since drops keys, and at most once for
+  each dismissal. They're the job's latest move, step or page turn, with the same entries, on the same
+  screen and in the same session.
 - A submit, a selection and a dismissal are never sent again.
 - A step's checks hold again, and a page that's turned again meets its checks too. The job stays where it
   was, with no page kept and no turn counted.

@@ -40,7 +40,7 @@ type Sent {
   keys: Keystrokes,
   // What a step's screen has to show.
   checks: List<Slot>,
-  // Whether a notice that drops keys has been dismissed since.
+  // Whether the first notice that has been dismissed since drops keys.
   is_dropped: Bool = false,
 }
 
@@ -104,6 +104,7 @@ pub type Job {
       and screen.dismiss_key is none
       and suits(:send(sent.keys), screen)
   }
+  claim if @sent is some(sent) { @has_dismissed_notice() == (@keyed_on != [sent.screen]) }
   claim if @outcome is some(outcome) { is_truthful(outcome, @phase, @procedure.only_reads) }
   claim every method {
     identical(@screens, old @screens)
@@ -507,7 +508,8 @@ fn Job.press(
   if screen.dismiss_key is none {
     @keyed_on.clear()
     @sent = if screen.submit_keys.has(key) { none } else { Sent { screen: id, keys, checks } }
-  } else if screen.drops_keys and edit @sent is some(sent) {
+  } else if screen.drops_keys and edit @sent is some(sent) and @keyed_on == [sent.screen] {
+    // Any later notice may only have dropped the dismissal before it.
     sent.is_dropped = true
   }
 
