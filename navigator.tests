@@ -164,7 +164,7 @@ test "a list that's broken off is read again from its start" {
       and job.on(second_page) == "wait unchanged_screen"
       and job.on_timeout() == "reconnect unchanged_screen"
     2 => expect job.on("HISTORY|18|B5    5.00||END") == "reconnect wrong_value"
-    else => expect job.on("REFUSED|TRY LATER") == "send back" and job.on("MENU") == "send [2]enter"
+    else => expect job.on("REFUSED|TRY LATER") == "reconnect unexpected_screen"
   }
 
   expect job.on("ASK HISTORY") == "send [17  ]enter" and job.on(first_page) == "send forward"
@@ -675,7 +675,7 @@ test "a search that's broken off begins again, with all of its page turns" {
   match each(0..3) {
     0 => expect job.on(first_page) == "reconnect page_out_of_order"
     1 => expect job.on_timeout() == "reconnect no_answer"
-    else => expect job.on("REFUSED|TRY LATER") == "send back" and job.on("MENU") == "send [2]enter"
+    else => expect job.on("REFUSED|TRY LATER") == "reconnect unexpected_screen"
   }
 
   expect job.on("ASK HISTORY") == "send [17  ]enter" and job.on(first_page) == "send forward"
@@ -685,6 +685,26 @@ test "a search that's broken off begins again, with all of its page turns" {
   } else {
     expect job.on("HISTORY|17|A6    6.00") == "failed too_many_pages"
   }
+}
+
+test "a stray screen during a page turn costs a new session and one surprise" {
+  (started, ending) =
+    each((on_first_page(), "failed"), (opening("A5"), "failed"), (looking_up(), "person"))
+  var job = copy started
+  job.go_through([first_page])
+  stray = each("ASK HISTORY", "MENU", "LOCKED", "REFUSED|TRY LATER")
+  expect job.on(stray) == "reconnect unexpected_screen"
+  job.go_through(["ASK HISTORY", first_page])
+  expect job.on(notice) == "send clear" and job.on("ABEND") == "wait unknown_screen"
+  expect job.on(stray) == "{ending} unexpected_screen"
+}
+
+test "an early answer counts during a page turn too" {
+  steps = bank.opening(bank.pick()).steps
+  goal = each("POSTED", "MENU")
+  var job = paying_toward(goal, [], steps)
+  expect job.on("ASK HISTORY") == "send [17  ]enter" and job.on(first_page) == "send forward"
+  expect job.on(goal) == "person early_answer"
 }
 
 test "the application may refuse the step before a pick, or the pick" {

@@ -109,6 +109,13 @@ static void test_a_changed_or_skipped_page_is_out_of_order(void) {
   CHECK(reconnects(on(PAGE_3(END)), nav_Trouble_page_out_of_order));
 }
 
+static void test_a_stray_screen_on_the_way_back(void) {
+  reset_map(BACK_KEY);
+  show_payee("BAKER");
+  read_to_the_end();
+  CHECK(reconnects(on(MENU_SCREEN), nav_Trouble_unexpected_screen));
+}
+
 static void test_a_second_match_is_only_seen_with_a_back_key(void) {
   reset_map(BACK_KEY);
   show_payee("BAKER");
@@ -298,6 +305,7 @@ int main(void) {
   test_the_goal_has_its_own_pages_and_turns();
   test_a_back_key_reads_the_whole_list_first();
   test_a_changed_or_skipped_page_is_out_of_order();
+  test_a_stray_screen_on_the_way_back();
   test_a_second_match_is_only_seen_with_a_back_key();
   test_two_rows_on_a_page_or_none_at_all(NO_BACK_KEY);
   test_two_rows_on_a_page_or_none_at_all(BACK_KEY);

@@ -241,6 +241,23 @@ static void test_another_refusal_is_a_wrong_value(nav_MarkList error) {
   nav_drop_Job(&job);
 }
 
+static void test_a_stray_screen_loses_no_page(bool is_numbered, uint32_t max_surprises) {
+  reset_map();
+  screen_named("history")->listing.value.page_number.is_some = is_numbered;
+  nav_Job job = start("history", max_surprises);
+  CHECK(sends(see(&job, INQUIRY_SCREEN), ENTER));
+  CHECK(turns(see(&job, FULL_HISTORY_1), PF8));
+  if (max_surprises == 0) {
+    CHECK(fails(see(&job, INQUIRY_SCREEN), nav_Trouble_unexpected_screen));
+  } else {
+    CHECK(reconnects(see(&job, INQUIRY_SCREEN), nav_Trouble_unexpected_screen));
+    CHECK(sends(see(&job, INQUIRY_SCREEN), ENTER));
+    CHECK(turns(see(&job, FULL_HISTORY_1), PF8));
+    CHECK(gives_a1_to_a4(see(&job, LAST_HISTORY_2)));
+  }
+  nav_drop_Job(&job);
+}
+
 int main(void) {
   test_another_key_is_pressed_before_the_confirmation();
   test_enter_dismisses_a_broadcast_elsewhere();
@@ -259,4 +276,8 @@ int main(void) {
   test_my_own_refusal_counts(ERROR_SCREEN(MARK(6, 20, "R1")));
   test_another_refusal_is_a_wrong_value(ERROR_SCREEN(OTHER_PAYMENT));
   test_another_refusal_is_a_wrong_value(ERROR_SCREEN(MARK(5, 20, "9000.00")));
+  for (uint32_t max_surprises = 0; max_surprises <= 3; max_surprises++) {
+    test_a_stray_screen_loses_no_page(true, max_surprises);
+    test_a_stray_screen_loses_no_page(false, max_surprises);
+  }
 }
