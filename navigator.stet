@@ -173,6 +173,7 @@ export fn Job.see(edit self, received: [u8]) -> Action {
       and is_called_for(result, old self, self, id, display)
       and makes_progress(result, old self, self, id)
       and takes_turns(result, old self, self, id, display)
+      and leaves_no_page_behind(result, old self, self, id)
   }
 
   claim if Display.parse(@screens.grid, received) is some(display)
@@ -252,6 +253,7 @@ fn Job.respond(edit self, id: Size, display: Display) -> Action {
   claim takes_turns(result, old self, self, id, display)
   claim heeds_early_answer(result, old self, id, display)
   claim spares_awaited_screen(result, old self, id)
+  claim leaves_no_page_behind(result, old self, self, id)
 
   // The application may have gone ahead without the submit, so another try could do it twice.
   // There's no lookup, since the gateway hasn't saved the task, and a crash would rerun it.

@@ -338,6 +338,22 @@ spec fn spares_awaited_screen(action: Action, job: Job, id: Size) -> Bool {
   }
 }
 
+// A page that was asked for may still come, and would pass for the first of another reading. So
+// until then an unexpected screen ends the session, for one surprise, or else the job.
+spec fn leaves_no_page_behind(action: Action, before: Job, after: Job, id: Size) -> Bool {
+  is_expected = before.is_waiting_for(id)
+    or before.awaits_answer_on(id)
+    or before.screens.all[id].dismiss_key is not none
+  if not before.is_paging() or is_expected { return true }
+
+  match action {
+    :reconnect(:unexpected_screen) => after.surprises_left() == before.surprises_left() - 1
+    :finished(:failed(trouble) | :needs_person(trouble)) =>
+      trouble is :unexpected_screen | :early_answer
+    else => false
+  }
+}
+
 // Whatever makes the gateway set a new deadline uses up a surprise, one of the route's steps, a
 // page turn or the one resend that a dismissal allows, or else is a move that follows on from the
 // last. That moves get nearer is only tested.
