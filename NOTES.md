@@ -53,10 +53,10 @@
   `max_surprises`. A lookup gets as many again.
 - After a notice, a job goes on where it was. After any other surprise it takes its route from the
   first step, and reads each list again from its first page. A timeout, a dead end, a wrong value or a page
-  out of order also asks for a new session, and so does a notice or an unexpected screen whose key rule 8
-  holds back.
+  out of order also asks for a new session, and so does an unexpected screen during a page turn, or a notice
+  or an unexpected screen whose key rule 8 holds back.
 - Rule 8 only applies where a key would be pressed. An unexpected screen that's a dead end, or fails the
-  first step's checks, is reported as that, and costs two surprises.
+  first step's checks, is reported as that, and costs two surprises, unless a page turn is unanswered.
 - Apart from an early answer, a goal or a refusal only counts as the answer to the job's own step, in the
   same session. A page turn isn't a step.
 - A stray jump to a goal that has no checks is an early answer too. In README.md's limits on early answers,

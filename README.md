@@ -167,6 +167,9 @@ notices look like this one, tell them apart by `marks` and `unless`.
 
 ## What can go unnoticed in a list
 
+A late page could pass for the first of another reading. So while a page turn is unanswered, an unexpected
+screen gives `reconnect(unexpected_screen)`, for one surprise, even if it's a dead end or a refusal.
+
 A list needn't have page numbers, but without them a job can only compare rows:
 
 - A page that the application skips isn't noticed, and nor is a list that opens past its first page. The
@@ -255,6 +258,7 @@ These rules don't cover starting the route over after a surprise, which may repe
 - A list is only `done` on a page that shows its end, and is the pages that this attempt read, in order.
   If they're numbered, they run from 1 with none skipped or repeated. What's shown past the end is never
   kept, and has no row that the last page lacked.
+- While a page turn is unanswered, an unexpected screen ends the session, for one surprise, or else the job.
 - A list's end mark is all blanks, or shares no cell with its records.
 - Unless you call `nav_Job_give_up`, a job only gives up when its surprises or page turns have run out,
   its lookup is refused or finds nothing, a pick finds several rows or none, its goal comes early, or it

@@ -288,6 +288,9 @@ fn Job.respond(edit self, id: Size, display: Display) -> Action {
     return :send(@press(id, [], key))
   }
 
+  // The page may still come in this session, and would pass for the first of the next reading.
+  if @is_paging() { return @reconnect(:unexpected_screen) }
+
   if @stage is :approaching(none) { return @approach(id, display) }
   @start_over_from(id, display)
 }
