@@ -888,3 +888,43 @@ test "a page that comes back with somebody's selection isn't turned again" {
   expect job.on(first_page) == "send forward" and job.dismisses_busy()
   expect job.on("{first_page}      D") == "reconnect wrong_value"
 }
+
+// A job that has turned page 1 of a numbered history, to read it, pick from it or look up a
+// payment.
+fn on_numbered_page() -> Job {
+  var description = bank.description()
+  bank.number_pages(edit description)
+  description.tasks.push(Task { name: "open", only_reads: true, route: bank.opening(bank.pick()) })
+  account: List<Input> = [given("account", "17")]
+  (task, inputs) =
+    each(("history", account), ("open", account + [given("reference", "A3")]), ("pay", details()))
+  var job = Job.recover(Chart.new(description), task, inputs, limits)
+  job.go_through(["ASK HISTORY"])
+  expect job.on("HISTORY    1|17|A1    1.00|A2    2.00") == "send forward"
+  job
+}
+
+test "a page that comes back with other records isn't turned again" {
+  var job = on_numbered_page()
+  records = each(
+    "A2    2.00|A3    3.00",
+    "A2    2.00|A1    1.00",
+    "A1    1.00|A2    2.50",
+    "A1    1.00",
+    "",
+  )
+  (interruption, action) =
+    each(("BUSY", "reconnect page_out_of_order"), (notice, "wait unchanged_screen"))
+  expect job.on(interruption) == "send clear" and job.on("HISTORY    1|17|{records}") == action
+}
+
+test "a page that's turned again is compared with what was read, and not with a repaint" {
+  var job = on_numbered_page()
+  changed = "HISTORY    1|17|A2    2.00|A3    3.00"
+  expect job.on(changed) == "wait unchanged_screen" and job.dismisses_busy()
+  (page, action) = each(
+    ("HISTORY    1|17|A1    1.00|A2    2.00", "send forward"),
+    (changed, "reconnect page_out_of_order"),
+  )
+  expect job.on(page) == action
+}

@@ -166,6 +166,29 @@ static void test_only_the_first_notice_counts(void) {
   CHECK(waits(on(MENU_SCREEN)));
 }
 
+static void test_a_changed_page_is_not_turned_again(void) {
+  nav_MarkList shifted = HISTORY_SCREEN("1", RECORD(6, "A2"), RECORD(7, "A3"), RECORD(8, "A4"));
+  turn_the_first_page();
+  CHECK(dismisses(BUSY_SCREEN));
+  CHECK(reconnects(on(shifted), nav_Trouble_page_out_of_order));
+
+  turn_the_first_page();
+  CHECK(dismisses(BROADCAST_SCREEN));
+  CHECK(waits(on(shifted)));
+
+  nav_Input inputs[] = {input("customer", "C1"), input("payee", "DAVIS")};
+  begin("show payee", (nav_InputSlice){inputs, 2}, 3, 50);
+  CHECK(sends(on(CUSTOMER_SCREEN), ENTER));
+  CHECK(turns(on(PAGE_1()), PF8));
+  CHECK(dismisses(BUSY_SCREEN));
+  CHECK(reconnects(on(PAGE("1", "BAKER", "CLARK", "DAVIS", )), nav_Trouble_page_out_of_order));
+}
+
+static void test_blank_rows_may_move_before_a_page_is_turned_again(void) {
+  drop_the_second_turn();
+  CHECK(turns(on(HISTORY_SCREEN("2", RECORD(8, "A2"))), PF8));
+}
+
 static void test_a_step_is_checked_again(void) {
   copy_bank_map();
   screen_named("inquiry")->fields = (nav_FieldList)LIST(nav_Field, FIELD("account", 3, 20, 8), FIELD("branch", 4, 20, 2));
@@ -201,6 +224,8 @@ int main(void) {
   test_nothing_carries_over();
   test_a_lookup_does_not_turn_past_its_record();
   test_only_the_first_notice_counts();
+  test_a_changed_page_is_not_turned_again();
+  test_blank_rows_may_move_before_a_page_is_turned_again();
   test_a_step_is_checked_again();
   test_a_menu_cannot_drop_keys();
   nav_drop_Job(&job.ok);

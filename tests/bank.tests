@@ -153,3 +153,11 @@ pub fn use_enter_throughout(edit map: Description) {
     }
   }
 }
+
+// Gives the history a page number, beside its title.
+pub fn number_pages(edit map: Description) {
+  for edit described in map.screens {
+    edit listing = described.listing else continue
+    listing.page_number = Field { name: "page", row: 1, column: 12, width: 2 }
+  }
+}

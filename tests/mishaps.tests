@@ -51,13 +51,10 @@ fn any_style() -> ListStyle {
 fn description_for(style: ListStyle) -> Description {
   flag = Mark { row: 1, column: 10, text: "*" }
   var description = bank.description()
+  if style.is_numbered { bank.number_pages(edit description) }
   for edit screen in description.screens {
     edit listing = screen.listing else continue
     listing.rows_per_page = style.page_size
-    if style.is_numbered {
-      listing.page_number = Field { name: "page", row: 1, column: 12, width: 2 }
-    }
-
     listing.end = match style.flagging {
       :on_last_page => :last_page_shows(flag)
       :on_other_pages => :other_pages_show(flag)
