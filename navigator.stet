@@ -12,7 +12,7 @@ import ./src/display { Display, Field }
 import ./src/finder { Finder, has_no_selection }
 import ./src/inputs { Input, Inputs, StartError }
 import ./src/moves { Moves }
-import ./src/pages { Pages, Row, read_row, shows_end }
+import ./src/pages { Pages, Row, is_after_last_page, read_row, shows_end }
 import ./src/procedures { Picker, Procedure, Script, Search, Slot }
 import ./src/screens { Screens, is_only_match }
 import ./src/typing { Entry, Key, Keystrokes, entry_for, is_typed_whole }

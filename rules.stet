@@ -188,13 +188,24 @@ spec fn is_resend(keys: Keystrokes, before: Job, after: Job, id: Size, display: 
     and before.inputs.are_shown(sent.checks, display)
     and after.sent == Sent { ..sent, is_dropped: false }
     and has_same_progress(before, after)
-    and if before.is_paging() and before.is_waiting_for(id) { before.may_turn_again(id, display) }
+    and if before.is_paging() and before.is_waiting_for(id) {
+      before.may_turn_again(id, display) and before.sees_page_as_read(id, display)
+    }
 }
 
 // The page has to be as fit to turn as it was the first time.
 spec fn Job.may_turn_again(self, id: Size, display: Display) -> Bool {
   @picker_on(id, display) is not none
     or (@is_at_goal(id, display) and not @sees_record(@screens.all[id], display))
+}
+
+// The display has the records that were read from the latest page, in order. A screen after the
+// last page has none of its own.
+spec fn Job.sees_page_as_read(self, id: Size, display: Display) -> Bool {
+  listing = @screens.all[id].listing else return false
+  if @next_picker() is none { return @pages.had_page(@pages.taken.size, listing, display) }
+  if @finder.page > @finder.pages.taken.size { return is_after_last_page(listing, display) }
+  @finder.pages.had_page(@finder.page, listing, display)
 }
 
 spec fn Job.had_keys_dropped_on(self, id: Size) -> Bool {
