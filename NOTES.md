@@ -29,7 +29,8 @@
     read the list to its end.
 14. Paging never submits, in either direction. Rules 3 and 7 hold for a task that picks too.
 15. Keys are only sent again if the first notice after them drops keys, and at most once for each dismissal.
-16. They're the same keys, on the same screen, in the same session.
+16. They're the same keys, on the same screen, in the same session. A page is only turned again if its
+    records are as they were.
 17. If a map loads, each pick's selection field is in the same row as every column of its list.
 18. Once a job has been shown an early answer, it never submits or reports `failed`.
 19. I'm never told `refused` by a screen whose compared fields show somebody else's values.
@@ -43,8 +44,9 @@
   that it `drops_keys`.
 - If such a notice is the first to be dismissed since the latest move, step or page turn, that's sent again
   when its screen comes back, for no surprise and no page turn. Later notices, and screens that are waited
-  out, may come between.
-  A page is turned again just where it would be waited out. After that, any notice is dismissed afresh.
+  out, may come between. After that, any notice is dismissed afresh.
+- A page is turned again where it would be waited out, unless its records have changed, which is a page out
+  of order. Its blank rows may have moved, and a screen after the last page has no records of its own.
 - A submit, a pick's selection and a notice's dismissal are never sent again. Their screens are waited out,
   whatever their fields show. A busy notice relaxes neither rule 3 nor rule 8.
 - Any other step's checks have to hold again, or it's a wrong value. If they do, and rule 8 holds its key

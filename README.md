@@ -123,7 +123,8 @@ Say that a notice `drops_keys` if it means that the application has thrown away 
 example's "SYSTEM BUSY". If it's the first notice that a job dismisses after sending keys, and the screen
 that it sent them to comes back, it sends them once more. That goes for moves, steps and page turns in either
 direction. The notice costs its usual surprise, and sending again costs no surprise and no page turn. A
-step's checks have to hold again, or it's `wrong_value`.
+step's checks have to hold again, or it's `wrong_value`. A page has to show the records that were read from
+it, in order, or it's `page_out_of_order`. Without page numbers, one that has changed passes for the next.
 
 These aren't sent again, and their screen is waited out:
 
@@ -218,8 +219,8 @@ These rules don't cover starting the route over after a surprise, which may repe
   each dismissal. They're the job's latest move, step or page turn, with the same entries, on the same
   screen and in the same session.
 - A submit, a selection and a dismissal are never sent again.
-- A step's checks hold again, and a page that's turned again meets its checks too. The job stays where it
-  was, with no page kept and no turn counted.
+- A step's checks hold again, and a page that's turned again meets its checks too. That page has the records
+  that were read from it, in order. The job stays where it was, with no page kept and no turn counted.
 
 **Picking**
 - A step that picks types its fills, and then its text in one selection field. That field is as far below

@@ -493,10 +493,23 @@ fn Job.resend_or_wait(edit self, id: Size, display: Display) -> Action {
   sent = @sent else return @wait(:unchanged_screen)
   if sent.screen != id or not sent.is_dropped { return @wait(:unchanged_screen) }
   if not @inputs.are_shown(sent.checks, display) { return @reconnect(:wrong_value) }
+  if @is_paging() and not @sees_turned_page(id, display) { return @reconnect(:page_out_of_order) }
 
   // If the first keys got through after all, these would land on the awaited screen.
   if @awaited_submit_keys().has(sent.keys.key) { return @wait(:unchanged_screen) }
   :send(@press(id, sent.keys.entries, sent.keys.key, sent.checks))
+}
+
+// Whether the display is the page that was last turned, with the records that it had then.
+fn Job.sees_turned_page(self, id: Size, display: Display) -> Bool {
+  proved require id < @screens.all.size
+
+  listing = @screens.all[id].listing else return false
+  if @finder.turns > 0 {
+    return @finder.pages.shows_again(@finder.page, listing, display)
+  }
+
+  @pages.shows_again(@pages.taken.size, listing, display)
 }
 
 fn Job.press(

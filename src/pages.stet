@@ -140,7 +140,7 @@ pub fn Pages.latest_number(self, listing: Listing, display: Display) -> Size {
   if is_after_last { @taken.size + 1 } else { @taken.size }
 }
 
-// Whether the display is this page of a list that has been read to its end, as it was then.
+// Whether the display is this page of the list, as it was when it was read.
 pub fn Pages.shows_again(self, number: Int, listing: Listing, display: Display) -> Bool {
   claim if result and number <= @taken.size { @had_page(number, listing, display) }
 
