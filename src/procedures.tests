@@ -255,15 +255,34 @@ test "a pick's matches count as checking their inputs, but not the fields of its
     == "blind_submit: task t, step 2, field account"
 }
 
-test "a back key can't submit, though the step that picks may" {
+// The only task submits by a pick from the history, which has no page number.
+fn canceling(back_key: Key?) -> Description {
   var description = bank.description()
   for edit screen in description.screens {
     if screen.name == "HISTORY" { screen.submit_keys = [post] }
   }
 
-  var cancel = bank.opening(Pick { ..bank.pick(), back_key: bank.backward })
+  var cancel = bank.opening(Pick { ..bank.pick(), back_key })
   cancel.steps[1].key = post
   description.tasks = [Task { name: "t", route: cancel }]
+  description
+}
+
+test "the step that submits can only pick from a list with page numbers" {
+  var description = canceling(each(bank.backward, none))
+  expect Chart.new(description) fails MapError { problem: :bad_pick, place: "task t, step 2" }
+  bank.number_pages(edit description)
+  expect Chart.new(description) succeeds
+}
+
+test "an earlier step or a lookup may pick from a list with no page numbers" {
+  expect submit_complaint([ask, picking, confirm]) == "none"
+  expect lookup_complaint([ask, picking], "DETAILS", [input("reference")]) == "none"
+}
+
+test "a back key can't submit, though the step that picks may" {
+  var description = canceling(bank.backward)
+  bank.number_pages(edit description)
   expect Chart.new(description) succeeds
 
   description.tasks[0].route.steps[1].pick = Pick { ..bank.pick(), back_key: post }

@@ -276,6 +276,21 @@ static void test_a_selection_is_in_the_row_of_every_column(void) {
   CHECK(is_refused(nav_MapProblem_bad_pick, SECOND_STEP));
 }
 
+static void test_a_pick_that_submits_needs_page_numbers(void) {
+  reset_map(BACK_KEY);
+  screen_named("payees")->listing.value.page_number.is_some = false;
+  CHECK(loads());
+
+  screen_named("payees")->submit_keys = (nav_IntList)LIST(int64_t, PF10);
+  tasks[2].only_reads = false;
+  steps[1].key = PF10;
+  pick->text = (nav_Text)TEXT("X");
+  CHECK(is_refused(nav_MapProblem_bad_pick, SECOND_STEP));
+
+  screen_named("payees")->listing.value.page_number.is_some = true;
+  CHECK(loads());
+}
+
 static void test_other_faults_in_a_pick(void) {
   reset_map(BACK_KEY);
   pick->matches = BINDINGS(INPUT("town", "payee"));
@@ -317,6 +332,7 @@ int main(void) {
   test_screens_past_the_end();
   test_bad_picks();
   test_a_selection_is_in_the_row_of_every_column();
+  test_a_pick_that_submits_needs_page_numbers();
   test_other_faults_in_a_pick();
   nav_drop_Job(&job.ok);
 }
