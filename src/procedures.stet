@@ -129,9 +129,14 @@ pub spec fn Procedure.submits_only_last(self, screens: Screens) -> Bool {
 }
 
 // No route begins with a pick. Each pick reads its own screen's list, and its back key doesn't
-// submit.
+// submit. A pick that submits has page numbers, so no repaint can pass for the answer to a turn.
 pub spec fn Procedure.picks_safely(self, screens: Screens) -> Bool {
   @script.picks_safely(screens)
+    and (every leg in @script.legs {
+      if is_submit(leg, screens) and leg.picker is some(picker) {
+        picker.listing.page_number is not none
+      }
+    })
     and if @search is some(search) { search.script.picks_safely(screens) }
 }
 
