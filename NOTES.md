@@ -34,6 +34,7 @@
 17. If a map loads, each pick's selection field is in the same row as every column of its list.
 18. Once a job has been shown an early answer, it never submits or reports `failed`.
 19. I'm never told `refused` by a screen whose compared fields show somebody else's values.
+20. If a map loads, the step that submits only picks from a list that has a page number.
 
 ## Other rules
 - An unknown or ambiguous screen is waited out until the gateway's deadline, and so is the screen that

@@ -117,6 +117,9 @@ A map is refused as `bad_pick` if the screen has no list, the step is its route'
 input, the text is blank, or the selection field isn't in the same row as every column of the list. In every
 row, the selection field has to be on the grid (`off_the_grid`) and clear of the step's fills.
 
+**The step that submits can only pick from a list that has a page number,** or the map is `bad_pick` too.
+Other picks needn't have one, but see [what can go unnoticed](#what-can-go-unnoticed-in-a-list) without it.
+
 ## A busy application
 
 Say that a notice `drops_keys` if it means that the application has thrown away what it was sent, like the
@@ -231,6 +234,7 @@ These rules don't cover starting the route over after a surprise, which may repe
 - A page is only turned or picked from if it meets the step's checks, and has only blanks and underscores
   in its selection fields. Numbered pages run from 1 with none skipped. On the way back, each page is the
   one before, with the rows and any number that it had.
+- If the step that submits picks, its list has a page number.
 - A page turn types nothing and never submits. Each list and each attempt starts with no pages and no turns.
 - `several_rows` needs a second matching row on a page that came in order. `no_such_row` needs the list's
   end, with no match on any page that this attempt read.

@@ -98,6 +98,7 @@ pub data Step {
 
 // Has a step find a row in its screen's list, and type `text` beside it after the step's fills. A
 // route's first step can't pick, since a list that was left on the screen may be on any page.
+// The step that submits can only pick from a list that has a page number.
 pub data Pick {
   // These name the list's columns, and one row has to meet them all. At least one uses an input.
   matches: List<Binding>,

@@ -21,7 +21,7 @@ pub table MapProblem | message: Str {
   zero_in_mark       | "a screen's zeros are read as blanks, so a mark with one could never match"
   not_left_alone     | "a step can't fill or check a field that it leaves alone"
   mark_among_rows    | "it shares a cell with one of the list's columns, so a record could be taken for it"
-  bad_pick           | "a pick needs a list, an earlier step, a match on an input, a text that isn't blank and a selection field in its columns' row"
+  bad_pick           | "a pick needs a list, an earlier step, a match on an input, a text that isn't blank, a selection field in its columns' row and, if it submits, page numbers"
   not_a_notice       | "only a notice can drop keys, and this screen has no dismissing key"
 }
 

@@ -264,6 +264,11 @@ pub fn Procedure.new(task: Task, screens: Screens) -> Procedure fails MapError {
     if submits_blindly(script.legs[..last], script.legs[last], screens) {
       fail MapError { problem: :blind_submit, place: step_place(place, last) }
     }
+
+    // A repaint with a changed row would pass for the next page, and the submit would land on that.
+    if script.legs[last].picker is some(picker) and picker.listing.page_number is none {
+      fail MapError { problem: :bad_pick, place: step_place(place, last) }
+    }
   }
 
   var search: Search? = none

@@ -67,7 +67,7 @@ fn description_for(style: ListStyle) -> Description {
 }
 
 // Adds tasks that pick a payment from the history. All but "open first" have a back key.
-fn add_picks(edit description: Description) {
+fn add_picks(edit description: Description, style: ListStyle) {
   for edit screen in description.screens {
     if screen.name == "HISTORY" { screen.submit_keys = [bank.post] }
   }
@@ -81,8 +81,10 @@ fn add_picks(edit description: Description) {
   description.tasks += [
     Task { name: "open first", only_reads: true, route: first },
     Task { name: "open", only_reads: true, route: bank.opening(careful) },
-    Task { name: "cancel", route: cancel, lookup },
   ]
+  if style.is_numbered {
+    description.tasks.push(Task { name: "cancel", route: cancel, lookup })
+  }
 }
 
 type Host {
@@ -122,7 +124,7 @@ fn Host.new(
 fn Host.chart(self) -> Chart {
   var description = description_for(@style)
   if @uses_enter_throughout { bank.use_enter_throughout(edit description) }
-  add_picks(edit description)
+  add_picks(edit description, @style)
   Chart.new(description)
 }
 
@@ -301,6 +303,11 @@ const limits = Limits { max_surprises: 4, max_page_turns: 10 }
 const ours = Payment { account: "17", amount: "9.50", reference: "R1" }
 
 const picking_tasks: List<Text> = ["open first", "open", "cancel"]
+
+// A map is refused if a pick that submits has no page numbers.
+fn picking_tasks_for(style: ListStyle) -> List<Text> {
+  picking_tasks.filter(task => style.is_numbered or task != "cancel")
+}
 
 fn job_for(chart: Chart, task: Str, may_have_submitted: Bool) -> Job {
   var inputs: List<Input> = [given("account", ours.account)]
@@ -639,7 +646,7 @@ test "whatever goes wrong, only the one matching row is picked" (
 ) {
   host = host_for_picking(style, count, [wanted.0, wanted.1])
   chart = host.chart()
-  for task in picking_tasks { _ = pick_checked(task, chart, host, turns) }
+  for task in picking_tasks_for(style) { _ = pick_checked(task, chart, host, turns) }
 }
 
 test "in each style of list, a row is picked wherever it is, unless there's another or none" {
@@ -649,7 +656,7 @@ test "in each style of list, a row is picked wherever it is, unless there's anot
     for first in 0..=count {
       for second in first..=count {
         host = host_for_picking(style, count, [first, second])
-        for task in picking_tasks {
+        for task in picking_tasks_for(style) {
           outcome = pick_checked(task, chart, host, [])
           match candidates(task, host).size {
             0 => expect outcome == :failed(:no_such_row)
@@ -668,13 +675,13 @@ test "after one mishap a row is still picked, unless its submit never arrived" {
   host = host_for_picking(style, 5, [each(1, 4)])
   chart = host.chart()
 
-  // With no mishaps, the submit is the last set of keys.
-  var calm = Run { chart, task: "cancel", host, job: job_for(chart, "cancel", false) }
+  // With no mishaps, "cancel" takes as many sets of keys as this, and its submit is the last.
+  var calm = Run { chart, task: "open", host, job: job_for(chart, "open", false) }
   expect calm.finish([]) is :done(_)
 
   for mishap in every_mishap() {
     for calm_turns in 0..calm.exchanges {
-      for task in picking_tasks {
+      for task in picking_tasks_for(style) {
         outcome = pick_checked(task, chart, host, after(calm_turns, mishap))
         is_at_submit = task == "cancel" and calm_turns == calm.exchanges - 1
         if is_at_submit and mishap is :instead_of_acting(_) {
@@ -691,7 +698,7 @@ test "each time that keys are dropped, it only costs a dismissal and those keys"
   host = Host { ..host_for_picking(any_style(), 4, [0]), place: :sign_on }
   chart = host.chart()
   dropped: List<Turn> = [:instead_of_acting(:busy), :normal]
-  for task in tasks + picking_tasks {
+  for task in tasks + picking_tasks_for(host.style) {
     var calm = Run { chart, task, host, job: job_for(chart, task, false) }
     outcome = calm.finish([])
     expect outcome is :done(_)
@@ -713,7 +720,7 @@ const most_keys = 2 * (Int(limits.max_surprises) + 1) * (3 + 1 + Int(limits.max_
 // After the start, the same turns come round again and again, in a history that's too long to
 // read.
 fn check_ends(task: Str, start: [Turn], cycle: [Turn]) {
-  host = Host.new(:pay, true, 40)
+  host = Host.new(:pay, true, 40, ListStyle { is_numbered: task == "cancel" })
   chart = host.chart()
   var run = Run { chart, task, host, job: job_for(chart, task, false) }
   _ = run.finish(start + List.filled_by(most_keys + 1, at => cycle[at % cycle.size]))
