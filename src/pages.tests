@@ -1,3 +1,4 @@
+import ./description { ListEnd }
 import ./display { Field, Grid, Mark }
 
 // A page has two rows of two columns, and then a row with its number and a flag.
@@ -85,4 +86,41 @@ test "the number past the end has to be the one that the map calls for" {
   counting = Listing { ..numbered, end: :extra_page_shows(flag) }
   expect paging(staying, ["ab  1 ", each("ab  2*", "    2*")]) == "more out_of_order a,b"
   expect paging(counting, ["ab  1 ", "ab  1*"]) == "more out_of_order a,b"
+}
+
+fn blank_at(row: u16) -> Mark { Mark { row, column: 1, text: " " } }
+
+test "a blank mark doesn't end a list while its record shows anything" {
+  listing = Listing { ..each(plain, numbered), end: :last_page_shows(blank_at(2)) }
+  expect paging(listing, ["ab d1 ", "ef  2 "]) == "more complete a,b;,d;e,f"
+}
+
+test "a record with a blank under the mark isn't past the end either" {
+  (end, past) = each(
+    (ListEnd.past_end_shows(blank_at(1)), "    2 "),
+    (:extra_page_shows(blank_at(1)), "    3 "),
+  )
+  listing = Listing { ..each(plain, numbered), end }
+  expect paging(listing, ["abcd1 ", " e  2 ", past]) == "more more complete a,b;c,d;,e"
+}
+
+test "a mark's record is found by its column, even if the columns are in different rows" {
+  var listing = Listing { ..plain, end: :last_page_shows(blank_at(2)) }
+  listing.columns[1].row = 2
+  expect paging(listing, ["a  b d", "e  f  "]) == "more complete a,b;,d;e,f"
+
+  // This one lies on both of a page's records.
+  listing.end = :last_page_shows(Mark { row: 2, column: 1, text: "  " })
+  expect paging(listing, ["a     ", "     d", "      "]) == "more more complete a,;,d"
+}
+
+test "a blank mark that's off the columns, or that other pages show, counts by itself" {
+  beside = Listing { ..plain, columns: plain.columns[1..], end: :last_page_shows(blank_at(2)) }
+  expect paging(beside, [" b+d  ", " f h  "]) == "more complete b;d;f;h"
+
+  below = Listing { ..plain, end: :last_page_shows(blank_at(3)) }
+  expect paging(below, ["abcd+ ", "efgh x"]) == "more complete a,b;c,d;e,f;g,h"
+
+  inverse = Listing { ..plain, end: :other_pages_show(blank_at(2)) }
+  expect paging(inverse, ["ab d  ", "efgh  "]) == "more complete a,b;,d;e,f;g,h"
 }

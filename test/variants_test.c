@@ -160,6 +160,17 @@ static void test_a_blank_row_ends_a_list(void) {
   nav_drop_Job(&job);
 }
 
+static void test_a_record_with_no_reference_does_not_end_a_list(void) {
+  end_history_by(8, 2, "            ");
+  nav_Job job = start("history", 3);
+  CHECK(sends(see(&job, INQUIRY_SCREEN), ENTER));
+  nav_MarkList first = HISTORY_SCREEN("1", RECORD(6, "A1"), RECORD(7, "A2"), MARK(8, 20, "2002"), MARK(8, 32, "3.00"));
+  CHECK(turns(see(&job, first), PF8));
+  const nav_Action *last = see(&job, HISTORY_SCREEN("2", RECORD(6, "A4")));
+  CHECK(finishes(last, nav_Outcome_done) && last->finished.done.rows.size == 4);
+  nav_drop_Job(&job);
+}
+
 static nav_Job fill_the_form(void) {
   nav_Job job = start("transfer", 3);
   CHECK(sends(see(&job, FORM_SCREEN), ENTER));
@@ -268,6 +279,7 @@ int main(void) {
   test_a_forgotten_field_is_named();
   test_a_fixed_yes_is_blind();
   test_a_blank_row_ends_a_list();
+  test_a_record_with_no_reference_does_not_end_a_list();
   test_an_end_mark_is_kept_off_the_records();
   test_what_is_no_early_answer();
   test_an_early_answer_counts_whatever_came_between();
