@@ -1,7 +1,7 @@
 // Collects a list's rows, and notices a page that comes twice or out of turn.
 
 import ./description { Listing }
-import ./display { Display }
+import ./display { Display, Mark }
 
 // One record, with a text for each of the list's columns.
 pub type Row = List<Text>
@@ -48,8 +48,20 @@ spec fn may_be_page(number: Int, listing: Listing, display: Display) -> Bool {
 
 pub spec fn shows_end(listing: Listing, display: Display) -> Bool {
   match listing.end {
-    :last_page_shows(mark) | :past_end_shows(mark) | :extra_page_shows(mark) => display.shows(mark)
+    :last_page_shows(mark) | :past_end_shows(mark) | :extra_page_shows(mark) =>
+      display.shows(mark) and not is_part_of_record(mark, listing, display)
     :other_pages_show(mark) => not display.shows(mark)
+  }
+}
+
+// Whether a record that shows something is read from one of the mark's cells.
+spec fn is_part_of_record(mark: Mark, listing: Listing, display: Display) -> Bool {
+  any rows_below in 0..listing.rows_per_page {
+    (any field in listing.columns {
+      field.row + rows_below == mark.row
+        and max(field.column, mark.column)
+          < min(field.column + field.width, mark.column + mark.text.char_count())
+    }) and any field in listing.columns { display.read(field, rows_below) != "" }
   }
 }
 
