@@ -26,9 +26,9 @@ are numbers of your own choice.
   `submit_keys`, since that's all that the library knows of them. Only a notice may say that it
   `drops_keys` (`not_a_notice`).
 - A **list** has a mark that says where it ends. A mark of any kind that shares a cell with one of the
-  list's columns, in any of its rows, is refused (`mark_among_rows`) unless it's all blanks. Put a blank
-  one on cells that no record leaves empty, or that record would be taken for the mark. Give the field of
-  the page number if there is one.
+  list's columns, in any of its rows, is refused (`mark_among_rows`) unless it's all blanks. Such a blank
+  mark doesn't end the list while any column of that record shows something, though an `other_pages_show`
+  mark is read by its own cells alone. Give the field of the page number if there is one.
 - A **task** has a route of steps. Each checks some fields, fills others and presses a key. The
   library finds the shortest way to the first step. Fill every field that matters, even with a blank,
   since a form may hold what somebody left there. Check the values on a confirmation screen.
@@ -264,7 +264,8 @@ These rules don't cover starting the route over after a surprise, which may repe
   If they're numbered, they run from 1 with none skipped or repeated. What's shown past the end is never
   kept, and has no row that the last page lacked.
 - While a page turn is unanswered, an unexpected screen ends the session, for one surprise, or else the job.
-- A list's end mark is all blanks, or shares no cell with its records.
+- A list's end mark is all blanks, or shares no cell with its records. Unless it's `other_pages_show`, it
+  never ends the list while a record that it shares a cell with shows something.
 - Unless you call `nav_Job_give_up`, a job only gives up when its surprises or page turns have run out,
   its lookup is refused or finds nothing, a pick finds several rows or none, its goal comes early, or it
   may have submitted and has no lookup.

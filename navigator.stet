@@ -543,6 +543,17 @@ fn Job.wait(edit self, trouble: Trouble) -> Action {
 
 fn Job.reconnect(edit self, trouble: Trouble) -> Action {
   proved require @outcome is none
+  claim is_accounted_for(result, old self, self)
+  claim match result {
+    :reconnect(reason) =>
+      reason == trouble and @is_at_start() and @surprises_left() < (old self).surprises_left()
+    :finished(:failed(reason) | :needs_person(reason)) => reason == trouble
+    else => false
+  }
+
+  claim if result is :reconnect(_) and (old self).is_paging() {
+    @surprises_left() == (old self).surprises_left() - 1
+  }
 
   @start_over(trouble) else @drop_session(trouble)
 }

@@ -47,6 +47,14 @@ pub data Listing {
   page_number: Field? = none,
 }
 
+// If the mark shares a cell with this column, returns how far that is below the column's top row.
+pub fn Listing.row_under(self, mark: Mark, field: Field) -> u16? {
+  start = max(field.column, mark.column)
+  end = min(Int(field.column) + field.width, mark.column + mark.text.char_count())
+  if start >= end or not field.row <= mark.row < Int(field.row) + @rows_per_page { return none }
+  mark.row - field.row
+}
+
 // How a list says that it's over. `past_end_shows` is for one that only says so when it's asked for
 // another page, and then shows the last page's number, with its rows or none. `extra_page_shows` is
 // the same, but the number goes up by one.

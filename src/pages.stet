@@ -56,6 +56,7 @@ pub spec fn shows_end(listing: Listing, display: Display) -> Bool {
 
 // Whether a record that shows something is read from one of the mark's cells.
 spec fn is_part_of_record(mark: Mark, listing: Listing, display: Display) -> Bool {
+  opaque
   any rows_below in 0..listing.rows_per_page {
     (any field in listing.columns {
       field.row + rows_below == mark.row
@@ -122,7 +123,7 @@ pub fn Pages.add(edit self, listing: Listing, display: Display) -> PageResult {
   }
 
   is_at_end = match listing.end {
-    :last_page_shows(mark) => display.shows(mark)
+    :last_page_shows(mark) => shows_outside_records(mark, listing, display)
     :other_pages_show(mark) => not display.shows(mark)
     :past_end_shows(_) | :extra_page_shows(_) => false
   }
@@ -139,7 +140,18 @@ pub fn Pages.add(edit self, listing: Listing, display: Display) -> PageResult {
 }
 
 fn is_past_end(listing: Listing, display: Display) -> Bool {
-  listing.end is :past_end_shows(mark) | :extra_page_shows(mark) and display.shows(mark)
+  listing.end is :past_end_shows(mark) | :extra_page_shows(mark)
+    and shows_outside_records(mark, listing, display)
+}
+
+// A blank mark among the rows stands for an empty row, and not for a record with an empty column.
+fn shows_outside_records(mark: Mark, listing: Listing, display: Display) -> Bool {
+  claim result == (display.shows(mark) and not is_part_of_record(mark, listing, display))
+
+  display.shows(mark) and not listing.columns.any(column => {
+    listing.row_under(mark, column) is some(rows_below)
+      and read_row(listing, display, rows_below).any(text => not text.is_empty())
+  })
 }
 
 // Which page the screen that `add` has just taken counts as, from 1. A `past_end_shows` mark with

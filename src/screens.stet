@@ -112,11 +112,7 @@ fn check_listing(listing: Listing, grid: Grid, place: Str) fails MapError {
 }
 
 fn lies_among_rows(mark: Mark, listing: Listing) -> Bool {
-  listing.columns.any(field => {
-    field.row <= mark.row < Int(field.row) + listing.rows_per_page
-      and mark.column < Int(field.column) + field.width
-      and field.column < mark.column + mark.text.char_count()
-  })
+  listing.columns.any(field => listing.row_under(mark, field) is not none)
 }
 
 fn check_mark(mark: Mark, grid: Grid, place: Str) fails MapError {
