@@ -165,9 +165,12 @@ fn lookup_complaint(steps: [Step], goal: Str, matches: [Binding]) -> Text {
   complaint(Task { name: "t", route: route([confirm]), lookup })
 }
 
+const amount_as_balance = Binding { field: "balance", source: :input("amount") }
+
 test lookup_complaint {
   [ask], "HISTORY", [input("reference")]     => "none"
-  [ask], "BALANCE", [input("balance")]       => "none"
+  [ask], "BALANCE", [amount_as_balance]      => "none"
+  [ask], "BALANCE", [input("balance")]       => "vague_lookup: task t, lookup"
   [ask], "HISTORY", [input("account")]       => "no_such_field: task t, lookup, field account"
   [ask], "BALANCE", [fixed("1")]             => "vague_lookup: task t, lookup"
   [confirm], "HISTORY", [input("reference")] => "stray_submit_key: task t, lookup, step 1"
@@ -253,6 +256,33 @@ test "a pick's matches count as checking their inputs, but not the fields of its
   expect submit_complaint([ask, picking, unchecked]) == "none"
   expect complaint(Task { name: "t", route: route([leaving_the_rest(ask), picking, confirm]) })
     == "blind_submit: task t, step 2, field account"
+}
+
+// The lookup matches on a balance that nothing else uses, and on the reference. Its own step, both
+// goals and perhaps this step of the task use that too.
+fn reference_complaint(step: Step) -> Text {
+  reference = Binding { field: "account", source: :input("reference") }
+  steps = [Step { ..ask, fills: [input("account")] }, step, unchecked].map(leaving_the_rest)
+  lookup = Lookup {
+    route: Route { ..route([Step { ..ask, fills: [reference] }]), goal_checks: [reference] },
+    matches: [input("balance"), reference],
+  }
+
+  complaint(Task { name: "t", route: Route { ..route(steps), goal_checks: [reference] }, lookup })
+}
+
+test reference_complaint {
+  Step { ..untouched_form, fills: details }      => "none"
+  Step { ..untouched_form, checks: details }     => "none"
+  picking                                        => "none"
+  Step { ..untouched_form, fills: details[..2] } => "vague_lookup: task t, lookup"
+}
+
+test "a fixed text that a step shares with a lookup doesn't make the record the task's" {
+  step = Step { ..confirm, checks: details + [fixed("1")] }
+  lookup = Lookup { route: route([ask]), matches: [fixed("1"), input("balance")] }
+  expect complaint(Task { name: "t", route: route([step]), lookup })
+    == "vague_lookup: task t, lookup"
 }
 
 // The only task submits by a pick from the history, which has no page number.

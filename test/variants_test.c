@@ -269,6 +269,14 @@ static void test_a_stray_screen_loses_no_page(bool is_numbered, uint32_t max_sur
   nav_drop_Job(&job);
 }
 
+static void test_a_lookup_matches_on_an_input_of_the_steps(void) {
+  reset_map();
+  tasks[1].lookup.value.matches = BINDINGS(INPUT("reference", "other"));
+  CHECK(is_refused(nav_MapProblem_vague_lookup, "task transfer, lookup"));
+  tasks[1].lookup.value.matches = BINDINGS(INPUT("reference", "reference"), INPUT("amount", "amount as shown"));
+  CHECK(loads());
+}
+
 int main(void) {
   test_another_key_is_pressed_before_the_confirmation();
   test_enter_dismisses_a_broadcast_elsewhere();
@@ -281,6 +289,7 @@ int main(void) {
   test_a_blank_row_ends_a_list();
   test_a_record_with_no_reference_does_not_end_a_list();
   test_an_end_mark_is_kept_off_the_records();
+  test_a_lookup_matches_on_an_input_of_the_steps();
   test_what_is_no_early_answer();
   test_an_early_answer_counts_whatever_came_between();
   test_my_own_refusal_counts(ERROR_SCREEN(PAYMENT));
