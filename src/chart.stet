@@ -15,6 +15,7 @@ pub type Chart {
   claim @moves.never_submit(@screens)
   claim every procedure in @procedures { procedure.submits_only_last(@screens) }
   claim every procedure in @procedures { procedure.picks_safely(@screens) }
+  claim every procedure in @procedures { procedure.looks_up_own_record() }
 
 // Checks a description, and keeps a copy of it.
 export fn Chart.new(description: Description) -> Chart fails MapError {

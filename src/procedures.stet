@@ -166,6 +166,22 @@ pub spec fn Procedure.submits_knowingly(self, task: Task, screens: Screens) -> B
     }
 }
 
+// A lookup matches on an input that one of the task's own steps fills, checks or picks by.
+pub spec fn Procedure.looks_up_own_record(self) -> Bool {
+  search = @search else return true
+  any slot in search.matches {
+    slot.source is :input(_) and any leg in @script.legs {
+      has_source(leg.fills, slot.source)
+        or has_source(leg.stop.checks, slot.source)
+        or (leg.picker is some(picker) and has_source(picker.matches, slot.source))
+    }
+  }
+}
+
+spec fn has_source(slots: [Slot], source: Source) -> Bool {
+  any slot in slots { slot.source == source }
+}
+
 spec fn has_input(slots: [Slot]) -> Bool {
   any slot in slots { slot.source is :input(_) }
 }
@@ -244,6 +260,7 @@ spec fn are_bound(slots: [Slot], bindings: [Binding], fields: [Field]) -> Bool {
 pub fn Procedure.new(task: Task, screens: Screens) -> Procedure fails MapError {
   claim if succeeds { result.is_as_mapped(task, screens) }
   claim if succeeds { result.submits_knowingly(task, screens) }
+  claim if succeeds { result.looks_up_own_record() }
   claim if succeeds { result.picks_safely(screens) }
   claim if succeeds {
     result.submits_only_last(screens) and result.only_reads == task.only_reads
