@@ -35,6 +35,7 @@
 18. Once a job has been shown an early answer, it never submits or reports `failed`.
 19. I'm never told `refused` by a screen whose compared fields show somebody else's values.
 20. If a map loads, the step that submits only picks from a list that has a page number.
+21. If a map loads, each lookup matches on an input that its task's own steps fill, check or pick by.
 
 ## Other rules
 - An unknown or ambiguous screen is waited out until the gateway's deadline, and so is the screen that

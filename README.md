@@ -46,7 +46,8 @@ are numbers of your own choice.
   - If only the last step does, it fills or checks every field of its screen, and leaves none alone.
 - A task that submits may have a **lookup**, which is a route to where its record would be. Match on
   a reference that no other task uses. If it finds nothing, the task goes to a person, and is never
-  submitted again.
+  submitted again. At least one input in its matches has to be filled, checked or picked by in the task's
+  own steps (`vague_lookup`).
 
 ## Running a task
 
@@ -260,6 +261,7 @@ These rules don't cover starting the route over after a surprise, which may repe
 - `found` needs one row that meets all of the lookup's matches, or the screen itself if it has no list.
   No input that it matches on is blank. A lookup never pages past such a row, or says `not_found` on it
   or before its list's end.
+- A lookup matches on at least one input that the task's own steps fill, check or pick by.
 - A list is only `done` on a page that shows its end, and is the pages that this attempt read, in order.
   If they're numbered, they run from 1 with none skipped or repeated. What's shown past the end is never
   kept, and has no row that the last page lacked.

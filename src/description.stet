@@ -77,7 +77,8 @@ pub data Task { name: Text, only_reads: Bool = false, route: Route, lookup: Look
 
 // How to find out whether a submit went through. The route only reads. If its goal has a list,
 // `matches` names columns, and one row has to meet them all. Otherwise it names the goal's fields.
-// Only this task's record may match, so include a reference that no other task uses.
+// Only this task's record may match, so include a reference that no other task uses. At least one
+// match has to be an input that the task's own steps fill, check or pick by.
 pub data Lookup { route: Route, matches: List<Binding> }
 
 // The library finds its own way to the first step's screen. From there it takes the steps in order,

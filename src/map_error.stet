@@ -16,7 +16,7 @@ pub table MapProblem | message: Str {
   refusal_on_route   | "a refusal can't also be a step's screen or the goal"
   no_submit_key      | "the last step of a task that submits has to press one of its screen's submit_keys"
   needless_lookup    | "a task that only reads has nothing to look up"
-  vague_lookup       | "a lookup has to match at least one of the task's inputs"
+  vague_lookup       | "a lookup has to match at least one input that the task's own steps fill, check or pick by"
   blind_submit       | "it could submit somebody else's work, since it uses no input or doesn't account for a field"
   zero_in_mark       | "a screen's zeros are read as blanks, so a mark with one could never match"
   not_left_alone     | "a step can't fill or check a field that it leaves alone"

@@ -291,7 +291,7 @@ pub fn Procedure.new(task: Task, screens: Screens) -> Procedure fails MapError {
   var search: Search? = none
   if task.lookup is some(lookup) {
     if task.only_reads { fail MapError { problem: :needless_lookup, place } }
-    search = search_for(lookup, screens, "{place}, lookup")
+    search = search_for(lookup, script.legs, screens, "{place}, lookup")
   }
 
   Procedure { name: task.name, only_reads: task.only_reads, script, search }
@@ -320,7 +320,8 @@ pub fn Procedure.matches(self) -> List<Slot> {
   own + search.script.legs.flat_map(leg => leg.matches()) + search.matches
 }
 
-fn search_for(lookup: Lookup, screens: Screens, place: Str) -> Search fails MapError {
+fn search_for(lookup: Lookup, task_legs: [Leg], screens: Screens, place: Str) -> Search
+    fails MapError {
   claim if succeeds {
     result.is_as_mapped(lookup, screens) and result.script.picks_safely(screens)
   }
@@ -331,13 +332,19 @@ fn search_for(lookup: Lookup, screens: Screens, place: Str) -> Search fails MapE
 
   script = script_for(lookup.route, screens, place)
   check_harmless(script.legs, screens, place)
-  if not lookup.matches.any(binding => binding.source is :input(_)) {
+
+  // An input that no step uses says nothing of what was submitted, so an older record could match.
+  if not lookup.matches.any(binding => is_input_of(binding.source, task_legs)) {
     fail MapError { problem: :vague_lookup, place }
   }
 
   goal = screens.all[script.goal.screen]
   fields = if goal.listing is some(listing) { listing.columns } else { goal.fields }
   Search { script, matches: slots_for(lookup.matches, fields, screens, place) }
+}
+
+fn is_input_of(source: Source, legs: [Leg]) -> Bool {
+  source is :input(_) and legs.any(leg => leg.slots().any(slot => slot.source == source))
 }
 
 fn check_harmless(legs: [Leg], screens: Screens, place: Str) fails MapError {
