@@ -299,6 +299,7 @@ The proofs limit what a job may do, and one that always waited would meet them. 
 - That a list without page numbers has no page twice, that a page gives just its own records, once each
   and in order, and which rows `found` gives.
 - That a reading's columns have the right names, and that `nav_Reading_field` gives the field that you name.
+- That a job's own refusal does give `refused`, and that somebody else's is reported as `wrong_value`.
 - That a pick finds a row that's there, and waits out a repaint.
 - That dropped keys do get sent again, for no further surprise, and that a page is only turned again where
   it would have been waited out.

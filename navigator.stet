@@ -129,6 +129,7 @@ export fn Job.start(chart: Chart, task: Str, given: [Input], limits: Limits) -> 
   }
 
   claim if succeeds { result.outcome is none and result.stage is :approaching(_) }
+  claim if succeeds { not result.has_stepped() }
 
   procedure = chart.procedures.first_where(candidate => candidate.name == task)
     else fail StartError { problem: :no_such_task, name: task }
@@ -173,12 +174,17 @@ export fn Job.see(edit self, received: [u8]) -> Action {
       and is_called_for(result, old self, self, id, display)
       and makes_progress(result, old self, self, id)
       and takes_turns(result, old self, self, id, display)
-      and leaves_no_page_behind(result, old self, self, id)
   }
 
   claim if Display.parse(@screens.grid, received) is some(display)
       and @screens.recognize(display) is :known(id) {
     heeds_early_answer(result, old self, id, display)
+  }
+
+  claim if old @outcome is none
+      and Display.parse(@screens.grid, received) is some(display)
+      and @screens.recognize(display) is :known(id) {
+    leaves_no_page_behind(result, old self, self, id)
   }
 
   // No key that's pressed on one screen would submit on the one that the job is waiting for.
@@ -187,13 +193,14 @@ export fn Job.see(edit self, received: [u8]) -> Action {
     spares_awaited_screen(result, old self, id)
   }
 
-  // Keys may only be sent again after a notice that drops them, and once for each dismissal.
+  // Keys may only be sent again if the first notice since drops them, and once for each dismissal.
   claim if Display.parse(@screens.grid, received) is some(display)
       and @screens.recognize(display) is :known(id) {
     tracks_sent_keys(result, old self, self, id)
   }
 
   claim if result is :wait(_) { is_in_same_place(old self, self) and @sent == old @sent }
+  claim if result is :wait(_) { @keyed_on == old @keyed_on }
   claim is_accounted_for(result, old self, self)
 
   if @outcome is some(outcome) { return :finished(outcome) }

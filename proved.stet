@@ -140,10 +140,7 @@ pub fn answers_on_return(
         and (job.has_dismissed_notice() or every action in actions { action is :wait(_) })
     }
 
-    spec had_dismissed = job.has_dismissed_notice()
-    action = job.see(received)
-    prove if had_dismissed and action is :wait(_) { job.has_dismissed_notice() }
-    actions.push(action)
+    actions.push(job.see(received))
   }
 
   (opening, actions, job.see(last))

@@ -89,7 +89,9 @@ spec fn is_called_for(action: Action, before: Job, after: Job, id: Size, display
       or is_page_turn(keys, before, after, id, display)
       or is_turn_for_pick(keys, before, after, id, display)
       or is_resend(keys, before, after, id, display)
-    :wait(_) => is_in_same_place(before, after) and after.sent == before.sent
+    :wait(_) => is_in_same_place(before, after)
+      and after.sent == before.sent
+      and after.keyed_on == before.keyed_on
     :reconnect(_) => after.is_at_start()
     :finished(outcome) => is_borne_out(outcome, before, id, display)
   }
@@ -218,10 +220,13 @@ spec fn Job.had_keys_dropped_on(self, id: Size) -> Bool {
 spec fn tracks_sent_keys(action: Action, before: Job, after: Job, id: Size) -> Bool {
   screen = before.screens.all[id]
   (:send(keys) | :submit(keys)) = action else return true
-  if screen.dismiss_key is none { return after.last_sent(keys, id, false) }
+  if screen.dismiss_key is none {
+    return after.keyed_on == [id] and after.last_sent(keys, id, false)
+  }
 
   drops_them = screen.drops_keys and not before.has_dismissed_notice()
   still_awaits_answers(before, after)
+    and after.keyed_on == before.keyed_on + [id]
     and after.has_dismissed_notice()
     and if after.sent is some(sent) {
       before.sent is some(earlier)
