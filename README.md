@@ -38,6 +38,8 @@ are numbers of your own choice.
 - A route's **refusals** are the screens by which the application says no. If a refusal's field has the name
   of one that the route's goal checks against an input, it has to show that input or be blank. Otherwise
   it's `wrong_value`. **A refusal without such fields is taken on trust,** and so is one where they're all blank.
+  A value that's too long only for a refusal's field still starts its task, and a refusal that shows it cut
+  short is `wrong_value`.
 - A task that submits is refused as `blind_submit` unless all of these hold:
   - Each step fills, checks or leaves alone every field of its screen. A list's columns don't count, and
     a lookup's steps needn't do this.
@@ -64,7 +66,8 @@ once the keyboard is unlocked, and act on the answer before you take another.
 | `finished` | Take the outcome. |
 
 If the deadline passes or the session drops, call `nav_Job_timed_out`, which also gives an action.
-`nav_Job_give_up` ends a job early.
+`nav_Job_give_up` ends a job early. Each timeout, notice, unexpected screen, dead end, wrong value and page
+out of order uses up one of `max_surprises`, and a lookup gets as many again.
 
 | The outcome | What it means |
 |-|-|
