@@ -1,35 +1,10 @@
 // Tests what's sent again after the example's busy notice, on screens that are painted by hand.
-#include "variants.h"
+#include "by_hand.h"
 
 #define HISTORY_1 HISTORY_SCREEN("1", RECORD(6, "A1"))
 #define HISTORY_2 HISTORY_SCREEN("2", RECORD(6, "A2"))
 #define HISTORY_3 HISTORY_SCREEN("3", RECORD(6, "A3"), END)
 #define BRANCH_SCREEN(branch) SCREEN(MARK(1, 30, "ACCOUNT INQUIRY"), MARK(4, 20, branch))
-
-// The job that's being tested, which lasts until the next one begins.
-static nav_JobOrStartError job = {.kind = nav_JobOrStartError_failed};
-
-static void begin(const char *task, nav_InputSlice inputs, uint32_t max_surprises, uint32_t max_page_turns) {
-  if (job.kind == nav_JobOrStartError_ok) nav_drop_Job(&job.ok);
-  nav_ChartOrMapError chart = nav_Chart_new(&map);
-  CHECK(chart.kind == nav_ChartOrMapError_ok);
-  nav_Limits limits = {.max_surprises = max_surprises, .max_page_turns = max_page_turns};
-  job = nav_Job_start(&chart.ok, str(task), inputs, &limits);
-  CHECK(job.kind == nav_JobOrStartError_ok);
-  nav_drop_Chart(&chart.ok);
-}
-
-static void begin_history(uint32_t max_surprises, uint32_t max_page_turns) {
-  nav_Input account = input("account", "1001");
-  begin("history", (nav_InputSlice){&account, 1}, max_surprises, max_page_turns);
-}
-
-static void begin_transfer(void) {
-  nav_Input payment[] = {input("from", "1001"), input("to", "2002"), input("amount", "25.00"), input("reference", "R1")};
-  begin("transfer", (nav_InputSlice){payment, 4}, 3, 50);
-}
-
-static const nav_Action *on(nav_MarkList screen) { return see(&job.ok, screen); }
 
 static bool dismisses(nav_MarkList notice) { return turns(on(notice), CLEAR); }
 
@@ -51,7 +26,8 @@ static bool fills_the_form(void) {
 }
 
 static void test_a_move_is_sent_once_more(void) {
-  begin_history(1, 50);
+  limits.max_surprises = 1;
+  start_history();
   CHECK(leaves_the_menu());
   CHECK(dismisses(BUSY_SCREEN));
   CHECK(leaves_the_menu());
@@ -60,7 +36,7 @@ static void test_a_move_is_sent_once_more(void) {
 }
 
 static void test_only_the_busy_notice_has_a_form_sent_again(bool is_busy, bool has_broadcast) {
-  begin_transfer();
+  start_transfer();
   CHECK(fills_the_form());
   if (is_busy) CHECK(dismisses(BUSY_SCREEN));
   if (has_broadcast) CHECK(dismisses(BROADCAST_SCREEN));
@@ -68,7 +44,8 @@ static void test_only_the_busy_notice_has_a_form_sent_again(bool is_busy, bool h
 }
 
 static void drop_the_second_turn(void) {
-  begin_history(3, 2);
+  limits.max_page_turns = 2;
+  start_history();
   CHECK(asks_for_the_history());
   CHECK(turns(on(HISTORY_1), PF8));
   CHECK(turns(on(HISTORY_2), PF8));
@@ -89,8 +66,8 @@ static void test_a_page_is_turned_again(void) {
 }
 
 static void test_a_pick_turns_back_again_but_selects_once(void) {
-  nav_Input inputs[] = {input("customer", "C1"), input("payee", "BAKER")};
-  begin("show payee", (nav_InputSlice){inputs, 2}, 3, 4);
+  limits.max_page_turns = 4;
+  start("show payee", PAYEE_INPUTS("BAKER"));
   CHECK(sends(on(CUSTOMER_SCREEN), ENTER));
   CHECK(turns(on(PAGE_1()), PF8));
   CHECK(turns(on(PAGE_2()), PF8));
@@ -104,37 +81,36 @@ static void test_a_pick_turns_back_again_but_selects_once(void) {
 }
 
 static void test_each_dismissal_costs_a_surprise(void) {
-  begin_history(3, 50);
+  start_history();
   for (int i = 0; i < 3; i++) CHECK(asks_for_the_history() && dismisses(BUSY_SCREEN));
   CHECK(asks_for_the_history());
   CHECK(fails(on(BUSY_SCREEN), nav_Trouble_too_many_notices));
 
-  begin_history(3, 50);
+  start_history();
   CHECK(asks_for_the_history() && dismisses(BUSY_SCREEN));
   CHECK(waits(on(BUSY_SCREEN)));
   CHECK(asks_for_the_history());
 }
 
 static void test_nothing_carries_over(void) {
-  begin_history(3, 50);
+  start_history();
   CHECK(leaves_the_menu() && dismisses(BUSY_SCREEN));
   CHECK(asks_for_the_history());
   CHECK(waits(on(INQUIRY_SCREEN)));
 
-  begin_history(3, 50);
+  start_history();
   CHECK(leaves_the_menu() && dismisses(BUSY_SCREEN));
-  nav_Action timeout = nav_Job_timed_out(&job.ok);
-  CHECK(reconnects(&timeout, nav_Trouble_no_answer));
+  CHECK(reconnects_on_timeout());
   CHECK(leaves_the_menu());
   CHECK(waits(on(MENU_SCREEN)));
 
-  begin_history(3, 50);
+  start_history();
   CHECK(dismisses(BUSY_SCREEN) && leaves_the_menu());
   CHECK(waits(on(MENU_SCREEN)));
 }
 
 static void test_a_lookup_does_not_turn_past_its_record(void) {
-  begin_transfer();
+  start_transfer();
   CHECK(fills_the_form());
   CHECK(submits(on(CONFIRM_SCREEN), PF10));
   CHECK(dismisses(BUSY_SCREEN));
@@ -146,7 +122,7 @@ static void test_a_lookup_does_not_turn_past_its_record(void) {
 }
 
 static void turn_the_first_page(void) {
-  begin_history(3, 50);
+  start_history();
   CHECK(asks_for_the_history());
   CHECK(turns(on(FULL_HISTORY_1), PF8));
 }
@@ -161,7 +137,7 @@ static void test_only_the_first_notice_counts(void) {
   CHECK(dismisses(BUSY_SCREEN) && dismisses(BROADCAST_SCREEN));
   CHECK(turns(on(FULL_HISTORY_1), PF8));
 
-  begin_history(3, 50);
+  start_history();
   CHECK(leaves_the_menu() && dismisses(BROADCAST_SCREEN) && dismisses(BUSY_SCREEN));
   CHECK(waits(on(MENU_SCREEN)));
 }
@@ -176,8 +152,7 @@ static void test_a_changed_page_is_not_turned_again(void) {
   CHECK(dismisses(BROADCAST_SCREEN));
   CHECK(waits(on(shifted)));
 
-  nav_Input inputs[] = {input("customer", "C1"), input("payee", "DAVIS")};
-  begin("show payee", (nav_InputSlice){inputs, 2}, 3, 50);
+  start("show payee", PAYEE_INPUTS("DAVIS"));
   CHECK(sends(on(CUSTOMER_SCREEN), ENTER));
   CHECK(turns(on(PAGE_1()), PF8));
   CHECK(dismisses(BUSY_SCREEN));
@@ -190,43 +165,37 @@ static void test_blank_rows_may_move_before_a_page_is_turned_again(void) {
 }
 
 static void test_a_step_is_checked_again(void) {
-  copy_bank_map();
   screen_named("inquiry")->fields = (nav_FieldList)LIST(nav_Field, FIELD("account", 3, 20, 8), FIELD("branch", 4, 20, 2));
-  nav_Step step = tasks[0].route.steps.data[0];
-  step.checks = BINDINGS(FIXED("branch", "01"));
-  tasks[0].route.steps.data = &step;
+  history_steps[0].checks = BINDINGS(FIXED("branch", "01"));
 
-  begin_history(3, 50);
+  start_history();
   CHECK(enters(on(BRANCH_SCREEN("01")), "1001    ") && dismisses(BUSY_SCREEN));
   CHECK(enters(on(BRANCH_SCREEN("01")), "1001    "));
 
-  begin_history(3, 50);
+  start_history();
   CHECK(enters(on(BRANCH_SCREEN("01")), "1001    ") && dismisses(BUSY_SCREEN));
   CHECK(reconnects(on(BRANCH_SCREEN("02")), nav_Trouble_wrong_value));
 }
 
 static void test_a_menu_cannot_drop_keys(void) {
-  copy_bank_map();
   CHECK(loads());
   screen_named("menu")->drops_keys = true;
   CHECK(is_refused(nav_MapProblem_not_a_notice, "screen menu"));
 }
 
 int main(void) {
-  copy_bank_map();
-  test_a_move_is_sent_once_more();
-  test_only_the_busy_notice_has_a_form_sent_again(true, false);
-  test_only_the_busy_notice_has_a_form_sent_again(true, true);
-  test_only_the_busy_notice_has_a_form_sent_again(false, true);
-  test_a_page_is_turned_again();
-  test_a_pick_turns_back_again_but_selects_once();
-  test_each_dismissal_costs_a_surprise();
-  test_nothing_carries_over();
-  test_a_lookup_does_not_turn_past_its_record();
-  test_only_the_first_notice_counts();
-  test_a_changed_page_is_not_turned_again();
-  test_blank_rows_may_move_before_a_page_is_turned_again();
-  test_a_step_is_checked_again();
-  test_a_menu_cannot_drop_keys();
-  nav_drop_Job(&job.ok);
+  RUN(test_a_move_is_sent_once_more());
+  RUN(test_only_the_busy_notice_has_a_form_sent_again(true, false));
+  RUN(test_only_the_busy_notice_has_a_form_sent_again(true, true));
+  RUN(test_only_the_busy_notice_has_a_form_sent_again(false, true));
+  RUN(test_a_page_is_turned_again());
+  RUN(test_a_pick_turns_back_again_but_selects_once());
+  RUN(test_each_dismissal_costs_a_surprise());
+  RUN(test_nothing_carries_over());
+  RUN(test_a_lookup_does_not_turn_past_its_record());
+  RUN(test_only_the_first_notice_counts());
+  RUN(test_a_changed_page_is_not_turned_again());
+  RUN(test_blank_rows_may_move_before_a_page_is_turned_again());
+  RUN(test_a_step_is_checked_again());
+  RUN(test_a_menu_cannot_drop_keys());
 }

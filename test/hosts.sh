@@ -15,17 +15,8 @@ build demo example/*.c
 $out/demo >$out/demo.txt
 diff example/demo.txt $out/demo.txt
 
-build gateway_test test/gateway_test.c example/bank_map.c example/gateway.c example/terminal.c
-$out/gateway_test
-
-build variants_test test/variants_test.c example/bank_map.c example/gateway.c example/terminal.c
-$out/variants_test
-
-build pick_test test/pick_test.c example/bank_map.c example/gateway.c example/terminal.c
-$out/pick_test
-
-build busy_test test/busy_test.c example/bank_map.c example/gateway.c example/terminal.c
-$out/busy_test
-
-build large_test test/large_test.c
-$out/large_test
+for source in test/*_test.c; do
+  program=$(basename "$source" .c)
+  build "$program" "$source" example/bank_map.c example/gateway.c example/terminal.c
+  "$out/$program"
+done

@@ -1,45 +1,20 @@
 // Tests picks on variants of the example's bank map, on screens that are painted by hand.
-#include "variants.h"
-
-// The steps of "show payee", and the pick in its second.
-static nav_Step steps[2];
-static nav_Pick *const pick = &steps[1].pick.value;
+#include "by_hand.h"
 
 enum { NO_BACK_KEY, BACK_KEY };
 
-static void reset_map(bool has_back_key) {
-  copy_bank_map();
-  tasks[2].route.steps.data = memcpy(steps, tasks[2].route.steps.data, sizeof steps);
-  pick->back_key.is_some = has_back_key;
-}
-
-static nav_JobOrStartError try_start(const char *task, const char *payee, uint32_t max_page_turns) {
-  nav_ChartOrMapError chart = nav_Chart_new(&map);
-  CHECK(chart.kind == nav_ChartOrMapError_ok);
-  nav_Input inputs[] = {input("customer", "C1"), input("payee", payee)};
-  nav_Limits limits = {.max_surprises = 3, .max_page_turns = max_page_turns};
-  nav_JobOrStartError job = nav_Job_start(&chart.ok, str(task), (nav_InputSlice){inputs, 2}, &limits);
-  nav_drop_Chart(&chart.ok);
-  return job;
-}
-
-// The job that's being tested, which lasts until the next one begins.
-static nav_JobOrStartError job = {.kind = nav_JobOrStartError_failed};
-
-static const nav_Action *on(nav_MarkList screen) { return see(&job.ok, screen); }
+static void drop_the_back_key(void) { payee_pick->back_key.is_some = false; }
 
 // Starts a job, and takes its first step.
-static void begin(const char *task, const char *payee, uint32_t max_page_turns) {
-  if (job.kind == nav_JobOrStartError_ok) nav_drop_Job(&job.ok);
-  job = try_start(task, payee, max_page_turns);
-  CHECK(job.kind == nav_JobOrStartError_ok);
+static void ask_for_payees(const char *task, const char *payee) {
+  start(task, PAYEE_INPUTS(payee));
   CHECK(sends(on(CUSTOMER_SCREEN), ENTER));
 }
 
-static void show_payee(const char *payee) { begin("show payee", payee, 50); }
+static void show_payee(const char *payee) { ask_for_payees("show payee", payee); }
 
 static void test_the_first_page_with_a_match_is_picked_from(void) {
-  reset_map(NO_BACK_KEY);
+  drop_the_back_key();
   show_payee("EVANS");
   CHECK(turns(on(PAGE_1()), PF8));
   CHECK(waits(on(PAGE_1())));
@@ -51,10 +26,11 @@ static void test_the_first_page_with_a_match_is_picked_from(void) {
 }
 
 static void test_the_goal_has_its_own_pages_and_turns(void) {
-  reset_map(NO_BACK_KEY);
-  tasks[2].route.goal = (nav_Text)TEXT("history");
-  tasks[2].route.goal_checks.size = 0;
-  begin("show payee", "EVANS", 1);
+  drop_the_back_key();
+  payee_task->route.goal = (nav_Text)TEXT("history");
+  payee_task->route.goal_checks.size = 0;
+  limits.max_page_turns = 1;
+  show_payee("EVANS");
   CHECK(turns(on(PAGE_1()), PF8));
   CHECK(picks(on(PAGE_2()), 8));
   CHECK(turns(on(SCREEN(MARK(1, 30, "PAYMENT HISTORY"), MARK(1, 75, "1"), MARK(6, 2, "R1"))), PF8));
@@ -71,18 +47,20 @@ static void read_to_the_end(void) {
 }
 
 static void test_a_back_key_reads_the_whole_list_first(void) {
-  reset_map(BACK_KEY);
-  begin("show payee", "BAKER", 4);
+  limits.max_page_turns = 4;
+  show_payee("BAKER");
   read_to_the_end();
   CHECK(waits(on(PAGE_3(END))));
   CHECK(turns(on(PAGE_2()), PF7));
   CHECK(picks(on(PAGE_1()), 7));
 
-  begin("show payee", "BAKER", 3);
+  limits.max_page_turns = 3;
+  show_payee("BAKER");
   read_to_the_end();
   CHECK(fails(on(PAGE_2()), nav_Trouble_too_many_pages));
 
-  begin("show payee", "FOX", 4);
+  limits.max_page_turns = 4;
+  show_payee("FOX");
   CHECK(turns(on(PAGE_1()), PF8));
   CHECK(turns(on(PAGE_2()), PF8));
   CHECK(picks(on(PAGE_3(END)), 6));
@@ -91,7 +69,7 @@ static void test_a_back_key_reads_the_whole_list_first(void) {
 static void test_a_changed_or_skipped_page_is_out_of_order(void) {
   nav_MarkList new_first = PAGE("1", "ABBOT", "ADAMS", "BAKER", );
   nav_MarkList new_second = PAGE("2", "CLARK", "DAVIS", "EVANS", );
-  reset_map(BACK_KEY);
+  reset_map();
   show_payee("BAKER");
   read_to_the_end();
   CHECK(turns(on(PAGE_2()), PF7));
@@ -103,32 +81,30 @@ static void test_a_changed_or_skipped_page_is_out_of_order(void) {
   CHECK(turns(on(new_second), PF7));
   CHECK(picks(on(new_first), 8));
 
-  reset_map(NO_BACK_KEY);
+  drop_the_back_key();
   show_payee("FOX");
   CHECK(turns(on(PAGE_1()), PF8));
   CHECK(reconnects(on(PAGE_3(END)), nav_Trouble_page_out_of_order));
 }
 
 static void test_a_stray_screen_on_the_way_back(void) {
-  reset_map(BACK_KEY);
   show_payee("BAKER");
   read_to_the_end();
   CHECK(reconnects(on(MENU_SCREEN), nav_Trouble_unexpected_screen));
 }
 
 static void test_a_second_match_is_only_seen_with_a_back_key(void) {
-  reset_map(BACK_KEY);
   show_payee("BAKER");
   CHECK(turns(on(PAGE_1()), PF8));
   CHECK(fails(on(PAGE_2(MARK(6, 6, "BAKER"))), nav_Trouble_several_rows));
 
-  reset_map(NO_BACK_KEY);
+  drop_the_back_key();
   show_payee("BAKER");
   CHECK(picks(on(PAGE_1()), 7));
 }
 
 static void test_two_rows_on_a_page_or_none_at_all(bool has_back_key) {
-  reset_map(has_back_key);
+  payee_pick->back_key.is_some = has_back_key;
   show_payee("BAKER");
   CHECK(fails(on(PAGE_1(MARK(8, 6, "BAKER"))), nav_Trouble_several_rows));
 
@@ -138,15 +114,15 @@ static void test_two_rows_on_a_page_or_none_at_all(bool has_back_key) {
   CHECK(fails(on(PAGE_3(END)), nav_Trouble_no_such_row));
 }
 
-static void check_not_started(const char *payee, nav_StartProblem problem) {
-  reset_map(NO_BACK_KEY);
-  nav_JobOrStartError refused = try_start("show payee", payee, 50);
+static void test_a_bad_name_is_refused(const char *payee, nav_StartProblem problem) {
+  drop_the_back_key();
+  nav_JobOrStartError refused = try_begin(nav_Job_start, "show payee", PAYEE_INPUTS(payee));
   CHECK(refused.kind == nav_JobOrStartError_failed && refused.failed.problem == problem);
   nav_drop_StartError(&refused.failed);
 }
 
 static void test_every_page_is_checked(void) {
-  reset_map(NO_BACK_KEY);
+  drop_the_back_key();
   show_payee("EVANS");
   CHECK(turns(on(PAGE_1(MARK(6, 2, "__"), MARK(7, 2, "__"), MARK(8, 2, "__"))), PF8));
   CHECK(reconnects(on(PAGE_2(MARK(3, 20, "C2"))), nav_Trouble_wrong_value));
@@ -162,11 +138,11 @@ static void fill_a_reason_at(int row, int column) {
   fields[1].row = row;
   fields[1].column = column;
   screen_named("payees")->fields = (nav_FieldList){fields, 2, 0};
-  steps[1].fills = (nav_BindingList){&fill, 1, 0};
+  payee_steps[1].fills = (nav_BindingList){&fill, 1, 0};
 }
 
 static void test_fills_are_only_typed_with_the_selection(void) {
-  reset_map(NO_BACK_KEY);
+  drop_the_back_key();
   fill_a_reason_at(20, 20);
   show_payee("EVANS");
   CHECK(turns(on(PAGE_1()), PF8));
@@ -177,28 +153,28 @@ static void test_fills_are_only_typed_with_the_selection(void) {
 
 // Suspends BAKER, hears no answer, and takes the lookup's first step.
 static void suspend_with_no_answer(void) {
-  reset_map(NO_BACK_KEY);
+  reset_map();
+  drop_the_back_key();
   screen_named("payees")->submit_keys = (nav_IntList)LIST(int64_t, PF10);
-  nav_Step suspending[] = {steps[0], steps[1]};
+  nav_Step suspending[] = {payee_steps[0], payee_steps[1]};
   suspending[1].key = PF10;
   suspending[1].pick.value.text = (nav_Text)TEXT("X");
   suspending[1].pick.value.back_key.is_some = true;
   nav_Task task = {
     .name = TEXT("suspend payee"),
-    .route = tasks[2].route,
-    .lookup = SOME({.route = tasks[2].route, .matches = BINDINGS(INPUT("name", "payee"), FIXED("status", "SUSPENDED"))}),
+    .route = payee_task->route,
+    .lookup = SOME({.route = payee_task->route, .matches = BINDINGS(INPUT("name", "payee"), FIXED("status", "SUSPENDED"))}),
   };
   task.route.steps.data = suspending;
   tasks[map.tasks.size++] = task;
 
-  begin("suspend payee", "BAKER", 50);
+  ask_for_payees("suspend payee", "BAKER");
   read_to_the_end();
   CHECK(turns(on(PAGE_2()), PF7));
   const nav_Action *action = on(PAGE_1());
   CHECK(submits(action, PF10) && action->submit.entries.size == 1);
   CHECK(is_entry(action->submit.entries.data[0], 7, 2, "X "));
-  nav_Action timeout = nav_Job_timed_out(&job.ok);
-  CHECK(reconnects(&timeout, nav_Trouble_no_answer));
+  CHECK(reconnects_on_timeout());
   CHECK(sends(on(CUSTOMER_SCREEN), ENTER));
 }
 
@@ -218,7 +194,7 @@ static void test_a_pick_submits_and_is_looked_up(void) {
 
 // Looks for FOX in a list that only says it's over when it's asked for another page.
 static void ask_past_the_end(nav_ListEnd end, bool is_numbered) {
-  reset_map(BACK_KEY);
+  reset_map();
   screen_named("payees")->listing.value.end = end;
   screen_named("payees")->listing.value.page_number.is_some = is_numbered;
   show_payee("FOX");
@@ -245,30 +221,28 @@ static void test_screens_past_the_end(void) {
 #define SECOND_STEP "task show payee, step 2"
 
 static void test_bad_picks(void) {
-  reset_map(BACK_KEY);
-  tasks[2].route.steps = (nav_StepList){&steps[1], 1, 0};
+  payee_task->route.steps = (nav_StepList){&payee_steps[1], 1, 0};
   CHECK(is_refused(nav_MapProblem_bad_pick, "task show payee, step 1"));
 
-  reset_map(BACK_KEY);
-  pick->matches = BINDINGS(FIXED("name", "BAKER"));
+  reset_map();
+  payee_pick->matches = BINDINGS(FIXED("name", "BAKER"));
   CHECK(is_refused(nav_MapProblem_bad_pick, SECOND_STEP));
 
-  reset_map(BACK_KEY);
-  pick->text = (nav_Text)TEXT(" ");
+  reset_map();
+  payee_pick->text = (nav_Text)TEXT(" ");
   CHECK(is_refused(nav_MapProblem_bad_pick, SECOND_STEP));
 
-  reset_map(BACK_KEY);
+  reset_map();
   screen_named("payees")->listing.is_some = false;
   CHECK(is_refused(nav_MapProblem_bad_pick, SECOND_STEP));
 }
 
 static void test_a_selection_is_in_the_row_of_every_column(void) {
-  reset_map(BACK_KEY);
-  pick->selection.row = 5;
+  payee_pick->selection.row = 5;
   CHECK(is_refused(nav_MapProblem_bad_pick, SECOND_STEP));
-  pick->selection.row = 7;
+  payee_pick->selection.row = 7;
   CHECK(is_refused(nav_MapProblem_bad_pick, SECOND_STEP));
-  pick->selection.row = 6;
+  payee_pick->selection.row = 6;
   CHECK(loads());
 
   screen_named("payees")->listing.value.columns =
@@ -277,14 +251,13 @@ static void test_a_selection_is_in_the_row_of_every_column(void) {
 }
 
 static void test_a_pick_that_submits_needs_page_numbers(void) {
-  reset_map(BACK_KEY);
   screen_named("payees")->listing.value.page_number.is_some = false;
   CHECK(loads());
 
   screen_named("payees")->submit_keys = (nav_IntList)LIST(int64_t, PF10);
-  tasks[2].only_reads = false;
-  steps[1].key = PF10;
-  pick->text = (nav_Text)TEXT("X");
+  payee_task->only_reads = false;
+  payee_steps[1].key = PF10;
+  payee_pick->text = (nav_Text)TEXT("X");
   CHECK(is_refused(nav_MapProblem_bad_pick, SECOND_STEP));
 
   screen_named("payees")->listing.value.page_number.is_some = true;
@@ -292,47 +265,45 @@ static void test_a_pick_that_submits_needs_page_numbers(void) {
 }
 
 static void test_other_faults_in_a_pick(void) {
-  reset_map(BACK_KEY);
-  pick->matches = BINDINGS(INPUT("town", "payee"));
+  payee_pick->matches = BINDINGS(INPUT("town", "payee"));
   CHECK(is_refused(nav_MapProblem_no_such_field, SECOND_STEP ", field town"));
 
-  reset_map(BACK_KEY);
-  pick->text = (nav_Text)TEXT("SEL");
+  reset_map();
+  payee_pick->text = (nav_Text)TEXT("SEL");
   CHECK(is_refused(nav_MapProblem_too_long, SECOND_STEP ", field select"));
 
-  reset_map(BACK_KEY);
-  pick->selection.row = 23;
+  reset_map();
+  payee_pick->selection.row = 23;
   CHECK(is_refused(nav_MapProblem_off_the_grid, SECOND_STEP ", field select"));
 
-  reset_map(BACK_KEY);
+  reset_map();
   fill_a_reason_at(8, 3);
   CHECK(is_refused(nav_MapProblem_overlapping_fills, SECOND_STEP ", field reason"));
 
-  reset_map(BACK_KEY);
+  reset_map();
   screen_named("payees")->submit_keys = (nav_IntList)LIST(int64_t, PF7);
   CHECK(is_refused(nav_MapProblem_stray_submit_key, SECOND_STEP));
-  pick->back_key.is_some = false;
+  payee_pick->back_key.is_some = false;
   CHECK(loads());
 }
 
 int main(void) {
-  test_the_first_page_with_a_match_is_picked_from();
-  test_the_goal_has_its_own_pages_and_turns();
-  test_a_back_key_reads_the_whole_list_first();
-  test_a_changed_or_skipped_page_is_out_of_order();
-  test_a_stray_screen_on_the_way_back();
-  test_a_second_match_is_only_seen_with_a_back_key();
-  test_two_rows_on_a_page_or_none_at_all(NO_BACK_KEY);
-  test_two_rows_on_a_page_or_none_at_all(BACK_KEY);
-  check_not_started("", nav_StartProblem_blank);
-  check_not_started("THIRTEEN LONG", nav_StartProblem_too_long);
-  test_every_page_is_checked();
-  test_fills_are_only_typed_with_the_selection();
-  test_a_pick_submits_and_is_looked_up();
-  test_screens_past_the_end();
-  test_bad_picks();
-  test_a_selection_is_in_the_row_of_every_column();
-  test_a_pick_that_submits_needs_page_numbers();
-  test_other_faults_in_a_pick();
-  nav_drop_Job(&job.ok);
+  RUN(test_the_first_page_with_a_match_is_picked_from());
+  RUN(test_the_goal_has_its_own_pages_and_turns());
+  RUN(test_a_back_key_reads_the_whole_list_first());
+  RUN(test_a_changed_or_skipped_page_is_out_of_order());
+  RUN(test_a_stray_screen_on_the_way_back());
+  RUN(test_a_second_match_is_only_seen_with_a_back_key());
+  RUN(test_two_rows_on_a_page_or_none_at_all(NO_BACK_KEY));
+  RUN(test_two_rows_on_a_page_or_none_at_all(BACK_KEY));
+  RUN(test_a_bad_name_is_refused("", nav_StartProblem_blank));
+  RUN(test_a_bad_name_is_refused("THIRTEEN LONG", nav_StartProblem_too_long));
+  RUN(test_every_page_is_checked());
+  RUN(test_fills_are_only_typed_with_the_selection());
+  RUN(test_a_pick_submits_and_is_looked_up());
+  RUN(test_screens_past_the_end());
+  RUN(test_bad_picks());
+  RUN(test_a_selection_is_in_the_row_of_every_column());
+  RUN(test_a_pick_that_submits_needs_page_numbers());
+  RUN(test_other_faults_in_a_pick());
 }

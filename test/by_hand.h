@@ -3,37 +3,61 @@
 #include "check.h"
 #include "gateway.h"
 
-// A copy of the bank's map, which each test resets and then changes.
+// A copy of the bank's map, which a test may change. These are its parts, with room for more.
 static nav_Description map;
 static nav_Screen screens[16];
 static nav_Task tasks[4];
+static nav_Step steps[4][2];
 
-static void copy_bank_map(void) {
+static nav_Task *const transfer_task = &tasks[1], *const payee_task = &tasks[2];
+static nav_Step *const history_steps = steps[0], *const transfer_steps = steps[1], *const payee_steps = steps[2];
+static nav_Pick *const payee_pick = &steps[2][1].pick.value;
+
+// What the next job starts with.
+static nav_Limits limits;
+
+// The job that's being tested, which lasts until the next one starts or the test ends.
+static nav_Job job;
+static bool has_job;
+
+static inline void reset_map(void) {
   map = bank_map;
   map.screens.data = memcpy(screens, map.screens.data, map.screens.size * sizeof *screens);
   map.tasks.data = memcpy(tasks, map.tasks.data, map.tasks.size * sizeof *tasks);
+  for (size_t i = 0; i < map.tasks.size; i++) {
+    nav_StepList *own = &tasks[i].route.steps;
+    own->data = memcpy(steps[i], own->data, own->size * sizeof *own->data);
+  }
 }
+
+static inline void drop_job(void) {
+  if (has_job) nav_drop_Job(&job);
+  has_job = false;
+}
+
+// Each test gets the bank's own map and the usual limits, so tests can run in any order.
+#define RUN(test) (reset_map(), limits = (nav_Limits){.max_surprises = 3, .max_page_turns = 50}, test, drop_job())
 
 #define BINDINGS(...) ((nav_BindingList)LIST(nav_Binding, __VA_ARGS__))
 
-static bool is_text(nav_Text text, const char *expected) {
+static inline bool is_text(nav_Text text, const char *expected) {
   return text.size == strlen(expected) && memcmp(text.data, expected, text.size) == 0;
 }
 
-static nav_Screen *screen_named(const char *name) {
+static inline nav_Screen *screen_named(const char *name) {
   nav_Screen *screen = screens;
   while (!is_text(screen->name, name)) CHECK(++screen < screens + map.screens.size);
   return screen;
 }
 
-static bool loads(void) {
+static inline bool loads(void) {
   nav_ChartOrMapError chart = nav_Chart_new(&map);
   if (chart.kind == nav_ChartOrMapError_ok) nav_drop_Chart(&chart.ok);
   else nav_drop_MapError(&chart.failed);
   return chart.kind == nav_ChartOrMapError_ok;
 }
 
-static bool is_refused(nav_MapProblem problem, const char *place) {
+static inline bool is_refused(nav_MapProblem problem, const char *place) {
   nav_ChartOrMapError chart = nav_Chart_new(&map);
   if (chart.kind == nav_ChartOrMapError_ok) {
     nav_drop_Chart(&chart.ok);
@@ -43,6 +67,31 @@ static bool is_refused(nav_MapProblem problem, const char *place) {
   nav_drop_MapError(&chart.failed);
   return is_expected;
 }
+
+// `begin` is nav_Job_start or nav_Job_recover.
+static inline nav_JobOrStartError try_begin(__typeof__(nav_Job_start) *begin, const char *task, nav_InputSlice inputs) {
+  nav_ChartOrMapError chart = nav_Chart_new(&map);
+  CHECK(chart.kind == nav_ChartOrMapError_ok);
+  nav_JobOrStartError begun = begin(&chart.ok, str(task), inputs, &limits);
+  nav_drop_Chart(&chart.ok);
+  return begun;
+}
+
+static inline void use_job(nav_JobOrStartError begun) {
+  CHECK(begun.kind == nav_JobOrStartError_ok);
+  drop_job();
+  job = begun.ok;
+  has_job = true;
+}
+
+#define INPUTS(...) ((nav_InputSlice){(nav_Input[]){__VA_ARGS__}, sizeof((nav_Input[]){__VA_ARGS__}) / sizeof(nav_Input)})
+#define TRANSFER_INPUTS(reference) \
+  INPUTS(input("from", "1001"), input("to", "2002"), input("amount", "25.00"), input("reference", reference))
+#define PAYEE_INPUTS(payee) INPUTS(input("customer", "C1"), input("payee", payee))
+
+static inline void start(const char *task, nav_InputSlice inputs) { use_job(try_begin(nav_Job_start, task, inputs)); }
+static inline void start_history(void) { start("history", INPUTS(input("account", "1001"))); }
+static inline void start_transfer(void) { start("transfer", TRANSFER_INPUTS("R1")); }
 
 // A screen is given as the texts that it shows.
 #define SCREEN(...) ((nav_MarkList)LIST(nav_Mark, __VA_ARGS__))
@@ -75,31 +124,31 @@ static bool is_refused(nav_MapProblem problem, const char *place) {
 #define PAGE_2(...) PAGE("2", "DAVIS", "", "EVANS", __VA_ARGS__)
 #define PAGE_3(...) PAGE("3", "FOX", "", "", __VA_ARGS__)
 
-// The answer lasts until the next call.
-static const nav_Action *see(nav_Job *job, nav_MarkList screen) {
+// Shows the job a screen. The answer lasts until the next call.
+static inline const nav_Action *on(nav_MarkList screen) {
   static nav_Action answer = {.kind = nav_Action_wait};
   Terminal terminal = {0};
   for (const nav_Mark *mark = screen.data; mark < screen.data + screen.size; mark++) {
     terminal_type(&terminal, mark->row, mark->column, mark->text.data, mark->text.size);
   }
   nav_drop_Action(&answer);
-  answer = nav_Job_see(job, (nav_Bytes){(const uint8_t *)terminal.screen, sizeof terminal.screen});
+  answer = nav_Job_see(&job, (nav_Bytes){(const uint8_t *)terminal.screen, sizeof terminal.screen});
   return &answer;
 }
 
-static bool sends(const nav_Action *action, int key) {
+static inline bool sends(const nav_Action *action, int key) {
   return action->kind == nav_Action_send && action->send.key == key;
 }
 
-static bool submits(const nav_Action *action, int key) {
+static inline bool submits(const nav_Action *action, int key) {
   return action->kind == nav_Action_submit && action->submit.key == key;
 }
 
-static bool reconnects(const nav_Action *action, nav_Trouble trouble) {
+static inline bool reconnects(const nav_Action *action, nav_Trouble trouble) {
   return action->kind == nav_Action_reconnect && action->reconnect == trouble;
 }
 
-static bool finishes(const nav_Action *action, int outcome) {
+static inline bool finishes(const nav_Action *action, int outcome) {
   return action->kind == nav_Action_finished && action->finished.kind == outcome;
 }
 
@@ -132,4 +181,10 @@ static inline bool gives_a1_to_a4(const nav_Action *action) {
   const nav_TextList *rows = action->finished.done.rows.data;
   return is_text(rows[0].data[0], "A1") && is_text(rows[1].data[0], "A2")
     && is_text(rows[2].data[0], "A3") && is_text(rows[3].data[0], "A4");
+}
+
+// Whether a timeout now has the job ask for a new session.
+static inline bool reconnects_on_timeout(void) {
+  nav_Action action = nav_Job_timed_out(&job);
+  return reconnects(&action, nav_Trouble_no_answer);
 }
