@@ -109,7 +109,8 @@ static inline void start_transfer(void) { start("transfer", TRANSFER_INPUTS("R1"
 #define HISTORY_SCREEN(page, ...) \
   SCREEN(MARK(1, 30, "PAYMENT HISTORY"), MARK(1, 75, page), MARK(3, 20, "1001"), __VA_ARGS__)
 #define RECORD(row, reference) MARK(row, 2, reference), MARK(row, 20, "2002"), MARK(row, 32, "25.00")
-#define FULL_HISTORY_1 HISTORY_SCREEN("1", RECORD(6, "A1"), RECORD(7, "A2"), RECORD(8, "A3"))
+#define A1_TO_A3 RECORD(6, "A1"), RECORD(7, "A2"), RECORD(8, "A3")
+#define FULL_HISTORY_1 HISTORY_SCREEN("1", A1_TO_A3)
 #define LAST_HISTORY_2 HISTORY_SCREEN("2", RECORD(6, "A4"), END)
 
 #define CUSTOMER_SCREEN SCREEN(MARK(1, 30, "CUSTOMER INQUIRY"))
@@ -176,12 +177,19 @@ static inline bool needs_person(const nav_Action *action, nav_Trouble trouble) {
   return finishes(action, nav_Outcome_needs_person) && action->finished.needs_person == trouble;
 }
 
-static inline bool gives_a1_to_a4(const nav_Action *action) {
-  if (!finishes(action, nav_Outcome_done) || action->finished.done.rows.size != 4) return false;
-  const nav_TextList *rows = action->finished.done.rows.data;
-  return is_text(rows[0].data[0], "A1") && is_text(rows[1].data[0], "A2")
-    && is_text(rows[2].data[0], "A3") && is_text(rows[3].data[0], "A4");
+#define REFERENCES(...) ((const char *[]){__VA_ARGS__, NULL})
+
+// Whether the job is done, with just the records that have these references, in order.
+static inline bool gives(const nav_Action *action, const char **references) {
+  if (!finishes(action, nav_Outcome_done)) return false;
+  nav_TextListList rows = action->finished.done.rows;
+  for (size_t i = 0; i < rows.size; i++) {
+    if (!references[i] || !is_text(rows.data[i].data[0], references[i])) return false;
+  }
+  return !references[rows.size];
 }
+
+static inline bool gives_a1_to_a4(const nav_Action *action) { return gives(action, REFERENCES("A1", "A2", "A3", "A4")); }
 
 // Whether a timeout now has the job ask for a new session.
 static inline bool reconnects_on_timeout(void) {

@@ -287,6 +287,12 @@ static void test_other_faults_in_a_pick(void) {
   CHECK(loads());
 }
 
+static void test_a_name_that_fills_its_column_matches_a_longer_one(void) {
+  show_payee("ACME TRADING");
+  CHECK(picks(on(PAGE("1", "ACME TRADING 2", "", "", END)), 6));
+  CHECK(reconnects(on(PAYEE_SCREEN("ACME TRADING 2", "ACTIVE")), nav_Trouble_wrong_value));
+}
+
 int main(void) {
   RUN(test_the_first_page_with_a_match_is_picked_from());
   RUN(test_the_goal_has_its_own_pages_and_turns());
@@ -306,4 +312,5 @@ int main(void) {
   RUN(test_a_selection_is_in_the_row_of_every_column());
   RUN(test_a_pick_that_submits_needs_page_numbers());
   RUN(test_other_faults_in_a_pick());
+  RUN(test_a_name_that_fills_its_column_matches_a_longer_one());
 }
