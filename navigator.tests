@@ -291,13 +291,9 @@ test "an earlier payment's answer doesn't stop a job" {
 // The refusal also shows an account and a reference, and not where any goal does.
 fn chart_with_detailed_refusal() -> Chart {
   var description = bank.description()
-  for edit screen in description.screens {
-    if screen.name == "REFUSED" {
-      screen.fields.push(Field { name: "account", row: 3, column: 1, width: 4 })
-      screen.fields.push(Field { name: "reference", row: 4, column: 1, width: 5 })
-    }
-  }
-
+  edit screen = bank.screen_named(edit description, "REFUSED")
+  screen.fields.push(Field { name: "account", row: 3, column: 1, width: 4 })
+  screen.fields.push(Field { name: "reference", row: 4, column: 1, width: 5 })
   Chart.new(description)
 }
 
@@ -501,13 +497,9 @@ test "a timeout isn't blamed on a screen that came before the latest keys" {
 // The bank's map, with one more key that submits on this screen.
 fn also_submitting(name: Str, key: Key) -> Description {
   var description = bank.description()
-  for edit screen in description.screens {
-    if screen.name == name {
-      screen.submit_keys.push(key)
-      screen.moves.retain(move => move.key != key)
-    }
-  }
-
+  edit screen = bank.screen_named(edit description, name)
+  screen.submit_keys.push(key)
+  screen.moves.retain(move => move.key != key)
   description
 }
 
@@ -548,9 +540,7 @@ test "a first step is held back too, even if it's the submit, unless its checks 
   description.tasks = [Task { name: "confirm", route }]
 
   // This task starts on the confirmation, so a move has to lead there.
-  for edit screen in description.screens {
-    if screen.name == "MENU" { screen.moves[2].to = "CONFIRM" }
-  }
+  bank.screen_named(edit description, "MENU").moves[2].to = "CONFIRM"
 
   var job = Job.start(Chart.new(description), "confirm", details(), limits)
   expect job.on("BALANCE") == "send back"
@@ -580,9 +570,7 @@ test "a notice that always comes before the confirmation can be mapped as a step
   route.steps.insert(1, Step { screen: "NOTICE", key: bank.enter })
   description.tasks = [Task { name: "pay", route }]
   bank.use_enter_throughout(edit description)
-  for edit screen in description.screens {
-    if screen.name == "NOTICE" { screen.dismiss_key = none }
-  }
+  bank.screen_named(edit description, "NOTICE").dismiss_key = none
 
   var job =
     Job.start(Chart.new(description), "pay", details(), Limits { ..limits, max_surprises: 0 })

@@ -65,8 +65,7 @@ const confirm = Step { screen: "CONFIRM", checks: details, key: post }
 // Has the step leave alone each field that it doesn't fill or check.
 fn leaving_the_rest(step: Step) -> Step {
   description = bank.description()
-  screen = description.screens.first_where(screen => screen.name == step.screen)
-    else panic("the bank has this screen")
+  screen = bank.screen_named(description, step.screen)
   used = (step.fills + step.checks).map(binding => binding.field)
   names = screen.fields.map(field => field.name)
   Step { ..step, leaves_alone: names.filter(name => not used.has(name)) }
@@ -105,9 +104,7 @@ test "a task that could submit somebody else's form is refused" {
 test "a confirmation isn't made safe by leaving its fields out of the map" {
   var description = bank.description()
   description.tasks = [Task { name: "t", route: route([unchecked]) }]
-  for edit screen in description.screens {
-    if screen.name == "CONFIRM" { screen.fields = [] }
-  }
+  bank.screen_named(edit description, "CONFIRM").fields = []
 
   expect Chart.new(description) fails MapError { problem: :blind_submit, .. }
 }
@@ -229,11 +226,8 @@ test "a pick needs a list, and a step before it" {
 // The history has a memo of two cells at this place, which the step that picks fills.
 fn memo_complaint(row: u16, column: u16) -> Text {
   var description = bank.description()
-  for edit screen in description.screens {
-    if screen.name == "HISTORY" {
-      screen.fields.push(Field { name: "memo", row, column, width: 2 })
-    }
-  }
+  bank.screen_named(edit description, "HISTORY").fields
+    .push(Field { name: "memo", row, column, width: 2 })
 
   steps = [ask, Step { ..picking, fills: [input("memo")] }]
   description.tasks = [Task { name: "t", only_reads: true, route: route(steps) }]
@@ -288,9 +282,7 @@ test "a fixed text that a step shares with a lookup doesn't make the record the 
 // The only task submits by a pick from the history, which has no page number.
 fn canceling(back_key: Key?) -> Description {
   var description = bank.description()
-  for edit screen in description.screens {
-    if screen.name == "HISTORY" { screen.submit_keys = [post] }
-  }
+  bank.screen_named(edit description, "HISTORY").submit_keys = [post]
 
   var cancel = bank.opening(Pick { ..bank.pick(), back_key })
   cancel.steps[1].key = post

@@ -140,12 +140,16 @@ pub fn description() -> Description {
   }
 }
 
+// The description of one screen, which a test may edit.
+pub fn screen_named(map: Description, name: Str) -> edit Screen {
+  map.screens.first_where(described => described.name == name)
+    else panic("the bank has this screen")
+}
+
 // Makes Enter the key that confirms a payment, and the one that dismisses the ordinary notice.
 pub fn use_enter_throughout(edit map: Description) {
-  for edit described in map.screens {
-    if not described.submit_keys.is_empty() { described.submit_keys = [enter] }
-    if described.name == "NOTICE" { described.dismiss_key = enter }
-  }
+  screen_named(edit map, "CONFIRM").submit_keys = [enter]
+  screen_named(edit map, "NOTICE").dismiss_key = enter
 
   for edit task in map.tasks {
     for edit step in task.route.steps {
@@ -156,8 +160,6 @@ pub fn use_enter_throughout(edit map: Description) {
 
 // Gives the history a page number, beside its title.
 pub fn number_pages(edit map: Description) {
-  for edit described in map.screens {
-    edit listing = described.listing else continue
-    listing.page_number = Field { name: "page", row: 1, column: 12, width: 2 }
-  }
+  edit listing = screen_named(edit map, "HISTORY").listing else panic("the history has a list")
+  listing.page_number = Field { name: "page", row: 1, column: 12, width: 2 }
 }

@@ -52,15 +52,14 @@ fn description_for(style: ListStyle) -> Description {
   flag = Mark { row: 1, column: 10, text: "*" }
   var description = bank.description()
   if style.is_numbered { bank.number_pages(edit description) }
-  for edit screen in description.screens {
-    edit listing = screen.listing else continue
-    listing.rows_per_page = style.page_size
-    listing.end = match style.flagging {
-      :on_last_page => :last_page_shows(flag)
-      :on_other_pages => :other_pages_show(flag)
-      :past_end | :past_end_cleared => :past_end_shows(flag)
-      :past_end_counting => :extra_page_shows(flag)
-    }
+  edit listing =
+    bank.screen_named(edit description, "HISTORY").listing else panic("the history has a list")
+  listing.rows_per_page = style.page_size
+  listing.end = match style.flagging {
+    :on_last_page => :last_page_shows(flag)
+    :on_other_pages => :other_pages_show(flag)
+    :past_end | :past_end_cleared => :past_end_shows(flag)
+    :past_end_counting => :extra_page_shows(flag)
   }
 
   description
@@ -68,9 +67,7 @@ fn description_for(style: ListStyle) -> Description {
 
 // Adds tasks that pick a payment from the history. All but "open first" have a back key.
 fn add_picks(edit description: Description, style: ListStyle) {
-  for edit screen in description.screens {
-    if screen.name == "HISTORY" { screen.submit_keys = [bank.post] }
-  }
+  bank.screen_named(edit description, "HISTORY").submit_keys = [bank.post]
 
   first = bank.opening(bank.pick())
   careful = Pick { ..bank.pick(), back_key: bank.backward }
