@@ -16,21 +16,7 @@ pub fn Procedure.new(task: Task, screens: Screens) -> Procedure fails MapError {
   if task.only_reads {
     check_harmless(script.legs, screens, place)
   } else {
-    last = script.legs.size - 1
-    check_harmless(script.legs[..last], screens, place)
-    if not script.legs[last].submits(screens) { fail MapError { problem: :no_submit_key, place } }
-    for index, step in task.route.steps {
-      check_none_forgotten(script.legs[index], step.leaves_alone, screens, step_place(place, index))
-    }
-
-    if submits_blindly(script.legs[..last], script.legs[last], screens) {
-      fail MapError { problem: :blind_submit, place: step_place(place, last) }
-    }
-
-    // A repaint with a changed row would pass for the next page, and the submit would land on that.
-    if script.legs[last].picker is some(picker) and picker.listing.page_number is none {
-      fail MapError { problem: :bad_pick, place: step_place(place, last) }
-    }
+    check_submit(script.legs, task.route.steps, screens, place)
   }
 
   var search: Search? = none
@@ -51,6 +37,30 @@ fn check_harmless(legs: [Leg], screens: Screens, place: Str) fails MapError {
     if leg.submits(screens) {
       fail MapError { problem: :stray_submit_key, place: step_place(place, index) }
     }
+  }
+}
+
+// Checks that the last step submits, that no other does, and that what it submits is the task's
+// own.
+fn check_submit(legs: [Leg], steps: [Step], screens: Screens, place: Str) fails MapError {
+  proved require legs.size == steps.size and legs.size > 0
+
+  earlier = legs[..legs.size - 1]
+  last = legs[legs.size - 1]
+  check_harmless(earlier, screens, place)
+  if not last.submits(screens) { fail MapError { problem: :no_submit_key, place } }
+
+  for index, step in steps {
+    check_none_forgotten(legs[index], step.leaves_alone, screens, step_place(place, index))
+  }
+
+  if submits_blindly(earlier, last, screens) {
+    fail MapError { problem: :blind_submit, place: step_place(place, earlier.size) }
+  }
+
+  // A repaint with a changed row would pass for the next page, and the submit would land on that.
+  if last.picker is some(picker) and picker.listing.page_number is none {
+    fail MapError { problem: :bad_pick, place: step_place(place, earlier.size) }
   }
 }
 
