@@ -70,6 +70,7 @@ pub type Job {
   outcome: Outcome? = none,
 }
   claim @moves.never_submit(@screens) and @procedure.submits_only_last(@screens)
+  claim @moves.avoid_notices(@screens) and @procedure.avoids_notices(@screens)
   // No value is too long for a field that a step, a goal or a match types it into or compares.
   claim @inputs.fit_script(@procedure.script)
   claim if @procedure.search is some(search) {
@@ -86,6 +87,7 @@ pub type Job {
     taken < @procedure.script.legs.size
   }
   claim if @phase is :looking_up and @procedure.search is none { @stage is :approaching(_) }
+  claim if @stage is :approaching(some(id)) { not @screens.is_notice(id) }
   claim if @stage is :following(taken) { 1 <= taken <= @script().legs.size }
   claim if @stage is :following(_) { @latest_step is :in_this_session }
   claim if @procedure.only_reads { @phase is :before_submit }

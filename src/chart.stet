@@ -12,10 +12,11 @@ pub type Chart {
   pub readonly moves: Moves,
   pub readonly procedures: List<Procedure>,
 }
-  claim @moves.never_submit(@screens)
+  claim @moves.never_submit(@screens) and @moves.avoid_notices(@screens)
   claim every procedure in @procedures { procedure.submits_only_last(@screens) }
   claim every procedure in @procedures { procedure.picks_safely(@screens) }
   claim every procedure in @procedures { procedure.looks_up_own_record() }
+  claim every procedure in @procedures { procedure.avoids_notices(@screens) }
 
 // Checks a description, and keeps a copy of it.
 export fn Chart.new(description: Description) -> Chart fails MapError {

@@ -19,6 +19,12 @@ pub spec fn Moves.never_submit(self, screens: Screens) -> Bool {
   }
 }
 
+pub spec fn Moves.avoid_notices(self, screens: Screens) -> Bool {
+  every own in @exits {
+    every exit in own { not screens.is_notice(exit.to) }
+  }
+}
+
 pub spec fn Moves.are_as_mapped(self, screens: Screens) -> Bool {
   @exits.size == screens.all.size and every id, screen in screens.all {
     @exits[id].size == screen.moves.size
@@ -43,7 +49,7 @@ spec fn is_entry_for(entry: Entry, fill: Value, screen: Screen) -> Bool {
 
 pub fn Moves.new(screens: Screens) -> Moves fails MapError {
   claim if succeeds {
-    result.never_submit(screens) and result.are_as_mapped(screens)
+    result.never_submit(screens) and result.are_as_mapped(screens) and result.avoid_notices(screens)
   }
 
   var exits = List<List<Exit>>()
@@ -55,7 +61,10 @@ pub fn Moves.new(screens: Screens) -> Moves fails MapError {
 }
 
 fn exit_for(move: Move, screen: Screen, screens: Screens) -> Exit fails MapError {
-  claim if succeeds { not screen.submit_keys.has(result.key) }
+  claim if succeeds {
+    not screen.submit_keys.has(result.key) and not screens.is_notice(result.to)
+  }
+
   claim if succeeds { result.is_as_mapped(move, screen, screens) }
 
   place = "screen {screen.name}, move to {move.to}"

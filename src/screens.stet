@@ -138,9 +138,14 @@ pub fn check_fields(fields: [Field], row_count: u16, grid: Grid, place: Str) fai
   }
 }
 
+pub spec fn Screens.is_notice(self, id: Size) -> Bool {
+  @all.get(id) is some(screen) and screen.dismiss_key is not none
+}
+
 // Returns the id of a screen that a move or a task leads to.
 pub fn Screens.destination(self, name: Str, place: Str) -> Size fails MapError {
   claim if succeeds { result < @all.size and @all[result].name == name }
+  claim if succeeds { not @is_notice(result) }
 
   id = @ids.get(name) else fail MapError { problem: :no_such_screen, place }
   if @all[id].dismiss_key is not none { fail MapError { problem: :leads_to_notice, place } }

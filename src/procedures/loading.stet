@@ -6,7 +6,10 @@ pub fn Procedure.new(task: Task, screens: Screens) -> Procedure fails MapError {
   claim if succeeds { result.is_as_mapped(task, screens) }
   claim if succeeds { result.submits_knowingly(task, screens) }
   claim if succeeds { result.looks_up_own_record() }
-  claim if succeeds { result.picks_safely(screens) }
+  claim if succeeds {
+    result.picks_safely(screens) and result.avoids_notices(screens)
+  }
+
   claim if succeeds {
     result.submits_only_last(screens) and result.only_reads == task.only_reads
   }
@@ -87,7 +90,9 @@ fn submits_blindly(earlier: [Leg], last: Leg, screens: Screens) -> Bool {
 fn search_for(lookup: Lookup, task_legs: [Leg], screens: Screens, place: Str) -> Search
     fails MapError {
   claim if succeeds {
-    result.is_as_mapped(lookup, screens) and result.script.picks_safely(screens)
+    result.is_as_mapped(lookup, screens)
+      and result.script.picks_safely(screens)
+      and result.script.avoids_notices(screens)
   }
 
   claim if succeeds {
@@ -113,7 +118,9 @@ fn is_input_of(source: Source, legs: [Leg]) -> Bool {
 
 fn script_for(route: Route, screens: Screens, place: Str) -> Script fails MapError {
   claim if succeeds { result.legs.size > 0 and result.is_as_mapped(route, screens) }
-  claim if succeeds { result.picks_safely(screens) }
+  claim if succeeds {
+    result.picks_safely(screens) and result.avoids_notices(screens)
+  }
 
   // With no step, a job could take an earlier job's screen for its own answer.
   if route.steps.is_empty() { fail MapError { problem: :no_steps, place } }
@@ -146,7 +153,10 @@ fn script_for(route: Route, screens: Screens, place: Str) -> Script fails MapErr
 }
 
 fn leg_for(step: Step, screens: Screens, place: Str) -> Leg fails MapError {
-  claim if succeeds { result.is_as_mapped(step, screens) }
+  claim if succeeds {
+    result.is_as_mapped(step, screens) and not screens.is_notice(result.stop.screen)
+  }
+
   claim if succeeds and result.picker is some(picker) {
     picker.is_safe_on(screens.all[result.stop.screen])
   }
@@ -195,6 +205,7 @@ fn picker_for(pick: Pick, screen: Screen, screens: Screens, place: Str) -> Picke
 
 fn stop_for(name: Str, checks: [Binding], screens: Screens, place: Str) -> Stop fails MapError {
   claim if succeeds { result.is_as_mapped(name, checks, screens) }
+  claim if succeeds { not screens.is_notice(result.screen) }
 
   screen = screens.destination(name, place)
   Stop { screen, checks: slots_for(checks, screens.all[screen].fields, screens, place) }

@@ -153,6 +153,19 @@ spec fn Picker.is_safe_on(self, screen: Screen) -> Bool {
   screen.listing == @listing and if @back_key is some(key) { not screen.submit_keys.has(key) }
 }
 
+// ---- Notices
+
+// No step's screen and no goal is a notice.
+pub spec fn Procedure.avoids_notices(self, screens: Screens) -> Bool {
+  @script.avoids_notices(screens)
+    and if @search is some(search) { search.script.avoids_notices(screens) }
+}
+
+spec fn Script.avoids_notices(self, screens: Screens) -> Bool {
+  not screens.is_notice(@goal.screen)
+    and every leg in @legs { not screens.is_notice(leg.stop.screen) }
+}
+
 // ---- No slot is missed when inputs are checked
 
 pub spec fn Script.has_slots_among(self, slots: [Slot]) -> Bool {
