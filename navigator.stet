@@ -34,15 +34,18 @@ type Phase = before_submit | awaiting_answer | looking_up
 
 type LatestStep = not_yet | in_this_session | in_earlier_session
 
-// A move, a step or a page turn that may have to be sent again.
-type Sent {
-  screen: Size,
-  keys: Keystrokes,
-  // What a step's screen has to show.
-  checks: List<Slot>,
-  // Whether the first notice that has been dismissed since drops keys.
-  is_dropped: Bool = false,
+// This session's keys that may still be on their way.
+type Unanswered {
+  request: Request? = none,
+  // Each notice that has been dismissed since the request, in order. A notice answers no keys.
+  notices: List<Size> = [],
 }
+
+// The latest move, step or page turn. A submit and a selection have no `resend`.
+type Request { screen: Size, resend: Resend? }
+
+// What to send if a notice says that the request was dropped, and what its screen has to show then.
+type Resend { keys: Keystrokes, checks: List<Slot> }
 
 // One run of one task. It has its own copy of what it needs from the chart, so that jobs can run on
 // different threads and outlive the chart.
@@ -59,11 +62,7 @@ pub type Job {
   // What this attempt has read of the goal's list, and of the list that the next step picks from.
   pages: Pages = Pages(),
   finder: Finder = Finder(),
-  // The screen that this session's latest move, step or page turn was sent to, and each notice
-  // dismissed since. A notice isn't an answer, so any of those keys may still be on its way.
-  keyed_on: List<Size> = [],
-  // That move, step or page turn, unless it submitted or picked a row.
-  sent: Sent? = none,
+  unanswered: Unanswered = Unanswered {},
   // What to blame if the deadline passes now.
   holdup: Trouble = :no_answer,
   surprises: u32 = 0,
@@ -101,12 +100,12 @@ pub type Job {
       and @next_picker() is some(picker)
       and @finder.has_reason_to_go_on(picker))
   // Neither a submit nor a dismissal is ever kept for sending again.
-  claim if @sent is some(sent) {
-    @screens.all.get(sent.screen) is some(screen)
+  claim if @unanswered.request is some(request) {
+    @screens.all.get(request.screen) is some(screen)
       and screen.dismiss_key is none
-      and suits(:send(sent.keys), screen)
+      and if request.resend is some(resend) { suits(:send(resend.keys), screen) }
   }
-  claim if @sent is some(sent) { @has_dismissed_notice() == (@keyed_on != [sent.screen]) }
+  claim every id in @unanswered.notices { @screens.is_notice(id) }
   claim if @outcome is some(outcome) { is_truthful(outcome, @phase, @procedure.only_reads) }
   claim every method {
     identical(@screens, old @screens)
@@ -201,8 +200,8 @@ export fn Job.see(edit self, received: [u8]) -> Action {
     tracks_sent_keys(result, old self, self, id)
   }
 
-  claim if result is :wait(_) { is_in_same_place(old self, self) and @sent == old @sent }
-  claim if result is :wait(_) { @keyed_on == old @keyed_on }
+  claim if result is :wait(_) { is_in_same_place(old self, self) }
+  claim if result is :wait(_) { @unanswered == old @unanswered }
   claim is_accounted_for(result, old self, self)
 
   if @outcome is some(outcome) { return :finished(outcome) }
@@ -273,7 +272,7 @@ fn Job.respond(edit self, id: Size, display: Display) -> Action {
   // This may only be a repaint, with the keys still on their way. More keys would then land on
   // whatever comes next. A list's pages share a screen, so their readers tell those apart.
   is_page = @is_paging() and @stage is :following(taken) and script.stop(taken).screen == id
-  if @keyed_on.has(id) and not is_page { return @resend_or_wait(id, display) }
+  if @unanswered.has_keys_for(id) and not is_page { return @resend_or_wait(id, display) }
 
   match @stage {
     :approaching(expected) => if expected == id { return @approach(id, display) }
@@ -294,6 +293,7 @@ fn Job.respond(edit self, id: Size, display: Display) -> Action {
   if @screens.all[id].dismiss_key is some(key) {
     if @awaited_submit_keys().has(key) { return @reconnect(:unexpected_screen) }
     if not @allow_surprise() { return @reconnect(:too_many_notices) }
+    @unanswered.notices.push(id)
     return :send(@press(id, [], key))
   }
 
@@ -309,7 +309,8 @@ fn Job.is_paging(self) -> Bool { not @pages.taken.is_empty() or @finder.turns > 
 
 // Begins the route again from a screen that came in place of the awaited one.
 fn Job.start_over_from(edit self, id: Size, display: Display) -> Action {
-  proved require @outcome is none and id < @screens.all.size and not @keyed_on.has(id)
+  proved require @outcome is none and id < @screens.all.size and not @screens.is_notice(id)
+  proved require not @unanswered.has_keys_for(id)
   claim suits(result, @screens.all[id]) and is_accounted_for(result, old self, self)
   claim is_called_for(result, old self, self, id, display)
   claim makes_progress(result, old self, self, id)
@@ -348,7 +349,7 @@ fn Job.is_early_answer(self, id: Size, display: Display) -> Bool {
   if @procedure.script.legs.any(leg => leg.stop.screen == id) or @moves.lead_to(id) {
     return @stage is :following(taken)
       and @script().stop(taken).screen != id
-      and not @keyed_on.has(id)
+      and not @unanswered.has_keys_for(id)
   }
 
   match @latest_step {
@@ -370,7 +371,7 @@ fn Job.approach_key(self, id: Size, display: Display) -> Key? {
 
 // Heads for the route's first screen.
 fn Job.approach(edit self, id: Size, display: Display) -> Action {
-  proved require @outcome is none and id < @screens.all.size
+  proved require @outcome is none and id < @screens.all.size and not @screens.is_notice(id)
   proved require @stage is :approaching(expected) and (expected is none or expected == id)
   claim suits(result, @screens.all[id]) and is_accounted_for(result, old self, self)
   claim is_called_for(result, old self, self, id, display)
@@ -386,7 +387,7 @@ fn Job.approach(edit self, id: Size, display: Display) -> Action {
 
   exit = @moves.first_exit(id, first) else return @reconnect(:no_route)
   @stage = :approaching(exit.to)
-  :send(@press(id, exit.entries, exit.key))
+  :send(@request(id, exit.entries, exit.key))
 }
 
 // Goes on from the screen that comes after this many steps.
@@ -412,7 +413,7 @@ fn Job.follow(edit self, taken: Size, id: Size, display: Display) -> Action {
     if finding is not :turn(_) | :unchanged { @finder = Finder() }
     match finding {
       :row(rows_below) => entries.push(entry_for(picker.selection_field(rows_below), picker.text))
-      :turn(key) => return :send(@press(id, [], key))
+      :turn(key) => return :send(@request(id, [], key))
       :unchanged => return @resend_or_wait(id, display)
       :out_of_order => return @reconnect(:page_out_of_order)
       :several_rows => return @finish(@outcome_of(:several_rows))
@@ -421,16 +422,17 @@ fn Job.follow(edit self, taken: Size, id: Size, display: Display) -> Action {
     }
   }
 
-  keystrokes = @press(id, entries, leg.key, leg.stop.checks)
-
-  // A selection is never typed again, since the rows may have moved.
-  if leg.picker is not none { @sent = none }
+  submits = leg.submits(@screens)
   @stage = :following(taken + 1)
   @latest_step = :in_this_session
-  if not leg.submits(@screens) { return :send(keystrokes) }
+  if submits {
+    @phase = :awaiting_answer
+    return :submit(@request_once(id, entries, leg.key))
+  }
 
-  @phase = :awaiting_answer
-  :submit(keystrokes)
+  // A selection is never typed again, since the rows may have moved.
+  if leg.picker is not none { return :send(@request_once(id, entries, leg.key)) }
+  :send(@request(id, entries, leg.key, leg.stop.checks))
 }
 
 fn Job.read_goal(edit self, id: Size, display: Display) -> Action {
@@ -482,9 +484,10 @@ fn Job.find_record(self, screen: Screen, display: Display) -> Reading? {
 
 fn Job.turn_page(edit self, id: Size, key: Key) -> Action {
   proved require @outcome is none and id < @screens.all.size
+  proved require not @screens.is_notice(id) and not @screens.all[id].submit_keys.has(key)
 
   if @pages.taken.size > @limits.max_page_turns { return @finish(@outcome_of(:too_many_pages)) }
-  :send(@press(id, [], key))
+  :send(@request(id, [], key))
 }
 
 // Answers a screen that has already had its keys.
@@ -499,14 +502,13 @@ fn Job.resend_or_wait(edit self, id: Size, display: Display) -> Action {
   claim takes_turns(result, old self, self, id, display)
   claim spares_awaited_screen(result, old self, id)
 
-  sent = @sent else return @wait(:unchanged_screen)
-  if sent.screen != id or not sent.is_dropped { return @wait(:unchanged_screen) }
-  if not @inputs.are_shown(sent.checks, display) { return @reconnect(:wrong_value) }
+  resend = @unanswered.dropped_on(id, @screens) else return @wait(:unchanged_screen)
+  if not @inputs.are_shown(resend.checks, display) { return @reconnect(:wrong_value) }
   if @is_paging() and not @sees_turned_page(id, display) { return @reconnect(:page_out_of_order) }
 
   // If the first keys got through after all, these would land on the awaited screen.
-  if @awaited_submit_keys().has(sent.keys.key) { return @wait(:unchanged_screen) }
-  :send(@press(id, sent.keys.entries, sent.keys.key, sent.checks))
+  if @awaited_submit_keys().has(resend.keys.key) { return @wait(:unchanged_screen) }
+  :send(@request(id, resend.keys.entries, resend.keys.key, resend.checks))
 }
 
 // Whether the display is the page that was last turned, with the records that it had then.
@@ -521,28 +523,50 @@ fn Job.sees_turned_page(self, id: Size, display: Display) -> Bool {
   @pages.shows_again(@pages.taken.size, listing, display)
 }
 
-fn Job.press(
+fn Unanswered.has_keys_for(self, id: Size) -> Bool { @request?.screen == id or @notices.has(id) }
+
+// Returns what to send again on this screen, if a notice has said that it was dropped.
+fn Unanswered.dropped_on(self, id: Size, screens: Screens) -> read Resend? {
+  proved require every notice in @notices { screens.is_notice(notice) }
+
+  request = try @request
+
+  // Any later notice may only have dropped the dismissal before it.
+  first_notice = try @notices.first()
+  if request.screen != id or not screens.all[first_notice].drops_keys { return none }
+  request.resend
+}
+
+// Sends a move, a step or a page turn, and keeps it in case it's dropped.
+fn Job.request(
   edit self,
   id: Size,
   take entries: List<Entry>,
   key: Key,
   checks: [Slot] = [],
 ) -> Keystrokes {
+  proved require id < @screens.all.size and not @screens.is_notice(id)
+  proved require not @screens.all[id].submit_keys.has(key)
+
+  keys = @press(id, entries, key)
+  @unanswered = Unanswered { request: Request { screen: id, resend: Resend { keys, checks } } }
+  keys
+}
+
+// The same for a step that's never sent again.
+fn Job.request_once(edit self, id: Size, take entries: List<Entry>, key: Key) -> Keystrokes {
+  proved require id < @screens.all.size and not @screens.is_notice(id)
+
+  @unanswered = Unanswered { request: Request { screen: id, resend: none } }
+  @press(id, entries, key)
+}
+
+// Addresses keys to a screen. The gateway then sets a new deadline, with nothing yet to blame.
+fn Job.press(edit self, id: Size, take entries: List<Entry>, key: Key) -> Keystrokes {
   proved require id < @screens.all.size
 
-  screen = @screens.all[id]
-  keys = Keystrokes { screen: screen.name, entries, key }
-  if screen.dismiss_key is none {
-    @keyed_on.clear()
-    @sent = if screen.submit_keys.has(key) { none } else { Sent { screen: id, keys, checks } }
-  } else if screen.drops_keys and edit @sent is some(sent) and @keyed_on == [sent.screen] {
-    // Any later notice may only have dropped the dismissal before it.
-    sent.is_dropped = true
-  }
-
-  @keyed_on.push(id)
   @holdup = :no_answer
-  keys
+  Keystrokes { screen: @screens.all[id].name, entries, key }
 }
 
 fn Job.wait(edit self, trouble: Trouble) -> Action {
@@ -571,8 +595,7 @@ fn Job.reconnect(edit self, trouble: Trouble) -> Action {
 fn Job.drop_session(edit self, trouble: Trouble) -> Action {
   proved require @stage is :approaching(none)
 
-  @keyed_on.clear()
-  @sent = none
+  @unanswered = Unanswered {}
   if @latest_step is :in_this_session { @latest_step = :in_earlier_session }
   @holdup = :no_answer
   :reconnect(trouble)

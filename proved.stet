@@ -136,7 +136,8 @@ pub fn answers_on_return(
         and screens.all[id].dismiss_key is none
         and opening is :send(keys) | :submit(keys)
         and only_waits_or_dismisses(actions, between, screens) {
-      job.last_sent(keys, id, dismisses_busy_first(actions, between, screens))
+      job.last_sent(keys, id)
+        and (if job.dismissed_busy_first() { dismisses_busy_first(actions, between, screens) })
         and (job.has_dismissed_notice() or every action in actions { action is :wait(_) })
     }
 

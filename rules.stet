@@ -89,9 +89,7 @@ spec fn is_called_for(action: Action, before: Job, after: Job, id: Size, display
       or is_page_turn(keys, before, after, id, display)
       or is_turn_for_pick(keys, before, after, id, display)
       or is_resend(keys, before, after, id, display)
-    :wait(_) => is_in_same_place(before, after)
-      and after.sent == before.sent
-      and after.keyed_on == before.keyed_on
+    :wait(_) => is_in_same_place(before, after) and after.unanswered == before.unanswered
     :reconnect(_) => after.is_at_start()
     :finished(outcome) => is_borne_out(outcome, before, id, display)
   }
@@ -114,8 +112,8 @@ spec fn is_next_step(
     and before.inputs.are_shown(leg.stop.checks, display)
     and keys.key == leg.key
     and after.finder.is_fresh()
-    and (if after.sent is some(sent) and sent.screen == id {
-      leg.picker is none and sent.checks == leg.stop.checks
+    and (if after.unanswered.request is some(request) and request.resend is some(resend) {
+      leg.picker is none and resend.checks == leg.stop.checks
     })
     and if leg.picker is some(picker) {
       is_pick(keys.entries, leg.fills, picker, before, display)
@@ -184,11 +182,14 @@ spec fn is_page_turn(
 // The same keys go to the same screen, which meets its checks again, and the job stays where it
 // was.
 spec fn is_resend(keys: Keystrokes, before: Job, after: Job, id: Size, display: Display) -> Bool {
-  sent = before.sent else return false
-  before.had_keys_dropped_on(id)
-    and keys == sent.keys
-    and before.inputs.are_shown(sent.checks, display)
-    and after.sent == Sent { ..sent, is_dropped: false }
+  request = before.unanswered.request else return false
+  resend = request.resend else return false
+  request.screen == id
+    and before.dismissed_busy_first()
+    and keys == resend.keys
+    and before.inputs.are_shown(resend.checks, display)
+    and after.unanswered.request == request
+    and not after.has_dismissed_notice()
     and has_same_progress(before, after)
     and if before.is_paging() and before.is_waiting_for(id) {
       before.may_turn_again(id, display) and before.sees_page_as_read(id, display)
@@ -210,43 +211,31 @@ spec fn Job.sees_page_as_read(self, id: Size, display: Display) -> Bool {
   @finder.pages.had_page(@finder.page, listing, display)
 }
 
-spec fn Job.had_keys_dropped_on(self, id: Size) -> Bool {
-  @sent is some(sent) and sent.screen == id and sent.is_dropped
+// A move, a step or a page turn takes the place of all earlier keys. A dismissal is added to them,
+// since a notice answers none.
+spec fn tracks_sent_keys(action: Action, before: Job, after: Job, id: Size) -> Bool {
+  (:send(keys) | :submit(keys)) = action else return true
+  if before.screens.is_notice(id) {
+    after.unanswered.request == before.unanswered.request
+      and after.unanswered.notices == before.unanswered.notices + [id]
+  } else {
+    after.last_sent(keys, id) and not after.has_dismissed_notice()
+  }
 }
 
-// Only this session's latest move, step or page turn is kept for sending again. It's only taken as
-// dropped if the first notice that was dismissed since it was last sent drops keys. A dismissal
-// answers no keys.
-spec fn tracks_sent_keys(action: Action, before: Job, after: Job, id: Size) -> Bool {
-  screen = before.screens.all[id]
-  (:send(keys) | :submit(keys)) = action else return true
-  if screen.dismiss_key is none {
-    return after.keyed_on == [id] and after.last_sent(keys, id, false)
-  }
-
-  drops_them = screen.drops_keys and not before.has_dismissed_notice()
-  still_awaits_answers(before, after)
-    and after.keyed_on == before.keyed_on + [id]
-    and after.has_dismissed_notice()
-    and if after.sent is some(sent) {
-      before.sent is some(earlier)
-        and sent == Sent { ..earlier, is_dropped: earlier.is_dropped or drops_them }
-    }
+// The latest move, step or page turn went to this screen, and no other keys could be sent again.
+pub spec fn Job.last_sent(self, keys: Keystrokes, id: Size) -> Bool {
+  request = @unanswered.request else return false
+  request.screen == id and if request.resend is some(resend) { resend.keys == keys }
 }
 
 // Whether a notice has been dismissed since the latest move, step or page turn.
-pub spec fn Job.has_dismissed_notice(self) -> Bool {
-  any id in @keyed_on {
-    @screens.all.get(id) is some(screen) and screen.dismiss_key is not none
-  }
-}
+pub spec fn Job.has_dismissed_notice(self) -> Bool { not @unanswered.notices.is_empty() }
 
-// The job awaits an answer on this screen, and has no other keys that it could send again.
-pub spec fn Job.last_sent(self, keys: Keystrokes, id: Size, may_be_dropped: Bool) -> Bool {
-  @awaits_answer_on(id)
-    and if @sent is some(sent) {
-      sent.screen == id and sent.keys == keys and (may_be_dropped or not sent.is_dropped)
-    }
+// Whether the first of those notices drops keys.
+pub spec fn Job.dismissed_busy_first(self) -> Bool {
+  id = @unanswered.notices.first() else return false
+  @screens.all.get(id) is some(screen) and screen.drops_keys
 }
 
 // An answer only counts if it follows the job's own step.
@@ -323,7 +312,9 @@ pub spec fn Job.goal_checks_input(self) -> Bool {
 }
 
 // Whether keys were sent to this screen, and may still be on their way.
-spec fn Job.awaits_answer_on(self, id: Size) -> Bool { @keyed_on.has(id) }
+spec fn Job.awaits_answer_on(self, id: Size) -> Bool {
+  (@unanswered.request is some(request) and request.screen == id) or @unanswered.notices.has(id)
+}
 
 // A screen gets no more keys until its last ones are answered or dropped, or they'd land on
 // whatever comes next. A list's answer is a new page on the same screen, which may be turned or
@@ -385,7 +376,11 @@ spec fn makes_progress(action: Action, before: Job, after: Job, id: Size) -> Boo
   moved_on = before.stage is :approaching(expected)
     and (expected is none or expected == id)
     and after.stage is :approaching(some(_))
-  resent = before.had_keys_dropped_on(id) and after.sent is some(sent) and not sent.is_dropped
+  resent = before.unanswered.request is some(request)
+    and request.screen == id
+    and request.resend is not none
+    and before.dismissed_busy_first()
+    and not after.has_dismissed_notice()
   action is not :reconnect(_)
     and after.surprises_left() == before.surprises_left()
     and (took_step or turned_page or moved_on or resent)
@@ -402,7 +397,9 @@ pub spec fn Job.steps_taken(self) -> Int {
   if @stage is :following(taken) { taken } else { 0 }
 }
 
-spec fn Job.is_at_start(self) -> Bool { @stage is :approaching(none) and @sent is none }
+spec fn Job.is_at_start(self) -> Bool {
+  @stage is :approaching(none) and @unanswered == Unanswered {}
+}
 
 spec fn Job.is_at_goal(self, id: Size, display: Display) -> Bool {
   script = @script()
