@@ -9,10 +9,10 @@ import ./src/actions { Action, Outcome, Reading, Trouble }
 import ./src/chart { Chart }
 import ./src/description { Screen }
 import ./src/display { Display, Field }
-import ./src/finder { Finder, has_no_selection }
+import ./src/pager { Pager, has_no_selection }
 import ./src/inputs { Input, Inputs, StartError }
 import ./src/moves { Moves }
-import ./src/pages { Pages, Row, is_after_last_page, read_row, shows_end }
+import ./src/pages { Row, is_after_last_page, read_row, shows_end }
 import ./src/procedures { Picker, Procedure, Script, Search, Slot }
 import ./src/screens { Screens, is_only_match }
 import ./src/typing { Entry, Key, Keystrokes, entry_for, is_typed_whole }
@@ -59,9 +59,8 @@ pub type Job {
   stage: Stage = :approaching(none),
   // This outlasts an attempt, since a step's answer may come after the job has started over.
   latest_step: LatestStep = :not_yet,
-  // What this attempt has read of the goal's list, and of the list that the next step picks from.
-  pages: Pages = Pages(),
-  finder: Finder = Finder(),
+  // How far this attempt has got in the list on the awaited screen.
+  pager: Pager = Pager(),
   unanswered: Unanswered = Unanswered {},
   // What to blame if the deadline passes now.
   holdup: Trouble = :no_answer,
@@ -91,14 +90,8 @@ pub type Job {
   claim if @stage is :following(_) { @latest_step is :in_this_session }
   claim if @procedure.only_reads { @phase is :before_submit }
   claim @surprises <= @limits.max_surprises
-  // No page is left over from an earlier attempt.
-  claim if not @pages.taken.is_empty() {
-    @phase is not :awaiting_answer and @stage is :following(taken) and taken == @script().legs.size
-  }
-  claim @finder.is_fresh()
-    or (@finder.turns > 0
-      and @next_picker() is some(picker)
-      and @finder.has_reason_to_go_on(picker))
+  // No page is left over from an earlier list or attempt.
+  claim @pager.is_fresh() or (@pager.turns > 0 and @has_reason_to_page())
   // Neither a submit nor a dismissal is ever kept for sending again.
   claim if @unanswered.request is some(request) {
     @screens.all.get(request.screen) is some(screen)
@@ -305,7 +298,7 @@ fn Job.respond(edit self, id: Size, display: Display) -> Action {
 }
 
 // Whether a page turn has come since the job's latest step.
-fn Job.is_paging(self) -> Bool { not @pages.taken.is_empty() or @finder.turns > 0 }
+fn Job.is_paging(self) -> Bool { @pager.turns > 0 }
 
 // Begins the route again from a screen that came in place of the awaited one.
 fn Job.start_over_from(edit self, id: Size, display: Display) -> Action {
@@ -407,10 +400,10 @@ fn Job.follow(edit self, taken: Size, id: Size, display: Display) -> Action {
   var entries = @inputs.entries(leg.fills)
   if leg.picker is some(picker) {
     if not has_no_selection(picker, display) { return @reconnect(:wrong_value) }
-    finding = @finder.see(picker, @inputs, display, @limits.max_page_turns)
+    finding = @pager.find_row(picker, @inputs, display, @limits.max_page_turns)
 
     // Any other finding ends this reading, so the next list or attempt begins afresh.
-    if finding is not :turn(_) | :unchanged { @finder = Finder() }
+    if finding is not :turn(_) | :unchanged { @pager = Pager() }
     match finding {
       :row(rows_below) => entries.push(entry_for(picker.selection_field(rows_below), picker.text))
       :turn(key) => return :send(@request(id, [], key))
@@ -450,11 +443,18 @@ fn Job.read_goal(edit self, id: Size, display: Display) -> Action {
 
   var reading = Reading.of(screen, display)
   if screen.listing is some(listing) {
-    match @pages.add(listing, display) {
-      :more => return @turn_page(id, listing.next_key)
+    match @pager.take_page(listing, display) {
+      :more => {
+        if @pager.allow_turn(@limits.max_page_turns) {
+          return :send(@request(id, [], listing.next_key))
+        }
+
+        @pager = Pager()
+        return @finish(@outcome_of(:too_many_pages))
+      }
       :unchanged => return @resend_or_wait(id, display)
       :out_of_order => return @reconnect(:page_out_of_order)
-      :complete => reading = reading.with_rows(listing, replace(edit @pages, Pages()).into_rows())
+      :complete => reading = reading.with_rows(listing, replace(edit @pager, Pager()).into_rows())
     }
   }
 
@@ -480,14 +480,6 @@ fn Job.find_record(self, screen: Screen, display: Display) -> Reading? {
   }
 
   if rows.is_empty() { none } else { Reading.of(screen, display).with_rows(listing, rows) }
-}
-
-fn Job.turn_page(edit self, id: Size, key: Key) -> Action {
-  proved require @outcome is none and id < @screens.all.size
-  proved require not @screens.is_notice(id) and not @screens.all[id].submit_keys.has(key)
-
-  if @pages.taken.size > @limits.max_page_turns { return @finish(@outcome_of(:too_many_pages)) }
-  :send(@request(id, [], key))
 }
 
 // Answers a screen that has already had its keys.
@@ -516,11 +508,7 @@ fn Job.sees_turned_page(self, id: Size, display: Display) -> Bool {
   proved require id < @screens.all.size
 
   listing = @screens.all[id].listing else return false
-  if @finder.turns > 0 {
-    return @finder.pages.shows_again(@finder.page, listing, display)
-  }
-
-  @pages.shows_again(@pages.taken.size, listing, display)
+  @pager.shows_latest_page(listing, display)
 }
 
 fn Unanswered.has_keys_for(self, id: Size) -> Bool { @request?.screen == id or @notices.has(id) }
@@ -607,15 +595,13 @@ fn Job.start_over(edit self, trouble: Trouble) -> Action? {
 
   if @phase is :awaiting_answer { return @look_up(trouble) }
   @stage = :approaching(none)
-  @pages = Pages()
-  @finder = Finder()
+  @pager = Pager()
   if @allow_surprise() { none } else { @finish(@outcome_of(trouble)) }
 }
 
 // Gives up on hearing the answer to the submit. With no lookup, this returns the job's last action.
 fn Job.look_up(edit self, trouble: Trouble) -> Action? {
-  proved require @outcome is none and @pages.taken.is_empty() and not @procedure.only_reads
-  proved require @finder.is_fresh()
+  proved require @outcome is none and @pager.is_fresh() and not @procedure.only_reads
 
   @phase = :looking_up
   @stage = :approaching(none)

@@ -4,7 +4,7 @@ import ./navigator { Job, Limits }
 import ./src/actions { Action }
 import ./src/chart { Chart }
 import ./src/display { Display }
-import ./src/finder { Finder, Finding, has_match }
+import ./src/pager { Pager, Finding, has_match }
 import ./src/inputs { Input, Inputs }
 import ./src/pages { is_same_page, shows_end }
 import ./src/procedures { Picker }
@@ -196,22 +196,21 @@ pub fn findings(
     any at in 0..result.size { shows_end(picker.listing, displays[at]) }
   }
 
-  var finder = Finder(), found = List<Finding>()
+  var pager = Pager(), found = List<Finding>()
   for done, display in displays {
-    invariant found.size == done and finder.has_reason_to_go_on(picker)
-    invariant if finder.has_seen_end {
+    invariant found.size == done and pager.has_reason_to_go_on(picker)
+    invariant if pager.has_seen_end {
       any at in 0..done { shows_end(picker.listing, displays[at]) }
     }
 
     invariant every at, finding in found {
       finding is not :row(_)
         and if finding is :turn(_) and has_match(picker, inputs, displays[at]) {
-          finder.row_page is some(page)
-            and finder.pages.had_page(page, picker.listing, displays[at])
+          pager.row_page is some(page) and pager.pages.had_page(page, picker.listing, displays[at])
         }
     }
 
-    finding = finder.see(picker, inputs, display, max_turns)
+    finding = pager.find_row(picker, inputs, display, max_turns)
     found.push(finding)
     if finding is not :turn(_) | :unchanged { break }
   }

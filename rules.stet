@@ -111,7 +111,7 @@ spec fn is_next_step(
     and leg.stop.screen == id
     and before.inputs.are_shown(leg.stop.checks, display)
     and keys.key == leg.key
-    and after.finder.is_fresh()
+    and after.pager.is_fresh()
     and (if after.unanswered.request is some(request) and request.resend is some(resend) {
       leg.picker is none and resend.checks == leg.stop.checks
     })
@@ -133,7 +133,7 @@ spec fn is_pick(
   selection = entries.last() else return false
   job.inputs.are_typed_whole(fills, entries[..entries.size - 1])
     and is_typed_whole(selection, Field { ..picker.selection, row: selection.row }, picker.text)
-    and job.finder.may_pick(selection.row - picker.selection.row, picker, job.inputs, display)
+    and job.pager.may_pick(selection.row - picker.selection.row, picker, job.inputs, display)
     and has_no_selection(picker, display)
 }
 
@@ -147,7 +147,7 @@ spec fn is_turn_for_pick(
   picker = before.picker_on(id, display) else return false
   keys.entries.is_empty()
     and after.stage == before.stage
-    and before.finder.may_turn(keys.key, after.finder, picker, before.inputs, display)
+    and before.pager.may_turn(keys.key, after.pager, picker, before.inputs, display)
 }
 
 spec fn is_move(keys: Keystrokes, after: Job, id: Size) -> Bool {
@@ -175,7 +175,7 @@ spec fn is_page_turn(
     and before.is_at_goal(id, display)
     and not before.sees_record(screen, display)
     and after.stage == before.stage
-    and after.pages.go_on_from(before.pages, listing, display)
+    and after.pager.pages.go_on_from(before.pager.pages, listing, display)
     and not shows_end(listing, display)
 }
 
@@ -206,9 +206,8 @@ spec fn Job.may_turn_again(self, id: Size, display: Display) -> Bool {
 // last page has none of its own.
 spec fn Job.sees_page_as_read(self, id: Size, display: Display) -> Bool {
   listing = @screens.all[id].listing else return false
-  if @next_picker() is none { return @pages.had_page(@pages.taken.size, listing, display) }
-  if @finder.page > @finder.pages.taken.size { return is_after_last_page(listing, display) }
-  @finder.pages.had_page(@finder.page, listing, display)
+  if @pager.page > @pager.pages.taken.size { return is_after_last_page(listing, display) }
+  @pager.pages.had_page(@pager.page, listing, display)
 }
 
 // A move, a step or a page turn takes the place of all earlier keys. A dismissal is added to them,
@@ -245,7 +244,7 @@ spec fn is_borne_out(outcome: Outcome, job: Job, id: Size, display: Display) -> 
     :done(reading) => job.is_at_goal(id, display)
       and reading.is_of(screen, display)
       and if job.phase is :before_submit and screen.listing is some(listing) {
-        job.pages.add_up_to(reading.rows, listing, display)
+        job.pager.pages.add_up_to(reading.rows, listing, display)
       }
     :found(reading) => job.is_at_goal(id, display)
       and job.sees_record(screen, display)
@@ -259,14 +258,12 @@ spec fn is_borne_out(outcome: Outcome, job: Job, id: Size, display: Display) -> 
       :early_answer => job.may_be_answered_early()
         and job.script().goal.screen == id
         and job.inputs.are_shown(job.script().goal.checks, display)
-      :too_many_pages => (job.is_at_goal(id, display)
-          and job.pages.taken.size >= job.limits.max_page_turns)
-        or (job.picker_on(id, display) is not none
-          and job.finder.turns >= job.limits.max_page_turns)
+      :too_many_pages => (job.is_at_goal(id, display) or job.picker_on(id, display) is not none)
+        and job.pager.turns >= job.limits.max_page_turns
       :several_rows => job.picker_on(id, display) is some(picker)
-        and job.finder.sees_several_rows(picker, job.inputs, display)
+        and job.pager.sees_several_rows(picker, job.inputs, display)
       :no_such_row => job.picker_on(id, display) is some(picker)
-        and job.finder.ends_with_no_row(picker, job.inputs, display)
+        and job.pager.ends_with_no_row(picker, job.inputs, display)
       else => true
     }
   }
@@ -321,9 +318,8 @@ spec fn Job.awaits_answer_on(self, id: Size) -> Bool {
 // picked from.
 spec fn takes_turns(action: Action, before: Job, after: Job, id: Size, display: Display) -> Bool {
   has_list = before.screens.all[id].listing is not none
-  is_new_page = after.pages.taken.size > before.pages.taken.size
-    or after.finder.turns > before.finder.turns
-    or (before.finder.turns > 0 and after.steps_taken() == before.steps_taken() + 1)
+  is_new_page = after.pager.turns > before.pager.turns
+    or (before.pager.turns > 0 and after.steps_taken() == before.steps_taken() + 1)
   is_sent_again = action is :send(keys) and is_resend(keys, before, after, id, display)
   if action is :send(_) | :submit(_) {
     after.awaits_answer_on(id)
@@ -371,8 +367,7 @@ spec fn makes_progress(action: Action, before: Job, after: Job, id: Size) -> Boo
 
   took_step = after.steps_taken() > before.steps_taken()
   turned_page = after.stage == before.stage
-    and (before.pages.taken.size < after.pages.taken.size <= before.limits.max_page_turns
-      or before.finder.turns < after.finder.turns <= before.limits.max_page_turns)
+    and before.pager.turns < after.pager.turns <= before.limits.max_page_turns
   moved_on = before.stage is :approaching(expected)
     and (expected is none or expected == id)
     and after.stage is :approaching(some(_))
@@ -416,6 +411,15 @@ spec fn Job.is_refused(self, id: Size, display: Display) -> Bool {
     and not @inputs.are_contradicted(script.goal.checks, @screens.all[id].fields, display)
 }
 
+// A job only pages to find a row for its next step, or to read its goal. The answer to a submit is
+// never paged.
+spec fn Job.has_reason_to_page(self) -> Bool {
+  if @next_picker() is some(picker) { return @pager.has_reason_to_go_on(picker) }
+  @phase is not :awaiting_answer
+    and @stage == :following(@script().legs.size)
+    and @pager.has_only_gone_forward()
+}
+
 // The pick of the job's next step, if it has one.
 spec fn Job.next_picker(self) -> Picker? {
   :following(taken) = @stage else return none
@@ -452,6 +456,5 @@ spec fn still_awaits_answers(before: Job, after: Job) -> Bool {
 spec fn has_same_progress(before: Job, after: Job) -> Bool {
   after.phase == before.phase
     and after.stage == before.stage
-    and identical(after.pages, before.pages)
-    and identical(after.finder, before.finder)
+    and identical(after.pager, before.pager)
 }

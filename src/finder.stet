@@ -1,25 +1,6 @@
-// Pages through a list in search of the one row that a step is to pick.
+// Pages through a list to find the one row that a step is to pick.
 
-import ./description { Listing }
-import ./display { Display }
-import ./inputs { Inputs }
-import ./pages { Pages, is_after_last_page, shows_end, shows_past_end }
-import ./procedures { Picker }
-import ./typing { Key }
-
-// One reading of one list.
-pub type Finder {
-  pub readonly pages: Pages = Pages(),
-  // The latest page that came in order, counting from 1, and the one that has the matching row.
-  pub readonly page: Size = 0,
-  pub readonly row_page: Size? = none,
-  // Once the list's end has come, each turn goes back.
-  pub readonly has_seen_end: Bool = false,
-  pub readonly turns: u32 = 0,
-}
-  claim if @has_seen_end { @page <= @pages.taken.size + 1 } else { @page == @pages.taken.size }
-
-pub fn Finder.new() -> Finder { Finder {} }
+part of pager
 
 // `row` holds how far the matching row is below the top one.
 pub type Finding =
@@ -31,41 +12,9 @@ pub type Finding =
   | no_such_row
   | too_many_pages
 
-pub spec fn Finder.is_fresh(self) -> Bool {
-  @turns == 0 and @pages.taken.is_empty() and @row_page is none and not @has_seen_end
-}
-
-// A search only goes on past its row if it can come back, and past the end if it has a row.
-pub spec fn Finder.has_reason_to_go_on(self, picker: Picker) -> Bool {
+// A pick only goes on past its row if it can come back, and past the end if it has a row.
+pub spec fn Pager.has_reason_to_go_on(self, picker: Picker) -> Bool {
   if @row_page is none { not @has_seen_end } else { picker.back_key is not none }
-}
-
-// Whether the display may be the list's first page, or the one that the latest turn asked for.
-spec fn Finder.may_lead_to(self, listing: Listing, display: Display) -> Bool {
-  if @has_seen_end {
-    @pages.had_page(@page - 1, listing, display)
-  } else {
-    @pages.may_lead_to(listing, display)
-  }
-}
-
-// Which page the display is, if it has come in order.
-spec fn Finder.number_of(self, listing: Listing, display: Display) -> Int {
-  if @has_seen_end { return @page - 1 }
-  is_last_again = shows_past_end(listing, display) and not is_after_last_page(listing, display)
-  if is_last_again { @page } else { @page + 1 }
-}
-
-// Whether the reading has moved on to the display, and kept each earlier page.
-spec fn Finder.goes_on_from(self, earlier: Finder, listing: Listing, display: Display) -> Bool {
-  earlier.may_lead_to(listing, display)
-    and @page == earlier.number_of(listing, display)
-    and @has_seen_end == (earlier.has_seen_end or shows_end(listing, display))
-    and if earlier.has_seen_end or shows_past_end(listing, display) {
-      identical(@pages, earlier.pages)
-    } else {
-      @pages.go_on_from(earlier.pages, listing, display)
-    }
 }
 
 spec fn is_match(picker: Picker, inputs: Inputs, display: Display, rows_below: u16) -> Bool {
@@ -78,7 +27,7 @@ pub spec fn has_match(picker: Picker, inputs: Inputs, display: Display) -> Bool 
 }
 
 // Whether the display has a matching row, and it or another page of this reading has one more.
-spec fn Finder.sees_second_match(self, picker: Picker, inputs: Inputs, display: Display) -> Bool {
+spec fn Pager.sees_second_match(self, picker: Picker, inputs: Inputs, display: Display) -> Bool {
   any row in 0..picker.listing.rows_per_page {
     is_match(picker, inputs, display, row)
       and ((@row_page is some(page) and page != @number_of(picker.listing, display))
@@ -89,7 +38,7 @@ spec fn Finder.sees_second_match(self, picker: Picker, inputs: Inputs, display: 
 }
 
 // The page came in order, and has the reading's only match. With a back key, the end has been seen.
-pub spec fn Finder.may_pick(
+pub spec fn Pager.may_pick(
   self,
   rows_below: Int,
   picker: Picker,
@@ -105,10 +54,10 @@ pub spec fn Finder.may_pick(
 
 // A page is only turned if it came in order and had no second match, and a first one is remembered.
 // The turn goes forward until the end has been seen, and then back.
-pub spec fn Finder.may_turn(
+pub spec fn Pager.may_turn(
   self,
   key: Key,
-  after: Finder,
+  after: Pager,
   picker: Picker,
   inputs: Inputs,
   display: Display,
@@ -124,7 +73,7 @@ pub spec fn Finder.may_turn(
     and if after.has_seen_end { picker.back_key == key } else { picker.listing.next_key == key }
 }
 
-pub spec fn Finder.sees_several_rows(
+pub spec fn Pager.sees_several_rows(
   self,
   picker: Picker,
   inputs: Inputs,
@@ -133,12 +82,7 @@ pub spec fn Finder.sees_several_rows(
   @may_lead_to(picker.listing, display) and @sees_second_match(picker, inputs, display)
 }
 
-pub spec fn Finder.ends_with_no_row(
-  self,
-  picker: Picker,
-  inputs: Inputs,
-  display: Display,
-) -> Bool {
+pub spec fn Pager.ends_with_no_row(self, picker: Picker, inputs: Inputs, display: Display) -> Bool {
   @may_lead_to(picker.listing, display)
     and shows_end(picker.listing, display)
     and @row_page is none
@@ -146,7 +90,7 @@ pub spec fn Finder.ends_with_no_row(
 }
 
 // Takes the screen that's showing, if it comes in order, and says what to do on it.
-pub fn Finder.see(
+pub fn Pager.find_row(
   edit self,
   picker: Picker,
   inputs: Inputs,
@@ -165,7 +109,11 @@ pub fn Finder.see(
     :too_many_pages => old @turns >= max_turns
   }
 
-  if @take_page(picker.listing, display) is some(refusal) { return refusal }
+  match @take_page(picker.listing, display) {
+    :unchanged => return :unchanged
+    :out_of_order => return :out_of_order
+    :more | :complete => {}
+  }
 
   // A page after the last only repeats its rows.
   if @page <= @pages.taken.size {
@@ -184,37 +132,7 @@ pub fn Finder.see(
     if @row_page is none { return :no_such_row }
   }
 
-  if @turns >= max_turns { return :too_many_pages }
-  @turns += 1
-  :turn(key)
-}
-
-// Moves on to the page that's showing, or says why it isn't the one that was asked for.
-fn Finder.take_page(edit self, listing: Listing, display: Display) -> Finding? {
-  claim @row_page == old @row_page and @turns == old @turns
-  claim if result is some(finding) {
-    finding is :unchanged | :out_of_order and identical(self, old self)
-  } else {
-    @goes_on_from(old self, listing, display)
-      and (@page > @pages.taken.size) == is_after_last_page(listing, display)
-  }
-
-  if @has_seen_end {
-    if @pages.shows_again(@page, listing, display) { return :unchanged }
-    if @page <= 1 or not @pages.shows_again(@page - 1, listing, display) { return :out_of_order }
-    @page -= 1
-    return none
-  }
-
-  match @pages.add(listing, display) {
-    :unchanged => return :unchanged
-    :out_of_order => return :out_of_order
-    :more => {}
-    :complete => @has_seen_end = true
-  }
-
-  @page = @pages.latest_number(listing, display)
-  none
+  if @allow_turn(max_turns) { :turn(key) } else { :too_many_pages }
 }
 
 fn matching_rows(picker: Picker, inputs: Inputs, display: Display) -> List<u16> {

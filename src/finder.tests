@@ -4,7 +4,7 @@ import ./display { Field, Grid, Mark }
 import ./inputs { Input }
 
 // A page has two rows of a name and a selection field, and then a row with its number and a flag.
-// The wanted name is x. The finder leaves the screens' own marks and the selections to its caller.
+// The wanted name is x. The pager leaves the screens' own marks and the selections to its caller.
 const grid = Grid { rows: 3, columns: 2 }
 const flag = Mark { row: 3, column: 2, text: "*" }
 
@@ -45,10 +45,10 @@ fn finding(listing: Listing, pages: [Str], back_key: Key? = 7, max_turns: u32 = 
   picker = chart.procedures[0].script.legs[1].picker else panic("the second step picks")
   inputs = Inputs.new([Input { name: "name", value: ['x'] }], picker.matches, "")
 
-  var finder = Finder(), results = List<Text>()
+  var pager = Pager(), results = List<Text>()
   for page in pages {
     display = Display.parse(grid, "{page[..1]} {page[1..2]} {page[2..]}") else panic("4 characters")
-    results.push(match finder.see(picker, inputs, display, max_turns) {
+    results.push(match pager.find_row(picker, inputs, display, max_turns) {
       :row(rows_below) => "row {rows_below + 1}"
       :turn(key) => if key == 8 { "next" } else { "back" }
       other => "{other}".trim_prefix(":")
@@ -69,7 +69,7 @@ test "with a back key, the list is read to its end before the row is picked" {
     == "next, back, row 2"
 }
 
-test "a second match ends the search as soon as it's seen" {
+test "a second match ends the pick as soon as it's seen" {
   listing = each(plain, numbered)
   expect finding(listing, ["xx1 "], each(7, none)) == "several_rows"
   expect finding(listing, ["ax1 ", "bc2 ", each("xd3 ", "x 3*")], max_turns: 2)
