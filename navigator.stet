@@ -245,6 +245,37 @@ fn Job.search(self) -> read Search {
   @procedure.search else panic("a job with no lookup ends before it looks anything up")
 }
 
+// What a screen means to the job. `on_the_way` is one from which to head for the first step, and
+// `on_route` holds how many steps come before it.
+type Arrival = early_answer | repaint | on_the_way | on_route(Size) | refusal | notice(Key) | stray
+
+// A screen may meet several of these tests, so their order matters.
+fn Job.classify(self, id: Size, display: Display) -> Arrival {
+  proved require id < @screens.all.size
+
+  // This comes first, since anything below could lead to another try, or end the job as failed.
+  if @is_early_answer(id, display) { return :early_answer }
+
+  // This comes next, since anything below could send keys, and the last ones may still be on their
+  // way. More would then land on whatever comes next. A list's pages share a screen, so the pager
+  // tells those apart.
+  is_page = @is_paging() and @stage is :following(taken) and @script().stop(taken).screen == id
+  if @unanswered.has_keys_for(id) and not is_page { return :repaint }
+
+  // An answer to the latest keys is no surprise. Only a step can be refused, and not a page turn.
+  match @stage {
+    :approaching(expected) => if expected == id { return :on_the_way }
+    :following(taken) => {
+      if @script().stop(taken).screen == id { return :on_route(taken) }
+      if @script().refusals.has(id) and not @is_paging() { return :refusal }
+    }
+  }
+
+  // A notice only covers another screen, so it's neither a place to set out from nor a wrong turn.
+  if @screens.all[id].dismiss_key is some(key) { return :notice(key) }
+  if @stage is :approaching(none) { :on_the_way } else { :stray }
+}
+
 fn Job.respond(edit self, id: Size, display: Display) -> Action {
   proved require @outcome is none and id < @screens.all.size
   claim suits(result, @screens.all[id]) and is_accounted_for(result, old self, self)
@@ -256,45 +287,37 @@ fn Job.respond(edit self, id: Size, display: Display) -> Action {
   claim spares_awaited_screen(result, old self, id)
   claim leaves_no_page_behind(result, old self, self, id)
 
-  // The application may have gone ahead without the submit, so another try could do it twice.
-  // There's no lookup, since the gateway hasn't saved the task, and a crash would rerun it.
-  if @is_early_answer(id, display) { return @finish(:needs_person(:early_answer)) }
+  match @classify(id, display) {
+    // The application may have gone ahead without the submit, so another try could do it twice.
+    // There's no lookup, since the gateway hasn't saved the task, and a crash would rerun it.
+    :early_answer => @finish(:needs_person(:early_answer))
+    :repaint => @resend_or_wait(id, display)
+    :on_the_way => @approach(id, display)
+    :on_route(taken) => @follow(taken, id, display)
+    :refusal => @read_refusal(id, display)
+    :notice(key) => @dismiss(id, key)
+    :stray => @start_over_from(id, display)
+  }
+}
 
-  script = @script()
+fn Job.read_refusal(edit self, id: Size, display: Display) -> Action {
+  proved require @outcome is none and id < @screens.all.size
 
-  // This may only be a repaint, with the keys still on their way. More keys would then land on
-  // whatever comes next. A list's pages share a screen, so their readers tell those apart.
-  is_page = @is_paging() and @stage is :following(taken) and script.stop(taken).screen == id
-  if @unanswered.has_keys_for(id) and not is_page { return @resend_or_wait(id, display) }
-
-  match @stage {
-    :approaching(expected) => if expected == id { return @approach(id, display) }
-    :following(taken) => {
-      if script.stop(taken).screen == id { return @follow(taken, id, display) }
-
-      if script.refusals.has(id) and not @is_paging() {
-        if not @inputs.are_shown_or_blank(script.goal.checks, @screens.all[id].fields, display) {
-          return @reconnect(:wrong_value)
-        }
-
-        if @phase is :looking_up { return @finish(:needs_person(:lookup_refused)) }
-        return @finish(:refused(Reading.of(@screens.all[id], display)))
-      }
-    }
+  if not @inputs.are_shown_or_blank(@script().goal.checks, @screens.all[id].fields, display) {
+    return @reconnect(:wrong_value)
   }
 
-  if @screens.all[id].dismiss_key is some(key) {
-    if @awaited_submit_keys().has(key) { return @reconnect(:unexpected_screen) }
-    if not @allow_surprise() { return @reconnect(:too_many_notices) }
-    @unanswered.notices.push(id)
-    return :send(@press(id, [], key))
-  }
+  if @phase is :looking_up { return @finish(:needs_person(:lookup_refused)) }
+  @finish(:refused(Reading.of(@screens.all[id], display)))
+}
 
-  // The page may still come in this session, and would pass for the first of the next reading.
-  if @is_paging() { return @reconnect(:unexpected_screen) }
+fn Job.dismiss(edit self, id: Size, key: Key) -> Action {
+  proved require @outcome is none and @screens.is_notice(id)
 
-  if @stage is :approaching(none) { return @approach(id, display) }
-  @start_over_from(id, display)
+  if @awaited_submit_keys().has(key) { return @reconnect(:unexpected_screen) }
+  if not @allow_surprise() { return @reconnect(:too_many_notices) }
+  @unanswered.notices.push(id)
+  :send(@press(id, [], key))
 }
 
 // Whether a page turn has come since the job's latest step.
@@ -310,6 +333,10 @@ fn Job.start_over_from(edit self, id: Size, display: Display) -> Action {
   claim tracks_sent_keys(result, old self, self, id)
   claim takes_turns(result, old self, self, id, display)
   claim spares_awaited_screen(result, old self, id)
+  claim leaves_no_page_behind(result, old self, self, id)
+
+  // The page may still come in this session, and would pass for the first of the next reading.
+  if @is_paging() { return @reconnect(:unexpected_screen) }
 
   unsafe_keys = @awaited_submit_keys()
   if @start_over(:unexpected_screen) is some(last_action) { return last_action }
