@@ -424,28 +424,44 @@ fn Job.follow(edit self, taken: Size, id: Size, display: Display) -> Action {
   if not @inputs.are_shown(script.stop(taken).checks, display) { return @reconnect(:wrong_value) }
 
   leg = script.legs.get(taken) else return @read_goal(id, display)
-  var entries = @inputs.entries(leg.fills)
-  if leg.picker is some(picker) {
-    if not has_no_selection(picker, display) { return @reconnect(:wrong_value) }
-    finding = @pager.find_row(picker, @inputs, display, @limits.max_page_turns)
+  if leg.picker is some(picker) { return @pick(taken, picker, id, display) }
+  @take_step(taken, id, none)
+}
 
-    // Any other finding ends this reading, so the next list or attempt begins afresh.
-    if finding is not :turn(_) | :unchanged { @pager = Pager() }
-    match finding {
-      :row(rows_below) => entries.push(entry_for(picker.selection_field(rows_below), picker.text))
-      :turn(key) => return :send(@request(id, [], key))
-      :unchanged => return @resend_or_wait(id, display)
-      :out_of_order => return @reconnect(:page_out_of_order)
-      :several_rows => return @finish(@outcome_of(:several_rows))
-      :no_such_row => return @finish(@outcome_of(:no_such_row))
-      :too_many_pages => return @finish(@outcome_of(:too_many_pages))
-    }
+// Turns the list's pages until the row for the next step is showing, and then takes that step.
+fn Job.pick(edit self, taken: Size, picker: Picker, id: Size, display: Display) -> Action {
+  proved require @outcome is none and id < @screens.all.size and @script().stop(taken).screen == id
+  proved require @stage == :following(taken) and @next_picker() == picker
+
+  if not has_no_selection(picker, display) { return @reconnect(:wrong_value) }
+  finding = @pager.find_row(picker, @inputs, display, @limits.max_page_turns)
+
+  // Any other finding ends this reading, so the next list or attempt begins afresh.
+  if finding is not :turn(_) | :unchanged { @pager = Pager() }
+  match finding {
+    :row(rows_below) =>
+      @take_step(taken, id, entry_for(picker.selection_field(rows_below), picker.text))
+    :turn(key) => :send(@request(id, [], key))
+    :unchanged => @resend_or_wait(id, display)
+    :out_of_order => @reconnect(:page_out_of_order)
+    :several_rows => @finish(@outcome_of(:several_rows))
+    :no_such_row => @finish(@outcome_of(:no_such_row))
+    :too_many_pages => @finish(@outcome_of(:too_many_pages))
   }
+}
 
-  submits = leg.submits(@screens)
+// Types the next step's fills and then any selection, and presses its key.
+fn Job.take_step(edit self, taken: Size, id: Size, take selection: Entry?) -> Action {
+  proved require @outcome is none and id < @screens.all.size and @script().stop(taken).screen == id
+  proved require taken == @steps_taken() and taken < @script().legs.size and @pager.is_fresh()
+
+  leg = @script().legs[taken]
+  var entries = @inputs.entries(leg.fills)
+  if take selection is some(entry) { entries.push(entry) }
+
   @stage = :following(taken + 1)
   @latest_step = :in_this_session
-  if submits {
+  if leg.submits(@screens) {
     @phase = :awaiting_answer
     return :submit(@request_once(id, entries, leg.key))
   }
