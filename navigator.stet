@@ -167,7 +167,7 @@ export fn Job.see(edit self, received: [u8]) -> Action {
       and @screens.recognize(display) is :known(id)
       and is_called_for(result, old self, self, id, display)
       and makes_progress(result, old self, self, id)
-      and takes_turns(result, old self, self, id, display)
+      and never_types_ahead(result, old self, self, id, display)
   }
 
   claim if Display.parse(@screens.grid, received) is some(display)
@@ -282,7 +282,7 @@ fn Job.respond(edit self, id: Size, display: Display) -> Action {
   claim is_called_for(result, old self, self, id, display)
   claim makes_progress(result, old self, self, id)
   claim tracks_sent_keys(result, old self, self, id)
-  claim takes_turns(result, old self, self, id, display)
+  claim never_types_ahead(result, old self, self, id, display)
   claim heeds_early_answer(result, old self, id, display)
   claim spares_awaited_screen(result, old self, id)
   claim leaves_no_page_behind(result, old self, self, id)
@@ -331,7 +331,7 @@ fn Job.start_over_from(edit self, id: Size, display: Display) -> Action {
   claim is_called_for(result, old self, self, id, display)
   claim makes_progress(result, old self, self, id)
   claim tracks_sent_keys(result, old self, self, id)
-  claim takes_turns(result, old self, self, id, display)
+  claim never_types_ahead(result, old self, self, id, display)
   claim spares_awaited_screen(result, old self, id)
   claim leaves_no_page_behind(result, old self, self, id)
 
@@ -399,7 +399,7 @@ fn Job.approach(edit self, id: Size, display: Display) -> Action {
   claim tracks_sent_keys(result, old self, self, id)
   claim result is not :wait(_)
   claim if result is :send(keys) | :submit(keys) {
-    (old self).approach_key(id, display) == keys.key and @awaits_answer_on(id)
+    (old self).approach_key(id, display) == keys.key and @keys_were_sent_to(id)
   }
 
   first = @script().stop(0).screen
@@ -529,12 +529,12 @@ fn Job.find_record(self, screen: Screen, display: Display) -> Reading? {
 fn Job.resend_or_wait(edit self, id: Size, display: Display) -> Action {
   proved require @outcome is none and id < @screens.all.size
   proved require if @phase is :looking_up { @procedure.search is not none }
-  proved require if @is_paging() and @is_waiting_for(id) { @may_turn_again(id, display) }
+  proved require if @is_paging() and @keys_lead_to(id) { @may_turn_again(id, display) }
   claim suits(result, @screens.all[id]) and is_accounted_for(result, old self, self)
   claim is_called_for(result, old self, self, id, display)
   claim makes_progress(result, old self, self, id)
   claim tracks_sent_keys(result, old self, self, id)
-  claim takes_turns(result, old self, self, id, display)
+  claim never_types_ahead(result, old self, self, id, display)
   claim spares_awaited_screen(result, old self, id)
 
   resend = @unanswered.dropped_on(id, @screens) else return @wait(:unchanged_screen)

@@ -79,13 +79,20 @@ pub fn answers_after_recovery(
 }
 
 // Makes any calls on a job that has just taken a step, and then shows it one more screen.
-pub fn answers_after_step(edit job: Job, between: [Event], last: [u8]) -> (List<Action>, Action) {
-  proved require job.steps_taken() > 0 and job.may_still_submit()
+pub fn answers_after_step(
+  edit job: Job,
+  screens: Screens,
+  between: [Event],
+  last: [u8],
+) -> (List<Action>, Action) {
+  proved require job.uses_screens(screens) and job.steps_taken() > 0 and job.may_still_submit()
   claim result.0.size == between.size
 
   // A task that's shown as carried out before its submit goes to a person, whatever came between.
   // By the claims of `answers`, the job then never submits or says that it failed.
-  claim if job.looks_done_on(last)
+  claim if Display.parse(screens.grid, last) is some(display)
+      and screens.recognize(display) is :known(id)
+      and job.looks_done(id, display)
       and not job.may_pass_goal()
       and result.0.all(goes_on_unsubmitted)
       and (job.goal_checks_input() or not result.0.any(is_reconnect)) {

@@ -191,7 +191,7 @@ spec fn is_resend(keys: Keystrokes, before: Job, after: Job, id: Size, display: 
     and after.unanswered.request == request
     and not after.has_dismissed_notice()
     and has_same_progress(before, after)
-    and if before.is_paging() and before.is_waiting_for(id) {
+    and if before.is_paging() and before.keys_lead_to(id) {
       before.may_turn_again(id, display) and before.sees_page_as_read(id, display)
     }
 }
@@ -255,9 +255,7 @@ spec fn is_borne_out(outcome: Outcome, job: Job, id: Size, display: Display) -> 
         and not job.sees_record(screen, display)
         and if screen.listing is some(listing) { shows_end(listing, display) }
       :lookup_refused => job.is_refused(id, display)
-      :early_answer => job.may_be_answered_early()
-        and job.script().goal.screen == id
-        and job.inputs.are_shown(job.script().goal.checks, display)
+      :early_answer => job.sees_early_answer(id, display)
       :too_many_pages => (job.is_at_goal(id, display) or job.picker_on(id, display) is not none)
         and job.pager.turns >= job.limits.max_page_turns
       :several_rows => job.picker_on(id, display) is some(picker)
@@ -269,31 +267,30 @@ spec fn is_borne_out(outcome: Outcome, job: Job, id: Size, display: Display) -> 
   }
 }
 
-// Once a job has started over, a goal that it may pass on its way isn't an answer. In a new
-// session, nor is one that checks no input.
-spec fn Job.may_be_answered_early(self) -> Bool {
-  if @may_pass_goal() { return @steps_taken() > 0 }
+// An early answer never leads to another try, by this job or by a gateway that's told it failed.
+// `is_borne_out` says that no other screen gives this outcome.
+spec fn heeds_early_answer(action: Action, job: Job, id: Size, display: Display) -> Bool {
+  if job.sees_early_answer(id, display) { action is :finished(:needs_person(:early_answer)) }
+}
+
+// Whether the screen shows the task as carried out, after a step and before the submit.
+spec fn Job.sees_early_answer(self, id: Size, display: Display) -> Bool {
+  if not @may_still_submit() or not @looks_done(id, display) { return false }
+
+  // A goal that the job may pass on its way only counts in place of the next step's screen, and not
+  // if it's the screen that was just keyed.
+  if @may_pass_goal() {
+    return @steps_taken() > 0 and not @keys_lead_to(id) and not @keys_were_sent_to(id)
+  }
+
+  // In a new session, only an input tells the task's own answer from anybody else's.
   @has_stepped_in_session() or (@has_stepped() and @goal_checks_input())
 }
 
-// A screen that shows the task as carried out, partway along its route, never leads to another try,
-// by this job or by a gateway that's told it failed.
-spec fn heeds_early_answer(action: Action, job: Job, id: Size, display: Display) -> Bool {
-  script = job.procedure.script
-  next = script.legs.get(job.steps_taken()) else return true
-  is_off_route = job.may_still_submit() and job.steps_taken() > 0 and id != next.stop.screen
-  looks_done = id == script.goal.screen and job.inputs.are_shown(script.goal.checks, display)
-  if is_off_route and looks_done and not job.awaits_answer_on(id) {
-    action is :finished(:needs_person(_))
-  }
-}
-
 // Whether this is the task's goal, with its checks holding.
-pub spec fn Job.looks_done_on(self, received: [u8]) -> Bool {
+pub spec fn Job.looks_done(self, id: Size, display: Display) -> Bool {
   goal = @procedure.script.goal
-  Display.parse(@screens.grid, received) is some(display)
-    and @screens.recognize(display) == :known(goal.screen)
-    and @inputs.are_shown(goal.checks, display)
+  id == goal.screen and @inputs.are_shown(goal.checks, display)
 }
 
 // Whether the task's goal is also a step's screen, or one that a move leads to.
@@ -309,27 +306,33 @@ pub spec fn Job.goal_checks_input(self) -> Bool {
 }
 
 // Whether keys were sent to this screen, and may still be on their way.
-spec fn Job.awaits_answer_on(self, id: Size) -> Bool {
+spec fn Job.keys_were_sent_to(self, id: Size) -> Bool {
   (@unanswered.request is some(request) and request.screen == id) or @unanswered.notices.has(id)
 }
 
 // A screen gets no more keys until its last ones are answered or dropped, or they'd land on
 // whatever comes next. A list's answer is a new page on the same screen, which may be turned or
 // picked from.
-spec fn takes_turns(action: Action, before: Job, after: Job, id: Size, display: Display) -> Bool {
+spec fn never_types_ahead(
+  action: Action,
+  before: Job,
+  after: Job,
+  id: Size,
+  display: Display,
+) -> Bool {
   has_list = before.screens.all[id].listing is not none
   is_new_page = after.pager.turns > before.pager.turns
     or (before.pager.turns > 0 and after.steps_taken() == before.steps_taken() + 1)
   is_sent_again = action is :send(keys) and is_resend(keys, before, after, id, display)
   if action is :send(_) | :submit(_) {
-    after.awaits_answer_on(id)
-      and (not before.awaits_answer_on(id) or (has_list and is_new_page) or is_sent_again)
+    after.keys_were_sent_to(id)
+      and (not before.keys_were_sent_to(id) or (has_list and is_new_page) or is_sent_again)
   }
 }
 
 // Whether this session's latest move, step or page turn should lead to this screen. `is_called_for`
 // ties the stage to those keys.
-spec fn Job.is_waiting_for(self, id: Size) -> Bool {
+spec fn Job.keys_lead_to(self, id: Size) -> Bool {
   @stage == :approaching(id) or (@stage is :following(taken) and @script().stop(taken).screen == id)
 }
 
@@ -337,15 +340,15 @@ spec fn Job.is_waiting_for(self, id: Size) -> Bool {
 spec fn spares_awaited_screen(action: Action, job: Job, id: Size) -> Bool {
   (:send(keys) | :submit(keys)) = action else return true
   every other, screen in job.screens.all {
-    if other != id and job.is_waiting_for(other) { not screen.submit_keys.has(keys.key) }
+    if other != id and job.keys_lead_to(other) { not screen.submit_keys.has(keys.key) }
   }
 }
 
 // A page that was asked for may still come, and would pass for the first of another reading. So
 // until then an unexpected screen ends the session, for one surprise, or else the job.
 spec fn leaves_no_page_behind(action: Action, before: Job, after: Job, id: Size) -> Bool {
-  is_expected = before.is_waiting_for(id)
-    or before.awaits_answer_on(id)
+  is_expected = before.keys_lead_to(id)
+    or before.keys_were_sent_to(id)
     or before.screens.all[id].dismiss_key is not none
   if not before.is_paging() or is_expected { return true }
 
@@ -449,7 +452,7 @@ spec fn is_in_same_place(before: Job, after: Job) -> Bool {
 
 spec fn still_awaits_answers(before: Job, after: Job) -> Bool {
   every id: Size {
-    if before.awaits_answer_on(id) { after.awaits_answer_on(id) }
+    if before.keys_were_sent_to(id) { after.keys_were_sent_to(id) }
   }
 }
 
