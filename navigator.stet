@@ -84,14 +84,27 @@ pub type Job {
   claim if @phase is :before_submit and not @procedure.only_reads and @stage is :following(taken) {
     taken < @procedure.script.legs.size
   }
-  claim if @phase is :looking_up and @procedure.search is none { @stage is :approaching(_) }
+  claim if @phase is :looking_up and @procedure.search is none {
+    @stage is :approaching(_) and @outcome is not none
+  }
   claim if @stage is :approaching(some(id)) { not @screens.is_notice(id) }
   claim if @stage is :following(taken) { 1 <= taken <= @script().legs.size }
   claim if @stage is :following(_) { @latest_step is :in_this_session }
   claim if @procedure.only_reads { @phase is :before_submit }
   claim @surprises <= @limits.max_surprises
-  // No page is left over from an earlier list or attempt.
-  claim @pager.is_fresh() or (@pager.turns > 0 and @has_reason_to_page())
+  // No page is left over from an earlier list or attempt. A job only pages to find a row for its
+  // next step, or to read a goal that isn't the answer to its submit.
+  claim @pager.is_fresh() or @pager.turns > 0
+  claim if @pager.turns > 0 {
+    if @next_picker() is some(picker) {
+      @pager.has_reason_to_go_on(picker)
+    } else {
+      @phase is not :awaiting_answer
+        and @stage is :following(taken)
+        and taken == @script().legs.size
+        and @pager.has_only_gone_forward()
+    }
+  }
   // Neither a submit nor a dismissal is ever kept for sending again.
   claim if @unanswered.request is some(request) {
     @screens.all.get(request.screen) is some(screen)
@@ -326,7 +339,7 @@ fn Job.is_paging(self) -> Bool { @pager.turns > 0 }
 // Begins the route again from a screen that came in place of the awaited one.
 fn Job.start_over_from(edit self, id: Size, display: Display) -> Action {
   proved require @outcome is none and id < @screens.all.size and not @screens.is_notice(id)
-  proved require not @unanswered.has_keys_for(id)
+  proved require not @keys_were_sent_to(id)
   claim suits(result, @screens.all[id]) and is_accounted_for(result, old self, self)
   claim is_called_for(result, old self, self, id, display)
   claim makes_progress(result, old self, self, id)
@@ -393,6 +406,7 @@ fn Job.approach_key(self, id: Size, display: Display) -> Key? {
 fn Job.approach(edit self, id: Size, display: Display) -> Action {
   proved require @outcome is none and id < @screens.all.size and not @screens.is_notice(id)
   proved require @stage is :approaching(expected) and (expected is none or expected == id)
+  proved require not @keys_were_sent_to(id)
   claim suits(result, @screens.all[id]) and is_accounted_for(result, old self, self)
   claim is_called_for(result, old self, self, id, display)
   claim makes_progress(result, old self, self, id)
@@ -414,11 +428,13 @@ fn Job.approach(edit self, id: Size, display: Display) -> Action {
 fn Job.follow(edit self, taken: Size, id: Size, display: Display) -> Action {
   proved require @outcome is none and id < @screens.all.size and @script().stop(taken).screen == id
   proved require if taken == 0 { @stage is :approaching(_) } else { @stage == :following(taken) }
+  proved require @is_paging() or not @keys_were_sent_to(id)
 
   claim suits(result, @screens.all[id]) and is_accounted_for(result, old self, self)
   claim is_called_for(result, old self, self, id, display)
   claim makes_progress(result, old self, self, id)
   claim tracks_sent_keys(result, old self, self, id)
+  claim never_types_ahead(result, old self, self, id, display)
 
   script = @script()
   if not @inputs.are_shown(script.stop(taken).checks, display) { return @reconnect(:wrong_value) }
@@ -432,6 +448,13 @@ fn Job.follow(edit self, taken: Size, id: Size, display: Display) -> Action {
 fn Job.pick(edit self, taken: Size, picker: Picker, id: Size, display: Display) -> Action {
   proved require @outcome is none and id < @screens.all.size and @script().stop(taken).screen == id
   proved require @stage == :following(taken) and @next_picker() == picker
+  proved require @inputs.are_shown(@script().stop(taken).checks, display)
+  proved require @is_paging() or not @keys_were_sent_to(id)
+  claim suits(result, @screens.all[id]) and is_accounted_for(result, old self, self)
+  claim is_called_for(result, old self, self, id, display)
+  claim makes_progress(result, old self, self, id)
+  claim tracks_sent_keys(result, old self, self, id)
+  claim never_types_ahead(result, old self, self, id, display)
 
   if not has_no_selection(picker, display) { return @reconnect(:wrong_value) }
   finding = @pager.find_row(picker, @inputs, display, @limits.max_page_turns)
@@ -477,6 +500,7 @@ fn Job.read_goal(edit self, id: Size, display: Display) -> Action {
   claim is_called_for(result, old self, self, id, display)
   claim makes_progress(result, old self, self, id)
   claim tracks_sent_keys(result, old self, self, id)
+  claim never_types_ahead(result, old self, self, id, display)
 
   screen = @screens.all[id]
   if @phase is :awaiting_answer { return @finish(:done(Reading.of(screen, display))) }
@@ -528,7 +552,6 @@ fn Job.find_record(self, screen: Screen, display: Display) -> Reading? {
 // Answers a screen that has already had its keys.
 fn Job.resend_or_wait(edit self, id: Size, display: Display) -> Action {
   proved require @outcome is none and id < @screens.all.size
-  proved require if @phase is :looking_up { @procedure.search is not none }
   proved require if @is_paging() and @keys_lead_to(id) { @may_turn_again(id, display) }
   claim suits(result, @screens.all[id]) and is_accounted_for(result, old self, self)
   claim is_called_for(result, old self, self, id, display)
@@ -649,7 +672,10 @@ fn Job.look_up(edit self, trouble: Trouble) -> Action? {
   @phase = :looking_up
   @stage = :approaching(none)
   @surprises = 0
-  if @procedure.search is none { @finish(:needs_person(trouble)) } else { none }
+  if @procedure.search is not none { return none }
+
+  @outcome = :needs_person(trouble)
+  :finished(:needs_person(trouble))
 }
 
 fn Job.allow_surprise(edit self) -> Bool {

@@ -414,15 +414,6 @@ spec fn Job.is_refused(self, id: Size, display: Display) -> Bool {
     and not @inputs.are_contradicted(script.goal.checks, @screens.all[id].fields, display)
 }
 
-// A job only pages to find a row for its next step, or to read its goal. The answer to a submit is
-// never paged.
-spec fn Job.has_reason_to_page(self) -> Bool {
-  if @next_picker() is some(picker) { return @pager.has_reason_to_go_on(picker) }
-  @phase is not :awaiting_answer
-    and @stage == :following(@script().legs.size)
-    and @pager.has_only_gone_forward()
-}
-
 // The pick of the job's next step, if it has one.
 spec fn Job.next_picker(self) -> Picker? {
   :following(taken) = @stage else return none
