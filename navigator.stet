@@ -1,6 +1,8 @@
 // Steers a text terminal application through a task. The gateway keeps the session and the clock.
+// This file has a job's state and calls, and decides what each screen means. The parts in job/ act
+// on that.
 
-part rules
+part job/answers, job/keys, job/lists, job/lookups, job/steps, job/surprises, rules
 
 // A panic would end the gateway's process, so every index and sum has to be proved.
 must only panic explicitly
@@ -33,19 +35,6 @@ type Stage = approaching(Size?) | following(Size)
 type Phase = before_submit | awaiting_answer | looking_up
 
 type LatestStep = not_yet | in_this_session | in_earlier_session
-
-// This session's keys that may still be on their way.
-type Unanswered {
-  request: Request? = none,
-  // Each notice that has been dismissed since the request, in order. A notice answers no keys.
-  notices: List<Size> = [],
-}
-
-// The latest move, step or page turn. A submit and a selection have no `resend`.
-type Request { screen: Size, resend: Resend? }
-
-// What to send if a notice says that the request was dropped, and what its screen has to show then.
-type Resend { keys: Keystrokes, checks: List<Slot> }
 
 // One run of one task. It has its own copy of what it needs from the chart, so that jobs can run on
 // different threads and outlive the chart.
@@ -254,10 +243,6 @@ fn Job.script(self) -> read Script {
   if @phase is :looking_up { @search().script } else { @procedure.script }
 }
 
-fn Job.search(self) -> read Search {
-  @procedure.search else panic("a job with no lookup ends before it looks anything up")
-}
-
 // What a screen means to the job. `on_the_way` is one from which to head for the first step, and
 // `on_route` holds how many steps come before it.
 type Arrival = early_answer | repaint | on_the_way | on_route(Size) | refusal | notice(Key) | stray
@@ -313,375 +298,9 @@ fn Job.respond(edit self, id: Size, display: Display) -> Action {
   }
 }
 
-fn Job.read_refusal(edit self, id: Size, display: Display) -> Action {
-  proved require @outcome is none and id < @screens.all.size
-
-  if not @inputs.are_shown_or_blank(@script().goal.checks, @screens.all[id].fields, display) {
-    return @reconnect(:wrong_value)
-  }
-
-  if @phase is :looking_up { return @finish(:needs_person(:lookup_refused)) }
-  @finish(:refused(Reading.of(@screens.all[id], display)))
-}
-
-fn Job.dismiss(edit self, id: Size, key: Key) -> Action {
-  proved require @outcome is none and @screens.is_notice(id)
-
-  if @awaited_submit_keys().has(key) { return @reconnect(:unexpected_screen) }
-  if not @allow_surprise() { return @reconnect(:too_many_notices) }
-  @unanswered.notices.push(id)
-  :send(@press(id, [], key))
-}
-
-// Whether a page turn has come since the job's latest step.
-fn Job.is_paging(self) -> Bool { @pager.turns > 0 }
-
-// Begins the route again from a screen that came in place of the awaited one.
-fn Job.start_over_from(edit self, id: Size, display: Display) -> Action {
-  proved require @outcome is none and id < @screens.all.size and not @screens.is_notice(id)
-  proved require not @keys_were_sent_to(id)
-  claim suits(result, @screens.all[id]) and is_accounted_for(result, old self, self)
-  claim is_called_for(result, old self, self, id, display)
-  claim makes_progress(result, old self, self, id)
-  claim tracks_sent_keys(result, old self, self, id)
-  claim never_types_ahead(result, old self, self, id, display)
-  claim spares_awaited_screen(result, old self, id)
-  claim leaves_no_page_behind(result, old self, self, id)
-
-  // The page may still come in this session, and would pass for the first of the next reading.
-  if @is_paging() { return @reconnect(:unexpected_screen) }
-
-  unsafe_keys = @awaited_submit_keys()
-  if @start_over(:unexpected_screen) is some(last_action) { return last_action }
-  if @approach_key(id, display) is some(key) and unsafe_keys.has(key) {
-    return @drop_session(:unexpected_screen)
-  }
-
-  @approach(id, display)
-}
-
-// The keys that submit on the screen that the latest move, step or page turn should lead to. That
-// screen may still be on its way, so a key that's pressed on any other could land on it.
-fn Job.awaited_submit_keys(self) -> List<Key> {
-  awaited = match @stage {
-    :approaching(expected) => expected else return []
-    :following(taken) => @script().stop(taken).screen
-  }
-
-  screen = @screens.all.get(awaited) else panic("a move or a step leads to a screen of its chart")
-  screen.submit_keys
-}
-
-fn Job.is_early_answer(self, id: Size, display: Display) -> Bool {
-  goal = @procedure.script.goal
-  if @phase is not :before_submit or @procedure.only_reads { return false }
-  if id != goal.screen or not @inputs.are_shown(goal.checks, display) { return false }
-
-  // A job may pass such a goal on its way, so it's only an answer in place of the next step's
-  // screen.
-  if @procedure.script.legs.any(leg => leg.stop.screen == id) or @moves.lead_to(id) {
-    return @stage is :following(taken)
-      and @script().stop(taken).screen != id
-      and not @unanswered.has_keys_for(id)
-  }
-
-  match @latest_step {
-    :not_yet => false
-    :in_this_session => true
-    // A new session may open on anybody's answer, and only an input tells the task's own.
-    :in_earlier_session => goal.checks.any(slot => slot.source is :input(_))
-  }
-}
-
-// The key that `approach` would press here, if any.
-fn Job.approach_key(self, id: Size, display: Display) -> Key? {
-  proved require id < @screens.all.size
-
-  first = @script().legs[0]
-  if id != first.stop.screen { return @moves.first_exit(id, first.stop.screen)?.key }
-  if @inputs.are_shown(first.stop.checks, display) { first.key } else { none }
-}
-
-// Heads for the route's first screen.
-fn Job.approach(edit self, id: Size, display: Display) -> Action {
-  proved require @outcome is none and id < @screens.all.size and not @screens.is_notice(id)
-  proved require @stage is :approaching(expected) and (expected is none or expected == id)
-  proved require not @keys_were_sent_to(id)
-  claim suits(result, @screens.all[id]) and is_accounted_for(result, old self, self)
-  claim is_called_for(result, old self, self, id, display)
-  claim makes_progress(result, old self, self, id)
-  claim tracks_sent_keys(result, old self, self, id)
-  claim result is not :wait(_)
-  claim if result is :send(keys) | :submit(keys) {
-    (old self).approach_key(id, display) == keys.key and @keys_were_sent_to(id)
-  }
-
-  first = @script().stop(0).screen
-  if id == first { return @follow(0, id, display) }
-
-  exit = @moves.first_exit(id, first) else return @reconnect(:no_route)
-  @stage = :approaching(exit.to)
-  :send(@request(id, exit.entries, exit.key))
-}
-
-// Goes on from the screen that comes after this many steps.
-fn Job.follow(edit self, taken: Size, id: Size, display: Display) -> Action {
-  proved require @outcome is none and id < @screens.all.size and @script().stop(taken).screen == id
-  proved require if taken == 0 { @stage is :approaching(_) } else { @stage == :following(taken) }
-  proved require @is_paging() or not @keys_were_sent_to(id)
-
-  claim suits(result, @screens.all[id]) and is_accounted_for(result, old self, self)
-  claim is_called_for(result, old self, self, id, display)
-  claim makes_progress(result, old self, self, id)
-  claim tracks_sent_keys(result, old self, self, id)
-  claim never_types_ahead(result, old self, self, id, display)
-
-  script = @script()
-  if not @inputs.are_shown(script.stop(taken).checks, display) { return @reconnect(:wrong_value) }
-
-  leg = script.legs.get(taken) else return @read_goal(id, display)
-  if leg.picker is some(picker) { return @pick(taken, picker, id, display) }
-  @take_step(taken, id, none)
-}
-
-// Turns the list's pages until the row for the next step is showing, and then takes that step.
-fn Job.pick(edit self, taken: Size, picker: Picker, id: Size, display: Display) -> Action {
-  proved require @outcome is none and id < @screens.all.size and @script().stop(taken).screen == id
-  proved require @stage == :following(taken) and @next_picker() == picker
-  proved require @inputs.are_shown(@script().stop(taken).checks, display)
-  proved require @is_paging() or not @keys_were_sent_to(id)
-  claim suits(result, @screens.all[id]) and is_accounted_for(result, old self, self)
-  claim is_called_for(result, old self, self, id, display)
-  claim makes_progress(result, old self, self, id)
-  claim tracks_sent_keys(result, old self, self, id)
-  claim never_types_ahead(result, old self, self, id, display)
-
-  if not has_no_selection(picker, display) { return @reconnect(:wrong_value) }
-  finding = @pager.find_row(picker, @inputs, display, @limits.max_page_turns)
-
-  // Any other finding ends this reading, so the next list or attempt begins afresh.
-  if finding is not :turn(_) | :unchanged { @pager = Pager() }
-  match finding {
-    :row(rows_below) =>
-      @take_step(taken, id, entry_for(picker.selection_field(rows_below), picker.text))
-    :turn(key) => :send(@request(id, [], key))
-    :unchanged => @resend_or_wait(id, display)
-    :out_of_order => @reconnect(:page_out_of_order)
-    :several_rows => @finish(@outcome_of(:several_rows))
-    :no_such_row => @finish(@outcome_of(:no_such_row))
-    :too_many_pages => @finish(@outcome_of(:too_many_pages))
-  }
-}
-
-// Types the next step's fills and then any selection, and presses its key.
-fn Job.take_step(edit self, taken: Size, id: Size, take selection: Entry?) -> Action {
-  proved require @outcome is none and id < @screens.all.size and @script().stop(taken).screen == id
-  proved require taken == @steps_taken() and taken < @script().legs.size and @pager.is_fresh()
-
-  leg = @script().legs[taken]
-  var entries = @inputs.entries(leg.fills)
-  if take selection is some(entry) { entries.push(entry) }
-
-  @stage = :following(taken + 1)
-  @latest_step = :in_this_session
-  if leg.submits(@screens) {
-    @phase = :awaiting_answer
-    return :submit(@request_once(id, entries, leg.key))
-  }
-
-  // A selection is never typed again, since the rows may have moved.
-  if leg.picker is not none { return :send(@request_once(id, entries, leg.key)) }
-  :send(@request(id, entries, leg.key, leg.stop.checks))
-}
-
-fn Job.read_goal(edit self, id: Size, display: Display) -> Action {
-  proved require @outcome is none and id < @screens.all.size and @is_at_goal(id, display)
-  claim suits(result, @screens.all[id]) and is_accounted_for(result, old self, self)
-  claim is_called_for(result, old self, self, id, display)
-  claim makes_progress(result, old self, self, id)
-  claim tracks_sent_keys(result, old self, self, id)
-  claim never_types_ahead(result, old self, self, id, display)
-
-  screen = @screens.all[id]
-  if @phase is :awaiting_answer { return @finish(:done(Reading.of(screen, display))) }
-  if @phase is :looking_up and @find_record(screen, display) is some(reading) {
-    return @finish(:found(reading))
-  }
-
-  var reading = Reading.of(screen, display)
-  if screen.listing is some(listing) {
-    match @pager.take_page(listing, display) {
-      :more => {
-        if @pager.allow_turn(@limits.max_page_turns) {
-          return :send(@request(id, [], listing.next_key))
-        }
-
-        @pager = Pager()
-        return @finish(@outcome_of(:too_many_pages))
-      }
-      :unchanged => return @resend_or_wait(id, display)
-      :out_of_order => return @reconnect(:page_out_of_order)
-      :complete => reading = reading.with_rows(listing, replace(edit @pager, Pager()).into_rows())
-    }
-  }
-
-  // A record that isn't there yet may still come, so its absence doesn't allow another try.
-  @finish(if @phase is :looking_up { :needs_person(:not_found) } else { :done(reading) })
-}
-
-fn Job.find_record(self, screen: Screen, display: Display) -> Reading? {
-  proved require @phase is :looking_up
-  claim (result is not none) == @sees_record(screen, display)
-  claim if result is some(reading) { reading.is_of(screen, display) }
-
-  matches = @search().matches
-  listing = screen.listing else {
-    return if @inputs.are_shown(matches, display) { Reading.of(screen, display) } else { none }
-  }
-
-  var rows = List<Row>()
-  for rows_below in 0..listing.rows_per_page {
-    if @inputs.are_shown(matches, display, rows_below) {
-      rows.push(read_row(listing, display, rows_below))
-    }
-  }
-
-  if rows.is_empty() { none } else { Reading.of(screen, display).with_rows(listing, rows) }
-}
-
-// Answers a screen that has already had its keys.
-fn Job.resend_or_wait(edit self, id: Size, display: Display) -> Action {
-  proved require @outcome is none and id < @screens.all.size
-  proved require if @is_paging() and @keys_lead_to(id) { @may_turn_again(id, display) }
-  claim suits(result, @screens.all[id]) and is_accounted_for(result, old self, self)
-  claim is_called_for(result, old self, self, id, display)
-  claim makes_progress(result, old self, self, id)
-  claim tracks_sent_keys(result, old self, self, id)
-  claim never_types_ahead(result, old self, self, id, display)
-  claim spares_awaited_screen(result, old self, id)
-
-  resend = @unanswered.dropped_on(id, @screens) else return @wait(:unchanged_screen)
-  if not @inputs.are_shown(resend.checks, display) { return @reconnect(:wrong_value) }
-  if @is_paging() and not @sees_turned_page(id, display) { return @reconnect(:page_out_of_order) }
-
-  // If the first keys got through after all, these would land on the awaited screen.
-  if @awaited_submit_keys().has(resend.keys.key) { return @wait(:unchanged_screen) }
-  :send(@request(id, resend.keys.entries, resend.keys.key, resend.checks))
-}
-
-// Whether the display is the page that was last turned, with the records that it had then.
-fn Job.sees_turned_page(self, id: Size, display: Display) -> Bool {
-  proved require id < @screens.all.size
-
-  listing = @screens.all[id].listing else return false
-  @pager.shows_latest_page(listing, display)
-}
-
-fn Unanswered.has_keys_for(self, id: Size) -> Bool { @request?.screen == id or @notices.has(id) }
-
-// Returns what to send again on this screen, if a notice has said that it was dropped.
-fn Unanswered.dropped_on(self, id: Size, screens: Screens) -> read Resend? {
-  proved require every notice in @notices { screens.is_notice(notice) }
-
-  request = try @request
-
-  // Any later notice may only have dropped the dismissal before it.
-  first_notice = try @notices.first()
-  if request.screen != id or not screens.all[first_notice].drops_keys { return none }
-  request.resend
-}
-
-// Sends a move, a step or a page turn, and keeps it in case it's dropped.
-fn Job.request(
-  edit self,
-  id: Size,
-  take entries: List<Entry>,
-  key: Key,
-  checks: [Slot] = [],
-) -> Keystrokes {
-  proved require id < @screens.all.size and not @screens.is_notice(id)
-  proved require not @screens.all[id].submit_keys.has(key)
-
-  keys = @press(id, entries, key)
-  @unanswered = Unanswered { request: Request { screen: id, resend: Resend { keys, checks } } }
-  keys
-}
-
-// The same for a step that's never sent again.
-fn Job.request_once(edit self, id: Size, take entries: List<Entry>, key: Key) -> Keystrokes {
-  proved require id < @screens.all.size and not @screens.is_notice(id)
-
-  @unanswered = Unanswered { request: Request { screen: id, resend: none } }
-  @press(id, entries, key)
-}
-
-// Addresses keys to a screen. The gateway then sets a new deadline, with nothing yet to blame.
-fn Job.press(edit self, id: Size, take entries: List<Entry>, key: Key) -> Keystrokes {
-  proved require id < @screens.all.size
-
-  @holdup = :no_answer
-  Keystrokes { screen: @screens.all[id].name, entries, key }
-}
-
 fn Job.wait(edit self, trouble: Trouble) -> Action {
   @holdup = trouble
   :wait(trouble)
-}
-
-fn Job.reconnect(edit self, trouble: Trouble) -> Action {
-  proved require @outcome is none
-  claim is_accounted_for(result, old self, self)
-  claim match result {
-    :reconnect(reason) =>
-      reason == trouble and @is_at_start() and @surprises_left() < (old self).surprises_left()
-    :finished(:failed(reason) | :needs_person(reason)) => reason == trouble
-    else => false
-  }
-
-  claim if result is :reconnect(_) and (old self).is_paging() {
-    @surprises_left() == (old self).surprises_left() - 1
-  }
-
-  @start_over(trouble) else @drop_session(trouble)
-}
-
-// Asks for a new session, for a job that has already started over.
-fn Job.drop_session(edit self, trouble: Trouble) -> Action {
-  proved require @stage is :approaching(none)
-
-  @unanswered = Unanswered {}
-  if @latest_step is :in_this_session { @latest_step = :in_earlier_session }
-  @holdup = :no_answer
-  :reconnect(trouble)
-}
-
-// Forgets the progress along the route. If the job can't go on, this returns its last action.
-fn Job.start_over(edit self, trouble: Trouble) -> Action? {
-  proved require @outcome is none
-
-  if @phase is :awaiting_answer { return @look_up(trouble) }
-  @stage = :approaching(none)
-  @pager = Pager()
-  if @allow_surprise() { none } else { @finish(@outcome_of(trouble)) }
-}
-
-// Gives up on hearing the answer to the submit. With no lookup, this returns the job's last action.
-fn Job.look_up(edit self, trouble: Trouble) -> Action? {
-  proved require @outcome is none and @pager.is_fresh() and not @procedure.only_reads
-
-  @phase = :looking_up
-  @stage = :approaching(none)
-  @surprises = 0
-  if @procedure.search is not none { return none }
-
-  @outcome = :needs_person(trouble)
-  :finished(:needs_person(trouble))
-}
-
-fn Job.allow_surprise(edit self) -> Bool {
-  if @surprises >= @limits.max_surprises { return false }
-  @surprises += 1
-  true
 }
 
 // How the job ends if it can't get past this trouble.
