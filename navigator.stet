@@ -11,9 +11,9 @@ import ./src/actions { Action, Outcome, Reading, Trouble }
 import ./src/chart { Chart }
 import ./src/description { Screen }
 import ./src/display { Display, Field }
-import ./src/pager { Pager, has_no_selection }
 import ./src/inputs { Input, Inputs, StartError }
 import ./src/moves { Moves }
+import ./src/pager { Pager, has_no_selection }
 import ./src/pages { Row, is_after_last_page, read_row, shows_end }
 import ./src/procedures { Picker, Procedure, Script, Search, Slot }
 import ./src/screens { Screens, is_only_match }
