@@ -1,20 +1,111 @@
 # Legacy Screen Navigator
 
-A library for a C gateway, which steers an old text terminal application through a task. You give it
-a map of the screens, and then each screen that arrives. It finds its way, fills in fields, pages
-through lists, picks rows and recovers from surprises, without submitting anything twice. It does no
-input or output: you keep the session and the clock.
+This library lets a C program, which it calls the gateway, carry out tasks in an old application that only
+offers text screens. You give it a map of those screens, and then each screen that arrives, and it tells you
+what to type. It finds its way, fills in forms, pages through lists, picks rows and recovers from surprises,
+without submitting anything twice. It does no input or output, so you keep the session and the clock.
 
-## Try it
+## Make one transfer
 
-    stet release navigator.stet --lib c --name nav -o out
-    cc -Iout example/*.c out/nav_rt.c out/libnav.a -pthread -o out/demo
-    out/demo
+This program makes a transfer in the pretend bank in example/. Save it as transfer.c, beside this page.
 
-The demo makes transfers and picks payees on a pretend bank application that misbehaves, and prints
-[example/demo.txt](example/demo.txt). To write your own gateway, start from
-[example/bank_map.c](example/bank_map.c), which is a map, and [example/gateway.c](example/gateway.c),
-which is the loop. out/nav.h documents each type and call.
+```c
+#include "gateway.h"
+
+int main(void) {
+  // Check the map of the bank's screens. A map that has been checked is a chart.
+  nav_ChartOrMapError chart = nav_Chart_new(&bank_map);
+  if (chart.kind != nav_ChartOrMapError_ok) return 1;
+
+  // Start one of the map's tasks. One run of a task is a job.
+  nav_Input inputs[] = {
+    input("from", "1001"), input("to", "2002"), input("amount", "25.00"), input("reference", "R1"),
+  };
+  nav_Limits limits = {.max_surprises = 3, .max_page_turns = 50};
+  nav_JobOrStartError job = nav_Job_start(&chart.ok, str("transfer"), (nav_InputSlice){inputs, 4}, &limits);
+  if (job.kind != nav_JobOrStartError_ok) return 1;
+
+  // The example's run_job passes each screen to nav_Job_see, and sends the keys that it gives.
+  Terminal terminal = {0};
+  terminal_connect(&terminal);
+  nav_Outcome outcome = run_job(&job.ok, &terminal, stdout);
+  if (outcome.kind != nav_Outcome_done) return 1;
+
+  nav_Str amount = nav_Reading_field(&outcome.done, str("amount")).value;
+  printf("The bank posted %.*s.\n", (int)amount.size, amount.data);
+
+  nav_drop_Outcome(&outcome);
+  nav_drop_Job(&job.ok);
+  nav_drop_Chart(&chart.ok);
+}
+```
+
+Build the library and the program, and run it:
+
+```sh
+stet build navigator.stet --lib c --name nav -o out
+cc -Iout -Iexample transfer.c example/bank_map.c example/gateway.c example/terminal.c \
+  out/nav_rt.c out/libnav.a -pthread -o out/transfer
+out/transfer
+```
+
+The program prints this:
+
+```text
+  keys on sign on
+  keys on menu
+  keys on transfer
+  SUBMIT on confirm
+The bank posted 25.00.
+```
+
+To write your own gateway, start from [example/bank_map.c](example/bank_map.c), which is the map, and
+[example/gateway.c](example/gateway.c), which has `run_job`. out/nav.h documents each type and call. When
+you ship, write `stet release` in place of `stet build`, which also proves the library's claims.
+
+With example/demo.c in place of transfer.c, the bank misbehaves, and the program prints
+[example/demo.txt](example/demo.txt).
+
+## What you can rely on
+
+It's proved that a job only gives keys for a screen that matches exactly one description, types each value
+whole, gives `submit` at most once, and never reports `failed` after that. It's only tested that a job gets
+its task done, and that it always ends. Nothing checks that your map is true to the application.
+
+The rest of this page is the fine print. It says how to [run a task](#running-a-task) and
+[write a map](#the-map), and then gives the [limits](#limits), all that's [proved](#whats-proved), and all
+that's [only tested](#whats-only-tested). Read the limits before you move real money.
+
+## Running a task
+
+Call `nav_Job_start` with the task's inputs, set a deadline, and call `nav_Job_see` with the screen
+that's showing. A screen is all of its characters in UTF-8, with nothing between the rows. Only pass one
+once the keyboard is unlocked, and act on the answer before you take another.
+
+| The action | What you do |
+|-|-|
+| `send` | Type the entries, press the key, set a new deadline, and pass in the next screen. |
+| `submit` | Do the same, but first save the task and its inputs durably. After a crash, pass those to `nav_Job_recover`, which never submits. |
+| `wait` | Send nothing, leave the deadline as it is, and pass in the next screen. |
+| `reconnect` | Open a new session, set a new deadline, and pass in its first screen. |
+| `finished` | Take the outcome. |
+
+If the deadline passes or the session drops, call `nav_Job_timed_out`, which also gives an action.
+`nav_Job_give_up` ends a job early. Each timeout, notice, unexpected screen, dead end, wrong value and page
+out of order uses up one of `max_surprises`, and a lookup gets as many again.
+
+| The outcome | What it means |
+|-|-|
+| `done` | The goal's screen came. You get its fields, and a task that only reads gets all of its list. |
+| `found` | The answer to the submit was unclear, but the lookup found the record. |
+| `refused` | The application said no. You get that screen's fields. |
+| `failed` | Nothing was submitted, so it's safe to run the task again. |
+| `needs_person` | It may or may not have gone through. Don't run it again. |
+
+After `failed` or `needs_person`, open a new session before the next job, since an answer may still
+be on its way. Free what you're given with its `nav_drop_` function. Threads may share a chart, but
+not a job. Names and the map's texts have to be valid UTF-8, or the call aborts. Screens and input
+values may be any bytes.
 
 ## The map
 
@@ -37,9 +128,7 @@ are numbers of your own choice.
   the step doesn't fill or check (`not_left_alone`).
 - A route's **refusals** are the screens by which the application says no. If a refusal's field has the name
   of one that the route's goal checks against an input, it has to show that input or be blank. Otherwise
-  it's `wrong_value`. **A refusal without such fields is taken on trust,** and so is one where they're all blank.
-  A value that's too long only for a refusal's field still starts its task, and a refusal that shows it cut
-  short is `wrong_value`.
+  it's `wrong_value`.
 - A task that submits is refused as `blind_submit` unless all of these hold:
   - Each step fills, checks or leaves alone every field of its screen. A list's columns don't count, and
     a lookup's steps needn't do this.
@@ -51,67 +140,20 @@ are numbers of your own choice.
   submitted again. At least one input in its matches has to be filled, checked or picked by in the task's
   own steps (`vague_lookup`).
 
-## Running a task
-
-Call `nav_Job_start` with the task's inputs, set a deadline, and call `nav_Job_see` with the screen
-that's showing. A screen is all of its characters in UTF-8, with nothing between the rows. Only pass one
-once the keyboard is unlocked, and act on the answer before you take another.
-
-| The action | What you do |
-|-|-|
-| `send` | Type the entries, press the key, set a new deadline, and pass in the next screen. |
-| `submit` | The same, but first save the task and its inputs durably. After a crash, pass those to `nav_Job_recover`, which never submits. |
-| `wait` | Send nothing, leave the deadline as it is, and pass in the next screen. |
-| `reconnect` | Open a new session, set a new deadline, and pass in its first screen. |
-| `finished` | Take the outcome. |
-
-If the deadline passes or the session drops, call `nav_Job_timed_out`, which also gives an action.
-`nav_Job_give_up` ends a job early. Each timeout, notice, unexpected screen, dead end, wrong value and page
-out of order uses up one of `max_surprises`, and a lookup gets as many again.
-
-| The outcome | What it means |
-|-|-|
-| `done` | The goal's screen came. You get its fields, and a task that only reads gets all of its list. |
-| `found` | The answer to the submit was unclear, but the lookup found the record. |
-| `refused` | The application said no. You get that screen's fields. |
-| `failed` | Nothing was submitted, so it's safe to run the task again. |
-| `needs_person` | It may or may not have gone through. Don't run it again. |
-
-After `failed` or `needs_person`, open a new session before the next job, since an answer may still
-be on its way. Free what you're given with its `nav_drop_` function. Threads may share a chart, but
-not a job. Names and the map's texts have to be valid UTF-8, or the call aborts. Screens and input
-values may be any bytes.
-
-## An early answer
-
-An application may carry a task out before it's submitted. So after a step and until the submit, the goal's
-screen with its checks holding gives `needs_person(early_answer)`, whatever came between. **In these cases
-it doesn't,** and the job may still submit, or report `failed`:
-
-- The job hasn't taken a step yet, so the screen is taken for one that an earlier task left.
-- The goal checks no input, and the job has taken no step in this session.
-- The goal is also a step's screen, or a move leads to it. Such a goal only counts while the job waits for
-  its next step's screen, and only if it's neither that screen nor the one that was just keyed.
-
-So give a task that submits a goal of its own, and check an input there.
-
-## Picking a row
+### Picking a row
 
 Any step but a route's first may have a **pick**, even the one that submits, or one in a lookup. The job
 turns the pages of that screen's list until it has the row. Then it types the step's fills, types the
 pick's text beside the row, and presses the step's key. The example's "show payee" does this.
 
-| The pick's | What it is |
-|-|-|
-| `matches` | What the row's columns have to show. At least one is an input, and no such input may be blank. |
-| `selection` | The field to type into. Give it in the list's top row. |
-| `text` | What to type there, such as "S". It can't be blank. |
-| `back_key` | The key that shows the previous page, if there is one. It can't be a submitting key. |
+- `matches` says what the row's columns have to show. At least one is an input, and no such input may be blank.
+- `selection` is the field to type into. Give it in the list's top row.
+- `text` is what to type there, such as "S".
+- `back_key` is the key that shows the previous page, if there is one. It can't be a submitting key.
 
-- **With no back key,** the job picks on the first page that has a match, and never sees the later ones.
-  **Only use this where matches are unique,** as with an account number.
-- **With a back key,** it reads the whole list first, and then goes back to the row's page. Each page has
-  to be as it was. Turns in both directions count against `max_page_turns`, so allow twice the list's pages.
+With no back key, the job picks on the first page that has a match. With one, it reads the whole list first,
+and then goes back to the row's page. Each page has to be as it was. Turns in both directions count against
+`max_page_turns`, so allow twice the list's pages.
 
 A second matching row gives `failed(several_rows)`, and a list with none gives `failed(no_such_row)`. The
 job tries neither again, and in a lookup both are `needs_person`. Every page has to meet the step's
@@ -121,30 +163,34 @@ A map is refused as `bad_pick` if the screen has no list, the step is its route'
 input, the text is blank, or the selection field isn't in the same row as every column of the list. In every
 row, the selection field has to be on the grid (`off_the_grid`) and clear of the step's fills.
 
-**The step that submits can only pick from a list that has a page number,** or the map is `bad_pick` too.
-Other picks needn't have one, but see [what can go unnoticed](#what-can-go-unnoticed-in-a-list) without it.
+The step that submits can only pick from a list that has a page number, or the map is `bad_pick` too.
 
-## A busy application
+## When the application misbehaves
+
+### An early answer
+
+An application may carry a task out before it's submitted. So after a step and until the submit, the goal's
+screen with its checks holding gives `needs_person(early_answer)`, whatever came between. The limits give
+[three exceptions](#early-answers-that-are-missed).
+
+### A busy application
 
 Say that a notice `drops_keys` if it means that the application has thrown away what it was sent, like the
 example's "SYSTEM BUSY". If it's the first notice that a job dismisses after sending keys, and the screen
 that it sent them to comes back, it sends them once more. That goes for moves, steps and page turns in either
 direction. The notice costs its usual surprise, and sending again costs no surprise and no page turn. A
 step's checks have to hold again, or it's `wrong_value`. A page has to show the records that were read from
-it, in order, or it's `page_out_of_order`. Without page numbers, one that has changed passes for the next.
+it, in order, or it's `page_out_of_order`.
 
-These aren't sent again, and their screen is waited out:
+In these cases nothing is sent again, and the screen is waited out:
 
-- **The submit.** If no answer comes, the task goes to its lookup or a person.
-- **A key that submits on the awaited screen,** such as a form's Enter if Enter also confirms.
-- **A pick's selection,** since the rows may have moved.
-- **A notice's dismissing key.**
-- **Keys that an ordinary notice followed first,** since a later busy notice may only have dropped its dismissal.
+- The submit is never sent again. If no answer comes, the task goes to its lookup or a person.
+- A key is held back if it submits on the awaited screen, as a form's Enter does if Enter also confirms.
+- A pick's selection isn't typed again, since the rows may have moved.
+- A notice's dismissing key isn't pressed again.
+- If an ordinary notice came first, a later busy notice may only have dropped its dismissal.
 
-Only say `drops_keys` of a notice that always does. If the first keys get through after all, the second
-land on whatever comes next, and a list without page numbers could lose a page unnoticed.
-
-## A key that also submits
+### A key that also submits
 
 Say that Enter both dismisses a notice and confirms a payment. If the notice comes just ahead of the
 confirmation, its Enter could land there. So while a job waits for the screen that its latest move, step
@@ -153,7 +199,54 @@ or page turn should lead to, it presses no key elsewhere that submits on that sc
 surprise is left, and after the submit it leads to the lookup or a person. If the key would only have been
 sent again after a busy notice, the job just waits.
 
-**This can't catch** a key that lands on any screen but the awaited one:
+**A notice that always comes just there** would fail the task, since every session meets it. Give it
+another dismissing key if it takes one. Otherwise describe it as an ordinary screen, with no
+`dismiss_key`, and give the route a step that presses Enter on it, between the form and the confirmation.
+That's only safe if the application waits for that Enter before it shows the confirmation. If other
+notices look like this one, tell them apart by `marks` and `unless`.
+
+### A stray screen during a page turn
+
+A late page could pass for the first of another reading. So while a page turn is unanswered, an unexpected
+screen gives `reconnect(unexpected_screen)`, for one surprise, even if it's a dead end or a refusal.
+
+## Limits
+
+### What the map has to get right
+
+- Nothing checks that your map is true to the application. If a screen's description lacks a field, or a
+  step leaves alone one that matters, what somebody else left there may be submitted.
+- A task that only reads sends along whatever was left in a field that no step mentions, and so does a lookup.
+- A map still loads with a selection field inside a column, or with a list's columns in different rows if
+  nothing picks from it.
+- A record can pass for a notice's mark, as the reference "SYSTEM BUSY" might. Its page then matches two
+  descriptions, and can't be read. So give such a notice an `unless`, such as the list's title.
+- Only say `drops_keys` of a notice that always does. If the first keys get through after all, the second
+  land on whatever comes next, and a list without page numbers could lose a page unnoticed.
+
+### Answers that can mislead
+
+- A dropped submit is `done` if its goal has no checks and comes anyway.
+- A refusal is taken on trust if it has no fields that are compared with inputs, or if they're all blank.
+- A value that's too long only for a refusal's field still starts its task. A refusal that shows it cut
+  short is `wrong_value`.
+
+### Early answers that are missed
+
+In these cases the goal's screen doesn't give `early_answer`, and the job may still submit, or report `failed`:
+
+- The job hasn't taken a step yet, so the screen is taken for one that an earlier task left.
+- The goal checks no input, and the job has taken no step in this session.
+- The goal is also a step's screen, or a move leads to it. Such a goal only counts while the job waits for
+  its next step's screen, and only if it's neither that screen nor the one that was just keyed.
+
+So give a task that submits a goal of its own, and check an input there.
+
+### Keys that land on another screen
+
+The library only knows the screens that you pass in, and not the one that a key lands on if the application
+changes it unasked. It holds back a key that would submit on the awaited screen, but can't catch one that
+lands on any other:
 
 - The application may go to a confirmation that the map doesn't lead to, or stay on one that the job has
   tried to leave.
@@ -167,22 +260,14 @@ Nor does it know of a key that's missing from `submit_keys`. In each case a paym
 `submit`, and then be made again or reported as `failed`. So dismiss and move by keys that submit
 nowhere, if the application has any.
 
-**A notice that always comes just there** would fail the task, since every session meets it. Give it
-another dismissing key if it takes one. Otherwise describe it as an ordinary screen, with no
-`dismiss_key`, and give the route a step that presses Enter on it, between the form and the confirmation.
-That's only safe if the application waits for that Enter before it shows the confirmation. If other
-notices look like this one, tell them apart by `marks` and `unless`.
-
-## What can go unnoticed in a list
-
-A late page could pass for the first of another reading. So while a page turn is unanswered, an unexpected
-screen gives `reconnect(unexpected_screen)`, for one surprise, even if it's a dead end or a refusal.
+### What can go unnoticed in a list
 
 A list needn't have page numbers, but without them a job can only compare rows:
 
 - A page that the application skips isn't noticed, and nor is a list that opens past its first page. The
   job is `done` with those records missing.
 - A page that comes again with a changed row is taken for a new one, so its other records come twice.
+  That includes one that comes back after a busy notice.
 - Two pages with the same rows are taken for one page shown twice, so such a list can't be read. If a
   notice wrongly says that the turn between them was dropped, the second is turned, and its records are lost.
 
@@ -191,10 +276,28 @@ removed while the list is read, or each page repeats a row of the one before, th
 records missing or repeated. And a list that opens past its only page, with a `past_end_shows` mark and no
 rows, passes for an empty one. A lookup that misses its record in any of these ways goes to a person.
 
-A pick has the same blind spots. If it misses a row, it may say `no_such_row`, or pick one of two that
-match. If it sees its row twice, it says `several_rows`. Without page numbers, a repaint with a changed row
-passes for the page that was asked for, so a selection could land on the page that really comes. Where the
-application shows what was picked, check that in the next step, before the one that submits.
+A list's fields come from its last screen, so one that only the first page shows is blank in the outcome.
+
+### Picking the wrong row
+
+- With no back key, a job never sees the pages after its first match. Only leave the key out where matches
+  are unique, as with an account number.
+- A name that fills its column matches any longer one that begins with it. In a column of twelve cells,
+  "ACME TRADING" picks "ACME TRADING 2".
+- A pick has the blind spots of any list. If it misses a row, it may say `no_such_row`, or pick one of two that
+  match. If it sees its row twice, it says `several_rows`.
+- Without page numbers, a repaint with a changed row passes for the page that was asked for, so a selection
+  could land on the page that really comes.
+
+Where the application shows what was picked, check that in the next step, before the one that submits.
+
+### Time and memory
+
+On a map of 2,000 screens, starting a job takes about 1 ms, and each screen up to about 0.1 ms. A list
+of a million records takes about 4 s and 450 MB. Picking from its first page with a back key takes about
+twice as long, and no more memory.
+
+`nav_Reading_field` takes time in proportion to the records, so call it outside a loop over them.
 
 ## What's proved
 
@@ -205,7 +308,8 @@ These hold for any map that's accepted, and any screens and timeouts in any orde
 - **Timeouts.** The rules on when a job gives up, and for what reason, are proved for `nav_Job_see`. That a
   timeout doesn't end a job too soon, or with the wrong reason, is only tested.
 
-**What's typed**
+### What's typed
+
 - Keys are only given for a screen that matches exactly one description.
 - They're a step of the task or its lookup, one of that screen's moves, its dismissing key, its next-page
   key or a pick's back key. Loading a map drops or changes none of its steps, checks, fills, picks or
@@ -218,7 +322,7 @@ These hold for any map that's accepted, and any screens and timeouts in any orde
 - A screen that has been given keys gets no more until the job has keyed another screen or asked for a
   new session. The exceptions are a list that shows a new page, and keys that are sent again.
 
-**Sending again**
+### Sending again
 
 These rules don't cover starting the route over after a surprise, which may repeat anything but the submit.
 
@@ -229,7 +333,8 @@ These rules don't cover starting the route over after a surprise, which may repe
 - A step's checks hold again, and a page that's turned again meets its checks too. That page has the records
   that were read from it, in order. The job stays where it was, with no page kept and no turn counted.
 
-**Picking**
+### Picking
+
 - A step that picks types its fills, and then its text in one selection field. That field is as far below
   the top one as a row that meets every match, on the screen that was just passed in. No input that it
   matches on is blank. The top selection field is in the same row as every column of its list.
@@ -243,7 +348,8 @@ These rules don't cover starting the route over after a surprise, which may repe
 - `several_rows` needs a second matching row on a page that came in order. `no_such_row` needs the list's
   end, with no match on any page that this attempt read.
 
-**Submitting**
+### Submitting
+
 - A task that submits fills, checks or picks by an input in at least one of its steps, and each step fills,
   checks or leaves alone every field that the map gives its screen.
 - A key in the screen's `submit_keys` is always given as `submit`, and a job does that at most once.
@@ -253,10 +359,11 @@ These rules don't cover starting the route over after a surprise, which may repe
 - A job that has submitted never reports `failed`, and a task that submits isn't `done` before it has
   submitted. Once a job has an outcome, every later call gives that outcome.
 - After a step and until the submit, the goal's screen with its checks holding sends the task to a person,
-  whatever came between, apart from the cases under [An early answer](#an-early-answer). The job then never
+  whatever came between, apart from [those that are missed](#early-answers-that-are-missed). The job then never
   submits or reports `failed`. No other screen gives `early_answer`.
 
-**Answers**
+### Answers
+
 - `done` and `found` only come from the goal's screen, after the job's own last step, with all of the
   goal's checks holding. `refused` only comes from one of the route's refusals, after one of the job's
   own steps, with the job's own input or a blank in each compared field. Each has the fields that the
@@ -275,12 +382,14 @@ These rules don't cover starting the route over after a surprise, which may repe
   its lookup is refused or finds nothing, a pick finds several rows or none, its goal comes early, or it
   may have submitted and has no lookup.
 
-**Limits**
+### Surprises and page turns
+
 - A job keeps to `max_surprises` and `max_page_turns`, and so does its lookup.
 - Apart from moves, each `send`, `submit` and `reconnect` uses up a surprise, a step of the route, a page turn
   or the one resend that a dismissal allows. A move costs a surprise too, unless it's an attempt's first or
   starts where the last one should have led.
-- No index or sum in this library's code goes out of range.
+
+It's also proved that no index or sum in this library's code goes out of range.
 
 out/nav.h lists the three `every method` claims of `Job` as "not proved". That label is wrong:
 `stet prove --list-claims` shows each as proved for every method, and [proved.stet](proved.stet) proves
@@ -296,32 +405,23 @@ abort the process. So would running out of memory. The proofs say nothing about 
 
 The proofs limit what a job may do, and one that always waited would meet them. These are only tested:
 
-- That a job gets its task or its lookup done, and wastes no surprises on the way. That includes
-  pressing the keys that needn't be held back, and spending just one surprise on one that is.
-- That moves take the shortest way, and so that a job always ends.
-- That a list without page numbers has no page twice, that a page gives just its own records, once each
-  and in order, and which rows `found` gives.
-- That a reading's columns have the right names, and that `nav_Reading_field` gives the field that you name.
-- That a job's own refusal does give `refused`, and that somebody else's is reported as `wrong_value`.
-- That a pick finds a row that's there, and waits out a repaint.
-- That dropped keys do get sent again, for no further surprise, and that a page is only turned again where
-  it would have been waited out.
-- That a good map and good inputs are accepted, and that other faults are refused, such as fills that
-  overlap, a character that can't be typed, a mark with a zero, a wrong name in `leaves_alone`, a last
-  step that leaves a field alone with no input before it, a selection field that's off the grid or
-  overlaps a fill, or `drops_keys` on a screen that isn't a notice. So are the problem and the place that a
-  refusal names.
+- A job gets its task or its lookup done, and wastes no surprises on the way. It presses the keys that
+  needn't be held back, and spends just one surprise on one that is.
+- Moves take the shortest way, and so a job always ends.
+- A list without page numbers has no page twice. A page gives just its own records, once each and in order,
+  and `found` gives the rows that match.
+- A reading's columns have the right names, and `nav_Reading_field` gives the field that you name.
+- A job's own refusal does give `refused`, and somebody else's is reported as `wrong_value`.
+- A pick finds a row that's there, and waits out a repaint.
+- Dropped keys do get sent again, for no further surprise, and a page is only turned again where it would
+  have been waited out.
+- A good map and good inputs are accepted, and other faults are refused, with the right problem and place.
+  Those include fills that overlap, a character that can't be typed, a mark with a zero, a wrong name in
+  `leaves_alone`, a last step that leaves a field alone with no input before it, a selection field that's off
+  the grid or overlaps a fill, and `drops_keys` on a screen that isn't a notice.
 
 Most of that runs against a model application that loses keys and answers, repaints, garbles values,
 skips numbered pages and jumps to wrong screens, once or for ever. Its list comes with each kind of end,
 with and without page numbers, and it records which rows were picked. It can also leave a selection in
 its list, show a busy notice whether or not it dropped the keys, or let a key for another screen land on its
 confirmation.
-
-Nothing checks that your map is true to the application. If a screen's description lacks a field, or a
-step leaves alone one that matters, what somebody else left there may be submitted. The proofs are about
-the screens that you pass in, and not the one that a key lands on if the application changes it unasked.
-
-On a map of 2,000 screens, starting a job takes about 1 ms, and each screen up to about 0.1 ms. A list
-of a million records takes about 4 s and 450 MB. Picking from its first page with a back key takes about
-twice as long, and no more memory.
